@@ -1,0 +1,41 @@
+// A recording, kept as the lower limit on total bytes sent.
+import ./geometry { ByteCount, DueTime, Point }
+
+pub table BadFrame | message: Str {
+  out_of_order     | "this frame is due earlier than the one before it"
+  too_large        | "the recording is larger than 10^18 bytes"
+}
+
+pub type Recording {
+  // For each time at which some bytes are due, the total that's due by then. Frames that are due
+  // together share a deadline, and an empty frame needs none.
+  pub readonly deadlines: List<Point> = [],
+  pub readonly frame_count: Size = 0,
+  pub readonly first_due: DueTime = 0,
+  pub readonly last_due: DueTime = 0,
+}
+
+pub fn Recording.new() -> Recording { Recording {} }
+
+pub fn Recording.total_bytes(self) -> ByteCount { @deadlines.last()?.bytes else 0 }
+
+pub fn Recording.add_frame(edit self, due: DueTime, size: ByteCount) fails BadFrame {
+  claim fails
+    == ((old @frame_count > 0 and due < old @last_due)
+      or (old self).total_bytes() + size > geometry.max_bytes)
+  claim if succeeds { @total_bytes() == (old self).total_bytes() + size }
+
+  if @frame_count > 0 and due < @last_due { fail :out_of_order }
+  total = ByteCount.of(@total_bytes() + size) else fail :too_large
+
+  if @frame_count == 0 { @first_due = due }
+  @last_due = due
+  @frame_count += 1
+  if size == 0 { return }
+
+  if edit @deadlines.last() is some(last) and last.time == due {
+    last.bytes = total
+  } else {
+    @deadlines.push(Point { time: due, bytes: total })
+  }
+}
