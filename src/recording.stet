@@ -1,5 +1,5 @@
 // A recording, kept as the lower limit on total bytes sent.
-import ./geometry { ByteCount, DueTime, Point }
+import ./geometry { ByteCount, Delay, DueTime, Point }
 
 pub table BadFrame | message: Str {
   out_of_order     | "this frame is due earlier than the one before it"
@@ -38,4 +38,13 @@ pub fn Recording.add_frame(edit self, due: DueTime, size: ByteCount) fails BadFr
   } else {
     @deadlines.push(Point { time: due, bytes: total })
   }
+}
+
+// Where sending starts, `delay` before the first frame is due. Returns none if that leaves no time
+// at all to send the first bytes.
+pub fn Recording.start(self, delay: Delay) -> Point? {
+  time = @first_due - delay
+  if @deadlines.first() is some(first) and first.time <= time { return none }
+
+  Point { time, bytes: 0 }
 }

@@ -1,0 +1,49 @@
+// The upper and lower limits on total bytes sent.
+//
+// Both limits are staircases that step up at each deadline, and a schedule never goes down. So it
+// stays between them exactly if it passes through the gate that they leave at each deadline.
+import ./geometry { ByteCount, Delay, Point }
+import ./recording { Recording }
+
+pub type Corridor {
+  pub readonly start: Point,
+  pub readonly deadlines: [Point],
+  pub readonly buffer: ByteCount,
+}
+
+// Why no schedule exists.
+pub type Impossible = no_time_to_start | buffer_too_small(needed: ByteCount)
+
+pub fn Corridor.new(recording: Recording, delay: Delay, buffer: ByteCount) -> Corridor
+    fails Impossible {
+  start = recording.start(delay) else fail :no_time_to_start
+  needed = largest_burst(recording.deadlines)
+  if needed > buffer { fail :buffer_too_small(needed) }
+
+  Corridor { start, deadlines: recording.deadlines, buffer }
+}
+
+// The bottom of a gate. With fewer bytes sent, a frame is late.
+pub fn Corridor.lower(self, gate: Size) -> Point { @deadlines[gate] }
+
+// The top of a gate. With more bytes sent, the buffer overflows, or the recording has run out.
+pub fn Corridor.upper(self, gate: Size) -> Point {
+  full = played_before(@deadlines, gate) + @buffer
+  Point { time: @deadlines[gate].time, bytes: min(full, @end().bytes) }
+}
+
+pub fn Corridor.end(self) -> Point { @deadlines.last() else @start }
+
+fn played_before(deadlines: [Point], gate: Size) -> ByteCount {
+  if gate == 0 { 0 } else { deadlines[gate - 1].bytes }
+}
+
+// The most bytes that are due at one time, all of which have to be in the buffer together.
+fn largest_burst(deadlines: [Point]) -> ByteCount {
+  var largest: ByteCount = 0
+  for gate, deadline in deadlines {
+    largest = max(largest, deadline.bytes - played_before(deadlines, gate))
+  }
+
+  largest
+}
