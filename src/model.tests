@@ -14,3 +14,50 @@ pub fn most_due_at_once(frames: [Frame]) -> Int {
 pub fn has_schedule(frames: [Frame], delay: Int, buffer: Int) -> Bool {
   due_by(frames, start_time(frames, delay)) == 0 and most_due_at_once(frames) <= buffer
 }
+
+pub data Corner { time: Int, bytes: Int }
+
+// The taut string, found another way: start with a straight line, pin it to the limit that it
+// breaks by most, and do the same on each side of the pin.
+pub fn taut_string(frames: [Frame], delay: Int, buffer: Int) -> List<Corner> {
+  start = Corner { time: start_time(frames, delay), bytes: 0 }
+  last = frames.last_where(frame => frame.size > 0) else return [start]
+  end = Corner { time: last.due, bytes: due_by(frames, last.due) }
+  var pins: List<Corner> = [start]
+  add_pins(frames, buffer, start, end, edit pins)
+
+  var corners: List<Corner> = [start]
+  for i in 1..pins.size - 1 {
+    if height_above(pins[i - 1], pins[i + 1], pins[i]) != 0 { corners.push(pins[i]) }
+  }
+
+  corners + [end]
+}
+
+fn add_pins(frames: [Frame], buffer: Int, from: Corner, to: Corner, edit pins: List<Corner>) {
+  var worst: Corner? = none, worst_excess = i128(0)
+  for frame in frames.filter(frame => from.time < frame.due < to.time) {
+    least = Corner { time: frame.due, bytes: due_by(frames, frame.due) }
+    most = Corner { time: frame.due, bytes: due_by(frames, frame.due - 1) + buffer }
+    excesses = [(least, height_above(from, to, least)), (most, -height_above(from, to, most))]
+    for (limit, excess) in excesses {
+      if excess > worst_excess {
+        worst = limit
+        worst_excess = excess
+      }
+    }
+  }
+
+  if worst is some(pin) {
+    add_pins(frames, buffer, from, pin, edit pins)
+    add_pins(frames, buffer, pin, to, edit pins)
+  } else {
+    pins.push(to)
+  }
+}
+
+// How far the point is above the line, times the line's length in time.
+fn height_above(from: Corner, to: Corner, point: Corner) -> i128 {
+  i128(point.bytes - from.bytes) * (to.time - from.time)
+    - i128(to.bytes - from.bytes) * (point.time - from.time)
+}

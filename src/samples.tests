@@ -1,4 +1,5 @@
 // Recordings for the tests of several modules.
+import random
 import ./recording { Recording }
 
 pub data Frame { due: Int, size: Int }
@@ -26,6 +27,18 @@ pub fn frames_after(steps: [Step]) -> List<Frame> {
   for step in steps {
     due += step.gap
     frames.push(Frame { due, size: step.size })
+  }
+
+  frames
+}
+
+// Slides and motion in turn, which gives a string with many corners.
+pub fn bursty_frames(seed: u32) -> List<Frame> {
+  var rng = random.new(seed), frames = List<Frame>(), due = 0, is_busy = false
+  for _ in 0..60 {
+    if rng.below(6) == 0 { is_busy = not is_busy }
+    due += rng.below(5)
+    frames.push(Frame { due, size: rng.below(if is_busy { 30 } else { 4 }) })
   }
 
   frames
