@@ -34,6 +34,21 @@ pub fn Corridor.upper(self, gate: Size) -> Point {
 
 pub fn Corridor.end(self) -> Point { @deadlines.last() else @start }
 
+// Whether the line from `from` to `to` passes through a gate that comes after `from`.
+pub fn Corridor.lets_through(self, gate: Size, from: Point, to: Point) -> Bool {
+  not from.is_steeper_to(@lower(gate), to) and not from.is_steeper_to(to, @upper(gate))
+}
+
+// Whether `from` is on the upper limit and `to` on the lower one.
+pub fn Corridor.forces(self, from: Point, to: Point) -> Bool {
+  starts_on_top = from == @start or (@gate_at(from.time) is some(first) and from == @upper(first))
+  starts_on_top and @gate_at(to.time) is some(last) and to == @lower(last)
+}
+
+fn Corridor.gate_at(self, time: Int) -> Size? {
+  @deadlines.find_where(deadline => deadline.time == time)
+}
+
 fn played_before(deadlines: [Point], gate: Size) -> ByteCount {
   if gate == 0 { 0 } else { deadlines[gate - 1].bytes }
 }

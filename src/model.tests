@@ -61,3 +61,50 @@ fn height_above(from: Corner, to: Corner, point: Corner) -> i128 {
   i128(point.bytes - from.bytes) * (to.time - from.time)
     - i128(to.bytes - from.bytes) * (point.time - from.time)
 }
+
+pub type Replay = clean | late | overflow | wrong_total
+
+// Runs a player one microsecond at a time. Only whole bytes arrive, and a frame leaves the buffer
+// when it's due.
+pub fn replay(frames: [Frame], delay: Int, buffer: Int, corners: [Corner]) -> Replay {
+  var sent = 0, held = 0
+  for time in start_time(frames, delay)..=(frames.last()?.due else 0) {
+    arrived = sent_by(corners, time) - sent
+    sent += arrived
+    held += arrived
+    if held > buffer { return :overflow }
+
+    for frame in frames {
+      if frame.due == time { held -= frame.size }
+    }
+
+    if held < 0 { return :late }
+  }
+
+  if held == 0 and sent == sent_by(corners, Int.max_value()) { :clean } else { :wrong_total }
+}
+
+fn sent_by(corners: [Corner], time: Int) -> Int {
+  var sent = 0
+  for i in 1..corners.size {
+    (from, to) = (corners[i - 1], corners[i])
+    elapsed = time.clamp(from.time, to.time) - from.time
+    sent += (to.bytes - from.bytes) * elapsed / (to.time - from.time)
+  }
+
+  sent
+}
+
+// Whether a sender that always goes as fast as this rate and the buffer allow is never late. If it
+// is, so is any schedule with that peak. Amounts are times `micros`, to keep them whole.
+pub fn keeps_up(frames: [Frame], delay: Int, buffer: Int, bytes: Int, micros: Int) -> Bool {
+  var sent = 0, time = start_time(frames, delay)
+  for frame in frames {
+    room = (due_by(frames, frame.due - 1) + buffer) * micros
+    sent = min(sent + bytes * (frame.due - time), room)
+    time = frame.due
+    if sent < due_by(frames, time) * micros { return false }
+  }
+
+  true
+}
