@@ -1,6 +1,7 @@
 // The command: reads a list of frames, plans their sending, and prints the plan.
 import cli
 import io
+import parallel
 import settings
 import system
 import ./corridor { Corridor }
@@ -9,6 +10,9 @@ import ./geometry { ByteCount, Delay }
 import ./recording { Recording }
 import ./report
 import ./schedule
+import ./startup { Need }
+
+const usual_delays: List<StartupDelay> = [500ms, 1s, 2s, 5s, 10s, 30s]
 
 type StartupDelay = Duration
   where 0 <= it.micros() <= geometry.max_micros, "has to be from 0 to 10^12 seconds"
@@ -16,16 +20,18 @@ type StartupDelay = Duration
 // Finds the steadiest schedule for sending a recording through a player's buffer. Each line of the
 // input has a frame's due time in seconds and its size in bytes, as in "0.04 1500".
 data Options {
-  file: cli.FileOrDash?,     // the frames (standard input if it's left out)
-  buffer: Text,              // the player's buffer in bytes, such as 65536, 500K or 2MiB
-  delay: StartupDelay = 1s,  // how long before the first frame sending starts
-  summary: Bool,             // leave out the list of stretches
+  file: cli.FileOrDash?,        // the frames (standard input if it's left out)
+  buffer: Text,                 // the player's buffer in bytes, such as 65536, 500K or 2MiB
+  delay: StartupDelay = 1s,     // how long before the first frame sending starts
+  compare: List<StartupDelay>,  // a delay to list the needed buffer for, in place of 0.5s to 30s
+  summary: Bool,                // leave out the list of stretches
 }
 
 Options is cli.Cli {
   file as "FILE",
   buffer as "-b --buffer SIZE",
   delay as "-d --delay TIME",
+  compare as "-c --compare TIME",
   summary as "-s --summary"
 }
 
@@ -52,6 +58,16 @@ fn read_recording(path: Path?) -> Recording fails Failure {
   frames
 }
 
+// The table always has the plan's own delay.
+fn compare_delays(frames: Recording, options: Options) -> List<(Delay, Need?)> {
+  others = if options.compare.is_empty() { usual_delays } else { options.compare }
+  var delays = others.map(delay => Delay(delay.micros()))
+  delays.push(options.delay.micros())
+  delays.sort()
+  delays.dedup()
+  parallel.map(delays, delay => (delay, startup.need(frames, delay)))
+}
+
 fn run(options: Options) fails Failure | io.Error {
   buffer = parse_buffer(options.buffer) else fail Failure.bad_input(
     "--buffer has to be a size such as 65536 or 2MiB, up to 10^18 bytes"
@@ -60,6 +76,7 @@ fn run(options: Options) fails Failure | io.Error {
   frames = read_recording(options.file?.path())
   limits = Corridor(frames, delay, buffer) catch reason { fail Failure.no_schedule(reason) }
   plan = schedule.plan(limits)
+  needs = compare_delays(frames, options)
 
   io.with_stdout(write => {
     if not options.summary {
@@ -68,6 +85,8 @@ fn run(options: Options) fails Failure | io.Error {
     }
 
     write(report.summary(frames, delay, limits, plan))
+    write("\n")
+    write(report.delay_table(needs))
   })
 }
 

@@ -18,6 +18,14 @@ const lesson_summary = """
   stretches  3
   peak rate  10000 bytes/s
 
+  delay (s)  lowest peak (bytes/s)  buffer needed (bytes)
+        0.5                   5112                  14889
+          1                   4600                  15400
+          2                   3834                  16167
+          5                   2556                  17445
+         10                   1643                  18358
+         30                    686                  20572
+
   """
 
 fn with_tool(scene: fn()) {
@@ -35,6 +43,18 @@ test "it plans from a file or from standard input" with scenarios {
     expect run_command("-b 10K -d 1000ms", input: lesson) == whole
     expect run_command("- -b 10K", input: lesson.trim().replace("\n", "\r\n")) == whole
     expect run_command("lesson -b 10K --summary") == CommandResult { stdout: lesson_summary }
+  })
+}
+
+test "--compare chooses the delays, which are listed once each and in order" with scenarios {
+  with_tool(() => {
+    output = run_command("lesson -b 10K -d 2s -c 1m -c 0s -c 60s").stdout
+    expect output.lines().last_items(4).join("\n") == """
+      delay (s)  lowest peak (bytes/s)  buffer needed (bytes)
+              0                      -                      -
+              2                   3834                  16167
+             60                    370                  22154
+      """
   })
 }
 

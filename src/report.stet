@@ -1,8 +1,10 @@
 // What the command prints.
+import unicode
 import ./corridor { Corridor }
 import ./geometry { Delay, micros_per_second }
 import ./recording { Recording }
 import ./schedule { Schedule }
+import ./startup { Need }
 
 const stretch_headings: [Str; 4] = ["from (s)", "to (s)", "bytes", "bytes/s"]
 
@@ -35,6 +37,19 @@ pub fn write_stretches<E>(schedule: Schedule, write: fn([u8]) fails E) {
     (begins, ends) = (seconds(from.time - start.time), seconds(to.time - start.time))
     write(row([begins, ends, "{rate.bytes}", "{rate.bytes_per_second()}"], widths))
   }
+}
+
+pub fn delay_table(needs: [(Delay, Need?)]) -> Text {
+  var rows: List<List<Text>> = [["delay (s)", "lowest peak (bytes/s)", "buffer needed (bytes)"]]
+  for (delay, need) in needs {
+    wait = seconds(delay).without_trailing_zeros()
+    rows.push(match need {
+      some(Need { peak, buffer }) => [wait, "{peak.bytes_per_second()}", "{buffer}"]
+      none => [wait, "-", "-"]
+    })
+  }
+
+  unicode.format_table(rows, [:right, :right, :right])
 }
 
 fn row(cells: [Str], widths: [Int]) -> Text {
