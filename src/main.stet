@@ -5,8 +5,8 @@ import parallel
 import settings
 import system
 import ./corridor { Corridor }
-import ./frame_list
 import ./geometry { ByteCount, Delay }
+import ./input
 import ./recording { Recording }
 import ./report
 import ./schedule
@@ -41,23 +41,6 @@ fn parse_buffer(text: Str) -> ByteCount? {
   ByteCount.of(try settings.SizeBase.decimal.parse_size(text))
 }
 
-fn read_recording(path: Path?) -> Recording fails Failure {
-  var frames = Recording(), line_number = 0
-  io.reader_or_stdin(path).each_line(line => {
-    line_number += 1
-    if frame_list.parse_line(line) is some(frame) { frames.add_frame(frame.due, frame.size) }
-  }) catch e {
-    fail :bad_input(match e {
-      frame_list.BadLine(problem) => "line {line_number}: {problem.message}"
-      recording.BadFrame(problem) => "line {line_number}: {problem.message}"
-      io.Error(reason) => "{reason}"
-    })
-  }
-
-  if frames.frame_count == 0 { fail :bad_input("the input has no frames") }
-  frames
-}
-
 // The table always has the plan's own delay.
 fn compare_delays(frames: Recording, options: Options) -> List<(Delay, Need?)> {
   others = if options.compare.is_empty() { usual_delays } else { options.compare }
@@ -73,7 +56,7 @@ fn run(options: Options) fails Failure | io.Error {
     "--buffer has to be a size such as 65536 or 2MiB, up to 10^18 bytes"
   )
   delay: Delay = options.delay.micros()
-  frames = read_recording(options.file?.path())
+  frames = input.read_recording(options.file?.path()) catch e { fail Failure.bad_input(e.message) }
   limits = Corridor(frames, delay, buffer) catch reason { fail Failure.no_schedule(reason) }
   plan = schedule.plan(limits)
   needs = compare_delays(frames, options)

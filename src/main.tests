@@ -42,6 +42,7 @@ test "it plans from a file or from standard input" with scenarios {
     expect run_command("lesson --buffer 10000") == whole
     expect run_command("-b 10K -d 1000ms", input: lesson) == whole
     expect run_command("- -b 10K", input: lesson.trim().replace("\n", "\r\n")) == whole
+    expect run_command("-b 10K", input: "\u{feff}{lesson}") == whole
     expect run_command("lesson -b 10K --summary") == CommandResult { stdout: lesson_summary }
   })
 }
@@ -98,6 +99,17 @@ test "it exits with 2 for bad input" with scenarios {
       == refusal(2, "line 2: the due time is finer than a microsecond")
     expect run_command("-b 1", input: "0 1000000000000000000\n1 1\n")
       == refusal(2, "line 2: the recording is larger than 10^18 bytes")
+  })
+}
+
+test "in an input of several batches, it names the first bad line" with scenarios {
+  lines = List.filled_by(3000, i => "{i} 1 # {"padding".repeat(10)}\n\n").join("")
+  with_tool(() => {
+    expect run_command("-b 1", input: lines).stdout.contains("3000 bytes in 3,000 frames")
+    expect run_command("-b 1", input: "{lines}0 1\nbad\n{lines}bad\n")
+      == refusal(2, "line 6001: this frame is due earlier than the one before it")
+    expect run_command("-b 1", input: "{lines}0.0000001 1\n{lines}")
+      == refusal(2, "line 6001: the due time is finer than a microsecond")
   })
 }
 
