@@ -41,12 +41,14 @@ pub fn Corridor.lets_through(self, gate: Size, from: Point, to: Point) -> Bool {
 
 // Whether `from` is on the upper limit and `to` on the lower one.
 pub fn Corridor.forces(self, from: Point, to: Point) -> Bool {
-  starts_on_top = from == @start or (@gate_at(from.time) is some(first) and from == @upper(first))
-  starts_on_top and @gate_at(to.time) is some(last) and to == @lower(last)
+  starts_on_top =
+    from == @start or (@first_gate_from(from.time) is some(first) and from == @upper(first))
+  starts_on_top and @first_gate_from(to.time) is some(last) and to == @lower(last)
 }
 
-fn Corridor.gate_at(self, time: Int) -> Size? {
-  @deadlines.find_where(deadline => deadline.time == time)
+fn Corridor.first_gate_from(self, time: Int) -> Size? {
+  gate = @deadlines.partition_point(deadline => deadline.time < time)
+  if gate < @deadlines.size { gate } else { none }
 }
 
 fn played_before(deadlines: [Point], gate: Size) -> ByteCount {

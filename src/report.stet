@@ -30,12 +30,43 @@ pub fn write_stretches<E>(schedule: Schedule, write: fn([u8]) fails E) {
   widest = [length, length, "{end.bytes}", "{schedule.peak.bytes_per_second()}"]
   widths = List.filled_by(4, column => max(widest[column].size, stretch_headings[column].size))
 
-  write(row(stretch_headings, widths))
+  headings = List.filled_by(4, column => stretch_headings[column].pad_start(widths[column]))
+  write(headings.join("  ") + "\n")
+
+  var row = List<u8>()
   for i in 1..corners.size {
     (from, to) = (corners[i - 1], corners[i])
     rate = from.rate_to(to)
-    (begins, ends) = (seconds(from.time - start.time), seconds(to.time - start.time))
-    write(row([begins, ends, "{rate.bytes}", "{rate.bytes_per_second()}"], widths))
+    row.clear()
+    add_cell(edit row, widths[0], from.time - start.time, places: 6)
+    add_cell(edit row, 2 + widths[1], to.time - start.time, places: 6)
+    add_cell(edit row, 2 + widths[2], rate.bytes)
+    add_wide_cell(edit row, 2 + widths[3], rate.bytes_per_second())
+    row.push('\n')
+    write(row)
+  }
+}
+
+// Adds a number at the right of `width` columns, with a point before its last `places` digits.
+inline fn add_cell(edit row: List<u8>, width: Size, number: Int, places: Size = 0) {
+  row.grow_by(width, ' ')
+  var rest = u64(number), written = 0
+  while rest > 0 or written <= places + Int(places > 0) {
+    written += 1
+    if places > 0 and written == places + 1 {
+      row[row.size - written] = '.'
+    } else {
+      row[row.size - written] = '0' + u8(rest % 10)
+      rest /= 10
+    }
+  }
+}
+
+fn add_wide_cell(edit row: List<u8>, width: Size, number: i128) {
+  if number <= Int.max_value() {
+    add_cell(edit row, width, Int(number))
+  } else {
+    row.extend("{number}".pad_start(width))
   }
 }
 
@@ -50,10 +81,6 @@ pub fn delay_table(needs: [(Delay, Need?)]) -> Text {
   }
 
   unicode.format_table(rows, [:right, :right, :right])
-}
-
-fn row(cells: [Str], widths: [Int]) -> Text {
-  List.filled_by(cells.size, column => cells[column].pad_start(widths[column])).join("  ") + "\n"
 }
 
 fn seconds(micros: Int) -> Text {

@@ -1,4 +1,5 @@
 // What a startup delay buys: the lowest peak rate that it allows, and the buffer that this needs.
+import hint
 import ./geometry { ByteCount, Delay, Point, Rate }
 import ./recording { Recording }
 
@@ -16,7 +17,11 @@ fn lowest_peak(start: Point, deadlines: [Point]) -> Rate {
   var peak = geometry.idle
   for deadline in deadlines {
     rate = start.rate_to(deadline)
-    if rate.exceeds(peak) { peak = rate }
+    if rate.exceeds(peak) {
+      // Without a branch here, each comparison would wait for the one before it.
+      hint.cold_path()
+      peak = rate
+    }
   }
 
   peak
@@ -30,7 +35,11 @@ fn smallest_buffer(start: Point, deadlines: [Point], rate: Rate) -> ByteCount {
   for deadline in deadlines {
     drained = i128(rate.bytes) * (deadline.time - previous.time)
     level = max(level - drained, 0) + i128(deadline.bytes - previous.bytes) * rate.micros
-    highest = max(highest, level)
+    if level > highest {
+      hint.cold_path()
+      highest = level
+    }
+
     previous = deadline
   }
 
