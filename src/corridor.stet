@@ -3,19 +3,32 @@
 // Both limits are staircases that step up at each deadline, and a schedule never goes down. So it
 // stays between them exactly if it passes through the gate that they leave at each deadline.
 import ./geometry { ByteCount, Delay, Point }
-import ./recording { Recording }
+import ./recording { Recording, is_rising }
 
 pub type Corridor {
   pub readonly start: Point,
   pub readonly deadlines: [Point],
   pub readonly buffer: ByteCount,
 }
+  claim is_rising(@deadlines)
+  claim @start.bytes == 0 and every deadline in @deadlines { @start.time < deadline.time }
 
 // Why no schedule exists.
 pub type Impossible = no_time_to_start | buffer_too_small(needed: ByteCount)
 
 pub fn Corridor.new(recording: Recording, delay: Delay, buffer: ByteCount) -> Corridor
     fails Impossible {
+  claim succeeds == every gate, deadline in recording.deadlines {
+    deadline.time > recording.first_due - delay
+      and deadline.bytes - played_before(recording.deadlines, gate) <= buffer
+  }
+
+  claim if succeeds {
+    result.deadlines == recording.deadlines
+      and result.buffer == buffer
+      and result.start.time == recording.first_due - delay
+  }
+
   start = recording.start(delay) else fail :no_time_to_start
   needed = largest_burst(recording.deadlines)
   if needed > buffer { fail :buffer_too_small(needed) }
@@ -57,6 +70,13 @@ fn played_before(deadlines: [Point], gate: Size) -> ByteCount {
 
 // The most bytes that are due at one time, all of which have to be in the buffer together.
 fn largest_burst(deadlines: [Point]) -> ByteCount {
+  claim every gate, deadline in deadlines {
+    deadline.bytes - played_before(deadlines, gate) <= result
+  }
+
+  claim result == 0
+    or any gate, deadline in deadlines { deadline.bytes - played_before(deadlines, gate) == result }
+
   var largest: ByteCount = 0
   for gate, deadline in deadlines {
     largest = max(largest, deadline.bytes - played_before(deadlines, gate))

@@ -14,6 +14,22 @@ pub type Recording {
   pub readonly first_due: DueTime = 0,
   pub readonly last_due: DueTime = 0,
 }
+  claim is_rising(@deadlines)
+  claim every deadline in @deadlines { @frame_count > 0 and deadline.time <= @last_due }
+
+pub spec fn is_rising(deadlines: [Point]) -> Bool {
+  every later in 0..deadlines.size {
+    every earlier in 0..later {
+      deadlines[earlier].time < deadlines[later].time
+        and deadlines[earlier].bytes < deadlines[later].bytes
+    }
+  }
+}
+
+spec fn due_by(deadlines: [Point], time: Int) -> Int {
+  last = deadlines.last() else return 0
+  if last.time <= time { last.bytes } else { due_by(deadlines[..deadlines.size - 1], time) }
+}
 
 pub fn Recording.new() -> Recording { Recording {} }
 
@@ -24,6 +40,13 @@ pub fn Recording.add_frame(edit self, due: DueTime, size: ByteCount) fails BadFr
     == ((old @frame_count > 0 and due < old @last_due)
       or (old self).total_bytes() + size > geometry.max_bytes)
   claim if succeeds { @total_bytes() == (old self).total_bytes() + size }
+
+  // The frame counts in full from its due time on, and not before.
+  claim if succeeds {
+    every time: Int {
+      due_by(@deadlines, time) == due_by(old @deadlines, time) + if due <= time { size } else { 0 }
+    }
+  }
 
   if @frame_count > 0 and due < @last_due { fail :out_of_order }
   total = ByteCount.of(@total_bytes() + size) else fail :too_large
