@@ -1,4 +1,6 @@
 // A sending schedule. The taut string proposes it, and it's checked here before anyone can use it.
+part replay_proofs
+
 import ./corridor { Corridor }
 import ./geometry { Point, Rate }
 import ./taut_string
@@ -7,6 +9,29 @@ import ./taut_string
 pub type Schedule { pub readonly corners: List<Point>, pub readonly peak: Rate }
 
 pub fn plan(corridor: Corridor) -> Schedule {
+  // No frame is late.
+  claim every gate, deadline in corridor.deadlines {
+    sent_by(result.corners, deadline.time) >= deadline.bytes
+  } by {
+    gate_replays_cleanly(result.corners, corridor, gate)
+  }
+
+  // The buffer doesn't overflow at any time.
+  claim every gate, deadline in corridor.deadlines {
+    every time: Int {
+      if time <= deadline.time {
+        sent_by(result.corners, time) - played(corridor, gate) <= corridor.buffer
+      }
+    }
+  } by {
+    gate_replays_cleanly(result.corners, corridor, gate)
+    sent_only_grows(result.corners, time, deadline.time)
+  }
+
+  // It sends the whole recording, and no more.
+  claim sent_by(result.corners, corridor.end().time) == (corridor.deadlines.last()?.bytes else 0)
+  claim fits(result.corners, corridor)
+
   corners = taut_string.pull(corridor)
   if not stays_within(corners, corridor) { panic("the taut string left its limits") }
   peak = forced_peak(corners, corridor) else panic("the string is slack at its peak")
@@ -16,16 +41,30 @@ pub fn plan(corridor: Corridor) -> Schedule {
 
 // Whether the stretches lead from the start to the end, through every gate.
 fn stays_within(corners: [Point], corridor: Corridor) -> Bool {
+  claim if result { fits(corners, corridor) }
+
   if corners.first() != corridor.start or corners.last() != corridor.end() { return false }
 
   var gate: Size = 0
   for i in 1..corners.size {
+    invariant gate <= corridor.deadlines.size
+    invariant if gate < corridor.deadlines.size {
+      corners[i - 1].time < corridor.deadlines[gate].time
+    }
+
+    invariant every done in 0..gate { is_passed(corners, corridor, done) }
+
     from = corners[i - 1]
     to = corners[i]
     if to.time <= from.time or to.bytes < from.bytes { return false }
 
     while gate < corridor.deadlines.size and corridor.deadlines[gate].time <= to.time {
+      invariant gate <= corridor.deadlines.size
+      invariant if gate < corridor.deadlines.size { from.time < corridor.deadlines[gate].time }
+      invariant every done in 0..gate { is_passed(corners, corridor, done) }
+
       if not corridor.lets_through(gate, from, to) { return false }
+      prove passes(corners[i - 1], corners[i], corridor, gate)
       gate += 1
     }
   }
