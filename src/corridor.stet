@@ -12,6 +12,9 @@ pub type Corridor {
 }
   claim is_rising(@deadlines)
   claim @start.bytes == 0 and every deadline in @deadlines { @start.time < deadline.time }
+  claim every gate, deadline in @deadlines {
+    deadline.bytes - played_before(@deadlines, gate) <= @buffer
+  }
 
 // Why no schedule exists.
 pub type Impossible = no_time_to_start | buffer_too_small(needed: ByteCount)

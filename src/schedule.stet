@@ -1,5 +1,5 @@
 // A sending schedule. The taut string proposes it, and it's checked here before anyone can use it.
-part replay_proofs
+part replay_proofs, peak_proofs
 
 import ./corridor { Corridor }
 import ./geometry { Point, Rate }
@@ -31,6 +31,9 @@ pub fn plan(corridor: Corridor) -> Schedule {
   // It sends the whole recording, and no more.
   claim sent_by(result.corners, corridor.end().time) == (corridor.deadlines.last()?.bytes else 0)
   claim fits(result.corners, corridor)
+
+  // No stretch is faster than the peak, and the limits force a rate that high.
+  claim stays_under(result.corners, result.peak) and is_forced(corridor, result.peak)
 
   corners = taut_string.pull(corridor)
   if not stays_within(corners, corridor) { panic("the taut string left its limits") }
@@ -75,8 +78,14 @@ fn stays_within(corners: [Point], corridor: Corridor) -> Bool {
 // Returns the steepest stretch's rate, if it begins as far ahead as a schedule can be, and ends
 // just in time. Every schedule has to send as much in that time, so none has a lower peak.
 fn forced_peak(corners: [Point], corridor: Corridor) -> Rate? {
+  claim if result is some(rate) { stays_under(corners, rate) and is_forced(corridor, rate) }
+
   var peak = geometry.idle, steepest: Size = 0
   for i in 1..corners.size {
+    invariant every done in 1..i { can_reach(peak, corners[done - 1], corners[done]) }
+    invariant steepest < i and (steepest == 0) == (peak.bytes == 0)
+    invariant if steepest > 0 { peak == corners[steepest - 1].rate_to(corners[steepest]) }
+
     rate = corners[i - 1].rate_to(corners[i])
     if rate.exceeds(peak) {
       peak = rate

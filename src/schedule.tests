@@ -39,6 +39,11 @@ test "no sender keeps up at less than the peak" (seed: u32, wait: Small, spare: 
   expect not model.keeps_up(frames, 1 + wait, buffer, peak.bytes * 1000 - 1, peak.micros * 1000)
 }
 
+// The claims only cover plans that get past their checks.
+test "the checks accept the string for any corridor" (corridor: Corridor) {
+  expect plan(corridor).corners.last() == corridor.end()
+}
+
 test "the checks reject wrong schedules" {
   recording = recording_of(frames_of([(0, 2), (2, 2), (4, 8)]))
   corridor = Corridor(recording, 2, 9)
