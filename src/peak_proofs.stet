@@ -45,9 +45,7 @@ proof fn still_fits(corners: [Point], small: Corridor, large: Corridor) {
   require small.buffer <= large.buffer, fits(corners, small)
   claim fits(corners, large)
 
-  prove every gate in 0..small.deadlines.size { is_passed(corners, large, gate) } by {
-    prove is_passed(corners, small, gate)
-  }
+  prove every gate in 0..small.deadlines.size { is_passed(corners, large, gate) }
 }
 
 proof fn corners_are_in_reach(corners: [Point], limit: Rate, earlier: Int, later: Int) {
@@ -63,9 +61,6 @@ proof fn part_is_in_reach(from: Point, to: Point, limit: Rate, bytes: Int, micro
   require from.time < to.time, can_reach(limit, from, to), micros >= 0
   require bytes * (to.time - from.time) <= (to.bytes - from.bytes) * micros
   claim can_send(limit, bytes, micros)
-
-  mul_monotonic(bytes * (to.time - from.time), (to.bytes - from.bytes) * micros, limit.micros)
-  mul_monotonic((to.bytes - from.bytes) * limit.micros, limit.bytes * (to.time - from.time), micros)
 }
 
 // The index of the corner that ends the stretch which passes a gate.
@@ -93,6 +88,7 @@ proof fn deadline_is_in_reach(
   spec due = corridor.deadlines[last]
   claim can_reach(limit, corners[from], due)
 
+  // The way there is some whole stretches, and then a part of the one that ends at corner j.
   spec before = corners[j - 1]
   corners_are_in_reach(corners, limit, from, j - 1)
   part_is_in_reach(before, corners[j], limit, due.bytes - before.bytes, due.time - before.time)
@@ -115,7 +111,6 @@ proof fn gates_are_in_reach(
   spec due = corridor.deadlines[last]
   claim can_send(limit, due.bytes - full, due.time - time)
 
-  prove is_passed(corners, corridor, first) and is_passed(corners, corridor, last)
   spec i = stretch_at(corners, corridor, first)
   spec j = stretch_at(corners, corridor, last)
   prove i <= j by {
@@ -144,7 +139,6 @@ proof fn nothing_beats_forced(corners: [Point], corridor: Corridor, limit: Rate,
     if is_forced_at(corridor, forced, last) { is_at_most(forced, limit) }
   } by {
     spec due = corridor.deadlines[last]
-    prove is_passed(corners, corridor, last)
     deadline_is_in_reach(corners, corridor, limit, 0, stretch_at(corners, corridor, last), last)
     prove every first in 0..last {
       can_send(

@@ -67,10 +67,7 @@ proof fn sent_in_stretch(corners: [Point], i: Int, time: Int) {
   require corners[i - 1].time < time <= corners[i].time
   claim sent_by(corners, time) == whole_bytes_at(corners[i - 1], corners[i], time)
 
-  if i < corners.size - 1 {
-    corners_are_ordered(corners, i, corners.size - 2)
-    sent_in_stretch(corners[..corners.size - 1], i, time)
-  }
+  if i < corners.size - 1 { sent_in_stretch(corners[..corners.size - 1], i, time) }
 }
 
 // The limits are whole numbers, so rounding down to whole bytes can't cross one.
@@ -87,7 +84,6 @@ proof fn gate_replays_cleanly(corners: [Point], corridor: Corridor, gate: Int) {
   spec full = played(corridor, gate) + corridor.buffer
   claim deadline.bytes <= sent_by(corners, deadline.time) <= full
 
-  prove is_passed(corners, corridor, gate)
   prove every i in 1..corners.size {
     if passes(corners[i - 1], corners[i], corridor, gate) {
       deadline.bytes <= sent_by(corners, deadline.time) <= full

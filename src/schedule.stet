@@ -24,7 +24,6 @@ pub fn plan(corridor: Corridor) -> Schedule {
       }
     }
   } by {
-    gate_replays_cleanly(result.corners, corridor, gate)
     sent_only_grows(result.corners, time, deadline.time)
   }
 
@@ -50,20 +49,15 @@ fn stays_within(corners: [Point], corridor: Corridor) -> Bool {
 
   var gate: Size = 0
   for i in 1..corners.size {
-    invariant gate <= corridor.deadlines.size
     invariant if gate < corridor.deadlines.size {
       corners[i - 1].time < corridor.deadlines[gate].time
     }
-
-    invariant every done in 0..gate { is_passed(corners, corridor, done) }
 
     from = corners[i - 1]
     to = corners[i]
     if to.time <= from.time or to.bytes < from.bytes { return false }
 
     while gate < corridor.deadlines.size and corridor.deadlines[gate].time <= to.time {
-      invariant gate <= corridor.deadlines.size
-      invariant if gate < corridor.deadlines.size { from.time < corridor.deadlines[gate].time }
       invariant every done in 0..gate { is_passed(corners, corridor, done) }
 
       if not corridor.lets_through(gate, from, to) { return false }
@@ -82,8 +76,8 @@ fn forced_peak(corners: [Point], corridor: Corridor) -> Rate? {
 
   var peak = geometry.idle, steepest: Size = 0
   for i in 1..corners.size {
+    // The peak covers every stretch so far, and is the rate of one of them.
     invariant every done in 1..i { can_reach(peak, corners[done - 1], corners[done]) }
-    invariant steepest < i and (steepest == 0) == (peak.bytes == 0)
     invariant if steepest > 0 { peak == corners[steepest - 1].rate_to(corners[steepest]) }
 
     rate = corners[i - 1].rate_to(corners[i])
