@@ -13,3 +13,13 @@
 5. The buffer listed for a delay reaches the listed rate, and one byte less doesn't.
 6. A plan is refused only if no schedule exists.
 7. Planning takes roughly linear time, over millions of frames.
+
+## Other rules
+- A frame leaves the buffer whole, the instant that it's due, and bytes that arrive at that instant are in time. The network adds no delay.
+- Frames with the same due time have to fit in the buffer together.
+- Due times may be negative, or start anywhere. Only their distance from the first frame's matters.
+- Frames that are out of order are refused, and not sorted. So is an input with no frames.
+- A time that's finer than a microsecond is refused, since rounding it could break rule 1 or 2.
+- The recording and the buffer can each be up to 10^18 bytes, and times up to 10^12 seconds, so that the arithmetic is exact.
+- A frame may be empty. The schedule ends when the last frame that has any bytes is due.
+- The table of delays always includes `--delay`, and shows `-` for a delay that has no schedule.
