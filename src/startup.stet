@@ -1,5 +1,4 @@
 // What a startup delay buys: the lowest peak rate that it allows, and the buffer that this needs.
-import hint
 import ./geometry { ByteCount, Delay, Point, Rate }
 import ./recording { Recording }
 
@@ -14,14 +13,12 @@ pub fn need(recording: Recording, delay: Delay) -> Need? {
 
 // With no upper limit, the peak is set by the deadline that's steepest from the start.
 fn lowest_peak(start: Point, deadlines: [Point]) -> Rate {
-  var peak = geometry.idle
-  for deadline in deadlines {
-    rate = start.rate_to(deadline)
-    if rate.exceeds(peak) {
-      // Without a branch here, each comparison would wait for the one before it.
-      hint.cold_path()
-      peak = rate
-    }
+  var peak = geometry.idle, at: Size = 0
+
+  // A running maximum would be slower, since each comparison would wait for the one before it.
+  while deadlines[at..].find_where(later => start.rate_to(later).exceeds(peak)) is some(skipped) {
+    peak = start.rate_to(deadlines[at + skipped])
+    at += skipped + 1
   }
 
   peak
@@ -35,11 +32,7 @@ fn smallest_buffer(start: Point, deadlines: [Point], rate: Rate) -> ByteCount {
   for deadline in deadlines {
     drained = i128(rate.bytes) * (deadline.time - previous.time)
     level = max(level - drained, 0) + i128(deadline.bytes - previous.bytes) * rate.micros
-    if level > highest {
-      hint.cold_path()
-      highest = level
-    }
-
+    highest = max(highest, level)
     previous = deadline
   }
 
