@@ -49,7 +49,7 @@ Times count from the start of sending. By time `t`, a stretch has sent `bytes ×
 For each startup delay, the last table gives the lowest peak rate that any buffer allows, and the smallest buffer that reaches it.
 
 ## Speed
-The time is linear in the number of frames. On four cores, a million frames take about 0.1 s, and ten million take up to 1 s and 170 MB. If each of the ten million needs its own stretch, that's about 1.5 s and 330 MB.
+The time is linear in the number of frames. On four cores, a million frames take about 0.1 s, and ten million take about 1 s and 170 MB. If each of the ten million needs its own stretch, that's about 1.5 s and 330 MB.
 
 ## What's proved, checked and tested
 These rules are **checked on every run**, before anything is printed. The checks are **proved** to guarantee them:
