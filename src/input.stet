@@ -5,7 +5,7 @@ import io
 import streams
 import system
 import ./frame_list { BadLine, Frame }
-import ./recording { Recording }
+import ./plain/recording { Recording }
 
 const byte_order_mark: [u8; 3] = [0xef, 0xbb, 0xbf]
 

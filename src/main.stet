@@ -4,13 +4,13 @@ import io
 import parallel
 import settings
 import system
-import ./corridor { Corridor }
+import ./plain/corridor { Corridor }
 import ./geometry { ByteCount, Delay }
 import ./input
-import ./recording { Recording }
+import ./plain/recording { Recording }
 import ./report
-import ./schedule
-import ./startup { Need }
+import ./plain/schedule
+import ./plain/startup { Need }
 
 const usual_delays: List<StartupDelay> = [500ms, 1s, 2s, 5s, 10s, 30s]
 

@@ -1,10 +1,10 @@
 // What the command prints.
 import unicode
-import ./corridor { Corridor }
+import ./plain/corridor { Corridor }
 import ./geometry { Delay, micros_per_second }
-import ./recording { Recording }
-import ./schedule { Schedule }
-import ./startup { Need }
+import ./plain/recording { Recording }
+import ./plain/schedule { Schedule }
+import ./plain/startup { Need }
 
 const stretch_headings: [Str; 4] = ["from (s)", "to (s)", "bytes", "bytes/s"]
 

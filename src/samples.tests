@@ -1,6 +1,6 @@
 // Recordings for the tests of several modules.
 import random
-import ./recording { Recording }
+import ./plain/recording { Recording }
 
 pub data Frame { due: Int, size: Int }
 

@@ -2,7 +2,7 @@
 //
 // Both limits are staircases that step up at each deadline, and a schedule never goes down. So it
 // stays between them exactly if it passes through the gate that they leave at each deadline.
-import ./geometry { ByteCount, Delay, Point }
+import ../geometry { ByteCount, Delay, Point }
 import ./recording { Recording, is_rising }
 
 pub type Corridor {

@@ -1,5 +1,5 @@
 // What a startup delay buys: the lowest peak rate that it allows, and the buffer that this needs.
-import ./geometry { ByteCount, Delay, Point, Rate }
+import ../geometry { ByteCount, Delay, Point, Rate }
 import ./recording { Recording }
 
 pub data Need { peak: Rate, buffer: ByteCount }

@@ -7,7 +7,7 @@
 //
 // Each point joins a wall once and leaves it at most once, so the time is linear for any input.
 import ./corridor { Corridor }
-import ./geometry { Point }
+import ../geometry { Point }
 
 type Side = floor | ceiling
 

@@ -1,5 +1,5 @@
 // A recording, kept as the lower limit on total bytes sent.
-import ./geometry { ByteCount, Delay, DueTime, Point }
+import ../geometry { ByteCount, Delay, DueTime, Point }
 
 pub table BadFrame | message: Str {
   out_of_order     | "this frame is due earlier than the one before it"

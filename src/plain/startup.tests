@@ -1,6 +1,6 @@
 import ./corridor { Corridor }
-import ./model
-import ./samples { Small, Steps, bursty_frames, frames_after, frames_of, recording_of }
+import ../model
+import ../samples { Small, Steps, bursty_frames, frames_after, frames_of, recording_of }
 import ./schedule
 
 test "a longer wait trades a lower rate for a larger buffer" {

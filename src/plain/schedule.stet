@@ -2,7 +2,7 @@
 part replay_proofs, peak_proofs
 
 import ./corridor { Corridor }
-import ./geometry { Point, Rate }
+import ../geometry { Point, Rate }
 import ./taut_string
 
 // Each pair of neighboring corners is a stretch at a constant rate.

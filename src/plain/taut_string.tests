@@ -1,5 +1,5 @@
-import ./model
-import ./samples { Frame, Small, Steps, bursty_frames, frames_after, frames_of, recording_of }
+import ../model
+import ../samples { Frame, Small, Steps, bursty_frames, frames_after, frames_of, recording_of }
 
 fn corners_for(frames: [Frame], delay: Int, buffer: Int) -> List<(Int, Int)> {
   recording = recording_of(frames)

@@ -1,5 +1,5 @@
-import ./model
-import ./samples { Small, Steps, frames_after, frames_of, recording_of }
+import ../model
+import ../samples { Small, Steps, frames_after, frames_of, recording_of }
 
 test "the gates, worked by hand" {
   recording = recording_of(frames_of([(10, 4), (20, 6), (30, 1)]))
