@@ -37,6 +37,18 @@ pub fn Point.is_steeper_to(self, first: Point, second: Point) -> Bool {
     > i128(second.bytes - @bytes) * (first.time - @time)
 }
 
+// The lower and the upper limit on total bytes sent.
+pub type Side = floor | ceiling
+
+// Whether, seen from `origin`, `first` reaches further from this side toward the other than
+// `second`.
+pub inline fn Side.is_further_in(self, origin: Point, first: Point, second: Point) -> Bool {
+  match self {
+    :floor => origin.is_steeper_to(first, second)
+    :ceiling => origin.is_steeper_to(second, first)
+  }
+}
+
 pub fn Rate.exceeds(self, other: Rate) -> Bool {
   i128(@bytes) * other.micros > i128(other.bytes) * @micros
 }

@@ -1,5 +1,6 @@
 // Recordings for the tests of several modules.
 import random
+import ./outline { Outline }
 import ./plain/recording { Recording }
 
 pub data Frame { due: Int, size: Int }
@@ -42,4 +43,26 @@ pub fn bursty_frames(seed: u32) -> List<Frame> {
   }
 
   frames
+}
+
+// Cuts the frames into parts of random lengths, even within a deadline.
+pub fn parts_of(frames: [Frame], seed: u32) -> List<Outline> {
+  var rng = random.new(seed), parts: List<Outline> = [Outline {}], total = 0
+  longest = 1 + rng.below(60)
+  for frame in frames {
+    if rng.below(longest) == 0 { parts.push(Outline {}) }
+    if frame.size > 0 {
+      parts[parts.size - 1].add_deadline(frame.due, total, total + frame.size)
+    }
+
+    total += frame.size
+  }
+
+  parts
+}
+
+// The same frames, with numbers near the limits.
+pub fn enlarged(frames: [Frame]) -> List<Frame> {
+  scale = 1_000_000_000_000_000_000 / 400
+  frames.map(frame => Frame { due: frame.due * scale, size: frame.size * scale + frame.due.abs() })
 }
