@@ -1,0 +1,24 @@
+// Frames of 2, 2 and 8 bytes are due at 0, 2 and 4, and the buffer holds 9.
+fn checked(corners: [(Int, Int)]) -> Schedule {
+  var draft = Draft(Point { time: -2, bytes: 0 })
+  for (time, least, most) in [(0, 2, 9), (2, 4, 11), (4, 12, 12)] {
+    draft.add_limit(:floor, Point { time, bytes: least })
+    draft.add_limit(:ceiling, Point { time, bytes: most })
+  }
+
+  draft.add_corners(corners.map(((time, bytes)) => Point { time, bytes }))
+  draft.finish()
+}
+
+test "the checks accept the taut string" {
+  expect checked([(4, 12)]).peak == Rate { bytes: 12, micros: 6 }
+}
+
+test "the checks reject wrong schedules" {
+  expect checked([(2, 4), (4, 12)]) fails :slack_at_peak
+  expect checked([(1, 2), (4, 12)]) fails :leaves_limits
+  expect checked([(0, 10), (4, 12)]) fails :leaves_limits
+  expect checked([(0, 2)]) fails :ends_early
+  expect checked([(0, 9), (2, 8), (4, 12)]) fails :goes_back
+  expect checked([(-2, 4), (4, 12)]) fails :goes_back
+}
