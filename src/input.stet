@@ -1,11 +1,12 @@
-// Reads a recording. Parsing takes longer than planning, so batches of lines are parsed on all
-// cores, and then added to the recording in order.
+// Reads the input. Pieces of it are scanned on all cores, and then planned in order.
 import cores
 import io
 import streams
 import system
-import ./frame_list { BadLine, Frame }
-import ./plain/recording { Recording }
+import ./frame_list { BadLine }
+import ./progress { Progress }
+import ./scanner { Part, Reaches, Scanner }
+import ./tally { BadFrame, Tally }
 
 const byte_order_mark: [u8; 3] = [0xef, 0xbb, 0xbf]
 
@@ -16,24 +17,27 @@ pub data BadInput { message: Text }
 
 type Source { reader: io.Reader, lines: streams.LineReader }
 
-// A batch's lines as far as its first bad one. A line that has no frame is none.
-type Batch { lines: List<Frame?> = [], problem: BadLine? = none }
+// How planning tells the cores that they may thin further. The answer doesn't depend on how soon
+// they see a change.
+type Notice { reaches: Reaches }
+fn Notice.get(self) -> Reaches { @reaches }
+fn Notice.set(edit self, reaches: Reaches) { @reaches = reaches }
+locked port Latest = Notice { get, set }
 
-type Progress { recording: Recording, line_number: Size = 0 }
-
-pub fn read_recording(path: Path?) -> Recording fails BadInput {
+pub fn read(path: Path?, take start: Progress) -> Progress fails BadInput {
   reader = io.reader_or_stdin(path) catch e { fail BadInput { message: "{e}" } }
-  (done, _) = cores.fold_stream(
-    Source { reader, lines: streams.LineReader.new_batching(system.no_limit, batch_bytes) },
-    Source.next_batch,
-    :in_order,
-    Progress { recording: Recording() },
-    text => parse_batch(text),
-    (edit progress, take batch) => progress.add(batch),
-  )
+  with Latest = Notice { reaches: start.reaches() } {
+    (done, _) = cores.fold_stream(
+      Source { reader, lines: streams.LineReader.new_batching(system.no_limit, batch_bytes) },
+      Source.next_batch,
+      :in_order,
+      start,
+      (take text) => (scan(text), text),
+      (edit so_far, take scanned) => add(edit so_far, take scanned.0, scanned.1),
+    )
 
-  if done.recording.frame_count == 0 { fail BadInput { message: "the input has no frames" } }
-  done.recording
+    done
+  }
 }
 
 fn Source.next_batch(edit self) -> List<u8>? fails BadInput {
@@ -46,32 +50,31 @@ fn Source.next_batch(edit self) -> List<u8>? fails BadInput {
   text
 }
 
-fn parse_batch(text: [u8]) -> Batch {
-  var batch = Batch {}
-  for line in (text.strip_suffix("\n") else text).split('\n') {
-    frame = frame_list.parse_line(line.strip_suffix("\r") else line) catch problem {
-      batch.problem = problem
-      break
-    }
-
-    batch.lines.push(frame)
-  }
-
-  batch
+// Returns none if the piece has a bad line.
+fn scan(text: [u8]) -> Part? {
+  var scanning = Scanner(Latest.get())
+  scanning.add_lines(text) catch _ { return none }
+  scanning.finish()
 }
 
-fn Progress.add(edit self, batch: Batch) fails BadInput {
-  for line in batch.lines {
-    @line_number += 1
-    frame = line else continue
-    @recording.add_frame(frame.due, frame.size) catch problem {
-      fail bad_line(@line_number, problem.message)
-    }
-  }
-
-  if batch.problem is some(problem) { fail bad_line(@line_number + 1, problem.message) }
+fn add(edit so_far: Progress, take scanned: Part?, text: [u8]) fails BadInput {
+  before = so_far.tally
+  part = take scanned else fail first_problem(text, before)
+  so_far.add(part) catch _ { fail first_problem(text, before) }
+  Latest.set(so_far.reaches())
 }
 
-fn bad_line(number: Int, problem: Str) -> BadInput {
-  BadInput { message: "line {number}: {problem}" }
+// Which line is the first bad one depends on what came before the piece, so it's read again.
+fn first_problem(text: [u8], before: Tally) -> BadInput {
+  var good = before
+  good.add_lines(text, (_, _) => {}) catch e {
+    message = match e {
+      BadLine(problem) => problem.message
+      BadFrame(problem) => problem.message
+    }
+
+    return BadInput { message: "line {good.line_count + 1}: {message}" }
+  }
+
+  panic("a piece was refused for no reason")
 }

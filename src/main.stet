@@ -1,16 +1,13 @@
 // The command: reads a list of frames, plans their sending, and prints the plan.
 import cli
 import io
-import parallel
 import settings
 import system
-import ./plain/corridor { Corridor }
 import ./geometry { ByteCount, Delay }
 import ./input
-import ./plain/recording { Recording }
+import ./planner
+import ./progress { Progress, Request }
 import ./report
-import ./plain/schedule
-import ./plain/startup { Need }
 
 const usual_delays: List<StartupDelay> = [500ms, 1s, 2s, 5s, 10s, 30s]
 
@@ -35,41 +32,43 @@ Options is cli.Cli {
   summary as "-s --summary"
 }
 
-type Failure = no_schedule(corridor.Impossible) | bad_input(Text)
+type Failure = no_schedule(planner.Impossible) | bad_input(Text)
 
 fn parse_buffer(text: Str) -> ByteCount? {
   ByteCount.of(try settings.SizeBase.decimal.parse_size(text))
 }
 
 // The table always has the plan's own delay.
-fn compare_delays(frames: Recording, options: Options) -> List<(Delay, Need?)> {
+fn compared_delays(options: Options) -> List<Delay> {
   others = if options.compare.is_empty() { usual_delays } else { options.compare }
   var delays = others.map(delay => Delay(delay.micros()))
   delays.push(options.delay.micros())
   delays.sort()
   delays.dedup()
-  parallel.map(delays, delay => (delay, startup.need(frames, delay)))
+  delays
 }
 
 fn run(options: Options) fails Failure | io.Error {
   buffer = parse_buffer(options.buffer) else fail Failure.bad_input(
     "--buffer has to be a size such as 65536 or 2MiB, up to 10^18 bytes"
   )
-  delay: Delay = options.delay.micros()
-  frames = input.read_recording(options.file?.path()) catch e { fail Failure.bad_input(e.message) }
-  limits = Corridor(frames, delay, buffer) catch reason { fail Failure.no_schedule(reason) }
-  plan = schedule.plan(limits)
-  needs = compare_delays(frames, options)
+  request = Request { buffer, delay: options.delay.micros(), compared: compared_delays(options) }
+  done = input.read(options.file?.path(), Progress(request)) catch e {
+    fail Failure.bad_input(e.message)
+  }
+
+  outcome = done.finish() catch reason { fail Failure.no_schedule(reason) }
+  answer = take outcome else fail Failure.bad_input("the input has no frames")
 
   io.with_stdout(write => {
     if not options.summary {
-      report.write_stretches(plan, write)
+      report.write_stretches(answer.schedule, write)
       write("\n")
     }
 
-    write(report.summary(frames, delay, limits, plan))
+    write(report.summary(request, answer))
     write("\n")
-    write(report.delay_table(needs))
+    write(report.delays(answer.delays))
   })
 }
 

@@ -1,21 +1,20 @@
 // What the command prints.
 import unicode
-import ./plain/corridor { Corridor }
-import ./geometry { Delay, micros_per_second }
-import ./plain/recording { Recording }
-import ./plain/schedule { Schedule }
-import ./plain/startup { Need }
+import ./delay_table { Need, Row }
+import ./geometry { micros_per_second }
+import ./progress { Answer, Request }
+import ./schedule { Schedule }
 
 const stretch_headings: [Str; 4] = ["from (s)", "to (s)", "bytes", "bytes/s"]
 
-pub fn summary(recording: Recording, delay: Delay, corridor: Corridor, schedule: Schedule) -> Text {
-  frames = recording.frame_count.with_noun("frame", "frames")
+pub fn summary(request: Request, answer: Answer) -> Text {
+  frames = answer.tally.frame_count.with_noun("frame", "frames")
   """
-    recording  {recording.total_bytes()} bytes in {frames}
-    buffer     {corridor.buffer} bytes
-    delay      {seconds(delay).without_trailing_zeros()} s
-    stretches  {schedule.corners.size - 1}
-    peak rate  {schedule.peak.bytes_per_second()} bytes/s
+    recording  {answer.tally.total_bytes} bytes in {frames}
+    buffer     {request.buffer} bytes
+    delay      {seconds(request.delay).without_trailing_zeros()} s
+    stretches  {answer.schedule.corners.size - 1}
+    peak rate  {answer.schedule.peak.bytes_per_second()} bytes/s
 
     """
 }
@@ -70,9 +69,9 @@ fn add_wide_cell(edit row: List<u8>, width: Size, number: i128) {
   }
 }
 
-pub fn delay_table(needs: [(Delay, Need?)]) -> Text {
+pub fn delays(needs: [Row]) -> Text {
   var rows: List<List<Text>> = [["delay (s)", "lowest peak (bytes/s)", "buffer needed (bytes)"]]
-  for (delay, need) in needs {
+  for Row { delay, need } in needs {
     wait = seconds(delay).without_trailing_zeros()
     rows.push(match need {
       some(Need { peak, buffer }) => [wait, "{peak.bytes_per_second()}", "{buffer}"]

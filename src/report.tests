@@ -1,4 +1,4 @@
-test "a cell has the same text as plain formatting gives" (number: Delay, wide: u64) {
+test "a cell has the same text as plain formatting gives" (number: geometry.Delay, wide: u64) {
   var row = List<u8>()
   add_cell(edit row, 20, number, places: 6)
   add_cell(edit row, 20, number)
