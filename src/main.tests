@@ -1,5 +1,5 @@
 // These tests run the real main on a simulated machine.
-import server/scenarios { CommandResult, run_command, start_command }
+import server/scenarios { CommandResult, run_command, start_command, write_file }
 
 const lesson = "0 1000\n1 1000\n2 1000\n3 10000\n4 10000\n5 1000\n"
 
@@ -110,6 +110,20 @@ test "in an input of several batches, it names the first bad line" with scenario
       == refusal(2, "line 6001: this frame is due earlier than the one before it")
     expect run_command("-b 1", input: "{lines}0.0000001 1\n{lines}")
       == refusal(2, "line 6001: the due time is finer than a microsecond")
+  })
+}
+
+test "a file that's read in ranges gives the same plan or refusal as a pipe" with scenarios {
+  lines = List.filled_by(1500, i => "{i} 1 # {"padding".repeat(10)}\n\n").join("")
+  nearly_full = "0 {geometry.max_bytes - 1000}\n{lines}bad"
+  with_tool(() => {
+    for text in ["\u{feff}{lines}", "{lines}{lines}bad", "{lines}bad\n{lines}", nearly_full] {
+      write_file("long", text)
+      expect run_command("long -b 1") == run_command("-b 1", input: text)
+    }
+
+    expect run_command("long -b 1")
+      == refusal(2, "line 2002: the recording is larger than 10^18 bytes")
   })
 }
 

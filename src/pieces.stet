@@ -1,0 +1,82 @@
+// Cuts the input into pieces of whole lines, for the cores to share.
+import io
+import streams
+import system
+
+const byte_order_mark: [u8; 3] = [0xef, 0xbb, 0xbf]
+
+// A batch of this size stays in a core's cache while it's parsed.
+pub const batch_bytes = 1 << 16
+
+const shortest_range = 1 << 13
+const longest_range = 1 << 20
+
+// Reading this far past a range's end usually finishes its last line.
+const overshoot = 128
+
+// Input that has to be read in order, such as a pipe. Each batch of it is a piece.
+pub type Stream { reader: io.Reader, lines: streams.LineReader }
+
+pub fn Stream.new(take reader: io.Reader) -> Stream {
+  Stream { reader, lines: streams.LineReader.new_batching(system.no_limit, batch_bytes) }
+}
+
+pub fn Stream.next_batch(edit self) -> List<u8>? {
+  is_first = @lines.at == 0
+  if not @lines.next(() => @reader.next()) { return none }
+
+  var text = @lines.take_line_with_ending()
+  if is_first and text.starts_with(byte_order_mark) { text.remove_range(0, byte_order_mark.size) }
+  text
+}
+
+// A piece of a file, which a core reads for itself: the lines that start from `start` up to `end`.
+pub data Range { start: Size, end: Size, file_size: Size }
+
+// The first ranges are short, since they can hardly be thinned until planning has seen some frames.
+// So are the last, for the cores to finish together.
+pub fn ranges(file_size: Size) -> List<Range> {
+  var all = List<Range>(), start: Size = 0
+  while start < file_size {
+    length = (min(start, file_size - start) / 8).clamp(shortest_range, longest_range)
+    end = min(start + length, file_size)
+    all.push(Range { start, end, file_size })
+    start = end
+  }
+
+  all
+}
+
+pub fn Range.each_batch<E>(self, file: io.File, visit: fn([u8]) fails E) fails E | io.Error {
+  var buffer = List.filled(batch_bytes, u8(0))
+
+  // The line that has the byte before the range belongs to an earlier one.
+  var at = max(@start - 1, 0), is_mid_line = @start > 0, stop = @end + overshoot
+  while at < @end {
+    size = min(buffer.size, min(stop, @file_size) - at)
+    if file.read_at(at, edit buffer[..size]) < size { fail file.error(:busy) }
+    text = buffer[..size]
+
+    var from = if at == 0 and text.starts_with(byte_order_mark) { byte_order_mark.size } else { 0 }
+    if is_mid_line {
+      is_mid_line = not text.has('\n')
+      from = min(text.find_or_end('\n') + 1, size)
+    }
+
+    if whole_lines(text, @end - at, at + size == @file_size) is some(to) {
+      if from < to { visit(text[from..to]) }
+      at += to
+    } else if is_mid_line {
+      at += size
+    } else {
+      stop = max(stop, at + 2 * size)
+      buffer.grow_to(2 * size, 0)
+    }
+  }
+}
+
+// Where the whole lines end that start in the first `wanted` bytes. It's none if there are none.
+fn whole_lines(text: [u8], wanted: Size, is_last: Bool) -> Size? {
+  if wanted <= text.size and text[wanted - 1..].find('\n') is some(rest) { return wanted + rest }
+  if is_last { text.size } else { (try text.find_last('\n')) + 1 }
+}

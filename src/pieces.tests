@@ -1,0 +1,54 @@
+import system { FakeDisk }
+
+with Fs, Disk, FileInfo, FileControl = FakeDisk.new()
+
+type Lengths = List<u8> where it.size <= 20
+
+fn batches(text: Str, cuts: [Range]) -> List<List<u8>> {
+  io.save("frames", text)
+  file = io.open("frames")
+  var all = List<List<u8>>()
+  for range in cuts { range.each_batch(file, batch => all.push(batch)) }
+  all
+}
+
+fn expect_whole_lines(mark: Str, text: Str, length: Size) {
+  file_size = mark.size + text.size
+  cuts = List.filled_by(file_size.ceil_div(length), i => Range {
+    start: i * length,
+    end: min((i + 1) * length, file_size),
+    file_size,
+  })
+
+  all = batches(mark + text, cuts)
+  expect all.flatten() == text.bytes
+  for i in 1..all.size { expect all[i - 1].ends_with("\n") and not all[i].is_empty() }
+}
+
+test "ranges give each line once, and whole" (lengths: Lengths, range: u8, has_mark: Bool) {
+  text = lengths.map(length => "x".repeat(length)).join("\n")
+  expect_whole_lines(if has_mark { "\u{feff}" } else { "" }, text, 1 + Int(range))
+}
+
+test "a line may be longer than a batch or a range" {
+  long = "x".repeat(3 * batch_bytes)
+  expect_whole_lines(
+    each("", "\u{feff}"),
+    "{long}\na\n{long}\n\n{long}",
+    each(50_000, 150_000, 900_000),
+  )
+}
+
+test "the ranges cover the file" (size: u16, scale: u8) {
+  var at = 0
+  for range in ranges(Int(size) * scale) {
+    expect at == range.start < range.end
+    at = range.end
+  }
+
+  expect at == Int(size) * scale
+}
+
+test "a file that has become shorter isn't taken as complete" {
+  expect batches("0 1\n", ranges(8)) fails io.Error { reason: :busy, .. }
+}
