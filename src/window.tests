@@ -1,0 +1,73 @@
+import random
+import ./geometry { Side }
+
+// The rule in outline.stet, tried with every pair of points in reach.
+fn can_drop(side: Side, points: [Point], at: Size, reach: ByteCount) -> Bool {
+  point = points[at]
+  later = points[at + 1..].filter(after => after.bytes - point.bytes < reach)
+  points[..at].reversed().any(before => {
+    point.bytes - before.bytes < reach
+      and later.any(after => not side.is_further_in(before, point, after))
+  })
+}
+
+// Returns all the points, and those that are kept.
+fn sifted(steps: [(Int, Int)], reach: ByteCount) -> (Outline, Outline) {
+  var window = Window(), all = Outline {}, kept = Outline {}, time = -5, total = 7
+  for (gap, size) in steps {
+    time += gap
+    expect window.add(Point { time, bytes: total }, size)
+    all.add_deadline(time, total, total + size)
+    total += size
+  }
+
+  window.drain(reach, edit kept)
+  (all, kept)
+}
+
+test "only points that the rule allows are dropped" (seed: u32) {
+  var rng = random.new(seed), steps = List<(Int, Int)>(), is_busy = false
+  gap = 1 + rng.below(1 << rng.below(12))
+  jitter = rng.below(2 + (gap >> rng.below(6)))
+  scale = 1 << rng.below(18)
+  for _ in 0..rng.below(400) {
+    if rng.below(80) == 0 { is_busy = not is_busy }
+    most = if rng.below(50) == 0 { 300 } else if is_busy { 20 } else { 2 }
+    steps.push(
+      (gap + if is_busy { jitter } else { rng.below(jitter + 1) }, 1 + rng.below(most * scale))
+    )
+  }
+
+  reach = rng.below(scale << rng.below(14))
+  (all, kept) = sifted(steps, reach)
+  for (side, points, left) in [
+    (Side.floor, all.floor, kept.floor),
+    (Side.ceiling, all.ceiling, kept.ceiling),
+  ] {
+    expect left == points.filter(point => left.has(point))
+    for at, point in points { expect left.has(point) or can_drop(side, points, at, reach) }
+  }
+}
+
+test "a change of pace is kept, though the sizes are equal" {
+  (all, kept) =
+    sifted(List.filled_by(300, i => (if 100 < i <= 200 { 1001 } else { 1000 }, 5)), 9999)
+  expect kept.floor.has(all.floor[100]) and kept.ceiling.has(all.ceiling[200])
+}
+
+test "of a full window of slides, few points are kept" {
+  steps = List.filled_by(
+    capacity,
+    i => (33_366 + i % 2, if i % 120 == 0 { 60_000 } else { 20 + i * i % 381 }),
+  )
+  (_, kept) = sifted(steps, 128_000)
+  expect max(kept.floor.size, kept.ceiling.size) < capacity / 30
+}
+
+test "a frame whose offsets wouldn't fit is turned away" {
+  var window = Window()
+  expect not window.add(Point { time: 0, bytes: 0 }, max_offset + 1)
+  expect window.add(Point { time: 0, bytes: 0 }, 1)
+  expect not window.add(Point { time: max_offset + 1, bytes: 1 }, 1)
+  expect window.add(Point { time: max_offset, bytes: 1 }, max_offset - 1)
+}
