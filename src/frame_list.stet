@@ -13,7 +13,7 @@ const separators = ascii_set(" \t,#")
 
 // What a fraction of a second counts in, by how many places it has.
 const micros_per_unit = [1_000_000, 100_000, 10_000, 1000, 100, 10, 1]
-const max_places = 6
+pub const max_places = 6
 
 pub data Frame { due: DueTime, size: ByteCount }
 

@@ -26,6 +26,10 @@ pub type Count = Int where 0 <= it <= capacity
 // The shortest and the longest time from one deadline to the next.
 pub data Gaps { least: Int, most: Int }
 
+pub fn Gaps.include(edit self, other: Gaps) {
+  (@least, @most) = (min(@least, other.least), max(@most, other.most))
+}
+
 // The gaps differ by at most one part in 2^shift.
 type Jitter { shift: Int where 0 <= it < 32, rounding: u32 where it < 1 << 31 }
 

@@ -32,15 +32,47 @@ pub fn Window.add(edit self, start: Point, size: ByteCount) -> Bool {
   true
 }
 
+// Like `add`, for several deadlines. `times` has their low 32 bits, and `totals` count from
+// `start`.
+pub simd fn Window.extend(
+  edit self,
+  start: Point,
+  times: [u32],
+  totals: [u32],
+  gaps: Gaps,
+) -> Bool {
+  require 0 < times.size == totals.size
+
+  if @count == 0 { @origin = start }
+  (at, last) = (@count, times.size - 1)
+  (time, before) = (start.time - @origin.time, start.bytes - @origin.bytes)
+  if at + times.size > capacity
+      or max(time + (times[last] -% times[0]), before + totals[last]) > max_offset {
+    return false
+  }
+
+  if at > 0 {
+    gap = time - @times[at - 1]
+    if gap == 0 { return false }
+    @gaps.include(Gaps { least: gap, most: gap })
+  }
+
+  @gaps.include(gaps)
+  copy_raised(times, u32(time) -% times[0], edit @times[at..at + times.size])
+  copy_raised(totals, u32(before), edit @totals[at..at + times.size])
+  @count += times.size
+  true
+}
+
+inline fn copy_raised(from: [u32], amount: u32, edit to: [u32]) {
+  for i in 0..from.size { to[i] = from[i] +% amount }
+}
+
 // Frames that are due together share a deadline.
 inline fn Window.push(edit self, time: u32, total: u32) {
   if @count > 0 {
     gap = Int(time - @times[@count - 1])
-    if gap == 0 {
-      @count -= 1
-    } else {
-      @gaps = Gaps { least: min(@gaps.least, gap), most: max(@gaps.most, gap) }
-    }
+    if gap == 0 { @count -= 1 } else { @gaps.include(Gaps { least: gap, most: gap }) }
   }
 
   @times[@count] = time
