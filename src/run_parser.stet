@@ -4,10 +4,11 @@
 // numbers. Neither branches on a line's contents. What's wrong with a run only shows at its end,
 // and the caller then parses its lines one by one.
 import masks
+import ./geometry { ByteCount }
 import ./layout { Layout, Pattern, head_bytes, tail_bytes }
 import ./sieve { Gaps }
 import ./tally { Tally }
-import ./window { max_offset }
+import ./window { Deadlines, Run, max_span }
 
 // A run can only start this far into the text, since a head may begin before its line does.
 pub const lead_in = head_bytes
@@ -17,22 +18,17 @@ const block_bytes = 64
 
 // A run ends with the block that takes it to this many lines.
 const run_lines = 500
-const slots = 592
+
+// The room that a run needs, with the spare slots that are written past its end.
+pub const slots = 592
 
 // Of the bytes that can come before a size, and the digits, only the first have this bit set once
 // they're XORed with '0'.
 const separator_bits: u64 = 0x1010_1010_1010_1010
 
-// A run is strict if each frame has some bytes, and is due later than the one before.
-pub data Run { tally: Tally, gaps: Gaps, is_strict: Bool }
-
 pub type RunParser {
   heads: [u8; head_bytes * slots] = [0; head_bytes * slots],
   tails: [u8; tail_bytes * slots] = [0; tail_bytes * slots],
-
-  // The low 32 bits of each due time, and the bytes in the run up to and including each frame.
-  pub readonly times: [u32; slots] = [0; slots],
-  pub readonly totals: [u32; slots] = [0; slots],
   line_count: Int where 0 <= it < run_lines + block_bytes = 0,
   byte_count: Size = 0,
 }
@@ -50,28 +46,19 @@ pub simd fn RunParser.take_lines(edit self, text: [u8], start: Size, shape: Layo
   }
 
   var count: Size = 0, at = start
-  while count < run_lines and at + block_bytes + head_bytes < text.size {
+  while count < run_lines and at < text.size - block_bytes - head_bytes {
+    text.prefetch(at + 8 * block_bytes)
     block = text[at - lead_in..at + block_bytes + head_bytes + 1]
-    shifted = block[size_at + 1..]
-    var ends = masks.bitmask_x64(k => block[lead_in + k] == '\n'), slot = count
-    count += ends.count_ones()
+    var ends = masks.bitmask_x64(k => block[lead_in + k] == '\n')
+    found = ends.count_ones()
 
-    // Copying four whether or not there are that many avoids a branch that would be hard to
-    // predict.
-    loop {
-      edit tails = @tails[tail_bytes * slot..tail_bytes * (slot + 4)]
-      edit heads = @heads[head_bytes * (slot + 1)..head_bytes * (slot + 5)]
-      for i in 0..4 {
-        end = masks.first_set_bit(ends)
-        ends = masks.clear_first_set_bit(ends)
-        tails.store_le64(tail_bytes * i, block.load_le64(lead_in - tail_bytes + end))
-        heads.chunk(i, head_bytes).copy_from(shifted[end..end + head_bytes])
-      }
-
-      if ends == 0 { break }
-      slot += 4
+    // Copying four whether or not there are that many avoids a branch that's hard to predict.
+    @copy_four(block, size_at, count, edit ends)
+    if found > 4 {
+      for group in 1..(found + 3) / 4 { @copy_four(block, size_at, count + 4 * group, edit ends) }
     }
 
+    count += found
     at += block_bytes
   }
 
@@ -80,9 +67,27 @@ pub simd fn RunParser.take_lines(edit self, text: [u8], start: Size, shape: Layo
   start + @byte_count
 }
 
-// Parses the lines that were taken. Returns none unless they all fit the layout, are in order, and
+// For each of the next four line ends, copies that line's tail and the next line's head.
+inline fn RunParser.copy_four(edit self, block: [u8], size_at: Size, slot: Size, edit ends: u64) {
+  shifted = block[size_at + 1..]
+  for i in 0..4 {
+    end = masks.first_set_bit(ends)
+    ends = masks.clear_first_set_bit(ends)
+    @tails.store_le64(tail_bytes * (slot + i), block.load_le64(lead_in - tail_bytes + end))
+    @heads.chunk(slot + i + 1, head_bytes).copy_from(shifted[end..end + head_bytes])
+  }
+}
+
+// Parses the lines that were taken into `out`, from `at` on, with totals that start from `before`.
+// Returns none unless they all fit the layout, are in order, and
 // span little enough time and bytes for 32 bits.
-pub simd fn RunParser.parse(edit self, shape: Layout) -> Run? {
+pub simd fn RunParser.parse(
+  edit self,
+  shape: Layout,
+  before: ByteCount,
+  edit out: Deadlines,
+  at: Size,
+) -> Run? {
   count = @line_count
   if count < 2 { return none }
 
@@ -93,25 +98,27 @@ pub simd fn RunParser.parse(edit self, shape: Layout) -> Run? {
     @tails.store_le64(tail_bytes * (count + i), @tails.load_le64(tail_bytes * (count - 1)))
   }
 
-  (earliest, latest) = try @read_times(shape, padded / lanes)
-  sizes = try @read_sizes(shape, padded / lanes)
-  if max(latest - earliest, sizes.sum) > max_offset { return none }
+  edit times = out.times[at..at + slots]
+  edit totals = out.totals[at..at + slots]
+  (earliest, latest) = try @read_times(shape, padded / lanes, edit times)
+  sizes = try @read_sizes(shape, padded / lanes, u32.wrap(before), edit totals)
+  if max(latest - earliest, sizes.sum) > max_span { return none }
 
   // No line is shorter than its head and its size, so if their lengths add up, none is longer.
   last_tail = @tails.load_le64(tail_bytes * (count - 1)) ^ shape.tail.expected.load_le64(0)
   padding = (padded - count) * (bits_after_separator(last_tail, shape.has_cr) / 8)
   if count * (shape.size_at + 1) + sizes.length - padding != @byte_count { return none }
 
-  gaps = gaps_between(@times[..count])
+  gaps = gaps_between(times[..count])
   if gaps.least < 0 { return none }
 
   Run {
     tally: Tally {
       line_count: count,
       frame_count: count,
-      first_due: earliest + (@times[0] -% u32.wrap(earliest)),
-      last_due: earliest + (@times[count - 1] -% u32.wrap(earliest)),
-      total_bytes: @totals[count - 1],
+      first_due: earliest + (times[0] -% u32.wrap(earliest)),
+      last_due: earliest + (times[count - 1] -% u32.wrap(earliest)),
+      total_bytes: totals[count - 1] -% u32.wrap(before),
     },
     gaps,
     is_strict: gaps.least > 0 and sizes.least > 0,
@@ -119,7 +126,7 @@ pub simd fn RunParser.parse(edit self, shape: Layout) -> Run? {
 }
 
 // Returns two times that all the due times are between.
-inline fn RunParser.read_times(edit self, shape: Layout, rows: Size) -> (Int, Int)? {
+inline fn RunParser.read_times(self, shape: Layout, rows: Size, edit times: [u32]) -> (Int, Int)? {
   head = copy shape.head
   (high_unit, low_unit) = (u32.wrap(shape.units[0]), u32.wrap(shape.units[1]))
   var worst = [u8(0); 64], highs = Extremes {}, lows = Extremes {}
@@ -138,12 +145,12 @@ inline fn RunParser.read_times(edit self, shape: Layout, rows: Size) -> (Int, In
     }
 
     var high = [u32(0); lanes], low = [u32(0); lanes]
-    for k in 0..lanes { high[k] = halves[k / 8][2 * k % lanes] }
-    for k in 0..lanes { low[k] = halves[k / 8][2 * k % lanes + 1] }
+    for k in 0..lanes { high[k] = halves[k / 8][lane_of(2 * k % lanes)] }
+    for k in 0..lanes { low[k] = halves[k / 8][lane_of(2 * k % lanes + 1)] }
     highs.note(high)
     lows.note(low)
     for k in 0..lanes {
-      @times[row * lanes + k] = high[k] *% high_unit +% low[k] *% low_unit
+      times[row * lanes + k] = high[k] *% high_unit +% low[k] *% low_unit
     }
   }
 
@@ -157,11 +164,17 @@ inline fn RunParser.read_times(edit self, shape: Layout, rows: Size) -> (Int, In
 // `length` is how many bytes of the text the sizes take, with any CRs.
 type Sizes { sum: Int, least: Int, length: Int }
 
-inline fn RunParser.read_sizes(edit self, shape: Layout, rows: Size) -> Sizes? {
+inline fn RunParser.read_sizes(
+  self,
+  shape: Layout,
+  rows: Size,
+  start: u32,
+  edit out: [u32],
+) -> Sizes? {
   tail = copy shape.tail
   has_cr = shape.has_cr
   var worst = [u8(0); 64], bit_counts = [u64(0); 8], extremes = Extremes {}
-  var sums = [u32(0); lanes], totals = [u32(0); lanes]
+  var sums = [u32(0); lanes], totals = [start; lanes]
   for row in 0..rows {
     tails = @tails.chunk(row, tail_bytes * lanes)
     var digits = [[u8(0); 64]; 2]
@@ -180,7 +193,9 @@ inline fn RunParser.read_sizes(edit self, shape: Layout, rows: Size) -> Sizes? {
       for k in 0..8 { digits[i].store_le64(8 * k, words[k]) }
     }
 
-    sizes = numbers(tail, digits, edit worst)
+    shuffled = numbers(tail, digits, edit worst)
+    var sizes = [u32(0); lanes]
+    for k in 0..lanes { sizes[k] = shuffled[lane_of(k)] }
     extremes.note(sizes)
 
     // A lane's sum of seven-digit sizes can't wrap. The totals only do if the sum is too large.
@@ -188,7 +203,7 @@ inline fn RunParser.read_sizes(edit self, shape: Layout, rows: Size) -> Sizes? {
     before = totals[lanes - 1]
     totals = add_earlier(add_earlier(add_earlier(add_earlier(sizes, 1), 2), 4), 8)
     for k in 0..lanes { totals[k] = totals[k] +% before }
-    for k in 0..lanes { @totals[row * lanes + k] = totals[k] }
+    for k in 0..lanes { out[row * lanes + k] = totals[k] }
   }
 
   if not fits(tail, worst) { return none }
@@ -204,26 +219,32 @@ inline fn bits_after_separator(tail: u64, has_cr: Bool) -> Int {
 
 // Reads each eight digits as a number, and keeps the largest byte seen in each place.
 inline fn numbers(pattern: Pattern, digits: [[u8; 64]; 2], edit worst: [u8; 64]) -> [u32; lanes] {
-  var quads = [i16(0); 32]
+  var wide = [[i32(0); lanes]; 2]
   for i in 0..2 {
     for k in 0..64 { worst[k] = max(worst[k], digits[i][k]) }
 
     // The clamps are part of the instructions, and only affect bytes that don't fit.
-    var pairs = [i16(0); 32], wide = [i32(0); lanes]
+    var pairs = [i16(0); 32]
     for k in 0..32 {
       pair = i32(digits[i][2 * k]) * pattern.byte_weights[2 * k]
         + i32(digits[i][2 * k + 1]) * pattern.byte_weights[2 * k + 1]
       pairs[k] = i16(pair.clamp(-32_768, 32_767))
     }
 
-    for k in 0..lanes { wide[k] = join(pairs, pattern.pair_weights, k) }
-    for k in 0..lanes { quads[lanes * i + k] = i16.wrap(wide[k]) }
+    for k in 0..lanes { wide[i][k] = join(pairs, pattern.pair_weights, k) }
   }
 
-  var all = [u32(0); lanes]
+  var quads = [i16(0); 32], all = [u32(0); lanes]
+  for k in 0..32 {
+    quads[k] = i16(wide[k / 4 % 2][k / 8 * 4 + k % 4].clamp(-32_768, 32_767))
+  }
+
   for k in 0..lanes { all[k] = u32.wrap(join(quads, pattern.quad_weights, k)) }
   all
 }
+
+// Where `numbers` leaves each of its sixteen, since narrowing two vectors interleaves them.
+inline fn lane_of(number: Size) -> Size { number % 8 / 2 * 4 + number / 8 * 2 + number % 2 }
 
 inline fn join(parts: [i16; 32], weights: [i16; 32], k: Size) -> i32 {
   i32(parts[2 * k]) * weights[2 * k] +% i32(parts[2 * k + 1]) * weights[2 * k + 1]

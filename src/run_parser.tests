@@ -5,15 +5,15 @@ import ./frame_list { Frame }
 fn is_accepted(lines: [u8]) -> Bool {
   shape = Layout.of_line(lines.cut('\n').0) else return false
   text = concat(["9".repeat(lead_in - 1), "\n", lines, "9".repeat(100)])
-  var parser = RunParser()
+  var parser = RunParser(), out = Deadlines {}
   end = parser.take_lines(text, lead_in, shape)
-  run = parser.parse(shape) else return false
+  run = parser.parse(shape, 7, edit out, 3) else return false
 
   var plain = Tally {}, frames = List<(Frame, Int)>()
   plain.add_lines(text[lead_in..end], (frame, before) => frames.push((frame, before)))
   expect run.tally == plain
   for i, (frame, before) in frames {
-    expect parser.times[i] == u32.wrap(frame.due) and parser.totals[i] == before + frame.size
+    expect out.times[3 + i] == u32.wrap(frame.due) and out.totals[3 + i] == 7 + before + frame.size
   }
 
   gaps = List.filled_by(frames.size - 1, i => frames[i + 1].0.due - frames[i].0.due)

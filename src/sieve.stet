@@ -9,7 +9,7 @@ import ./geometry { ByteCount, Side }
 
 pub const capacity = 1 << 13
 
-const lanes = 16
+pub const lanes = 16
 const max_rows = capacity / lanes
 
 // Whole rows are compared with those up to this far away.
@@ -37,6 +37,9 @@ type Jitter { shift: Int where 0 <= it < 32, rounding: u32 where it < 1 << 31 }
 // of at least `most`.
 type Slopes { least: [u32; max_rows] = [0; max_rows], most: [u32; max_rows] = [0; max_rows] }
 
+// A row, with a bit for each of its totals whose point is kept.
+type Marks { row: u16 where it < max_rows, floor: u16 = 0xffff, ceiling: u16 = 0xffff }
+
 pub type Sieve {
   row_totals: [u32; max_rows + 2 * margin + lanes] = [0; max_rows + 2 * margin + lanes],
   behind: Slopes = Slopes {},
@@ -44,46 +47,47 @@ pub type Sieve {
 
   // A row whose frames are all at most this size has no point to keep.
   dull_sizes: [u32; max_rows] = [0; max_rows],
-  lively_rows: [u16; max_rows] = [0; max_rows],
-
-  // A bit for each total whose point is kept.
-  floor: [u8; capacity / 8] = [0; capacity / 8],
-  ceiling: [u8; capacity / 8] = [0; capacity / 8],
+  kept: [Marks; max_rows] = [Marks { row: 0 }; max_rows],
+  kept_count: Int where 0 <= it <= max_rows = 0,
 }
 
 pub fn Sieve.new() -> Sieve { Sieve {} }
 
-// Each total is the height of the floor at its own deadline, and of the ceiling at the next. They
-// have to rise, and stay below 2^31.
+// `totals` has the low 32 bits of the bytes due by each deadline. They have to rise, by less than
+// 2^31 in all.
 pub fn Sieve.sift(edit self, totals: [u32], gaps: Gaps, reach: ByteCount) {
   require totals.size <= capacity
 
-  @floor.fill(0xff)
-  @ceiling.fill(0xff)
+  @kept_count = 0
+  var unsifted = 0
 
-  // Rows at the ends lack neighbors, and are kept.
+  // Rows at the ends lack neighbors, and are kept whole.
   end_row = totals.size / lanes - 1
-  if end_row < 2 { return }
-  jitter = jitter_of(gaps) else return
-  near = Reach(min(reach, 1 << 26))
+  if end_row > 1 and jitter_of(gaps) is some(jitter) {
+    near = Reach(min(reach, 1 << 26))
+    @keep_whole(0)
+    @compare_rows(totals, end_row, jitter, near)
+    @keep_lively_rows(totals, end_row)
+    @compare_points(totals, jitter, near)
+    unsifted = end_row
+  }
 
-  @floor[2..2 * end_row].fill(0)
-  @ceiling[2..2 * end_row].fill(0)
-  @compare_rows(totals, end_row, jitter, near)
-  @compare_points(totals, @find_lively_rows(totals, end_row), jitter, near)
+  for row in unsifted..totals.size.ceil_div(lanes) { @keep_whole(row) }
 }
 
-// Visits the index of each total below `count` whose point is kept.
-pub inline fn Sieve.each_kept(self, side: Side, count: Count, visit: fn(Size)) {
-  bits = if side == :floor { @floor[..] } else { @ceiling[..] }
-  for word in 0..count.ceil_div(64) {
-    var kept = bits.load_le64(8 * word)
-    if count - 64 * word < 64 { kept &= (u64(1) << (count - 64 * word)) - 1 }
-    while kept != 0 {
-      visit(64 * word + masks.first_set_bit(kept))
-      kept = masks.clear_first_set_bit(kept)
-    }
+// Visits each kept row's first index and marks, as far as `count` totals.
+pub inline fn Sieve.each_row(self, side: Side, count: Count, visit: fn(Size, u16)) {
+  for kept in @kept[..@kept_count] {
+    at = Int(kept.row) * lanes
+    var marks = if side == :floor { kept.floor } else { kept.ceiling }
+    if count - at < lanes { marks &= (u16(1) << (count - at)) - 1 }
+    visit(at, marks)
   }
+}
+
+fn Sieve.keep_whole(edit self, row: Size) {
+  @kept[@kept_count] = Marks { row: u16(row) }
+  @kept_count += 1
 }
 
 // Returns none if the pace is too uneven.
@@ -102,10 +106,10 @@ inline fn Jitter.discount(self, slope: u32) -> u32 { slope -% ((slope +% @roundi
 simd fn Sieve.compare_rows(edit self, totals: [u32], end_row: Size, jitter: Jitter, reach: Reach) {
   require end_row < max_rows, end_row * lanes < totals.size
 
-  // Differences wrap around, which puts the margins out of every row's reach.
-  @row_totals[..margin].fill(0 -% out_of_reach)
+  // The margins are out of every row's reach.
+  @row_totals[..margin].fill(totals[0] -% out_of_reach)
   for row in 0..=end_row { @row_totals[margin + row] = totals[row * lanes] }
-  @row_totals[margin + end_row + 1..].fill(3 * out_of_reach)
+  @row_totals[margin + end_row + 1..].fill(totals[end_row * lanes] +% out_of_reach)
 
   for group in 0..end_row.ceil_div(lanes) {
     first = group * lanes
@@ -138,11 +142,10 @@ simd fn Sieve.compare_rows(edit self, totals: [u32], end_row: Size, jitter: Jitt
   }
 }
 
-// Lists the rows that aren't dull, and returns their count.
-simd fn Sieve.find_lively_rows(edit self, totals: [u32], end_row: Size) -> Size {
+simd fn Sieve.keep_lively_rows(edit self, totals: [u32], end_row: Size) {
   require end_row < max_rows, end_row * lanes < totals.size
 
-  var count: Size = 0
+  var count: Size = 1
   for row in 1..end_row {
     at = row * lanes
     dull = @dull_sizes[row]
@@ -150,16 +153,16 @@ simd fn Sieve.find_lively_rows(edit self, totals: [u32], end_row: Size) -> Size 
       max(totals[at + k] -% totals[at + k - 1], totals[at + k + 1] -% totals[at + k]) > dull
     })
 
-    @lively_rows[count] = u16(row)
+    @kept[count].row = u16(row)
     count += Int(large != 0)
   }
 
-  count
+  @kept_count = count
 }
 
-simd fn Sieve.compare_points(edit self, totals: [u32], count: Size, jitter: Jitter, reach: Reach) {
-  for i in 0..count {
-    row = Int(@lively_rows[i])
+simd fn Sieve.compare_points(edit self, totals: [u32], jitter: Jitter, reach: Reach) {
+  for i in 1..@kept_count {
+    row = Int(@kept[i].row)
     around = totals[(row - 1) * lanes..(row + 2) * lanes]
     var behind = Bounds { least: [@behind.least[row]; lanes], most: [@behind.most[row]; lanes] }
     var ahead = Bounds { least: [@ahead.least[row]; lanes], most: [@ahead.most[row]; lanes] }
@@ -169,14 +172,8 @@ simd fn Sieve.compare_points(edit self, totals: [u32], count: Size, jitter: Jitt
     look_both_ways(around, 8, reach, edit behind, edit ahead)
     look_both_ways(around, 16, reach, edit behind, edit ahead)
 
-    @floor.store_le16(
-      2 * row,
-      masks.bitmask_x16(k => behind.least[k] > jitter.discount(ahead.most[k])),
-    )
-    @ceiling.store_le16(
-      2 * row,
-      masks.bitmask_x16(k => ahead.least[k] > jitter.discount(behind.most[k])),
-    )
+    @kept[i].floor = masks.bitmask_x16(k => behind.least[k] > jitter.discount(ahead.most[k]))
+    @kept[i].ceiling = masks.bitmask_x16(k => ahead.least[k] > jitter.discount(behind.most[k]))
   }
 }
 

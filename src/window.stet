@@ -1,97 +1,153 @@
-// The latest deadlines, kept as 32-bit offsets until there are enough of them to sift.
-import ./geometry { ByteCount, Point }
+// The latest deadlines, kept in 32 bits until there are enough of them to thin.
+import ./chain { Chain }
+import ./geometry { ByteCount, Point, Side }
 import ./outline { Outline }
-import ./sieve { Count, Gaps, Sieve, capacity }
+import ./sieve { Count, Gaps, Sieve, capacity, lanes }
+import ./tally { Tally }
 
-pub const max_offset = (1 << 31) - 1
+// A window spans no more microseconds or bytes than this, so their low 32 bits are enough.
+pub const max_span = (1 << 31) - 1
 
-const no_gaps = Gaps { least: max_offset, most: 0 }
+const no_gaps = Gaps { least: max_span, most: 0 }
 
-// Offsets count from `origin`, which is the first deadline's time and the bytes due before it.
+// Frames that are added together. A run is strict if each has some bytes, and is due later than the
+// one before.
+pub data Run { tally: Tally, gaps: Gaps, is_strict: Bool }
+
+// The low 32 bits of each due time, and of the bytes that are due by then.
+pub data Deadlines {
+  times: [u32; capacity + lanes] = [0; capacity + lanes],
+  totals: [u32; capacity + lanes] = [0; capacity + lanes],
+}
+
+// An outline, and how far it's thinned.
+type Thinned { reach: ByteCount, points: Outline = Outline {} }
+
 pub type Window {
+  // A run is written here from `count` on, before it's added.
+  pub deadlines: Deadlines = Deadlines {},
+  pub readonly count: Count = 0,
+
+  // A time no later than the first deadline, and the bytes that were due before that.
   origin: Point = Point { time: 0, bytes: 0 },
-  count: Count = 0,
   gaps: Gaps = no_gaps,
-  times: [u32; capacity] = [0; capacity],
-  totals: [u32; capacity] = [0; capacity],
   sieve: Sieve = Sieve(),
+  chain: Chain = Chain(),
+  fine: Thinned,
+  coarse: Thinned,
 }
 
-pub fn Window.new() -> Window { Window {} }
+pub fn Window.new(fine_reach: ByteCount, coarse_reach: ByteCount) -> Window {
+  require fine_reach <= coarse_reach
 
-// `start` has the frame's due time and the bytes before it. Returns false if there's no room, or if
-// the offsets wouldn't fit.
-pub fn Window.add(edit self, start: Point, size: ByteCount) -> Bool {
-  if size == 0 { return true }
-  if @count == 0 { @origin = start }
-  time = start.time - @origin.time
-  total = start.bytes - @origin.bytes + size
-  if @count == capacity or max(time, total) > max_offset { return false }
-
-  @push(u32(time), u32(total))
-  true
+  Window { fine: Thinned { reach: fine_reach }, coarse: Thinned { reach: coarse_reach } }
 }
 
-// Like `add`, for several deadlines. `times` has their low 32 bits, and `totals` count from
-// `start`.
-pub simd fn Window.extend(
-  edit self,
-  start: Point,
-  times: [u32],
-  totals: [u32],
-  gaps: Gaps,
-) -> Bool {
-  require 0 < times.size == totals.size
+pub fn Window.make_room(edit self, count: Count) {
+  if @count + count > capacity { @drain() }
+}
 
-  if @count == 0 { @origin = start }
-  (at, last) = (@count, times.size - 1)
-  (time, before) = (start.time - @origin.time, start.bytes - @origin.bytes)
-  if at + times.size > capacity
-      or max(time + (times[last] -% times[0]), before + totals[last]) > max_offset {
-    return false
+// `start` has the frame's due time and the bytes before it.
+pub fn Window.add_frame(edit self, start: Point, size: ByteCount) {
+  if size == 0 { return }
+  end = Point { ..start, bytes: start.bytes + size }
+  if @count == capacity or not @can_reach(end) { @drain() }
+
+  if size > max_span {
+    @fine.points.add_deadline(start.time, start.bytes, end.bytes)
+    @coarse.points.add_deadline(start.time, start.bytes, end.bytes)
+    return
   }
 
-  if at > 0 {
-    gap = time - @times[at - 1]
-    if gap == 0 { return false }
-    @gaps.include(Gaps { least: gap, most: gap })
-  }
-
-  @gaps.include(gaps)
-  copy_raised(times, u32(time) -% times[0], edit @times[at..at + times.size])
-  copy_raised(totals, u32(before), edit @totals[at..at + times.size])
-  @count += times.size
-  true
+  if @count == 0 { @origin = start }
+  @push(u32.wrap(end.time), u32.wrap(end.bytes))
 }
 
-inline fn copy_raised(from: [u32], amount: u32, edit to: [u32]) {
-  for i in 0..from.size { to[i] = from[i] +% amount }
+// Takes in the run that has been written to `deadlines`.
+pub fn Window.add_run(edit self, run: Run, before: ByteCount) {
+  require max(run.tally.last_due - run.tally.first_due, run.tally.total_bytes) <= max_span
+
+  (from, to) = (@count, @count + run.tally.frame_count)
+  if not @can_reach(Point { time: run.tally.last_due, bytes: before + run.tally.total_bytes }) {
+    @drain()
+  }
+
+  if @count == 0 { @origin = Point { time: run.tally.first_due, bytes: before } }
+
+  var previous = u32.wrap(before)
+  for i in from..to {
+    (time, total) = (@deadlines.times[i], @deadlines.totals[i])
+    if total != previous { @push(time, total) }
+    previous = total
+
+    // Usually the rest are then in place already.
+    if run.is_strict and @count == i + 1 {
+      @gaps.include(run.gaps)
+      @count = to
+      return
+    }
+  }
+}
+
+// Returns the fine outline and the coarse one.
+pub fn Window.finish(edit self) -> (Outline, Outline) {
+  @drain()
+  @coarse.points.thin(@coarse.reach)
+  (replace(edit @fine.points, Outline {}), replace(edit @coarse.points, Outline {}))
+}
+
+fn Window.can_reach(self, point: Point) -> Bool {
+  max(point.time - @origin.time, point.bytes - @origin.bytes) <= max_span
 }
 
 // Frames that are due together share a deadline.
 inline fn Window.push(edit self, time: u32, total: u32) {
   if @count > 0 {
-    gap = Int(time - @times[@count - 1])
+    gap = time -% @deadlines.times[@count - 1]
     if gap == 0 { @count -= 1 } else { @gaps.include(Gaps { least: gap, most: gap }) }
   }
 
-  @times[@count] = time
-  @totals[@count] = total
+  @deadlines.times[@count] = time
+  @deadlines.totals[@count] = total
   @count += 1
 }
 
-// Moves the points that may matter to the outline, and leaves the window empty.
-pub simd fn Window.drain(edit self, reach: ByteCount, edit kept: Outline) {
+// Moves the points that may matter to the outlines, and leaves the window empty.
+simd fn Window.drain(edit self) {
   if @count == 0 { return }
+  @sieve.sift(@deadlines.totals[..@count], @gaps, @fine.reach)
 
-  @sieve.sift(@totals[..@count], @gaps, reach)
-  @sieve.each_kept(:floor, @count, i => kept.floor.push(@point(@times[i], @totals[i])))
-  kept.ceiling.push(@origin)
-  @sieve.each_kept(:ceiling, @count - 1, i => kept.ceiling.push(@point(@times[i + 1], @totals[i])))
+  @chain.clear()
+  @sieve.each_row(:floor, @count, (at, marks) => {
+    @chain.push_marked(@deadlines.times[at..at + lanes], @deadlines.totals[at..at + lanes], marks)
+  })
+
+  @keep_chain(:floor)
+
+  // A total is the height of the floor at its own deadline, and of the ceiling at the next.
+  @chain.clear()
+  @chain.push(@deadlines.times[0], u32.wrap(@origin.bytes))
+  @sieve.each_row(:ceiling, @count - 1, (at, marks) => {
+    @chain.push_marked(
+      @deadlines.times[at + 1..at + 1 + lanes],
+      @deadlines.totals[at..at + lanes],
+      marks,
+    )
+  })
+
+  @keep_chain(:ceiling)
+
   @count = 0
   @gaps = no_gaps
 }
 
-inline fn Window.point(self, time: u32, total: u32) -> Point {
-  Point { time: @origin.time + time, bytes: @origin.bytes + total }
+fn Window.keep_chain(edit self, side: Side) {
+  @fine.add(side, edit @chain, @origin)
+  @coarse.add(side, edit @chain, @origin)
+}
+
+fn Thinned.add(edit self, side: Side, edit new_points: Chain, origin: Point) {
+  new_points.thin(side, @reach)
+  edit points = if side == :floor { @points.floor } else { @points.ceiling }
+  new_points.copy_to(edit points, origin)
 }

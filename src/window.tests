@@ -1,5 +1,4 @@
 import random
-import ./geometry { Side }
 
 // The rule in outline.stet, tried with every pair of points in reach.
 fn can_drop(side: Side, points: [Point], at: Size, reach: ByteCount) -> Bool {
@@ -13,16 +12,16 @@ fn can_drop(side: Side, points: [Point], at: Size, reach: ByteCount) -> Bool {
 
 // Returns all the points, and those that are kept.
 fn sifted(steps: [(Int, Int)], reach: ByteCount) -> (Outline, Outline) {
-  var window = Window(), all = Outline {}, kept = Outline {}, time = -5, total = 7
+  // The low 32 bits of both soon wrap around.
+  var window = Window(reach, reach), all = Outline {}, time = -50, total = (1 << 32) - 70
   for (gap, size) in steps {
     time += gap
-    expect window.add(Point { time, bytes: total }, size)
+    window.add_frame(Point { time, bytes: total }, size)
     all.add_deadline(time, total, total + size)
     total += size
   }
 
-  window.drain(reach, edit kept)
-  (all, kept)
+  (all, window.finish().0)
 }
 
 test "only points that the rule allows are dropped" (seed: u32) {
@@ -55,19 +54,22 @@ test "a change of pace is kept, though the sizes are equal" {
   expect kept.floor.has(all.floor[100]) and kept.ceiling.has(all.ceiling[200])
 }
 
-test "of a full window of slides, few points are kept" {
+test "of a full window of slides, little but the key frames is kept" {
   steps = List.filled_by(
     capacity,
     i => (33_366 + i % 2, if i % 120 == 0 { 60_000 } else { 20 + i * i % 381 }),
   )
   (_, kept) = sifted(steps, 128_000)
-  expect max(kept.floor.size, kept.ceiling.size) < capacity / 30
+  expect max(kept.floor.size, kept.ceiling.size) < capacity / 100
 }
 
-test "a frame whose offsets wouldn't fit is turned away" {
-  var window = Window()
-  expect not window.add(Point { time: 0, bytes: 0 }, max_offset + 1)
-  expect window.add(Point { time: 0, bytes: 0 }, 1)
-  expect not window.add(Point { time: max_offset + 1, bytes: 1 }, 1)
-  expect window.add(Point { time: max_offset, bytes: 1 }, max_offset - 1)
+test "frames that don't fit in a window come out exactly" {
+  large = max_span + each(-1, 0, 1, 1 << 32)
+  (all, kept) = sifted([(1, large), (1, 1), (large, 1), (1, large), (large, large), (1, 1)], 0)
+  expect kept == all
+}
+
+test "a window that fills up loses no point" {
+  (all, kept) = sifted(List.filled(capacity + each(-1, 0, 1), (1, 1)), 0)
+  expect kept == all
 }

@@ -1,0 +1,71 @@
+// Runs all the steps from text to answer, and compares that with the plain version's.
+import random
+import ./plain/corridor { Corridor }
+import ./plain/schedule as plain_schedule
+import ./plain/startup
+import ./samples { Frame, recording_of }
+import ./scanner { Scanner }
+
+// Slides, motion and key frames, at any scale. Now and then a frame is empty, early or late.
+fn any_lesson(edit rng: random.Rng, count: Size) -> List<Frame> {
+  var frames = List<Frame>(), due = [0, -3_000_000, 4_290_000_000, 99_990_000_000][rng.below(4)]
+  var is_busy = false
+  gap = [1, 33_366, 33_366, 9_000_000][rng.below(4)]
+  scale = [1, 1, 100, 30_000][rng.below(4)]
+  oddness = [3, 300, 1_000_000][rng.below(3)]
+  for i in 0..count {
+    if rng.below(300) == 0 { is_busy = not is_busy }
+    most = if i % 120 == 0 { 90_000 } else if is_busy { 12_000 } else { 400 }
+    frames.push(Frame {
+      due,
+      size: if rng.below(oddness) == 0 { 0 } else { 1 + rng.below(most * scale) },
+    })
+
+    due += if rng.below(oddness) == 0 { gap * rng.below(3) } else { gap + rng.below(2) }
+  }
+
+  frames
+}
+
+fn line_of(frame: Frame) -> Text {
+  (sign, micros) = (if frame.due < 0 { "-" } else { "" }, frame.due.abs())
+  "{sign}{micros / 1_000_000}.{(micros % 1_000_000).zero_pad(6)},{frame.size}\n"
+}
+
+fn expect_plain_answer(seed: u32, count: Size) {
+  var rng = random.new(seed)
+  frames = any_lesson(edit rng, count)
+  burst =
+    frames.chunks_by(frame => frame.due).map(same => same.sum(frame => frame.size)).max() else 0
+  (buffer, delay) = (burst + rng.below(1 + (burst << rng.below(8))), 1 << rng.below(24))
+
+  var so_far = Progress(Request { buffer, delay, compared: [delay, 30 * delay] })
+  for piece in frames.chunks(1 + count / (1 + rng.below(5))) {
+    var scanning = Scanner(so_far.reaches())
+    for batch in piece.chunks(1 + rng.below(4000)) {
+      scanning.add_lines(batch.map(line_of).join(""))
+    }
+
+    so_far.add(scanning.finish())
+  }
+
+  answer = so_far.finish() else panic("there are frames")
+  recording = recording_of(frames)
+  expected = plain_schedule.plan(Corridor(recording, delay, buffer))
+  expect answer.schedule.corners == expected.corners and answer.schedule.peak == expected.peak
+  expect (answer.tally.frame_count, answer.tally.total_bytes) == (count, recording.total_bytes())
+  for row in answer.delays {
+    plain = startup.need(recording, row.delay)
+    expect row.need?.buffer == plain?.buffer
+    expect row.need?.peak.bytes_per_second() == plain?.peak.bytes_per_second()
+  }
+}
+
+test "it matches the plain version" (seed: u32, length: u8) {
+  expect_plain_answer(seed, 1 + 6 * Int(length))
+}
+
+test "it matches the plain version over several windows" {
+  set_time_limit(120s)
+  expect_plain_answer(u32(each(0..12)), 25_000)
+}
