@@ -76,7 +76,7 @@ fn lowest_on(hull: [Point], rate: Rate) -> Point? {
 // The buffer for the runs that end in this part, and start either in it or at `earlier`.
 fn worst_run(part: Outline, earlier: Point, rate: Rate) -> ByteCount {
   var lowest = height(earlier, rate), worst = i128(0)
-  part.walk((side, point) => match side {
+  outline.walk(part.floor, part.ceiling, (side, _, point) => match side {
     :ceiling => lowest = min(lowest, height(point, rate))
     :floor => worst = max(worst, height(point, rate) - lowest)
   })

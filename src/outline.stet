@@ -23,19 +23,20 @@ pub fn Outline.raise(edit self, bytes: ByteCount) {
   for edit point in @ceiling { point.bytes += bytes }
 }
 
-// Visits the points in order of time. At a tie, the ceiling's come first.
-pub inline fn Outline.walk(self, visit: fn(Side, Point)) {
+// Visits each point and its index, in order of time. At a tie, the ceiling's come first.
+pub inline fn walk<E>(floor: [Point], ceiling: [Point], visit: fn(Side, Size, Point) fails E)
+    fails E {
   var next: Size = 0
-  for point in @floor {
-    while next < @ceiling.size and @ceiling[next].time <= point.time {
-      visit(:ceiling, @ceiling[next])
+  for at, point in floor {
+    while next < ceiling.size and ceiling[next].time <= point.time {
+      visit(:ceiling, next, ceiling[next])
       next += 1
     }
 
-    visit(:floor, point)
+    visit(:floor, at, point)
   }
 
-  for point in @ceiling[next..] { visit(:ceiling, point) }
+  for at in next..ceiling.size { visit(:ceiling, at, ceiling[at]) }
 }
 
 // Drops points that don't matter to any buffer of at least `reach` bytes. The ends always stay, and

@@ -13,13 +13,14 @@ pub type Planner {
   funnel: Funnel,
   draft: Draft,
   is_due_at_start: Bool = false,
+  is_too_small: Bool = false,
 
   // The latest deadline, with the bytes that were due before it, and with those due by then.
   played: Point,
   due: Point,
 
   // The most bytes that are due at one time, all of which have to be in the buffer together. It's
-  // only exact if they don't fit, since thinning may drop a smaller burst.
+  // only measured once they don't fit.
   largest_burst: ByteCount = 0,
 }
 
@@ -37,49 +38,52 @@ pub fn Planner.new(start: Time, buffer: ByteCount) -> Planner {
 
 // The part may have been thinned as far as the buffer's size.
 pub fn Planner.add(edit self, part: Outline) {
-  if part.floor.first() is some(first) and first.time <= @start { @is_due_at_start = true }
+  @due = part.floor.last() else return
+  if part.floor[0].time <= @start { @is_due_at_start = true }
   if @is_due_at_start { return }
 
-  var corners = List<Point>()
-  part.walk((side, point) => match side {
-    :ceiling => {
-      if point.time > @played.time { @played = point }
-
-      // The string never rises past the recording's size, so a limit above that changes nothing.
-      full = min(point.bytes + @buffer, geometry.max_bytes)
-      @add_limit(:ceiling, Point { time: point.time, bytes: full }, edit corners)
-    }
-    :floor => {
-      if point.time == @played.time {
-        @largest_burst = max(@largest_burst, point.bytes - @played.bytes)
-      }
-
-      @due = point
-      @add_limit(:floor, point, edit corners)
-    }
+  // The string never rises past the recording's size, so a limit above that changes nothing.
+  buffer = @buffer
+  upper = part.ceiling.map(point => Point {
+    ..point,
+    bytes: min(point.bytes + buffer, geometry.max_bytes),
   })
 
-  @draft.add_corners(corners) catch _ { panic("the taut string failed its checks") }
-  @funnel.forget_settled()
-}
-
-inline fn Planner.add_limit(edit self, side: Side, point: Point, edit corners: List<Point>) {
-  if @largest_burst > @buffer { return }
-  @draft.add_limit(side, point)
-  @funnel.add(side, point, edit corners)
+  if not @is_too_small { @pull(part.floor, upper) }
+  if @is_too_small { @measure_bursts(part) }
+  if @due.time > @played.time {
+    @played = part.ceiling[part.ceiling.partition_point(point => point.time < @due.time)]
+  }
 }
 
 pub fn Planner.finish(take self) -> Schedule fails Impossible {
   if @is_due_at_start { fail :no_time_to_start }
-  if @largest_burst > @buffer { fail :buffer_too_small(@largest_burst) }
+  if @is_too_small { fail :buffer_too_small(@largest_burst) }
 
-  // There's no more to send than what's due, so both walls now run straight to that point.
+  // There's no more to send than what's due, so both walls then run straight to that point.
   if @due.bytes > 0 {
-    var corners = List<Point>()
-    @add_limit(:ceiling, @due, edit corners)
-    corners.push(@due)
-    @draft.add_corners(corners) catch _ { panic("the taut string failed its checks") }
+    @pull([], [@due])
+    @draft.add_corners([@due]) catch _ { panic("the taut string failed its checks") }
   }
 
   (take @draft).finish() catch _ { panic("the taut string failed its checks") }
+}
+
+fn Planner.pull(edit self, lower: [Point], upper: [Point]) {
+  corners = @funnel.add(lower, upper) catch funnel.LimitsCross(_) {
+    @is_too_small = true
+    return
+  }
+
+  @draft.add_limits(lower, upper)
+  @draft.add_corners(corners) catch _ { panic("the taut string failed its checks") }
+}
+
+fn Planner.measure_bursts(edit self, part: Outline) {
+  outline.walk(part.floor, part.ceiling, (side, _, point) => match side {
+    :ceiling => if point.time > @played.time { @played = point }
+    :floor => if point.time == @played.time {
+      @largest_burst = max(@largest_burst, point.bytes - @played.bytes)
+    }
+  })
 }

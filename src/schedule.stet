@@ -26,11 +26,9 @@ pub fn Draft.new(start: Point) -> Draft {
   Draft { schedule: Schedule { corners: [start], peak: geometry.idle }, end: start }
 }
 
-pub inline fn Draft.add_limit(edit self, side: Side, point: Point) {
-  match side {
-    :floor => @floor.points.push(point)
-    :ceiling => @ceiling.points.push(point)
-  }
+pub fn Draft.add_limits(edit self, lower: [Point], upper: [Point]) {
+  @floor.points.extend(lower)
+  @ceiling.points.extend(upper)
 }
 
 pub fn Draft.add_corners(edit self, corners: [Point]) {

@@ -2,8 +2,7 @@
 fn checked(corners: [(Int, Int)]) -> Schedule {
   var draft = Draft(Point { time: -2, bytes: 0 })
   for (time, least, most) in [(0, 2, 9), (2, 4, 11), (4, 12, 12)] {
-    draft.add_limit(:floor, Point { time, bytes: least })
-    draft.add_limit(:ceiling, Point { time, bytes: most })
+    draft.add_limits([Point { time, bytes: least }], [Point { time, bytes: most }])
   }
 
   draft.add_corners(corners.map(((time, bytes)) => Point { time, bytes }))
