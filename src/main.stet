@@ -62,7 +62,7 @@ fn run(options: Options) fails Failure | io.Error {
 
   io.with_stdout(write => {
     if not options.summary {
-      report.write_stretches(answer.schedule, write)
+      report.print_stretches(answer.schedule)
       write("\n")
     }
 

@@ -1,8 +1,19 @@
-test "a cell has the same text as plain formatting gives" (number: geometry.Delay, wide: u64) {
-  var row = List<u8>()
-  add_cell(edit row, 20, number, places: 6)
-  add_cell(edit row, 20, number)
-  add_wide_cell(edit row, 20, wide)
-  expect row
-    == [seconds(number), "{number}", "{wide}"].map(cell => cell.pad_start(20)).join("").bytes
+test "a cell has the same text as plain formatting gives" (
+  number: geometry.Delay,
+  wide: u64,
+  spare: u8,
+) {
+  cells = [seconds(number), "{number}", "{wide}"].map(cell => " ".repeat(spare % 8) + cell)
+  var row = List.filled(200, u8(0)), at: Size = 0
+  put_time(edit row, edit at, cells[0].size, number)
+  put_number(edit row, edit at, cells[1].size, number)
+  put_wide_number(edit row, edit at, cells[2].size, wide)
+  expect row[..at] == cells.join("").bytes
+}
+
+test "every group of four digits is right, in either half" {
+  for group in 0..10_000 {
+    number = group * 10_000 + (9999 - group)
+    expect (eight_digits(number) | zeros).le_bytes() == number.zero_pad(8).bytes
+  }
 }

@@ -1,7 +1,9 @@
 // Recordings for the tests of several modules.
 import random
+import ./geometry { Point }
 import ./outline { Outline }
 import ./plain/recording { Recording }
+import ./stretches { Stretches }
 
 pub data Frame { due: Int, size: Int }
 
@@ -63,6 +65,12 @@ pub fn parts_of(frames: [Frame], seed: u32) -> List<Outline> {
 
 // The same frames, with numbers near the limits.
 pub fn enlarged(frames: [Frame]) -> List<Frame> {
-  scale = 1_000_000_000_000_000_000 / 400
+  scale = geometry.max_bytes / 400
   frames.map(frame => Frame { due: frame.due * scale, size: frame.size * scale + frame.due.abs() })
+}
+
+pub fn corners_of(all: Stretches) -> List<Point> {
+  var corners: List<Point> = [all.start]
+  for page in all.pages { page.each_stretch((_, to) => corners.push(to)) }
+  corners
 }

@@ -1,15 +1,14 @@
 // A sending schedule. The funnel proposes its corners, and each is checked here, against the points
 // of the limits that its stretch passes, before anyone can use it.
 import ./geometry { Point, Rate, Side }
+import ./stretches { Stretches }
 
-// Each pair of neighboring corners is a stretch at a constant rate.
-pub type Schedule { pub readonly corners: List<Point>, pub readonly peak: Rate }
+pub type Schedule { pub readonly stretches: Stretches, pub readonly peak: Rate }
 
-// A schedule as far as `end`. Its peak is forced if that stretch begins as far ahead as a schedule
+// A schedule so far. Its peak is forced if that stretch begins as far ahead as a schedule
 // can be, and ends just in time. Every schedule has to send as much in that time.
 pub type Draft {
   schedule: Schedule,
-  end: Point,
   floor: Limit = Limit {},
   ceiling: Limit = Limit {},
   ends_on_top: Bool = true,
@@ -23,7 +22,7 @@ pub type Fault = goes_back | leaves_limits | ends_early | slack_at_peak
 type Limit { points: List<Point> = [], passed: Size = 0 }
 
 pub fn Draft.new(start: Point) -> Draft {
-  Draft { schedule: Schedule { corners: [start], peak: geometry.idle }, end: start }
+  Draft { schedule: Schedule { stretches: Stretches(start), peak: geometry.idle } }
 }
 
 pub fn Draft.add_limits(edit self, lower: [Point], upper: [Point]) {
@@ -38,17 +37,17 @@ pub fn Draft.add_corners(edit self, corners: [Point]) {
 }
 
 fn Draft.add_stretch(edit self, to: Point) {
-  if to.time <= @end.time or to.bytes < @end.bytes { fail Fault.goes_back }
-  rate = @end.rate_to(to)
-  ends_on_floor = @floor.pass(:floor, @end, to)
+  from = @schedule.stretches.end
+  if to.time <= from.time or to.bytes < from.bytes { fail Fault.goes_back }
+  rate = from.rate_to(to)
+  ends_on_floor = @floor.pass(:floor, from, to)
   if rate.exceeds(@schedule.peak) {
     @schedule.peak = rate
     @is_peak_forced = @ends_on_top and ends_on_floor
   }
 
-  @ends_on_top = @ceiling.pass(:ceiling, @end, to)
-  @schedule.corners.push(to)
-  @end = to
+  @ends_on_top = @ceiling.pass(:ceiling, from, to)
+  @schedule.stretches.push(to)
 }
 
 pub fn Draft.finish(take self) -> Schedule {
