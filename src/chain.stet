@@ -14,7 +14,7 @@ pub type Chain {
   marks: [u16; capacity / lanes] = [0; capacity / lanes],
 }
 
-pub fn Chain.new() -> Chain { Chain {} }
+pub inline fn Chain.new() -> Chain { Chain {} }
 
 pub fn Chain.clear(edit self) { @count = 0 }
 

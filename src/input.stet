@@ -9,15 +9,27 @@ import ./tally { BadFrame, Tally }
 
 pub data BadInput { message: Text }
 
-// How planning tells the cores that they may thin further. The answer doesn't depend on how soon
-// they see a change.
-type Notice { reaches: Reaches }
-fn Notice.get(self) -> Reaches { @reaches }
-fn Notice.set(edit self, reaches: Reaches) { @reaches = reaches }
-locked port Latest = Notice { get, set }
+// What the cores share. Planning tells them through `reaches` that they may thin further, and the
+// answer doesn't depend on how soon they see that. Memory is handed back here to be used again,
+// since freeing it on one core and allocating it on another takes megabytes more.
+type Depot { reaches: Reaches, workers: List<Box<Worker>> = [], parts: List<Part> = [] }
+locked port Supplies = Depot { start_piece, return_worker, return_part }
+
+type Worker { scanning: Scanner = Scanner(), buffer: List<u8> = [] }
+
+fn Depot.start_piece(edit self) -> (Box<Worker>?, Part?, Reaches) {
+  (@workers.pop(), @parts.pop(), @reaches)
+}
+
+fn Depot.return_worker(edit self, take worker: Box<Worker>) { @workers.push(worker) }
+
+fn Depot.return_part(edit self, take part: Part, reaches: Reaches) {
+  @parts.push(part)
+  @reaches = reaches
+}
 
 pub fn read(path: Path?, take start: Progress) -> Progress fails BadInput {
-  with Latest = Notice { reaches: start.reaches() } {
+  with Supplies = Depot { reaches: start.reaches() } {
     read_any(path, start) catch e {
       fail if e is BadInput(problem) { problem } else { BadInput { message: "{e}" } }
     }
@@ -42,13 +54,20 @@ fn read_file(file: io.File, take start: Progress) -> Progress {
     :in_order,
     start,
     range => (
-      scan((edit scanning) => range.each_batch(file, text => scanning.add_lines(text))),
+      scan(
+        (edit worker) => range.each_batch(
+          file,
+          edit worker.buffer,
+          text => worker.scanning.add_lines(text),
+        )
+      ),
       range,
     ),
     (edit so_far, take scanned) => {
       var before = copy so_far.tally
       if not add(edit so_far, take scanned.0) {
-        scanned.1.each_batch(file, text => check_lines(text, edit before))
+        var buffer = List<u8>()
+        scanned.1.each_batch(file, edit buffer, text => check_lines(text, edit before))
         fail file.error(:changed)
       }
     },
@@ -61,7 +80,7 @@ fn read_stream(take reader: io.Reader, take start: Progress) -> Progress {
     Stream.next_batch,
     :in_order,
     start,
-    (take text) => (scan((edit scanning) => scanning.add_lines(text)), text),
+    (take text) => (scan((edit worker) => worker.scanning.add_lines(text)), text),
     (edit so_far, take scanned) => {
       var before = copy so_far.tally
       if not add(edit so_far, take scanned.0) {
@@ -75,21 +94,25 @@ fn read_stream(take reader: io.Reader, take start: Progress) -> Progress {
 }
 
 // Returns none if the piece has a bad line.
-fn scan(feed: fn(edit Scanner) fails BadLine | BadFrame | io.Error) -> Part? fails io.Error {
-  var scanning = Scanner(Latest.get())
-  feed(edit scanning) catch e {
+fn scan(feed: fn(edit Worker) fails BadLine | BadFrame | io.Error) -> Part? fails io.Error {
+  (idle, spare, reaches) = Supplies.start_piece()
+  var worker = take idle else Box.of(Worker {})
+  worker.scanning.start(reaches, take spare else Part {})
+  feed(edit worker) catch e {
     if e is io.Error(reason) { fail reason }
     return none
   }
 
-  scanning.finish()
+  part = worker.scanning.finish()
+  Supplies.return_worker(worker)
+  part
 }
 
 // Returns false if the piece has a bad line, or can't follow those before it.
 fn add(edit so_far: Progress, take scanned: Part?) -> Bool {
-  part = take scanned else return false
-  so_far.add(part) catch _ { return false }
-  Latest.set(so_far.reaches())
+  var part = take scanned else return false
+  so_far.add(edit part) catch _ { return false }
+  Supplies.return_part(part, so_far.reaches())
   true
 }
 

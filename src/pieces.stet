@@ -6,7 +6,7 @@ import system
 const byte_order_mark: [u8; 3] = [0xef, 0xbb, 0xbf]
 
 // A batch of this size stays in a core's cache while it's parsed.
-pub const batch_bytes = 1 << 16
+pub const batch_bytes = 1 << 17
 
 const shortest_range = 1 << 13
 const longest_range = 1 << 20
@@ -47,8 +47,9 @@ pub fn ranges(file_size: Size) -> List<Range> {
   all
 }
 
-pub fn Range.each_batch<E>(self, file: io.File, visit: fn([u8]) fails E) fails E | io.Error {
-  var buffer = List.filled(batch_bytes, u8(0))
+pub fn Range.each_batch<E>(self, file: io.File, edit buffer: List<u8>, visit: fn([u8]) fails E)
+    fails E | io.Error {
+  buffer.grow_to(batch_bytes, 0)
 
   // The line that has the byte before the range belongs to an earlier one.
   var at = max(@start - 1, 0), is_mid_line = @start > 0, stop = @end + overshoot

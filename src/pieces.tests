@@ -7,8 +7,11 @@ type Lengths = List<u8> where it.size <= 20
 fn batches(text: Str, cuts: [Range]) -> List<List<u8>> {
   io.save("frames", text)
   file = io.open("frames")
-  var all = List<List<u8>>()
-  for range in cuts { range.each_batch(file, batch => all.push(batch)) }
+  var all = List<List<u8>>(), buffer = List<u8>()
+  for range in cuts {
+    range.each_batch(file, edit buffer, batch => all.push(batch))
+  }
+
   all
 }
 

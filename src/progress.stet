@@ -27,7 +27,7 @@ pub fn Progress.reaches(self) -> Reaches {
   Reaches { plan: @request.buffer, delays: @delays.reach() }
 }
 
-pub fn Progress.add(edit self, take part: Part) fails BadFrame {
+pub fn Progress.add(edit self, edit part: Part) fails BadFrame {
   before = @tally.total_bytes
   @tally.add(part.tally)
   if @planner is none and @tally.frame_count > 0 {

@@ -40,13 +40,15 @@ fn expect_plain_answer(seed: u32, count: Size) {
   (buffer, delay) = (burst + rng.below(1 + (burst << rng.below(8))), 1 << rng.below(24))
 
   var so_far = Progress(Request { buffer, delay, compared: [delay, 30 * delay] })
+  var scanning = Scanner(), part = Part {}
   for piece in frames.chunks(1 + count / (1 + rng.below(5))) {
-    var scanning = Scanner(so_far.reaches())
+    scanning.start(so_far.reaches(), part)
     for batch in piece.chunks(1 + rng.below(4000)) {
       scanning.add_lines(batch.map(line_of).join(""))
     }
 
-    so_far.add(scanning.finish())
+    part = scanning.finish()
+    so_far.add(edit part)
   }
 
   answer = so_far.finish() else panic("there are frames")

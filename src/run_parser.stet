@@ -33,7 +33,7 @@ pub type RunParser {
   byte_count: Size = 0,
 }
 
-pub fn RunParser.new() -> RunParser { RunParser {} }
+pub inline fn RunParser.new() -> RunParser { RunParser {} }
 
 // Takes some whole lines from `start` on, and returns where they end. It takes none from the last
 // few dozen bytes of the text.

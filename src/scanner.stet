@@ -5,7 +5,7 @@ import ./layout { Layout }
 import ./outline { Outline }
 import ./run_parser { RunParser }
 import ./tally { BadFrame, Tally }
-import ./window { Window }
+import ./window { Thinned, Window }
 
 // After a line that has no layout, this much is parsed singly before another is looked for.
 const bytes_between_tries = 1024
@@ -14,21 +14,31 @@ const bytes_between_tries = 1024
 pub data Reaches { plan: ByteCount, delays: ByteCount }
 
 // The outlines count bytes from the start of the piece.
-pub data Part { tally: Tally, for_plan: Outline, for_delays: Outline }
+pub data Part {
+  tally: Tally = Tally {},
+  for_plan: Outline = Outline {},
+  for_delays: Outline = Outline {},
+}
 
 pub type Scanner {
-  reaches: Reaches,
+  is_plan_finer: Bool = false,
   tally: Tally = Tally {},
-  window: Window,
+  window: Window = Window(),
   parser: RunParser = RunParser(),
 
   // What the next lines are expected to look like.
   shape: Layout? = none,
 }
 
-pub fn Scanner.new(reaches: Reaches) -> Scanner {
-  Reaches { plan, delays } = reaches
-  Scanner { reaches, window: Window(min(plan, delays), max(plan, delays)) }
+pub inline fn Scanner.new() -> Scanner { Scanner {} }
+
+// Begins a piece, reusing the memory of a part that's no longer needed.
+pub fn Scanner.start(edit self, reaches: Reaches, take spare: Part) {
+  @tally = Tally {}
+  @is_plan_finer = reaches.plan < reaches.delays
+  plan = Thinned(reaches.plan, take spare.for_plan)
+  delays = Thinned(reaches.delays, take spare.for_delays)
+  if @is_plan_finer { @window.start(plan, delays) } else { @window.start(delays, plan) }
 }
 
 pub fn Scanner.add_lines(edit self, text: [u8]) fails BadLine | BadFrame {
@@ -72,7 +82,7 @@ fn Scanner.add_singly(edit self, text: [u8], start: Size, limit: Size) -> Size
 
 pub fn Scanner.finish(edit self) -> Part {
   (fine, coarse) = @window.finish()
-  if @reaches.plan < @reaches.delays {
+  if @is_plan_finer {
     Part { tally: @tally, for_plan: fine, for_delays: coarse }
   } else {
     Part { tally: @tally, for_plan: coarse, for_delays: fine }

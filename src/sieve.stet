@@ -51,7 +51,7 @@ pub type Sieve {
   kept_count: Int where 0 <= it <= max_rows = 0,
 }
 
-pub fn Sieve.new() -> Sieve { Sieve {} }
+pub inline fn Sieve.new() -> Sieve { Sieve {} }
 
 // `totals` has the low 32 bits of the bytes due by each deadline. They have to rise, by less than
 // 2^31 in all.

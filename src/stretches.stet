@@ -3,7 +3,7 @@
 import leb128
 import ./geometry { Point }
 
-const page_stretches = 1024
+const page_bytes = 4096
 
 pub type Stretches {
   pub readonly start: Point,
@@ -20,9 +20,10 @@ pub fn Stretches.new(start: Point) -> Stretches { Stretches { start, end: start 
 pub fn Stretches.push(edit self, to: Point) {
   require @end.time < to.time, @end.bytes <= to.bytes
 
-  if @count % page_stretches == 0 {
-    if edit @pages.last() is some(full) { full.steps.shrink_to_fit() }
-    @pages.push(Page { start: @end })
+  if (@pages.last()?.steps.size else page_bytes) > page_bytes - 2 * leb128.max_size {
+    var fresh = Page { start: @end }
+    fresh.steps.reserve_exact(page_bytes)
+    @pages.push(fresh)
   }
 
   edit page = @pages[@pages.size - 1]

@@ -21,7 +21,7 @@ pub data Deadlines {
 }
 
 // An outline, and how far it's thinned.
-type Thinned { reach: ByteCount, points: Outline = Outline {} }
+pub type Thinned { reach: ByteCount = 0, points: Outline = Outline {} }
 
 pub type Window {
   // A run is written here from `count` on, before it's added.
@@ -33,14 +33,17 @@ pub type Window {
   gaps: Gaps = no_gaps,
   sieve: Sieve = Sieve(),
   chain: Chain = Chain(),
-  fine: Thinned,
-  coarse: Thinned,
+  fine: Thinned = Thinned {},
+  coarse: Thinned = Thinned {},
 }
 
-pub fn Window.new(fine_reach: ByteCount, coarse_reach: ByteCount) -> Window {
-  require fine_reach <= coarse_reach
+pub inline fn Window.new() -> Window { Window {} }
 
-  Window { fine: Thinned { reach: fine_reach }, coarse: Thinned { reach: coarse_reach } }
+pub fn Window.start(edit self, take fine: Thinned, take coarse: Thinned) {
+  require @count == 0, fine.reach <= coarse.reach
+
+  @fine = fine
+  @coarse = coarse
 }
 
 pub fn Window.make_room(edit self, count: Count) {
@@ -144,6 +147,12 @@ simd fn Window.drain(edit self) {
 fn Window.keep_chain(edit self, side: Side) {
   @fine.add(side, edit @chain, @origin)
   @coarse.add(side, edit @chain, @origin)
+}
+
+pub fn Thinned.new(reach: ByteCount, take spare: Outline) -> Thinned {
+  spare.floor.clear()
+  spare.ceiling.clear()
+  Thinned { reach, points: spare }
 }
 
 fn Thinned.add(edit self, side: Side, edit new_points: Chain, origin: Point) {

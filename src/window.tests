@@ -13,7 +13,8 @@ fn can_drop(side: Side, points: [Point], at: Size, reach: ByteCount) -> Bool {
 // Returns all the points, and those that are kept.
 fn sifted(steps: [(Int, Int)], reach: ByteCount) -> (Outline, Outline) {
   // The low 32 bits of both soon wrap around.
-  var window = Window(reach, reach), all = Outline {}, time = -50, total = (1 << 32) - 70
+  var window = Window(), all = Outline {}, time = -50, total = (1 << 32) - 70
+  window.start(Thinned { reach }, Thinned { reach })
   for (gap, size) in steps {
     time += gap
     window.add_frame(Point { time, bytes: total }, size)
