@@ -169,8 +169,6 @@ simd fn Sieve.compare_points(edit self, totals: [u32], jitter: Jitter, reach: Re
     look_both_ways(around, 1, reach, edit behind, edit ahead)
     look_both_ways(around, 2, reach, edit behind, edit ahead)
     look_both_ways(around, 4, reach, edit behind, edit ahead)
-    look_both_ways(around, 8, reach, edit behind, edit ahead)
-    look_both_ways(around, 16, reach, edit behind, edit ahead)
 
     @kept[i].floor = masks.bitmask_x16(k => behind.least[k] > jitter.discount(ahead.most[k]))
     @kept[i].ceiling = masks.bitmask_x16(k => ahead.least[k] > jitter.discount(behind.most[k]))

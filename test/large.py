@@ -59,11 +59,23 @@ def replay(sizes, buffer):
     return peak
 
 
+def expect_one_answer(buffer):
+    """The output mustn't depend on how the input arrives, or on how the cores share it."""
+    outputs = set()
+    for cores in 1, 3, 8:
+        for command in '"$PROGRAM" frames', '"$PROGRAM" < frames', 'cat frames | "$PROGRAM"':
+            script = f"export STET_CORES={cores}; {command} -b {buffer}"
+            outputs.add(subprocess.check_output(script, shell=True, timeout=TIME_LIMIT_SECONDS))
+    assert len(outputs) == 1, "the same frames gave different answers"
+
+
 def main():
     sizes = list(lesson())
     write_frames(sizes)
     peaks = [replay(sizes, buffer) for buffer in (max(sizes), 10**6, 10**8)]
     assert peaks == sorted(peaks, reverse=True), f"a larger buffer raised the peak: {peaks}"
+    expect_one_answer(max(sizes))
+    expect_one_answer(10**10)
 
     # The worst cases. Shrinking frames keep every point in the funnel's floor until the end, and
     # growing ones wrap the string around the upper limit.
