@@ -2,20 +2,25 @@
 import cores
 import io
 import ./frame_list { BadLine }
-import ./pieces { Stream }
+import ./pieces { Range, Stream }
 import ./progress { Progress }
 import ./scanner { Part, Reaches, Scanner }
 import ./tally { BadFrame, Tally }
 
 pub data BadInput { message: Text }
 
+// The memory that a core needs for one piece.
+type Worker { scanning: Scanner = Scanner(), buffer: List<u8> = [] }
+
+fn Worker.add_range(edit self, file: io.File, range: Range) {
+  range.each_batch(file, edit @buffer, text => @scanning.add_lines(text))
+}
+
 // What the cores share. Planning tells them through `reaches` that they may thin further, and the
 // answer doesn't depend on how soon they see that. Memory is handed back here to be used again,
 // since freeing it on one core and allocating it on another takes megabytes more.
 type Depot { reaches: Reaches, workers: List<Box<Worker>> = [], parts: List<Part> = [] }
 locked port Supplies = Depot { start_piece, return_worker, return_part }
-
-type Worker { scanning: Scanner = Scanner(), buffer: List<u8> = [] }
 
 fn Depot.start_piece(edit self) -> (Box<Worker>?, Part?, Reaches) {
   (@workers.pop(), @parts.pop(), @reaches)
@@ -53,16 +58,7 @@ fn read_file(file: io.File, take start: Progress) -> Progress {
     pieces.ranges(file.size()),
     :in_order,
     start,
-    range => (
-      scan(
-        (edit worker) => range.each_batch(
-          file,
-          edit worker.buffer,
-          text => worker.scanning.add_lines(text),
-        )
-      ),
-      range,
-    ),
+    range => (scan((edit worker) => worker.add_range(file, range)), range),
     (edit so_far, take scanned) => {
       var before = copy so_far.tally
       if not add(edit so_far, take scanned.0) {

@@ -1,4 +1,4 @@
-// The points of the two limits that can shape a plan. On real recordings that's about one in a
+// The points of the two limits that can shape a plan. On real recordings that's a few in a
 // hundred, so the rest are dropped as they're read, and a recording is never held whole.
 //
 // The string can only bend on a point that juts out past the line between any two others around it,

@@ -1,6 +1,6 @@
 // Plans the sending of a recording a part at a time, or finds that no schedule exists.
 import ./funnel { Funnel }
-import ./geometry { ByteCount, Point, Side, Time }
+import ./geometry { ByteCount, Point, Time }
 import ./outline { Outline }
 import ./schedule { Draft, Schedule }
 

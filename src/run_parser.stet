@@ -22,8 +22,7 @@ const run_lines = 500
 // The room that a run needs, with the spare slots that are written past its end.
 pub const slots = 592
 
-// Of the bytes that can come before a size, and the digits, only the first have this bit set once
-// they're XORed with '0'.
+// Once it's XORed with '0', a blank or a comma has this bit set, and a digit doesn't.
 const separator_bits: u64 = 0x1010_1010_1010_1010
 
 pub type RunParser {
@@ -79,8 +78,7 @@ inline fn RunParser.copy_four(edit self, block: [u8], size_at: Size, slot: Size,
 }
 
 // Parses the lines that were taken into `out`, from `at` on, with totals that start from `before`.
-// Returns none unless they all fit the layout, are in order, and
-// span little enough time and bytes for 32 bits.
+// Returns none unless they all fit the layout, are in order, and fit in a window.
 pub simd fn RunParser.parse(
   edit self,
   shape: Layout,

@@ -1,7 +1,9 @@
 // A first round of thinning, sixteen deadlines at a time, for frames that come at a steady pace.
 //
-// It applies the rule in outline.stet to the points 1, 2, 4 and so on places away. Since the gaps
-// between deadlines are nearly equal, it can measure slopes in bytes per deadline and ignore times.
+// It applies the rule in outline.stet to the points 1, 2 and 4 places away, and to whole rows of
+// sixteen that are further off. Since the gaps between deadlines are nearly equal, it can measure
+// slopes in bytes per deadline and ignore times.
+//
 // A point of the floor is dropped if some slope behind it is no steeper than one ahead, and a point
 // of the ceiling if it's the other way around.
 import masks
@@ -183,6 +185,7 @@ inline fn look_both_ways(
   edit behind: Bounds,
   edit ahead: Bounds,
 ) {
+  // Only a rise that's out of reach can wrap when it's scaled, and that one is ignored.
   scale = u32(lanes / distance)
   for k in 0..lanes {
     rise = around[lanes + k] -% around[lanes + k - distance]
