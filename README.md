@@ -49,19 +49,41 @@ Times count from the start of sending. By time `t`, a stretch has sent `bytes ×
 For each startup delay, the last table gives the lowest peak rate that any buffer allows, and the smallest buffer that reaches it.
 
 ## Speed
-The time is linear in the number of frames. On four cores, a million frames take about 0.1 s, and ten million take about 1 s and 170 MB. If each of the ten million needs its own stretch, that's about 1.5 s and 330 MB.
+The time is linear in the number of frames. bench/lessons.py writes 30 million frames of lessons, which come to 540 MB. With that file cached, `--delay 2s` and four cores that have AVX-512:
+
+| Buffer | Time | Memory |
+|-|-|-|
+| 128K | 55 ms | 6 MB |
+| 1M | 50 ms | 5 MB |
+| 16M | 45 ms | 4 MB |
+
+With only AVX2 it takes a third longer, and from a pipe about 0.2 s. Lines are read fastest if their due times all have the same number of places, and they have no comments. Otherwise 30 million take about 0.4 s.
+
+The recording isn't held in memory. Each stretch takes about seven bytes. But if nearly every frame could be a corner of the string, as when sizes only ever shrink or the buffer holds just one frame, memory can reach about 60 bytes a frame.
+
+## How it works
+1. Each core reads its own pieces of the input (src/input.stet), and parses sixteen lines at a time (src/run_parser.stet).
+2. It drops the points of the limits that can't shape the plan. src/outline.stet has the rule, and src/sieve.stet and src/chain.stet apply it with vector instructions.
+3. The rest go in order to the taut string (src/funnel.stet), its checks (src/schedule.stet) and the table of delays (src/delay_table.stet).
+
+src/plain has a simple planner that holds the whole recording. Only the tests run it.
 
 ## What's proved, checked and tested
-These rules are **checked on every run**, before anything is printed. The checks are **proved** to guarantee them:
+Of the command, it's **proved** that lines are only added to the recording if they follow on in time and keep it within 10^18 bytes, that their bytes are then added to its total, and that a rate in bytes/s is rounded up exactly.
+
+These rules are **checked on every run**, before anything is printed, but only against the points that step 2 keeps. The checks themselves are only tested.
+- The schedule stays between the limits, and ends on the last deadline with exactly the bytes that are due.
+- The limits force its peak rate.
+
+These are **proved of the plain planner only**, the first three by way of checks that it makes on each plan:
 - Replayed in whole bytes, the schedule leaves no frame late and never overflows the buffer.
 - It sends exactly the recording's size.
 - No other series of stretches between the same limits has a lower peak rate. So with the same delay, a larger buffer never gives a higher peak.
-
-It's also **proved** that each frame counts in full from its due time on, that no line of input can crash the line parser, and that "no schedule exists" is the answer exactly when more bytes are due at once than the buffer holds, or some are due the moment that sending starts.
+- Each frame counts in full from its due time on.
+- "No schedule exists" is the answer exactly when more bytes are due at once than the buffer holds, or some are due the moment that sending starts.
 
 The rest is **only tested**:
-- That the taut string always passes those checks (the program would panic otherwise), and is taut away from its peak too. It's compared with a slow, plain version.
+- That the command gives the plain planner's schedules and tables, and refuses only when no schedule exists. A point that was dropped wrongly wouldn't be noticed as it runs.
+- That the plain planner's string passes its checks, and is taut away from its peak too. It's compared with a slow model.
 - The table of delays, against a simulated sender with the listed buffer and with one byte less.
-- Reading, printing and speed. test/large.py replays what the built program prints for two million frames.
-
-The algorithm is in src/taut_string.stet, and the checks and their claims are in src/schedule.stet.
+- Reading, printing and speed. Lines that are parsed sixteen at a time are compared with the same lines parsed singly. test/large.py replays what the built program prints for two million frames, and compares its output on different numbers of cores.
