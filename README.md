@@ -69,7 +69,7 @@ The recording isn't held in memory. Each stretch takes about seven bytes. But if
 src/plain has a simple planner that holds the whole recording. Only the tests run it.
 
 ## What's proved, checked and tested
-Of the command, it's **proved** that lines are only added to the recording if they follow on in time and keep it within 10^18 bytes, that their bytes are then added to its total, and that a rate in bytes/s is rounded up exactly.
+Of the command, it's **proved** that its running totals take parsed frames exactly if they follow on in time and keep the recording within 10^18 bytes, that they then count those frames and bytes in full, and that a rate in bytes/s is rounded up exactly. Parsing, including the order within a run of lines that are parsed together, is only tested.
 
 These rules are **checked on every run**, before anything is printed, but only against the points that step 2 keeps. The checks themselves are only tested.
 - The schedule stays between the limits, and ends on the last deadline with exactly the bytes that are due.
