@@ -12,20 +12,6 @@ pub proof fn larger_buffer_never_raises_peak(small: Corridor, large: Corridor) {
   }
 }
 
-spec fn is_at_most(rate: Rate, limit: Rate) -> Bool { can_send(limit, rate.bytes, rate.micros) }
-
-spec fn can_send(rate: Rate, bytes: Int, micros: Int) -> Bool {
-  bytes * rate.micros <= rate.bytes * micros
-}
-
-spec fn can_reach(rate: Rate, from: Point, to: Point) -> Bool {
-  can_send(rate, to.bytes - from.bytes, to.time - from.time)
-}
-
-spec fn stays_under(corners: [Point], limit: Rate) -> Bool {
-  every i in 1..corners.size { can_reach(limit, corners[i - 1], corners[i]) }
-}
-
 // Whether it takes this rate to meet the deadline `last`, from the start or from a full buffer.
 spec fn is_forced_at(corridor: Corridor, rate: Rate, last: Int) -> Bool {
   due = corridor.deadlines.get(last) else return false
@@ -46,21 +32,6 @@ proof fn still_fits(corners: [Point], small: Corridor, large: Corridor) {
   claim fits(corners, large)
 
   prove every gate in 0..small.deadlines.size { is_passed(corners, large, gate) }
-}
-
-proof fn corners_are_in_reach(corners: [Point], limit: Rate, earlier: Int, later: Int) {
-  require stays_under(corners, limit), 0 <= earlier <= later < corners.size
-  claim can_reach(limit, corners[earlier], corners[later])
-  decreases later
-
-  if earlier < later { corners_are_in_reach(corners, limit, earlier, later - 1) }
-}
-
-// What's no steeper than a stretch is no steeper than that stretch's limit.
-proof fn part_is_in_reach(from: Point, to: Point, limit: Rate, bytes: Int, micros: Int) {
-  require from.time < to.time, can_reach(limit, from, to), micros >= 0
-  require bytes * (to.time - from.time) <= (to.bytes - from.bytes) * micros
-  claim can_send(limit, bytes, micros)
 }
 
 // The index of the corner that ends the stretch which passes a gate.
