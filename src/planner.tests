@@ -2,7 +2,7 @@ import ./model
 import ./plain/corridor { Corridor }
 import ./plain/schedule as plain_schedule
 import ./samples {
-  Frame, Small, Steps, bursty_frames, corners_of, enlarged, frames_after, parts_of, recording_of,
+  Frame, Small, Steps, bursty_frames, enlarged, frames_after, parts_of, recording_of,
 }
 
 fn plan_in_parts(frames: [Frame], delay: Int, buffer: Int, cuts: u32) -> Schedule {
@@ -20,7 +20,7 @@ fn expect_plain_answer(frames: [Frame], delay: Int, spare: Int, cuts: u32) {
   recording = recording_of(frames)
   expected = plain_schedule.plan(Corridor(recording, delay, buffer))
   plan = plan_in_parts(frames, delay, buffer, cuts)
-  expect corners_of(plan.stretches) == expected.corners
+  expect plan.stretches.unpack() == expected.corners
   expect plan.peak == expected.peak
 }
 

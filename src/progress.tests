@@ -3,7 +3,7 @@ import random
 import ./plain/corridor { Corridor }
 import ./plain/schedule as plain_schedule
 import ./plain/startup
-import ./samples { Frame, corners_of, recording_of }
+import ./samples { Frame, recording_of }
 import ./scanner { Scanner }
 
 // Slides, motion and key frames, at any scale. Now and then a frame is empty, early or late.
@@ -54,7 +54,7 @@ fn expect_plain_answer(seed: u32, count: Size) {
   answer = so_far.finish() else panic("there are frames")
   recording = recording_of(frames)
   expected = plain_schedule.plan(Corridor(recording, delay, buffer))
-  expect corners_of(answer.schedule.stretches) == expected.corners
+  expect answer.schedule.stretches.unpack() == expected.corners
     and answer.schedule.peak == expected.peak
   expect (answer.tally.frame_count, answer.tally.total_bytes) == (count, recording.total_bytes())
   for row in answer.delays {

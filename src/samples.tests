@@ -1,9 +1,8 @@
 // Recordings for the tests of several modules.
 import random
-import ./geometry { Point }
 import ./outline { Outline }
 import ./plain/recording { Recording }
-import ./stretches { Stretches }
+import ./geometry
 
 pub data Frame { due: Int, size: Int }
 
@@ -67,10 +66,4 @@ pub fn parts_of(frames: [Frame], seed: u32) -> List<Outline> {
 pub fn enlarged(frames: [Frame]) -> List<Frame> {
   scale = geometry.max_bytes / 400
   frames.map(frame => Frame { due: frame.due * scale, size: frame.size * scale + frame.due.abs() })
-}
-
-pub fn corners_of(all: Stretches) -> List<Point> {
-  var corners: List<Point> = [all.start]
-  for page in all.pages { page.each_stretch((_, to) => corners.push(to)) }
-  corners
 }
