@@ -21,3 +21,18 @@ test "the checks reject wrong schedules" {
   expect checked([(0, 9), (2, 8), (4, 12)]) fails :goes_back
   expect checked([(-2, 4), (4, 12)]) fails :goes_back
 }
+
+test "the checks reject a bend that no limit causes, even below the peak" {
+  var draft = Draft(Point { time: 0, bytes: 0 })
+  (peak, end) = (Point { time: 1, bytes: 90 }, Point { time: 5, bytes: 98 })
+  draft.add_limits([peak, end], [end])
+  draft.add_corners([peak, Point { time: 3, bytes: each(93, 95) }, end])
+  expect draft.finish() fails :slack
+}
+
+test "the checks reject a point that arrives after its stretch" {
+  var draft = Draft(Point { time: 0, bytes: 0 })
+  draft.add_corners([Point { time: 2, bytes: 2 }])
+  draft.add_limits([Point { time: 1, bytes: 2 }], [])
+  expect draft.add_corners([Point { time: 4, bytes: 2 }]) fails :leaves_limits
+}

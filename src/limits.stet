@@ -1,0 +1,66 @@
+// What it means for a series of corners to stay within a limit, and to be taut. Only claims use
+// this.
+import ./geometry { Point, Side }
+
+// How far the line from `from` to `to` is on the wrong side of a limit's point, times the line's
+// length in time, to keep it whole.
+pub spec fn excess(from: Point, to: Point, side: Side, time: Int, bytes: Int) -> Int {
+  above =
+    (bytes - from.bytes) * (to.time - from.time) - (to.bytes - from.bytes) * (time - from.time)
+  if side == :floor { above } else { -above }
+}
+
+pub spec fn passes(from: Point, to: Point, side: Side, time: Int, bytes: Int) -> Bool {
+  from.time <= time <= to.time and excess(from, to, side, time, bytes) <= 0
+}
+
+// Whether some stretch passes this point of a limit on the proper side.
+pub spec fn clears(corners: [Point], side: Side, time: Int, bytes: Int) -> Bool {
+  opaque
+  any i in 1..corners.size { passes(corners[i - 1], corners[i], side, time, bytes) }
+}
+
+// Whether the string bends at `corner` as a point of this side would bend it.
+pub spec fn bends(side: Side, before: Point, corner: Point, after: Point) -> Bool {
+  excess(before, corner, side, after.time, after.bytes) < 0
+}
+
+// Whether it only bends that way on one of these points.
+pub spec fn only_bends_on(corners: [Point], side: Side, points: [Point]) -> Bool {
+  every i in 1..corners.size - 1 {
+    if bends(side, corners[i - 1], corners[i], corners[i + 1]) { points.has(corners[i]) }
+  }
+}
+
+pub spec fn is_taut(corners: [Point], lower: [Point], upper: [Point]) -> Bool {
+  only_bends_on(corners, :floor, lower) and only_bends_on(corners, :ceiling, upper)
+}
+
+pub proof fn stays_taut(corners: [Point], next: Point, lower: [Point], upper: [Point]) {
+  spec last = corners.size - 1
+
+  require is_taut(corners, lower, upper)
+  require if last > 0 and bends(:floor, corners[last - 1], corners[last], next) {
+    lower.has(corners[last])
+  }
+
+  require if last > 0 and bends(:ceiling, corners[last - 1], corners[last], next) {
+    upper.has(corners[last])
+  }
+
+  claim is_taut(corners + [next], lower, upper)
+}
+
+pub proof fn clears_more(corners: [Point], next: Point, side: Side) {
+  require corners.size > 0
+  claim every time: Int {
+    every bytes: Int {
+      if clears(corners, side, time, bytes)
+          or passes(corners[corners.size - 1], next, side, time, bytes) {
+        clears(corners + [next], side, time, bytes)
+      }
+    }
+  }
+
+  prove (corners + [next])[corners.size] == next
+}
