@@ -1,8 +1,8 @@
 // A sending schedule. The funnel proposes its corners, and each is checked here, against the points
 // of the limits that its stretch passes, before anyone can use it.
 import ./geometry { Point, Rate, Side }
-import ./limits { clears, excess, is_taut }
-import ./replay { can_reach, stays_under }
+import ./spec/limits { clears, excess, is_taut }
+import ./spec/replay { can_reach, stays_under }
 import ./stretches { Stretches }
 
 pub type Schedule { pub readonly stretches: Stretches, pub readonly peak: Rate }

@@ -2,7 +2,7 @@
 // a bad line means that nothing is printed. So they're packed, into about seven bytes each.
 import leb128
 import ./geometry { Point }
-import ./replay { moves_forward }
+import ./spec/replay { moves_forward }
 
 const page_bytes = 4096
 

@@ -3,7 +3,7 @@ part replay_proofs, peak_proofs
 
 import ./corridor { Corridor }
 import ../geometry { Point, Rate }
-import ../replay {
+import ../spec/replay {
   can_reach, can_send, corners_are_in_reach, corners_are_ordered, is_at_most, is_between,
   moves_forward, part_is_in_reach, rounding_is_safe, sent_by, sent_in_stretch, sent_only_grows,
   stays_under,

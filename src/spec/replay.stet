@@ -1,5 +1,5 @@
-// What it means to replay a series of corners, and to stay under a rate. Only claims use this.
-import ./geometry { Point, Rate }
+// What it means to replay a series of corners, and to stay under a rate.
+import ../geometry { Point, Rate }
 
 // The whole bytes that have arrived by `time`.
 pub spec fn sent_by(corners: [Point], time: Int) -> Int {

@@ -1,6 +1,5 @@
-// What it means for a series of corners to stay within a limit, and to be taut. Only claims use
-// this.
-import ./geometry { Point, Side }
+// What it means for a series of corners to stay within a limit, and to be taut.
+import ../geometry { Point, Side }
 
 // How far the line from `from` to `to` is on the wrong side of a limit's point, times the line's
 // length in time, to keep it whole.
