@@ -63,3 +63,19 @@ pub proof fn clears_more(corners: [Point], next: Point, side: Side) {
 
   prove (corners + [next])[corners.size] == next
 }
+
+// The index of the corner that ends that stretch.
+pub spec fn stretch_that_clears(corners: [Point], side: Side, time: Int, bytes: Int) -> Int {
+  opaque
+
+  require clears(corners, side, time, bytes)
+  claim 1 <= result < corners.size
+    and passes(corners[result - 1], corners[result], side, time, bytes)
+
+  proof unfold clears(corners, side, time, bytes)
+  prove every i in 1..corners.size { range_list(1, corners.size)[i - 1] == i }
+
+  range_list(1, corners.size)
+      .first_where(i => passes(corners[i - 1], corners[i], side, time, bytes))
+    else 0
+}

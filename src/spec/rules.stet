@@ -1,0 +1,249 @@
+// The rules in NOTES.md in terms of frames, and how they follow from facts about each byte.
+import ../frame_list { Frame }
+import ../geometry { Point, Rate }
+import ./limits { clears, passes }
+import ./replay {
+  can_send, corners_are_in_reach, corners_are_ordered, moves_forward, part_is_in_reach, sent_by,
+  stays_under,
+}
+import ./thinning { is_sorted }
+
+// Each frame counts in full from its due time on, and not before.
+pub spec fn due_by(frames: [Frame], time: Int) -> Int {
+  frames.sum(frame => if frame.due <= time { frame.size } else { 0 })
+}
+
+pub spec fn size_of(frames: [Frame]) -> Int { frames.sum(frame => frame.size) }
+
+pub spec fn are_in_order(frames: [Frame]) -> Bool {
+  every later in 0..frames.size {
+    every earlier in 0..later { frames[earlier].due <= frames[later].due }
+  }
+}
+
+// Rules 1 to 3.
+pub spec fn replays_cleanly(corners: [Point], frames: [Frame], buffer: Int) -> Bool {
+  is_never_late = every time: Int { sent_by(corners, time) >= due_by(frames, time) }
+  never_overflows = every time: Int { sent_by(corners, time) - due_by(frames, time - 1) <= buffer }
+  moves_forward(corners)
+    and is_never_late
+    and never_overflows
+    and corners[corners.size - 1].bytes == size_of(frames)
+}
+
+// The due time of each byte.
+pub spec fn dues_of(frames: [Frame]) -> [Int] {
+  claim result.size == size_of(frames)
+
+  last = frames.last() else return []
+  dues_of(frames[..frames.size - 1]) + repeated(last.due, last.size)
+}
+
+pub spec fn repeated(due: Int, count: Int) -> [Int] {
+  claim result.size == max(count, 0) and every item in result { item == due }
+
+  if count <= 0 { [] } else { repeated(due, count - 1) + [due] }
+}
+
+// Whether the exact line stays between the limits that every byte sets, and sends them all.
+pub spec fn fits(corners: [Point], dues: [Int], buffer: Int) -> Bool {
+  moves_forward(corners) and corners[corners.size - 1].bytes == dues.size and every i, due in dues {
+    clears(corners, :floor, due, i + 1) and clears(corners, :ceiling, due, i + buffer)
+  }
+}
+
+// Whether this rate is enough to send each byte in time, from the start.
+pub spec fn keeps_up(dues: [Int], start: Int, rate: Rate) -> Bool {
+  every last, due in dues { can_send(rate, last + 1, due - start) }
+}
+
+// Whether it's enough for the bytes from `first` to `last`, if the buffer is full at the first.
+pub spec fn covers_run(dues: [Int], buffer: Int, rate: Rate, first: Int, last: Int) -> Bool {
+  if 0 <= first <= last < dues.size {
+    can_send(rate, last + 1 - first - buffer, dues[last] - dues[first])
+  }
+}
+
+pub spec fn covers_runs(dues: [Int], buffer: Int, rate: Rate) -> Bool {
+  every last in 0..dues.size {
+    every first in 0..last + 1 { covers_run(dues, buffer, rate, first, last) }
+  }
+}
+
+pub proof fn dues_add_up(earlier: [Frame], later: [Frame]) {
+  claim dues_of(earlier + later) == dues_of(earlier) + dues_of(later)
+
+  if later.size > 0 {
+    dues_add_up(earlier, later[..later.size - 1])
+    prove (earlier + later)[..earlier.size + later.size - 1] == earlier + later[..later.size - 1]
+  }
+}
+
+pub proof fn dues_are_sorted(frames: [Frame]) {
+  require are_in_order(frames)
+  claim is_sorted(dues_of(frames))
+  claim every due in dues_of(frames) {
+    frames.size > 0 and frames[0].due <= due <= frames[frames.size - 1].due
+  }
+
+  if frames.size > 0 { dues_are_sorted(frames[..frames.size - 1]) }
+}
+
+pub proof fn due_by_counts_bytes(frames: [Frame], time: Int) {
+  require are_in_order(frames)
+  claim 0 <= due_by(frames, time) <= dues_of(frames).size
+  claim every i, due in dues_of(frames) { (due <= time) == (i < due_by(frames, time)) }
+
+  if frames.size > 0 {
+    spec earlier = frames[..frames.size - 1]
+    due_by_counts_bytes(earlier, time)
+    dues_are_sorted(earlier)
+    spec count = due_by(earlier, time)
+    prove if count < dues_of(earlier).size {
+      time < dues_of(earlier)[count] <= frames[frames.size - 1].due
+    }
+  }
+}
+
+// The limits are whole numbers, so rounding down to whole bytes can't cross one.
+proof fn cleared_in_whole_bytes(corners: [Point], time: Int, bytes: Int) {
+  require moves_forward(corners)
+  claim if clears(corners, :floor, time, bytes) { sent_by(corners, time) >= bytes }
+  claim if clears(corners, :ceiling, time, bytes) { sent_by(corners, time) <= bytes }
+
+  prove every k in 1..corners.size {
+    if corners[k - 1].time <= time <= corners[k].time {
+      (not passes(corners[k - 1], corners[k], :floor, time, bytes)
+          or sent_by(corners, time) >= bytes)
+        and (not passes(corners[k - 1], corners[k], :ceiling, time, bytes)
+          or sent_by(corners, time) <= bytes)
+    }
+  } by {
+    if time == corners[k - 1].time {
+      sent_at_corner(corners, k - 1)
+    } else {
+      replay.sent_in_stretch(corners, k, time)
+    }
+
+    passed_in_whole_bytes(corners[k - 1], corners[k], time, bytes)
+  }
+}
+
+proof fn passed_in_whole_bytes(from: Point, to: Point, time: Int, bytes: Int) {
+  require from.time < to.time, from.bytes <= to.bytes
+  claim if passes(from, to, :floor, time, bytes) { replay.whole_bytes_at(from, to, time) >= bytes }
+  claim if passes(from, to, :ceiling, time, bytes) {
+    replay.whole_bytes_at(from, to, time) <= bytes
+  }
+}
+
+pub proof fn sent_at_corner(corners: [Point], k: Int) {
+  require moves_forward(corners), 0 <= k < corners.size
+  claim sent_by(corners, corners[k].time) == corners[k].bytes
+
+  if k < corners.size - 1 {
+    corners_are_ordered(corners, k, corners.size - 2)
+    sent_at_corner(corners[..corners.size - 1], k)
+  }
+}
+
+pub proof fn fitting_replays_cleanly(corners: [Point], frames: [Frame], buffer: Int) {
+  require are_in_order(frames), buffer >= 0, fits(corners, dues_of(frames), buffer)
+  claim replays_cleanly(corners, frames, buffer)
+
+  spec dues = dues_of(frames)
+  prove every time: Int { sent_by(corners, time) >= due_by(frames, time) } by {
+    spec count = due_by(frames, time)
+    due_by_counts_bytes(frames, time)
+    if count > 0 {
+      cleared_in_whole_bytes(corners, dues[count - 1], count)
+      replay.sent_only_grows(corners, dues[count - 1], time)
+    } else {
+      never_negative(corners, time)
+    }
+  }
+
+  prove every time: Int { sent_by(corners, time) - due_by(frames, time - 1) <= buffer } by {
+    spec played = due_by(frames, time - 1)
+    due_by_counts_bytes(frames, time - 1)
+    replay.sent_only_grows(corners, time, dues.get(played) else time)
+    if played < dues.size {
+      cleared_in_whole_bytes(corners, dues[played], played + buffer)
+    }
+  }
+}
+
+proof fn never_negative(corners: [Point], time: Int) {
+  require moves_forward(corners)
+  claim sent_by(corners, time) >= 0
+
+  if corners.size >= 2 { never_negative(corners[..corners.size - 1], time) }
+}
+
+// Whatever rate a schedule between the limits stays under is enough for every run of bytes.
+pub proof fn fitting_rate_is_enough(corners: [Point], dues: [Int], buffer: Int, rate: Rate) {
+  require is_sorted(dues), fits(corners, dues, buffer), stays_under(corners, rate)
+  claim keeps_up(dues, corners[0].time, rate) and covers_runs(dues, buffer, rate)
+
+  prove every last, due in dues { can_send(rate, last + 1, due - corners[0].time) } by {
+    spec k = limits.stretch_that_clears(corners, :floor, due, last + 1)
+    floor_is_in_reach(corners, rate, 0, k, due, last + 1)
+  }
+
+  prove every last in 0..dues.size {
+    every first in 0..last + 1 { covers_run(dues, buffer, rate, first, last) }
+  } by {
+    limits_are_in_reach(corners, rate, dues[first], first + buffer, dues[last], last + 1)
+  }
+}
+
+// The way from corner `from` is some whole stretches, and then a part of stretch `k`.
+proof fn floor_is_in_reach(corners: [Point], rate: Rate, from: Int, k: Int, time: Int, bytes: Int) {
+  require moves_forward(corners), stays_under(corners, rate), 0 <= from < k < corners.size
+  require passes(corners[k - 1], corners[k], :floor, time, bytes)
+  claim can_send(rate, bytes - corners[from].bytes, time - corners[from].time)
+
+  corners_are_in_reach(corners, rate, from, k - 1)
+  part_is_in_reach(
+    corners[k - 1],
+    corners[k],
+    rate,
+    bytes - corners[k - 1].bytes,
+    time - corners[k - 1].time,
+  )
+}
+
+// A schedule is below a point of the upper limit and above a later one of the lower limit, so its
+// peak rate has to cover the difference.
+proof fn limits_are_in_reach(
+  corners: [Point],
+  rate: Rate,
+  early: Int,
+  most: Int,
+  late: Int,
+  least: Int,
+) {
+  require moves_forward(corners), stays_under(corners, rate), early <= late
+  require clears(corners, :ceiling, early, most), clears(corners, :floor, late, least)
+  claim can_send(rate, least - most, late - early)
+
+  spec i = limits.stretch_that_clears(corners, :ceiling, early, most)
+  spec j = limits.stretch_that_clears(corners, :floor, late, least)
+  if i == j {
+    part_is_in_reach(corners[i - 1], corners[i], rate, least - most, late - early)
+  } else {
+    part_is_in_reach(
+      corners[i - 1],
+      corners[i],
+      rate,
+      corners[i].bytes - most,
+      corners[i].time - early,
+    )
+    if i < j {
+      floor_is_in_reach(corners, rate, i, j, late, least)
+    } else {
+      if j < i - 1 { corners_are_ordered(corners, j + 1, i - 1) }
+      prove early == late and least <= corners[j].bytes <= most
+    }
+  }
+}
