@@ -1,13 +1,14 @@
 import ./plain/startup
 import ./samples {
-  Frame, Small, Steps, bursty_frames, enlarged, frames_after, frames_of, parts_of, recording_of,
+  Frame, Small, Steps, bursty_frames, enlarged, frames_after, frames_of, no_excerpt, parts_of,
+  recording_of,
 }
 
 fn expect_plain_answer(frames: [Frame], delays: [Delay], cuts: u32) {
   recording = recording_of(frames)
   var needs = DelayTable(delays), parts = parts_of(frames, cuts)
   for edit part in parts {
-    part.thin(needs.reach())
+    part.thin(needs.reach(), no_excerpt())
     needs.add(part, recording.first_due)
   }
 

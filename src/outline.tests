@@ -1,5 +1,5 @@
 import ./model
-import ./samples { Small, bursty_frames, parts_of }
+import ./samples { Small, bursty_frames, no_excerpt, parts_of }
 
 fn times_kept(sizes: [Int], reach: ByteCount) -> (List<Int>, List<Int>) {
   var outline = Outline {}
@@ -7,7 +7,7 @@ fn times_kept(sizes: [Int], reach: ByteCount) -> (List<Int>, List<Int>) {
     outline.add_deadline(i, sizes[..i].sum(), sizes[..i + 1].sum())
   }
 
-  outline.thin(reach)
+  outline.thin(reach, no_excerpt())
   (outline.floor.map(point => Int(point.time)), outline.ceiling.map(point => Int(point.time)))
 }
 
@@ -21,7 +21,7 @@ test "every corner of the string stays" (seed: u32, wait: Small, spare: Small) {
   frames = bursty_frames(seed)
   buffer = model.most_due_at_once(frames) + spare * 5
   var parts = parts_of(frames, seed)
-  for edit part in parts { part.thin(buffer) }
+  for edit part in parts { part.thin(buffer, no_excerpt()) }
 
   for corner in model.taut_string(frames, 1 + wait, buffer)[1..] {
     expect parts.any(part => {

@@ -2,13 +2,13 @@ import ./model
 import ./plain/corridor { Corridor }
 import ./plain/schedule as plain_schedule
 import ./samples {
-  Frame, Small, Steps, bursty_frames, enlarged, frames_after, parts_of, recording_of,
+  Frame, Small, Steps, bursty_frames, enlarged, frames_after, no_excerpt, parts_of, recording_of,
 }
 
 fn plan_in_parts(frames: [Frame], delay: Int, buffer: Int, cuts: u32) -> Schedule {
   var planner = Planner(model.start_time(frames, delay), buffer), parts = parts_of(frames, cuts)
   for edit part in parts {
-    part.thin(buffer)
+    part.thin(buffer, no_excerpt())
     planner.add(part)
   }
 

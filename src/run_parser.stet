@@ -120,6 +120,7 @@ pub simd fn RunParser.parse(
     },
     gaps,
     is_strict: gaps.least > 0 and sizes.least > 0,
+    frames: proof_only([]),
   }
 }
 

@@ -2,6 +2,7 @@
 import random
 import ./outline { Outline }
 import ./plain/recording { Recording }
+import ./spec/thinning { Excerpt }
 import ./geometry
 
 pub data Frame { due: Int, size: Int }
@@ -67,3 +68,6 @@ pub fn enlarged(frames: [Frame]) -> List<Frame> {
   scale = geometry.max_bytes / 400
   frames.map(frame => Frame { due: frame.due * scale, size: frame.size * scale + frame.due.abs() })
 }
+
+// Only proofs read an excerpt.
+pub fn no_excerpt() -> ProofOnly<Excerpt> { proof_only(Excerpt {}) }

@@ -1,6 +1,7 @@
 // What a run of input lines adds up to, and the rules on which frame may come next.
 import ./frame_list { BadLine, Frame }
 import ./geometry { ByteCount, DueTime }
+import ./spec/rules { are_in_order, size_of }
 
 pub table BadFrame | message: Str {
   out_of_order     | "this frame is due earlier than the one before it"
@@ -14,6 +15,16 @@ pub data Tally {
   first_due: DueTime = 0,
   last_due: DueTime = 0,
   total_bytes: ByteCount = 0,
+}
+
+// Whether this is what these frames add up to, and they follow the rules.
+pub spec fn Tally.is_of(self, frames: [Frame]) -> Bool {
+  are_in_order(frames)
+    and @frame_count == frames.size
+    and @total_bytes == size_of(frames)
+    and if frames.size > 0 {
+      @first_due == frames[0].due and @last_due == frames[frames.size - 1].due
+    }
 }
 
 // Adds lines as far as the first bad one, and visits each frame with the bytes that came before it.

@@ -1,7 +1,7 @@
 import random
 
 // The rule in outline.stet, tried with every pair of points in reach.
-fn can_drop(side: Side, points: [Point], at: Size, reach: ByteCount) -> Bool {
+fn is_droppable(side: Side, points: [Point], at: Size, reach: ByteCount) -> Bool {
   point = points[at]
   later = points[at + 1..].filter(after => after.bytes - point.bytes < reach)
   points[..at].reversed().any(before => {
@@ -45,7 +45,9 @@ test "only points that the rule allows are dropped" (seed: u32) {
     (Side.ceiling, all.ceiling, kept.ceiling),
   ] {
     expect left == points.filter(point => left.has(point))
-    for at, point in points { expect left.has(point) or can_drop(side, points, at, reach) }
+    for at, point in points {
+      expect left.has(point) or is_droppable(side, points, at, reach)
+    }
   }
 }
 

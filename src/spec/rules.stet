@@ -70,6 +70,13 @@ pub spec fn covers_runs(dues: [Int], buffer: Int, rate: Rate) -> Bool {
   }
 }
 
+pub proof fn one_more_frame(frames: [Frame], i: Int) {
+  require 0 <= i < frames.size
+  claim dues_of(frames[..i + 1]) == dues_of(frames[..i]) + repeated(frames[i].due, frames[i].size)
+  claim 0 <= size_of(frames[..i]) and size_of(frames[..i + 1]) <= size_of(frames)
+  claim size_of(frames[..i + 1]) == size_of(frames[..i]) + frames[i].size
+}
+
 pub proof fn dues_add_up(earlier: [Frame], later: [Frame]) {
   claim dues_of(earlier + later) == dues_of(earlier) + dues_of(later)
 

@@ -251,3 +251,95 @@ spec fn greatest_depth(dues: [Int], side: Side, bytes: Int, micros: Int, count: 
     greatest_depth(dues, side, bytes, micros, count - 1),
   )
 }
+
+// Whether the points on both sides of `points[i]` hide it.
+pub spec fn is_hidden_in(points: [Point], side: Side, reach: Int, i: Int) -> Bool {
+  opaque
+  0 < i < points.size - 1 and hides(side, reach, points[i - 1], points[i], points[i + 1])
+}
+
+pub spec fn hides(side: Side, reach: Int, before: Point, point: Point, after: Point) -> Bool {
+  (rise, next_rise) = (point.bytes - before.bytes, after.bytes - point.bytes)
+  rise < reach
+    and next_rise < reach
+    and is_flush(side, rise, point.time - before.time, next_rise, after.time - point.time)
+}
+
+// Whether a round of thinning may keep just these, of the first `count` points.
+pub spec fn thins(kept: [Point], points: [Point], side: Side, reach: Int, count: Int) -> Bool {
+  is_rising(kept)
+    and (every point in kept {
+      any i in 0..min(count, points.size) { points[i] == point }
+    })
+    and every i in 0..min(count, points.size) {
+      kept.has(points[i]) or is_hidden_in(points, side, reach, i)
+    }
+}
+
+pub proof fn thins_one_more(kept: [Point], points: [Point], side: Side, reach: Int, count: Int) {
+  require is_rising(points), 0 <= count < points.size, thins(kept, points, side, reach, count)
+  claim thins(kept + [points[count]], points, side, reach, count + 1)
+  claim if is_hidden_in(points, side, reach, count) { thins(kept, points, side, reach, count + 1) }
+}
+
+pub proof fn hidden_point_can_drop(
+  dues: [Int],
+  side: Side,
+  reach: Int,
+  before: Point,
+  point: Point,
+  after: Point,
+) {
+  require is_on(dues, side, before), is_on(dues, side, point), is_on(dues, side, after)
+  require before.bytes < point.bytes < after.bytes, hides(side, reach, before, point, after)
+  claim can_drop(dues, side, reach, byte_at(side, point.bytes))
+
+  hidden_can_drop(
+    dues,
+    side,
+    reach,
+    byte_at(side, before.bytes),
+    byte_at(side, point.bytes),
+    byte_at(side, after.bytes),
+  )
+}
+
+// The bytes `from..to` of a recording.
+pub spec data Excerpt { dues: List<Int> = [], from: Int = 0, to: Int = 0 }
+
+pub spec fn Excerpt.is_outlined_by(self, points: [Point], side: Side, reach: Int) -> Bool {
+  outlines(points, @dues, side, reach, @from, @to)
+}
+
+pub proof fn round_keeps_outline(
+  kept: [Point],
+  points: [Point],
+  excerpt: Excerpt,
+  side: Side,
+  reach: Int,
+) {
+  require excerpt.is_outlined_by(points, side, reach), thins(kept, points, side, reach, points.size)
+  claim excerpt.is_outlined_by(kept, side, reach)
+
+  prove every i, point in points {
+    if is_hidden_in(points, side, reach, i) {
+      can_drop(excerpt.dues, side, reach, byte_at(side, point.bytes))
+    }
+  } by {
+    unfold is_hidden_in(points, side, reach, i)
+    hidden_point_can_drop(excerpt.dues, side, reach, points[i - 1], point, points[i + 1])
+  }
+}
+
+pub proof fn outlines_join(
+  earlier: [Point],
+  later: [Point],
+  excerpt: Excerpt,
+  side: Side,
+  reach: Int,
+) {
+  require outlines(earlier, excerpt.dues, side, reach, 0, excerpt.from),
+    0 <= excerpt.from <= excerpt.to
+  require excerpt.is_outlined_by(later, side, reach)
+  claim outlines(earlier + later, excerpt.dues, side, reach, 0, excerpt.to)
+}
