@@ -7,6 +7,7 @@
 must not panic
 
 import ./geometry { ByteCount, DueTime }
+import ./spec/format { is_blank, is_digit, number_in, read }
 
 const blanks = ascii_set(" \t")
 const separators = ascii_set(" \t,#")
@@ -26,20 +27,75 @@ pub table BadLine | message: Str {
 
 // Returns none for a line that's blank or only a comment.
 pub fn parse_line(line: [u8]) -> Frame? fails BadLine {
-  due_start = line.skip(0, blanks)
+  claim if succeeds {
+    if result is some(frame) { format.spells(line, frame) } else { format.has_no_frame(line) }
+  }
+
+  due_start = skip_blanks(line, 0)
+  proof format.reads_past_filler(line, due_start, line.size)
   if is_finished(line, due_start) { return none }
   due_end = field_end(line, due_start)
 
-  var size_start = line.skip(due_end, blanks)
-  if line.get(size_start) == ',' { size_start = line.skip(size_start + 1, blanks) }
+  var size_start = skip_blanks(line, due_end)
+  proof unfold read(line, size_start + 1)
+  if line.get(size_start) == ',' { size_start = skip_blanks(line, size_start + 1) }
   size_end = field_end(line, size_start)
-  if size_end == size_start or not is_finished(line, line.skip(size_end, blanks)) {
-    fail :wrong_fields
+  rest = skip_blanks(line, size_end)
+  if size_end == size_start or not is_finished(line, rest) { fail :wrong_fields }
+
+  due = parse_due(line, due_start, due_end)
+  prove read(line, size_start).part is :gap | :comma and has_due(read(line, size_start), due)
+  size = parse_number(line, size_start, size_end, geometry.max_bytes) else fail :bad_size
+  proof format.reads_digits(line, size_start, size_end)
+  proof format.reads_past_filler(line, rest, line.size)
+  proof unfold format.spells(line, Frame { due, size })
+  Frame { due, size }
+}
+
+inline fn skip_blanks(line: [u8], from: Size) -> Size {
+  require from <= line.size
+  spec before = read(line, from)
+  claim from <= result <= line.size
+  claim result == line.size or not is_blank(line[result])
+  claim if from < result {
+    read(line, result) == format.Reading { ..before, part: format.part_after(before.part, ' ') }
   }
 
-  due = parse_due(line[due_start..due_end])
-  size = line[size_start..size_end].parse_digits_max(10, geometry.max_bytes) else fail :bad_size
-  Frame { due, size }
+  end = line.skip(from, blanks)
+  prove every i in from..end { is_blank(line[i]) }
+  proof format.reads_past_filler(line, from, end)
+  end
+}
+
+inline fn parse_number(line: [u8], from: Size, to: Size, limit: Int) -> Int? {
+  require from <= to <= line.size
+  claim if result is some(number) { 0 <= number <= limit and from < to }
+  claim if result is some(number) {
+    number == number_in(line, from, to) and every i in from..to { is_digit(line[i]) }
+  }
+
+  number = try line[from..to].parse_digits_max(10, limit)
+  prove every i in from..to { is_digit(line[from..to][i - from]) }
+  proof digits_agree(line, from, to)
+  number
+}
+
+proof fn digits_agree(line: [u8], from: Int, to: Int) {
+  require 0 <= from <= to <= line.size, every i in from..to { is_digit(line[i]) }
+  claim value_of_digits(line[from..to], 10) == number_in(line, from, to)
+  decreases to
+
+  if from < to {
+    digits_agree(line, from, to - 1)
+    prove line[from..to][..to - from - 1] == line[from..to - 1]
+  }
+}
+
+spec fn has_due(so_far: format.Reading, due: Int) -> Bool {
+  so_far.size == 0
+    and so_far.places >= 0
+    and due * 10.power(so_far.places)
+      == so_far.ticks * if so_far.is_negative { -1_000_000 } else { 1_000_000 }
 }
 
 fn is_finished(line: [u8], at: Size) -> Bool { at >= line.size or line[at] == '#' }
@@ -51,26 +107,63 @@ fn field_end(line: [u8], start: Size) -> Size {
   if line[start..].find_in(separators) is some(length) { start + length } else { line.size }
 }
 
-fn parse_due(field: [u8]) -> DueTime fails BadLine {
-  is_negative = field.first() == '-'
-  (whole, fraction) = field[Int(is_negative)..].cut('.')
-  seconds =
-    whole.parse_digits_max(10, geometry.max_micros / geometry.micros_per_second) else fail :bad_time
+fn parse_due(line: [u8], start: Size, end: Size) -> DueTime fails BadLine {
+  require start <= end <= line.size
+  proved require read(line, start) == format.Reading {}
+  claim if succeeds {
+    read(line, end).part is :whole | :fraction and has_due(read(line, end), result)
+  }
+
+  is_negative = start < end and line[start] == '-'
+  whole = start + Int(is_negative)
+  prove read(line, whole)
+    == format.Reading { part: if is_negative { :sign } else { :indent }, is_negative }
+  point = whole + line[whole..end].find_or_end('.')
+  seconds = parse_number(line, whole, point, geometry.max_micros / geometry.micros_per_second)
+    else fail :bad_time
+  proof format.reads_digits(line, whole, point)
+  proof unfold read(line, point + 1)
 
   var micros = seconds * geometry.micros_per_second
-  if fraction is some(digits) { micros += parse_fraction(digits) }
+  if point < end { micros += parse_fraction(line, point + 1, end) }
   DueTime.of(if is_negative { -micros } else { micros }) else fail :bad_time
 }
 
 // Rounding either way could make a frame late or overflow the buffer, so any places past the sixth
 // have to be zeros.
-fn parse_fraction(digits: [u8]) -> Size fails BadLine {
-  places = min(digits.size, max_places)
-  units = digits[..places].parse_digits_max(10, 999_999) else fail :bad_time
-  for digit in digits[places..] {
-    if not digit.is_digit() { fail :bad_time }
-    if digit != '0' { fail :too_precise }
+fn parse_fraction(line: [u8], start: Size, end: Size) -> Size fails BadLine {
+  require start <= end <= line.size
+  spec before = read(line, start)
+  spec after = read(line, end)
+  proved require before.part == :point, before.places == 0
+  claim if succeeds {
+    after.part == :fraction
+      and after.is_negative == before.is_negative
+      and after.size == before.size
   }
 
-  units * micros_per_unit[places]
+  claim if succeeds {
+    (before.ticks * 1_000_000 + result) * 10.power(after.places) == after.ticks * 1_000_000
+  }
+
+  places = min(end - start, max_places)
+  units = parse_number(line, start, start + places, 999_999) else fail :bad_time
+  micros = units * micros_per_unit[places]
+  proof format.reads_digits(line, start, start + places)
+  prove micros * 10.power(places) == units * 1_000_000 by { cases places }
+  for at in start + places..end {
+    spec so_far = read(line, at)
+
+    invariant so_far.part == :fraction
+      and so_far.is_negative == before.is_negative
+      and so_far.size == before.size
+    invariant (before.ticks * 1_000_000 + micros) * 10.power(so_far.places)
+      == so_far.ticks * 1_000_000
+
+    if not line[at].is_digit() { fail :bad_time }
+    if line[at] != '0' { fail :too_precise }
+    proof unfold read(line, at + 1)
+  }
+
+  micros
 }

@@ -1,7 +1,8 @@
 // What a run of input lines adds up to, and the rules on which frame may come next.
 import ./frame_list { BadLine, Frame }
 import ./geometry { ByteCount, DueTime }
-import ./spec/rules { are_in_order, size_of }
+import ./spec/format
+import ./spec/rules { are_in_order, dues_of, size_of }
 
 pub table BadFrame | message: Str {
   out_of_order     | "this frame is due earlier than the one before it"
@@ -30,23 +31,73 @@ pub spec fn Tally.is_of(self, frames: [Frame]) -> Bool {
 // Adds lines as far as the first bad one, and visits each frame with the bytes that came before it.
 pub fn Tally.add_lines(edit self, text: [u8], visit: fn(Frame, ByteCount))
     fails BadLine | BadFrame {
-  for line in (text.strip_suffix("\n") else text).split('\n') {
-    frame = frame_list.parse_line(line.strip_suffix("\r") else line) else {
-      @line_count += 1
-      continue
-    }
-
+  var at: Size = 0
+  while at < text.size {
     before = @total_bytes
-    @add(Tally {
-      line_count: 1,
-      frame_count: 1,
-      first_due: frame.due,
-      last_due: frame.due,
-      total_bytes: frame.size,
-    })
-
-    visit(frame, before)
+    if @add_line(text, edit at) is some(frame) { visit(frame, before) }
   }
+}
+
+// Adds the line that starts at `at`, and moves past it. Returns its frame, if it has one.
+pub inline fn Tally.add_line(edit self, text: [u8], edit at: Size) -> Frame?
+    fails BadLine | BadFrame {
+  require at < text.size
+  claim if fails { self == old self }
+  claim if succeeds { old at < at <= text.size and format.starts_line(text, at) }
+  claim if succeeds {
+    if result is some(frame) {
+      format.lists(text[old at..at], [frame]) and @is_sum_of(old self, Tally.of_frame(frame))
+    } else {
+      format.lists(text[old at..at], []) and @is_sum_of(old self, Tally { line_count: 1 })
+    }
+  }
+
+  end = at + text[at..].find_or_end('\n')
+  line = text[at..end]
+  body = line.strip_suffix("\r") else line
+  prove body == format.without_cr(line) and every i in at..end { text[at..][i - at] != '\n' }
+  found = frame_list.parse_line(body)
+  proof format.one_line_lists(text, at, end, if found is some(frame) { [frame] } else { [] })
+  @add(if found is some(frame) { Tally.of_frame(frame) } else { Tally { line_count: 1 } })
+  at = min(end + 1, text.size)
+  found
+}
+
+pub fn Tally.of_frame(frame: Frame) -> Tally {
+  Tally {
+    line_count: 1,
+    frame_count: 1,
+    first_due: frame.due,
+    last_due: frame.due,
+    total_bytes: frame.size,
+  }
+}
+
+pub spec fn Tally.is_sum_of(self, earlier: Tally, later: Tally) -> Bool {
+  (earlier.frame_count == 0 or later.frame_count == 0 or earlier.last_due <= later.first_due)
+    and @line_count == earlier.line_count + later.line_count
+    and @frame_count == earlier.frame_count + later.frame_count
+    and @total_bytes == earlier.total_bytes + later.total_bytes
+    and (@frame_count == 0
+      or @first_due == if earlier.frame_count > 0 { earlier.first_due } else { later.first_due })
+    and @last_due == if later.frame_count > 0 { later.last_due } else { earlier.last_due }
+}
+
+pub proof fn tallies_add_up(
+  sum: Tally,
+  earlier: Tally,
+  later: Tally,
+  frames: [Frame],
+  more: [Frame],
+) {
+  require sum.is_sum_of(earlier, later), earlier.is_of(frames), later.is_of(more)
+  claim sum.is_of(frames + more) and dues_of(frames + more) == dues_of(frames) + dues_of(more)
+  claim if more.size > 0 {
+    every due in dues_of(frames) { due <= later.first_due }
+  }
+
+  rules.dues_add_up(frames, more)
+  rules.dues_are_sorted(frames)
 }
 
 pub fn Tally.add(edit self, later: Tally) fails BadFrame {
@@ -59,13 +110,18 @@ pub fn Tally.add(edit self, later: Tally) fails BadFrame {
     @last_due == if later.frame_count > 0 { later.last_due } else { old @last_due }
   }
 
+  claim if succeeds { @is_sum_of(old self, later) } else { self == old self }
+
+  if @frame_count > 0 and later.frame_count > 0 and later.first_due < @last_due {
+    fail :out_of_order
+  }
+
+  @total_bytes = ByteCount.of(@total_bytes + later.total_bytes) else fail :too_large
   if later.frame_count > 0 {
-    if @frame_count > 0 and later.first_due < @last_due { fail :out_of_order }
     if @frame_count == 0 { @first_due = later.first_due }
     @last_due = later.last_due
   }
 
-  @total_bytes = ByteCount.of(@total_bytes + later.total_bytes) else fail :too_large
   @line_count += later.line_count
   @frame_count += later.frame_count
 }

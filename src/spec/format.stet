@@ -1,0 +1,211 @@
+// What the input's text means, read a byte at a time. It shares no code with either parser.
+import ../frame_list { Frame }
+
+// The part of a line that the latest byte was in. A comment is a `remark` if it has no frame.
+pub spec type Part =
+  | indent
+  | remark
+  | sign
+  | whole
+  | point
+  | fraction
+  | gap
+  | comma
+  | size
+  | trailing
+  | comment
+  | bad
+
+// `ticks` is the due time without its sign or its point.
+pub spec data Reading {
+  part: Part = :indent,
+  is_negative: Bool = false,
+  ticks: Int = 0,
+  places: Int = 0,
+  size: Int = 0,
+}
+
+pub spec fn is_digit(byte: u8) -> Bool { '0' <= byte <= '9' }
+
+pub spec fn is_blank(byte: u8) -> Bool { byte == ' ' or byte == '\t' }
+
+pub spec fn part_after(part: Part, byte: u8) -> Part {
+  if part is :remark | :comment { return part }
+  if is_digit(byte) {
+    return match part {
+      :indent | :sign | :whole => :whole
+      :point | :fraction => :fraction
+      :gap | :comma | :size => :size
+      else => :bad
+    }
+  }
+
+  match (part, byte) {
+    (:indent | :gap | :comma, ' ' | '\t') => part
+    (:whole | :fraction, ' ' | '\t') => :gap
+    (:size | :trailing, ' ' | '\t') => :trailing
+    (:indent, '-') => :sign
+    (:whole, '.') => :point
+    (:whole | :fraction | :gap, ',') => :comma
+    (:indent, '#') => :remark
+    (:size | :trailing, '#') => :comment
+    else => :bad
+  }
+}
+
+pub spec fn Reading.after(self, byte: u8) -> Reading {
+  (part, digit) = (part_after(@part, byte), Int(byte) - '0')
+  Reading {
+    part,
+    is_negative: @is_negative or part == :sign,
+    ticks: if part is :whole | :fraction { @ticks * 10 + digit } else { @ticks },
+    places: if part == :fraction { @places + 1 } else { @places },
+    size: if part == :size { @size * 10 + digit } else { @size },
+  }
+}
+
+// Reads the first `count` bytes of a line.
+pub spec fn read(line: [u8], count: Int) -> Reading {
+  claim result.places >= 0
+
+  if 0 < count <= line.size { read(line, count - 1).after(line[count - 1]) } else { Reading {} }
+}
+
+// Whether the line has exactly this due time and size. Nothing is rounded.
+pub spec fn spells(line: [u8], frame: Frame) -> Bool {
+  opaque
+  all = read(line, line.size)
+  all.part is :size | :trailing | :comment
+    and frame.size == all.size
+    and frame.due * 10.power(all.places)
+      == all.ticks * if all.is_negative { -1_000_000 } else { 1_000_000 }
+}
+
+pub spec fn has_no_frame(line: [u8]) -> Bool {
+  opaque
+  read(line, line.size).part is :indent | :remark
+}
+
+pub spec fn without_cr(line: [u8]) -> [u8] {
+  if line.last() == '\r' { line[..line.size - 1] } else { line }
+}
+
+pub spec fn line_end(text: [u8]) -> Int {
+  opaque
+
+  claim 0 <= result <= text.size and (result == text.size or text[result] == '\n')
+  claim every i in 0..result { text[i] != '\n' }
+
+  text.find_where(byte => byte == '\n') else text.size
+}
+
+// Whether the text has just these frames, in this order, and no bad line.
+pub spec fn lists(text: [u8], frames: [Frame]) -> Bool {
+  decreases text.size
+
+  if text.is_empty() { return frames.is_empty() }
+  (line, rest) = (without_cr(text[..line_end(text)]), text[min(line_end(text) + 1, text.size)..])
+  (has_no_frame(line) and lists(rest, frames))
+    or (frames.size > 0 and spells(line, frames[0]) and lists(rest, frames[1..]))
+}
+
+pub spec fn starts_line(text: [u8], at: Int) -> Bool {
+  at == 0 or at == text.size or text.get(at - 1) == '\n'
+}
+
+pub proof fn one_line_lists(text: [u8], start: Int, end: Int, frames: [Frame]) {
+  require 0 <= start < text.size, start <= end <= text.size, end == text.size or text[end] == '\n'
+  require every i in start..end { text[i] != '\n' }
+
+  spec line = without_cr(text[start..end])
+
+  require if frames.is_empty() {
+    has_no_frame(line)
+  } else {
+    frames.size == 1 and spells(line, frames[0])
+  }
+
+  spec whole = text[start..min(end + 1, text.size)]
+  claim lists(whole, frames)
+
+  prove end == text.size or whole[end - start] == '\n'
+  prove line_end(whole) == end - start
+  prove whole[..end - start] == text[start..end]
+  unfold lists(whole, frames) 2
+}
+
+pub proof fn lists_join(
+  text: [u8],
+  start: Int,
+  middle: Int,
+  end: Int,
+  earlier: [Frame],
+  later: [Frame],
+) {
+  require 0 <= start <= middle <= end <= text.size, start == middle or starts_line(text, middle)
+  require lists(text[start..middle], earlier), lists(text[middle..end], later)
+  claim lists(text[start..end], earlier + later)
+  decreases middle - start
+
+  spec (first, whole) = (text[start..middle], text[start..end])
+  if start == middle {
+    prove earlier + later == later
+  } else if middle == end {
+    prove earlier + later == earlier
+  } else {
+    spec length = line_end(first)
+    spec next = start + length + 1
+    prove first[first.size - 1] == '\n' and length < first.size and whole[length] == '\n'
+    prove line_end(whole) <= length and first[line_end(whole)] == '\n'
+    prove line_end(whole) == length and whole[..length] == first[..length]
+    prove first[length + 1..] == text[next..middle] and whole[length + 1..] == text[next..end]
+    unfold lists(first, earlier)
+    unfold lists(whole, earlier + later)
+    if has_no_frame(without_cr(first[..length])) and lists(text[next..middle], earlier) {
+      lists_join(text, next, middle, end, earlier, later)
+    } else {
+      lists_join(text, next, middle, end, earlier[1..], later)
+      prove (earlier + later)[1..] == earlier[1..] + later
+    }
+  }
+}
+
+// Blanks after the first change nothing, and nor does the rest of a comment.
+pub proof fn reads_past_filler(line: [u8], from: Int, to: Int) {
+  require 0 <= from <= to <= line.size
+  claim if from < to and (line[from] == '#' or every i in from..to { is_blank(line[i]) }) {
+    read(line, to)
+      == Reading { ..read(line, from), part: part_after(read(line, from).part, line[from]) }
+  }
+
+  decreases to
+
+  if from < to { reads_past_filler(line, from, to - 1) }
+}
+
+// The number that the digits among these bytes make.
+pub spec fn number_in(line: [u8], from: Int, to: Int) -> Int {
+  claim result >= 0
+
+  if to <= from or to <= 0 or to > line.size { return 0 }
+  earlier = number_in(line, from, to - 1)
+  if is_digit(line[to - 1]) { earlier * 10 + line[to - 1] - '0' } else { earlier }
+}
+
+pub proof fn reads_digits(line: [u8], from: Int, to: Int) {
+  require 0 <= from < to <= line.size, every i in from..to { is_digit(line[i]) }
+
+  spec (before, after) = (read(line, from), read(line, to))
+  spec (scale, number) = (10.power(to - from), number_in(line, from, to))
+  claim after.part == part_after(before.part, '0') and after.is_negative == before.is_negative
+  claim after.ticks
+    == if after.part is :whole | :fraction { before.ticks * scale + number } else { before.ticks }
+  claim after.places == before.places + if after.part == :fraction { to - from } else { 0 }
+  claim after.size == if after.part == :size { before.size * scale + number } else { before.size }
+
+  decreases to
+
+  if from < to - 1 { reads_digits(line, from, to - 1) }
+  unfold read(line, to)
+  prove scale == 10 * 10.power(to - 1 - from)
+}
