@@ -1,6 +1,12 @@
 // What the lines of a program-written file have in common: the same characters in the same places
 // up to the size, apart from which digits they are. It's kept as tables for vector code.
+part proofs/layout
+
+must not panic
+
 import ./frame_list
+import ./geometry
+import ./spec/format { is_digit, number_in, read }
 
 // A line's head is the bytes just before its size, and its tail is those just before its LF.
 pub const head_bytes = 16
@@ -11,13 +17,21 @@ const max_whole_digits = 12
 
 // `size_at` is where a line's size starts. Each half of the head is read as a number, and `units`
 // has the microseconds that each counts in.
-pub data Layout {
-  size_at: Int where 1 <= it <= head_bytes,
-  has_cr: Bool,
-  head: Pattern,
-  tail: Pattern,
-  units: [Int; 2],
+pub type Layout {
+  pub readonly size_at: Int where 1 <= it <= head_bytes,
+  pub readonly has_cr: Bool,
+  pub readonly head: Pattern,
+  pub readonly tail: Pattern,
+  pub readonly units: [Int; 2],
+
+  // What comes before the size, in the line that it was taken from.
+  pub readonly sample: ProofOnly<List<u8>>,
 }
+  claim @sample.size == @size_at and is_head(@sample, @units[1])
+  claim @head.is_of(@sample, head_bytes) and @head.is_weighted()
+  claim @tail.is_of_tail(@has_cr) and @tail.is_weighted()
+  claim @units[1] > 0 and @units[0] == @units[1] * scale(@head.expected, 8, 16)
+  claim @units[0] * scale(@head.expected, 0, 8) <= geometry.max_micros
 
 // How to check 64 bytes, and read the digits in each eight of them as a number.
 pub data Pattern {
@@ -34,50 +48,86 @@ pub data Pattern {
 // Returns the layout of this line, which has no LF, if every line that fits it would be a frame.
 pub fn Layout.of_line(line: [u8]) -> Layout? {
   body = line.strip_suffix("\r") else line
-  _ = try (frame_list.parse_line(body) catch _ { none })
+  _frame = try (frame_list.parse_line(body) catch _ { none })
   size_at = 1 + try body.find_last_where(byte => not byte.is_digit())
   if size_at > head_bytes or size_at == body.size or body.has('#') or body.has('-') { return none }
 
-  (whole, fraction) = body[..size_at].cut('.')
-  places = digit_count(fraction else [])
-  if digit_count(whole) > max_whole_digits or places > frame_list.max_places { return none }
+  sample = body[..size_at]
+  point = sample.find_or_end('.')
+  (whole_digits, places) = (digit_count(sample[..point]), digit_count(sample[point..]))
+  if whole_digits > max_whole_digits or places > frame_list.max_places { return none }
 
   has_cr = body.size < line.size
   unit = 10.pow(frame_list.max_places - places)
-  Layout {
-    size_at,
-    has_cr,
-    head: pattern(body[..size_at], head_bytes),
-    tail: pattern(if has_cr { "0000000\r" } else { "00000000" }, tail_bytes),
-    units: [unit * 10.pow(digit_count(body[..size_at].last_items(8))), unit],
+  head = pattern(sample, head_bytes)
+  tail = pattern(if has_cr { "0000000\r" } else { "00000000" }, tail_bytes)
+  proof {
+    sample_is_head(body, _frame, size_at, point, unit)
+    head_is_in_range(head, sample, point, unit)
+    prove tail.is_of_tail(has_cr)
   }
+
+  units = [unit * weight(head.expected, 8, 16), unit]
+  Layout { size_at, has_cr, head, tail, units, sample: proof_only(sample) }
 }
 
 // Each `width` bytes have to end like the sample.
 fn pattern(sample: [u8], width: Size) -> Pattern {
+  require width == head_bytes or width == tail_bytes
+  claim result.is_of(sample, width) and result.is_weighted()
+
   var made = Pattern {}
-  for end in width..=64 by width {
-    for i, byte in sample {
-      at = end - sample.size + i
-      made.expected[at] = if byte.is_digit() { '0' } else { byte }
-      made.limits[at] = if byte.is_digit() { 9 } else { 0 }
-      made.byte_weights[at] = i8(byte.is_digit())
+  for at in 0..64 {
+    invariant every done in 0..at {
+      made.expects(done, sample.get(done % width + sample.size - width))
     }
+
+    invariant every later in at..64 { made.expects(later, none) }
+
+    byte = sample.get(at % width + sample.size - width) else continue
+    made.expected[at] = if byte.is_digit() { '0' } else { byte }
+    made.limits[at] = if byte.is_digit() { 9 } else { 0 }
   }
 
-  // The left one of two neighbors is moved up by as many places as the right one has digits.
-  for i in 0..64 by 2 {
-    made.byte_weights[i] *= i8(weight(made.expected.chunk(i + 1, 1)))
+  expected = made.expected
+  for i in 0..64 {
+    made.byte_weights[i] = if expected[i].is_digit() { i8(join_weight(expected, i, 1)) } else { 0 }
   }
 
-  for i in 0..32 by 2 {
-    made.pair_weights[i] = weight(made.expected.chunk(i + 1, 2))
-    made.quad_weights[i] = weight(made.expected.chunk(i % 16 + 1, 4))
-  }
-
+  for i in 0..32 { made.pair_weights[i] = join_weight(expected, i, 2) }
+  for i in 0..32 { made.quad_weights[i] = join_weight(expected, i % 16, 4) }
   made
 }
 
-fn weight(following: [u8]) -> i16 { i16(10.pow(digit_count(following))) }
+// The left one of two neighbors is moved up by as many places as the right one has digits.
+fn join_weight(expected: [u8; 64], index: Size, width: Size) -> i16 {
+  require width is 1 | 2 | 4, index * width < 64
+  claim result == weight_of(expected, index, width)
+    and 1 <= result <= if width == 1 { 10 } else { 10_000 }
 
-fn digit_count(text: [u8]) -> Size { text.count(byte => byte.is_digit()) }
+  if index % 2 == 1 { return 1 }
+  prove (index + 2) * width <= 64 by { cases width }
+  i16(weight(expected, (index + 1) * width, (index + 2) * width))
+}
+
+fn weight(expected: [u8], from: Size, to: Size) -> Int {
+  require from <= to <= min(from + 8, expected.size)
+  claim result == scale(expected, from, to) and 1 <= result <= 10.power(to - from) <= 100_000_000
+
+  count = digit_count(expected[from..to])
+  proof {
+    scale_counts_digits(expected, from, to)
+    powers_grow(count, to - from)
+    powers_grow(to - from, 8)
+  }
+
+  10.pow(count)
+}
+
+fn digit_count(text: [u8]) -> Size {
+  claim result <= text.size
+
+  claim result == text.count(byte => is_digit(byte))
+
+  text.count(byte => byte.is_digit())
+}

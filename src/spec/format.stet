@@ -209,3 +209,21 @@ pub proof fn reads_digits(line: [u8], from: Int, to: Int) {
   unfold read(line, to)
   prove scale == 10 * 10.power(to - 1 - from)
 }
+
+pub spec fn are_alike(byte: u8, other: u8) -> Bool {
+  byte == other or (is_digit(byte) and is_digit(other))
+}
+
+// Up to its size, a line that only differs from a sample in its digits is read in the same way.
+pub proof fn alike_lines_read_alike(sample: [u8], line: [u8], count: Int) {
+  require 0 <= count <= min(sample.size, line.size),
+    every i in 0..count { are_alike(sample[i], line[i]) }
+  require read(sample, count).part is :indent | :sign | :whole | :point | :fraction | :gap | :comma
+  claim read(line, count)
+    == Reading { ..read(sample, count), ticks: number_in(line, 0, count), size: 0 }
+  claim every i in 0..count { line[i] != '\n' and line[i] != '\r' }
+
+  unfold read(sample, count)
+  unfold read(line, count)
+  if count > 0 { alike_lines_read_alike(sample, line, count - 1) }
+}
