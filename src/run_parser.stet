@@ -3,6 +3,8 @@
 // A first pass copies each line's head and tail to fixed places, and a second turns those into
 // numbers. Neither branches on a line's contents. What's wrong with a run only shows at its end,
 // and the caller then parses its lines one by one.
+part proofs/taking_lines
+
 import masks
 import ./geometry { ByteCount }
 import ./layout { Layout, Pattern, head_bytes, tail_bytes }
@@ -30,6 +32,22 @@ pub type RunParser {
   tails: [u8; tail_bytes * slots] = [0; tail_bytes * slots],
   line_count: Int where 0 <= it < run_lines + block_bytes = 0,
   byte_count: Size = 0,
+  pub readonly lines: ProofOnly<Lines> = proof_only(Lines {}),
+}
+
+// Some lines of a text. The last of the `starts` is where they end.
+pub spec data Lines { text: List<u8> = [], starts: List<Int> = [] }
+
+pub spec fn Lines.are_between(self, start: Int, end: Int) -> Bool {
+  @starts.first() == start and @starts.last() == end and 0 <= start <= end <= @text.size
+}
+
+// Whether the lines' heads and tails are in their places.
+pub spec fn RunParser.has_taken(self, shape: Layout) -> Bool {
+  @lines.starts.size == @line_count + 1
+    and @byte_count == @lines.starts[@line_count] - @lines.starts[0]
+    and @lines.are_whole()
+    and @has_copied(shape.size_at)
 }
 
 pub inline fn RunParser.new() -> RunParser { RunParser {} }
@@ -38,43 +56,99 @@ pub inline fn RunParser.new() -> RunParser { RunParser {} }
 // few dozen bytes of the text.
 pub simd fn RunParser.take_lines(edit self, text: [u8], start: Size, shape: Layout) -> Size {
   require lead_in <= start <= text.size
+  claim start <= result <= text.size
+  claim if result > start {
+    @has_taken(shape)
+      and @lines.text == text
+      and @lines.are_between(start, result)
+      and text[result - 1] == '\n'
+  }
 
   size_at = shape.size_at
-  if start + size_at <= text.size {
-    @heads[..head_bytes].copy_from(text[start + size_at - head_bytes..start + size_at])
-  }
+  (@line_count, @lines) = (0, proof_only(Lines { text, starts: [start] }))
+  if start + size_at > text.size { return start }
+  @heads[..head_bytes].copy_from(text[start + size_at - head_bytes..start + size_at])
 
   var count: Size = 0, at = start
   while count < run_lines and at < text.size - block_bytes - head_bytes {
+    invariant @lines.text == text and @lines.starts.size == count + 1 and @lines.starts[0] == start
+    invariant @lines.are_whole() and @lines.are_all_before(at) and @has_copied(size_at)
+
     text.prefetch(at + 8 * block_bytes)
     block = text[at - lead_in..at + block_bytes + head_bytes + 1]
     var ends = masks.bitmask_x64(k => block[lead_in + k] == '\n')
     found = ends.count_ones()
+    spec all = @lines.starts + starts_in(ends, at)
+    proof block_adds_lines(@lines, at, ends)
 
     // Copying four whether or not there are that many avoids a branch that's hard to predict.
-    @copy_four(block, size_at, count, edit ends)
+    @copy_four(block, size_at, count, edit ends, proof_only(at))
     if found > 4 {
-      for group in 1..(found + 3) / 4 { @copy_four(block, size_at, count + 4 * group, edit ends) }
+      for group in 1..(found + 3) / 4 {
+        invariant @lines.text == text and @lines.starts + starts_in(ends, at) == all
+        invariant @is_ready_for(count + 4 * group, ends, size_at)
+
+        @copy_four(block, size_at, count + 4 * group, edit ends, proof_only(at))
+      }
     }
 
+    prove starts_in(ends, at).size == 0 and @lines == Lines { text, starts: all }
     count += found
     at += block_bytes
   }
 
   @line_count = count
   @byte_count = if text[start..at].find_last('\n') is some(last) { last + 1 } else { 0 }
+  proof last_line_ends_last(@lines, start, at, @byte_count)
   start + @byte_count
 }
 
 // For each of the next four line ends, copies that line's tail and the next line's head.
-inline fn RunParser.copy_four(edit self, block: [u8], size_at: Size, slot: Size, edit ends: u64) {
+inline fn RunParser.copy_four(
+  edit self,
+  block: [u8],
+  size_at: Size,
+  slot: Size,
+  edit ends: u64,
+  at: ProofOnly<Int>,
+) {
+  proved require @is_ready_for(slot, ends, size_at),
+    slot + 4 < slots,
+    @lines.has_block(block, at),
+    size_at <= head_bytes
+  claim @is_ready_for(slot + 4, ends, size_at) and @lines.text == old @lines.text
+  claim @lines.starts + starts_in(ends, at) == old @lines.starts + starts_in(old ends, at)
+
   shifted = block[size_at + 1..]
   for i in 0..4 {
+    invariant @is_ready_for(slot + i, ends, size_at) and @lines.text == old @lines.text
+    invariant @lines.starts + starts_in(ends, at) == old @lines.starts + starts_in(old ends, at)
+
     end = masks.first_set_bit(ends)
+    proof unfold starts_in(ends, at)
+    @lines = proof_only(
+      if ends == 0 {
+        @lines
+      } else {
+        Lines { text: @lines.text, starts: @lines.starts + [at + end + 1] }
+      }
+    )
     ends = masks.clear_first_set_bit(ends)
-    @tails.store_le64(tail_bytes * (slot + i), block.load_le64(lead_in - tail_bytes + end))
-    @heads.chunk(slot + i + 1, head_bytes).copy_from(shifted[end..end + head_bytes])
+    copy_tail(edit @tails, slot + i, block, lead_in - tail_bytes + end)
+    copy_head(edit @heads, slot + i + 1, shifted, end)
   }
+}
+
+inline fn copy_tail(edit tails: [u8], slot: Size, text: [u8], from: Size) {
+  claim is_copied(tails, old tails, tail_bytes * slot, text, from, tail_bytes)
+
+  tails.store_le64(tail_bytes * slot, text.load_le64(from))
+}
+
+inline fn copy_head(edit heads: [u8], slot: Size, text: [u8], from: Size) {
+  claim is_copied(heads, old heads, head_bytes * slot, text, from, head_bytes)
+
+  heads.chunk(slot, head_bytes).copy_from(text[from..from + head_bytes])
 }
 
 // Parses the lines that were taken into `out`, from `at` on, with totals that start from `before`.
