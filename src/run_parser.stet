@@ -3,12 +3,13 @@
 // A first pass copies each line's head and tail to fixed places, and a second turns those into
 // numbers. Neither branches on a line's contents. What's wrong with a run only shows at its end,
 // and the caller then parses its lines one by one.
-part proofs/taking_lines
+part proofs/taking_lines, proofs/digits
 
 import masks
 import ./geometry { ByteCount }
-import ./layout { Layout, Pattern, head_bytes, tail_bytes }
-import ./sieve { Gaps }
+import ./layout { Layout, Pattern, head_bytes, scale, tail_bytes }
+import ./sieve { Gaps, store_lanes }
+import ./spec/format
 import ./tally { Tally }
 import ./window { Deadlines, Run, max_span }
 
@@ -23,6 +24,8 @@ const run_lines = 500
 
 // The room that a run needs, with the spare slots that are written past its end.
 pub const slots = 592
+
+type Rows = Int where 0 < it < slots / lanes
 
 // Once it's XORed with '0', a blank or a comma has this bit set, and a digit doesn't.
 const separator_bits: u64 = 0x1010_1010_1010_1010
@@ -199,39 +202,106 @@ pub simd fn RunParser.parse(
 }
 
 // Returns two times that all the due times are between.
-inline fn RunParser.read_times(self, shape: Layout, rows: Size, edit times: [u32]) -> (Int, Int)? {
+inline fn RunParser.read_times(self, shape: Layout, rows: Rows, edit times: [u32]) -> (Int, Int)? {
+  spec all = head_digits(@heads, shape)
+  require times.size == slots
+  claim if result is some((earliest, latest)) {
+    0 <= earliest <= latest <= geometry.max_micros
+      and all_fit(shape.head, all, rows * lanes * head_bytes)
+      and every slot in 0..rows * lanes {
+        earliest <= due_in(shape, all, slot) <= latest
+          and times[slot] == due_in(shape, all, slot) % (1 << 32)
+      }
+  }
+
   head = copy shape.head
   (high_unit, low_unit) = (u32.wrap(shape.units[0]), u32.wrap(shape.units[1]))
   var worst = [u8(0); 64], highs = Extremes {}, lows = Extremes {}
   for row in 0..rows {
-    heads = @heads.chunk(row, head_bytes * lanes)
-    var halves = [[u32(0); lanes]; 2]
-    for half in 0..2 {
-      var digits = [[u8(0); 64]; 2]
-      for i in 0..2 {
-        for k in 0..64 {
-          digits[i][k] = heads[128 * half + 64 * i + k] ^ head.expected[k]
-        }
-      }
-
-      halves[half] = numbers(head, digits, edit worst)
+    invariant if is_within(head, worst) {
+      all_fit(head, all, row * lanes * head_bytes)
+        and highs.are_of_half(head, all, 0, row)
+        and lows.are_of_half(head, all, 1, row)
+        and every slot in 0..row * lanes { times[slot] == due_in(shape, all, slot) % (1 << 32) }
     }
 
-    var high = [u32(0); lanes], low = [u32(0); lanes]
-    for k in 0..lanes { high[k] = halves[k / 8][lane_of(2 * k % lanes)] }
-    for k in 0..lanes { low[k] = halves[k / 8][lane_of(2 * k % lanes + 1)] }
+    (high, low) = @read_heads(head, row, edit worst, proof_only(all))
     highs.note(high)
     lows.note(low)
-    for k in 0..lanes {
-      times[row * lanes + k] = high[k] *% high_unit +% low[k] *% low_unit
+    var dues = [u32(0); lanes]
+    for k in 0..lanes { dues[k] = high[k] *% high_unit +% low[k] *% low_unit }
+    proof if is_within(head, worst) {
+      prove every k in 0..lanes { dues[k] == due_in(shape, all, row * lanes + k) % (1 << 32) } by {
+        wrapping_keeps_low_bits(high[k], shape.units[0], low[k], shape.units[1])
+      }
     }
+
+    store_lanes(edit times, row * lanes, dues)
   }
 
   if not fits(head, worst) { return none }
+  (least, most) = ([highs.lowest(), lows.lowest()], [highs.highest(), lows.highest()])
+  proof extremes_bound_dues(shape, all, rows * lanes, least, most)
   (
-    highs.lowest() * shape.units[0] + lows.lowest() * shape.units[1],
-    highs.highest() * shape.units[0] + lows.highest() * shape.units[1],
+    least[0] * shape.units[0] + least[1] * shape.units[1],
+    most[0] * shape.units[0] + most[1] * shape.units[1],
   )
+}
+
+// Reads the two halves of each of a row's heads.
+inline fn RunParser.read_heads(
+  self,
+  head: Pattern,
+  row: Size,
+  edit worst: [u8; 64],
+  all: ProofOnly<List<u8>>,
+) -> ([u32; lanes], [u32; lanes]) {
+  require row < slots / lanes
+  proved require head.is_weighted(), repeats(head), are_head_digits(all, @heads, head)
+  proved require if is_within(head, worst) { all_fit(head, all, row * lanes * head_bytes) }
+  claim if is_within(head, worst) {
+    is_within(head, old worst)
+      and all_fit(head, all, (row + 1) * lanes * head_bytes)
+      and are_halves(result.0, head, all, 0, row)
+      and are_halves(result.1, head, all, 1, row)
+  }
+
+  at = row * lanes * head_bytes
+  halves = [
+    numbers(head, [@head_block(head, at), @head_block(head, at + 64)], edit worst, all, at),
+    numbers(
+      head,
+      [@head_block(head, at + 128), @head_block(head, at + 192)],
+      edit worst,
+      all,
+      at + 128,
+    ),
+  ]
+
+  var high = [u32(0); lanes], low = [u32(0); lanes]
+  for k in 0..lanes { high[k] = halves[k / 8][lane_of(2 * k % lanes)] }
+  for k in 0..lanes { low[k] = halves[k / 8][lane_of(2 * k % lanes + 1)] }
+  proof if is_within(head, worst) {
+    prove every k in 0..lanes {
+      is_half(high[k], head, all, 0, row * lanes + k)
+        and is_half(low[k], head, all, 1, row * lanes + k)
+    } by {
+      number_is_below_scale(head, all, 2 * (row * lanes + k))
+      number_is_below_scale(head, all, 2 * (row * lanes + k) + 1)
+      cases k < 8
+    }
+  }
+
+  (high, low)
+}
+
+inline fn RunParser.head_block(self, head: Pattern, at: Size) -> [u8; 64] {
+  require at + 64 <= head_bytes * slots
+  claim every k in 0..64 { result[k] == @heads[at + k] ^ head.expected[k] }
+
+  var digits = [u8(0); 64]
+  for k in 0..64 { digits[k] = @heads[at + k] ^ head.expected[k] }
+  digits
 }
 
 // `length` is how many bytes of the text the sizes take, with any CRs.
@@ -240,43 +310,57 @@ type Sizes { sum: Int, least: Int, length: Int }
 inline fn RunParser.read_sizes(
   self,
   shape: Layout,
-  rows: Size,
+  rows: Rows,
   start: u32,
   edit out: [u32],
 ) -> Sizes? {
+  spec all = tail_digits(@tails, shape)
+  require out.size == slots
+  claim if result is some(sizes) {
+    all_fit(shape.tail, all, rows * lanes * tail_bytes)
+      and sizes.sum == total_in(shape.tail, all, rows * lanes)
+      and sizes.length == length_in(@tails, shape, rows * lanes)
+      and every slot in 0..rows * lanes {
+        sizes.least <= number_at(shape.tail, all, slot)
+          and out[slot] == (start + total_in(shape.tail, all, slot + 1)) % (1 << 32)
+      }
+  }
+
   tail = copy shape.tail
   has_cr = shape.has_cr
   var worst = [u8(0); 64], bit_counts = [u64(0); 8], extremes = Extremes {}
   var sums = [u32(0); lanes], totals = [start; lanes]
   for row in 0..rows {
-    tails = @tails.chunk(row, tail_bytes * lanes)
-    var digits = [[u8(0); 64]; 2]
-    for i in 0..2 {
-      var words = [u64(0); 8]
-      for k in 0..8 {
-        words[k] = tails.load_le64(64 * i + 8 * k) ^ tail.expected.load_le64(8 * k)
-      }
-
-      for k in 0..8 {
-        bits = bits_after_separator(words[k], has_cr)
-        bit_counts[k] = bit_counts[k] +% u64(bits)
-        words[k] &= ~(u64.max_value() >> bits)
-      }
-
-      for k in 0..8 { digits[i].store_le64(8 * k, words[k]) }
+    invariant are_bit_counts(bit_counts, @tails, shape, row * lanes)
+    invariant if is_within(tail, worst) {
+      all_fit(tail, all, row * lanes * tail_bytes)
+        and sums.sum(sum => Int(sum)) == total_in(tail, all, row * lanes)
+        and (every k in 0..lanes { sums[k] <= row * size_limit })
+        and totals[lanes - 1] == (start + total_in(tail, all, row * lanes)) % (1 << 32)
+        and every slot in 0..row * lanes {
+          extremes.least[slot % lanes] <= number_at(tail, all, slot)
+            and out[slot] == (start + total_in(tail, all, slot + 1)) % (1 << 32)
+        }
     }
 
-    shuffled = numbers(tail, digits, edit worst)
+    slot = row * lanes
+    digits = [
+      @tail_block(tail, has_cr, slot, edit bit_counts, proof_only(shape)),
+      @tail_block(tail, has_cr, slot + 8, edit bit_counts, proof_only(shape)),
+    ]
+
+    shuffled = numbers(tail, digits, edit worst, proof_only(all), slot * tail_bytes)
     var sizes = [u32(0); lanes]
     for k in 0..lanes { sizes[k] = shuffled[lane_of(k)] }
     extremes.note(sizes)
+    proof if is_within(tail, worst) {
+      row_adds_up(tail, all, slot, sizes, sums, totals[lanes - 1], start)
+    }
 
     // A lane's sum of seven-digit sizes can't wrap. The totals only do if the sum is too large.
-    for k in 0..lanes { sums[k] = sums[k] +% sizes[k] }
-    before = totals[lanes - 1]
-    totals = add_earlier(add_earlier(add_earlier(add_earlier(sizes, 1), 2), 4), 8)
-    for k in 0..lanes { totals[k] = totals[k] +% before }
-    for k in 0..lanes { out[row * lanes + k] = totals[k] }
+    sums = add_lanes(sums, sizes)
+    totals = add_lanes(running_sums(sizes), [totals[lanes - 1]; lanes])
+    store_lanes(edit out, slot, totals)
   }
 
   if not fits(tail, worst) { return none }
@@ -284,61 +368,227 @@ inline fn RunParser.read_sizes(
   Sizes { sum: sums.sum(sum => Int(sum)), least: extremes.lowest(), length }
 }
 
+// The digits of eight sizes, with zeros in front. Adds the bits that each takes to its lane's
+// count.
+inline fn RunParser.tail_block(
+  self,
+  tail: Pattern,
+  has_cr: Bool,
+  slot: Size,
+  edit bit_counts: [u64; 8],
+  shape: ProofOnly<Layout>,
+) -> [u8; 64] {
+  require slot + 8 <= slots
+  proved require tail == shape.tail, has_cr == shape.has_cr, slot % 8 == 0
+  proved require are_bit_counts(bit_counts, @tails, shape, slot)
+  claim are_bit_counts(bit_counts, @tails, shape, slot + 8)
+  claim are_digits_at(result, tail_digits(@tails, shape), slot * tail_bytes)
+
+  var words = [u64(0); 8], digits = [u8(0); 64]
+  for k in 0..8 {
+    invariant every done in 0..k { words[done] == tail_word(@tails, shape, slot + done) }
+
+    proof tails_are_alike(shape, k)
+    words[k] = @tails.load_le64(tail_bytes * (slot + k)) ^ tail.expected.load_le64(8 * k)
+  }
+
+  for k in 0..8 {
+    invariant every done in 0..k { words[done] == size_word(@tails, shape, slot + done) }
+    invariant every later in k..8 { words[later] == tail_word(@tails, shape, slot + later) }
+    invariant bit_counts.sum() == 8 * length_in(@tails, shape, slot + k)
+    invariant every lane in 0..8 {
+      bit_counts[lane] <= 8 * slot + if lane < k { 64 } else { 0 }
+    }
+
+    bits = bits_after_separator(words[k], has_cr)
+    proof unfold size_length(@tails, shape, slot + k)
+    bit_counts[k] = bit_counts[k] +% u64(bits)
+    words[k] = top_bits(words[k], bits)
+  }
+
+  for k in 0..8 {
+    invariant every at in 0..8 * k {
+      digits[at] == tail_digits(@tails, shape)[slot * tail_bytes + at]
+    }
+
+    proof word_has_digits(@tails, shape, slot + k)
+    store_word(edit digits, 8 * k, words[k])
+  }
+
+  digits
+}
+
+inline fn top_bits(word: u64, count: masks.Lane64) -> u64 { word & ~(u64.max_value() >> count) }
+
+inline fn store_word(edit bytes: [u8], at: Size, word: u64) {
+  require at + 8 <= bytes.size
+  claim every i, byte in bytes {
+    byte == if at <= i < at + 8 { byte_of(word, i - at) } else { (old bytes)[i] }
+  }
+
+  bytes.store_le64(at, word)
+}
+
 // The last byte before the line's ending always counts as a digit, and the tail's first never does.
 // Where that's wrong, the digits or the length won't fit.
 inline fn bits_after_separator(tail: u64, has_cr: Bool) -> Int {
+  claim result % 8 == 0 and 8 + 8 * Int(has_cr) <= result <= 56
+
   ((tail & (separator_bits >> if has_cr { 16 } else { 8 })) | 0x10).leading_zeros() & 56
 }
 
-// Reads each eight digits as a number, and keeps the largest byte seen in each place.
-inline fn numbers(pattern: Pattern, digits: [[u8; 64]; 2], edit worst: [u8; 64]) -> [u32; lanes] {
-  var wide = [[i32(0); lanes]; 2]
-  for i in 0..2 {
-    for k in 0..64 { worst[k] = max(worst[k], digits[i][k]) }
-
-    // The clamps are part of the instructions, and only affect bytes that don't fit.
-    var pairs = [i16(0); 32]
-    for k in 0..32 {
-      pair = i32(digits[i][2 * k]) * pattern.byte_weights[2 * k]
-        + i32(digits[i][2 * k + 1]) * pattern.byte_weights[2 * k + 1]
-      pairs[k] = i16(pair.clamp(-32_768, 32_767))
-    }
-
-    for k in 0..lanes { wide[i][k] = join(pairs, pattern.pair_weights, k) }
+// Reads each eight digits as a number, and keeps the largest byte seen in each place. The digits
+// are those of `all` from `at` on.
+inline fn numbers(
+  pattern: Pattern,
+  digits: [[u8; 64]; 2],
+  edit worst: [u8; 64],
+  all: ProofOnly<List<u8>>,
+  at: Size,
+) -> [u32; lanes] {
+  proved require pattern.is_weighted(), repeats(pattern), at % 128 == 0
+  proved require are_digits_at(digits[0], all, at), are_digits_at(digits[1], all, at + 64)
+  proved require if is_within(pattern, worst) { all_fit(pattern, all, at) }
+  claim if is_within(pattern, worst) {
+    is_within(pattern, old worst)
+      and all_fit(pattern, all, at + 128)
+      and every n in 0..lanes { result[lane_of(n)] == number_at(pattern, all, at / 8 + n) }
   }
 
-  var quads = [i16(0); 32], all = [u32(0); lanes]
+  wide = [
+    quads(pattern, digits[0], edit worst, all, at),
+    quads(pattern, digits[1], edit worst, all, at + 64),
+  ]
+  var narrow = [i16(0); 32], joined = [u32(0); lanes]
   for k in 0..32 {
-    quads[k] = i16(wide[k / 4 % 2][k / 8 * 4 + k % 4].clamp(-32_768, 32_767))
+    narrow[k] = i16(wide[k / 4 % 2][k / 8 * 4 + k % 4].clamp(-32_768, 32_767))
   }
 
-  for k in 0..lanes { all[k] = u32.wrap(join(quads, pattern.quad_weights, k)) }
-  all
+  for k in 0..lanes { joined[k] = u32.wrap(join(narrow, pattern.quad_weights, k)) }
+  prove if is_within(pattern, worst) {
+    every n in 0..lanes { joined[lane_of(n)] == number_at(pattern, all, at / 8 + n) }
+  } by {
+    prove every n in 0..lanes {
+      u32.wrap(join(narrow, pattern.quad_weights, lane_of(n)))
+        == number_at(pattern, all, at / 8 + n)
+    } by {
+      prove narrow[2 * lane_of(n)] == wide[n / 8][2 * (n % 8)]
+          and narrow[2 * lane_of(n) + 1] == wide[n / 8][2 * (n % 8) + 1] by {
+        cases n
+      }
+
+      quads_join(pattern, all, at, narrow, n)
+    }
+  }
+
+  joined
+}
+
+// Reads each four digits as a number.
+inline fn quads(
+  pattern: Pattern,
+  digits: [u8; 64],
+  edit worst: [u8; 64],
+  all: ProofOnly<List<u8>>,
+  at: Size,
+) -> [i32; lanes] {
+  proved require pattern.is_weighted(), at % 64 == 0, are_digits_at(digits, all, at)
+  proved require if is_within(pattern, worst) { all_fit(pattern, all, at) }
+  claim if is_within(pattern, worst) {
+    is_within(pattern, old worst) and all_fit(pattern, all, at + 64)
+  }
+
+  claim if is_within(pattern, worst) {
+    every k in 0..lanes {
+      result[k] == weighed(pattern, all, at + 4 * k, 4) and 0 <= result[k] < 10_000
+    }
+  }
+
+  for k in 0..64 { worst[k] = max(worst[k], digits[k]) }
+  prove if is_within(pattern, worst) { all_fit(pattern, all, at + 64) } by {
+    prove every i in at..at + 64 {
+      i % 64 == i - at and digits[i - at] <= pattern.limits[i - at]
+    }
+  }
+
+  var pairs = [i16(0); 32], joined = [i32(0); lanes]
+  for k in 0..32 { pairs[k] = pair(digits, pattern.byte_weights, k) }
+  for k in 0..lanes { joined[k] = join(pairs, pattern.pair_weights, k) }
+  proof if is_within(pattern, worst) {
+    prove every k in 0..lanes {
+      joined[k] == weighed(pattern, all, at + 4 * k, 4) and 0 <= joined[k] < 10_000
+    } by {
+      pairs_join(pattern, all, at, digits, pairs, k)
+    }
+  }
+
+  joined
+}
+
+// The clamp is part of the instruction, and only affects bytes that don't fit.
+inline fn pair(digits: [u8; 64], weights: [i8; 64], k: masks.Lane32) -> i16 {
+  sum = i32(digits[2 * k]) * weights[2 * k] + i32(digits[2 * k + 1]) * weights[2 * k + 1]
+  i16(sum.clamp(-32_768, 32_767))
 }
 
 // Where `numbers` leaves each of its sixteen, since narrowing two vectors interleaves them.
-inline fn lane_of(number: Size) -> Size { number % 8 / 2 * 4 + number / 8 * 2 + number % 2 }
+inline fn lane_of(number: masks.Lane16) -> masks.Lane16 {
+  number % 8 / 2 * 4 + number / 8 * 2 + number % 2
+}
 
-inline fn join(parts: [i16; 32], weights: [i16; 32], k: Size) -> i32 {
+inline fn join(parts: [i16; 32], weights: [i16; 32], k: masks.Lane16) -> i32 {
   i32(parts[2 * k]) * weights[2 * k] +% i32(parts[2 * k + 1]) * weights[2 * k + 1]
 }
 
 inline fn fits(pattern: Pattern, worst: [u8; 64]) -> Bool {
+  claim if result { is_within(pattern, worst) }
+
   masks.bitmask_x64(k => worst[k] > pattern.limits[k]) == 0
 }
 
-inline fn add_earlier(row: [u32; lanes], distance: Size) -> [u32; lanes] {
-  var sums = [u32(0); lanes]
-  for k in 0..lanes {
-    sums[k] = if k >= distance { row[k - distance] } else { 0 }
+inline fn running_sums(row: [u32; lanes]) -> [u32; lanes] {
+  claim if every k in 0..lanes { row[k] <= size_limit } { are_sums_of(result, row, 16) }
+
+  twos = add_earlier(row, 1)
+  fours = add_earlier(twos, 2)
+  eights = add_earlier(fours, 4)
+  proof if every k in 0..lanes { row[k] <= size_limit } {
+    sums_double(row, row, 1)
+    sums_double(twos, row, 2)
+    sums_double(fours, row, 4)
+    sums_double(eights, row, 8)
   }
 
-  for k in 0..lanes { sums[k] = sums[k] +% row[k] }
+  add_earlier(eights, 8)
+}
+
+inline fn add_earlier(row: [u32; lanes], distance: Size) -> [u32; lanes] {
+  claim every k in 0..lanes {
+    result[k] == if k >= distance { row[k - distance] +% row[k] } else { row[k] }
+  }
+
+  var earlier = [u32(0); lanes]
+  for k in 0..lanes {
+    earlier[k] = if k >= distance { row[k - distance] } else { 0 }
+  }
+
+  add_lanes(earlier, row)
+}
+
+inline fn add_lanes(first: [u32; lanes], second: [u32; lanes]) -> [u32; lanes] {
+  claim every k in 0..lanes { result[k] == first[k] +% second[k] }
+
+  var sums = [u32(0); lanes]
+  for k in 0..lanes { sums[k] = first[k] +% second[k] }
   sums
 }
 
 // The times are within 2^31 of each other, so their low bits give the gaps exactly.
 inline fn gaps_between(times: [u32]) -> Gaps {
+  claim every i in 1..times.size {
+    result.least <= i32.wrap(times[i] -% times[i - 1]) <= result.most
+  }
+
   var least = i32.max_value(), most = i32(0)
   for i in 1..times.size {
     gap = i32.wrap(times[i] -% times[i - 1])
@@ -351,17 +601,26 @@ inline fn gaps_between(times: [u32]) -> Gaps {
 type Extremes { least: [u32; lanes] = [u32.max_value(); lanes], most: [u32; lanes] = [0; lanes] }
 
 inline fn Extremes.note(edit self, row: [u32; lanes]) {
+  claim every k in 0..lanes {
+    @least[k] == min((old @least)[k], row[k]) and @most[k] == max((old @most)[k], row[k])
+  }
+
   for k in 0..lanes { @least[k] = min(@least[k], row[k]) }
   for k in 0..lanes { @most[k] = max(@most[k], row[k]) }
 }
 
 inline fn Extremes.lowest(self) -> Int {
+  claim every k in 0..lanes { 0 <= result <= @least[k] }
+
   var lowest = u32.max_value()
   for k in 0..lanes { lowest = min(lowest, @least[k]) }
   lowest
 }
 
 inline fn Extremes.highest(self) -> Int {
+  claim every k in 0..lanes { @most[k] <= result }
+  claim result == 0 or any k in 0..lanes { @most[k] == result }
+
   var highest = u32(0)
   for k in 0..lanes { highest = max(highest, @most[k]) }
   highest

@@ -262,7 +262,8 @@ inline fn note_row_totals(edit row_totals: [u32], totals: [u32], end_row: Size) 
   row_totals[margin + end_row + 1..].fill(totals[end_row * lanes] +% out_of_reach)
 }
 
-inline fn store_lanes(edit numbers: [u32], at: Size, row: [u32; lanes]) {
+pub inline fn store_lanes(edit numbers: [u32], at: Size, row: [u32; lanes]) {
+  require at + lanes <= numbers.size
   claim every i, number in numbers {
     number == if at <= i < at + lanes { row[i - at] } else { (old numbers)[i] }
   }
