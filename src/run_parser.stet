@@ -3,13 +3,15 @@
 // A first pass copies each line's head and tail to fixed places, and a second turns those into
 // numbers. Neither branches on a line's contents. What's wrong with a run only shows at its end,
 // and the caller then parses its lines one by one.
-part proofs/taking_lines, proofs/digits
+part proofs/taking_lines, proofs/digits, proofs/runs
 
 import masks
+import ./frame_list { Frame }
 import ./geometry { ByteCount }
 import ./layout { Layout, Pattern, head_bytes, scale, tail_bytes }
 import ./sieve { Gaps, store_lanes }
 import ./spec/format
+import ./spec/rules { size_of }
 import ./tally { Tally }
 import ./window { Deadlines, Run, max_span }
 
@@ -45,6 +47,11 @@ pub spec fn Lines.are_between(self, start: Int, end: Int) -> Bool {
   @starts.first() == start and @starts.last() == end and 0 <= start <= end <= @text.size
 }
 
+pub spec fn Lines.whole(self) -> [u8] {
+  (start, end) = (@starts.first() else 0, @starts.last() else 0)
+  if @are_between(start, end) { @text[start..end] } else { [] }
+}
+
 // Whether the lines' heads and tails are in their places.
 pub spec fn RunParser.has_taken(self, shape: Layout) -> Bool {
   @lines.starts.size == @line_count + 1
@@ -59,6 +66,7 @@ pub inline fn RunParser.new() -> RunParser { RunParser {} }
 // few dozen bytes of the text.
 pub simd fn RunParser.take_lines(edit self, text: [u8], start: Size, shape: Layout) -> Size {
   require lead_in <= start <= text.size
+  claim never panics
   claim start <= result <= text.size
   claim if result > start {
     @has_taken(shape)
@@ -163,15 +171,28 @@ pub simd fn RunParser.parse(
   edit out: Deadlines,
   at: Size,
 ) -> Run? {
+  require at + slots <= sieve.capacity
+  proved require @has_taken(shape)
+
+  // The run has exactly the frames that the lines spell out, and they're in order.
+  claim if result is some(run) {
+    format.lists((old @lines).whole(), run.frames) and run.is_valid()
+  }
+
+  claim if result is some(run) { out.has_run(at, run.frames, before) and run.frames.size > 0 }
+  claim if result is some(run) {
+    max(run.tally.last_due - run.tally.first_due, run.tally.total_bytes) <= max_span
+  }
+
+  claim out.agrees_with(old out, 0, at)
+  claim never panics
+
   count = @line_count
   if count < 2 { return none }
 
-  // Copies of the last line fill the last row.
   padded = count.round_up(lanes)
-  for i in 0..lanes {
-    @heads.copy16(head_bytes * (count - 1), head_bytes * (count + i))
-    @tails.store_le64(tail_bytes * (count + i), @tails.load_le64(tail_bytes * (count - 1)))
-  }
+  @pad(proof_only(shape))
+  spec parsed = Parsed { parser: self, shape }
 
   edit times = out.times[at..at + slots]
   edit totals = out.totals[at..at + slots]
@@ -181,11 +202,25 @@ pub simd fn RunParser.parse(
 
   // No line is shorter than its head and its size, so if their lengths add up, none is longer.
   last_tail = @tails.load_le64(tail_bytes * (count - 1)) ^ shape.tail.expected.load_le64(0)
+  proof padding_repeats_length(parsed, padded)
+  proof unfold size_length(@tails, shape, count - 1)
   padding = (padded - count) * (bits_after_separator(last_tail, shape.has_cr) / 8)
   if count * (shape.size_at + 1) + sizes.length - padding != @byte_count { return none }
 
   gaps = gaps_between(times[..count])
   if gaps.least < 0 { return none }
+
+  spec frames = parsed.frames(count)
+  proof lines_are_listed(parsed, count)
+  proof sizes_add_up(parsed, padded)
+  prove every i, frame in frames {
+    earliest <= frame.due <= latest and times[i] == u32.wrap(frame.due)
+  }
+
+  prove every frame in frames { sizes.least <= frame.size }
+  prove every i in 0..count { totals[i] == (before + size_of(frames[..i + 1])) % (1 << 32) }
+  proof low_bits_give_order(frames, times[..count], earliest, gaps)
+  prove totals[count - 1] -% u32.wrap(before) == size_of(frames)
 
   Run {
     tally: Tally {
@@ -197,8 +232,35 @@ pub simd fn RunParser.parse(
     },
     gaps,
     is_strict: gaps.least > 0 and sizes.least > 0,
-    frames: proof_only([]),
+    frames: proof_only(frames),
   }
+}
+
+// Copies of the last line fill the last row.
+inline fn RunParser.pad(edit self, shape: ProofOnly<Layout>) {
+  require @line_count > 0
+  proved require @has_taken(shape)
+  claim @has_slots(shape.size_at, @line_count + lanes)
+
+  count = @line_count
+  for slot in count..count + lanes {
+    invariant @has_slots(shape.size_at, slot)
+
+    repeat_head(edit @heads, head_bytes * (count - 1), head_bytes * slot)
+    repeat_tail(edit @tails, tail_bytes * (count - 1), tail_bytes * slot)
+  }
+}
+
+inline fn repeat_head(edit heads: [u8], from: Size, to: Size) {
+  claim is_copied(heads, old heads, to, old heads, from, head_bytes)
+
+  heads.copy16(from, to)
+}
+
+inline fn repeat_tail(edit tails: [u8], from: Size, to: Size) {
+  claim is_copied(tails, old tails, to, old tails, from, tail_bytes)
+
+  tails.store_le64(to, tails.load_le64(from))
 }
 
 // Returns two times that all the due times are between.
