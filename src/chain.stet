@@ -67,6 +67,7 @@ pub fn Chain.clear(edit self) {
 }
 
 pub fn Chain.push(edit self, time: u32, total: u32, point: ProofOnly<Point>) {
+  require @count < capacity
   proved require are_low_bits(time, total, point)
   claim @points == old @points + [point]
 
@@ -85,6 +86,7 @@ pub inline fn Chain.push_marked(
   at: Size,
 ) {
   proved require times.size == lanes, are_lanes_of(times, totals, marks, source, at)
+  proved require @count + marked(source, at, marks, lanes).size <= capacity
   claim @points == old @points + marked(source, at, marks, lanes)
 
   var count = @count
@@ -302,7 +304,7 @@ inline fn LowBits.store_marked(
   move: ProofOnly<Move>,
 ) -> Count {
   spec all = move.so_far + marked(move.source, move.at, marks, 8)
-  proved require at == move.so_far.size, @starts_with(move.so_far)
+  proved require at == move.so_far.size, all.size <= capacity, @starts_with(move.so_far)
   proved require are_lanes_of(times, totals, marks, move.source, move.at)
   claim result == all.size and result <= at + 8 and @starts_with(all)
   claim every i in at + 8..capacity {

@@ -4,7 +4,7 @@ import io
 import ./frame_list { BadLine }
 import ./pieces { Range, Stream }
 import ./progress { Progress }
-import ./scanner { Part, Reaches, Scanner }
+import ./scanner { Outlines, Part, Reaches, Scanner }
 import ./tally { BadFrame, Tally }
 
 pub data BadInput { message: Text }
@@ -19,17 +19,17 @@ fn Worker.add_range(edit self, file: io.File, range: Range) {
 // What the cores share. Planning tells them through `reaches` that they may thin further, and the
 // answer doesn't depend on how soon they see that. Memory is handed back here to be used again,
 // since freeing it on one core and allocating it on another takes megabytes more.
-type Depot { reaches: Reaches, workers: List<Box<Worker>> = [], parts: List<Part> = [] }
-locked port Supplies = Depot { start_piece, return_worker, return_part }
+type Depot { reaches: Reaches, workers: List<Box<Worker>> = [], spares: List<Outlines> = [] }
+locked port Supplies = Depot { start_piece, return_worker, return_spare }
 
-fn Depot.start_piece(edit self) -> (Box<Worker>?, Part?, Reaches) {
-  (@workers.pop(), @parts.pop(), @reaches)
+fn Depot.start_piece(edit self) -> (Box<Worker>?, Outlines?, Reaches) {
+  (@workers.pop(), @spares.pop(), @reaches)
 }
 
 fn Depot.return_worker(edit self, take worker: Box<Worker>) { @workers.push(worker) }
 
-fn Depot.return_part(edit self, take part: Part, reaches: Reaches) {
-  @parts.push(part)
+fn Depot.return_spare(edit self, take spare: Outlines, reaches: Reaches) {
+  @spares.push(spare)
   @reaches = reaches
 }
 
@@ -93,7 +93,7 @@ fn read_stream(take reader: io.Reader, take start: Progress) -> Progress {
 fn scan(feed: fn(edit Worker) fails BadLine | BadFrame | io.Error) -> Part? fails io.Error {
   (idle, spare, reaches) = Supplies.start_piece()
   var worker = take idle else Box.of(Worker {})
-  worker.scanning.start(reaches, take spare else Part {})
+  worker.scanning.start(reaches, take spare else Outlines {})
   feed(edit worker) catch e {
     if e is io.Error(reason) { fail reason }
     return none
@@ -106,9 +106,9 @@ fn scan(feed: fn(edit Worker) fails BadLine | BadFrame | io.Error) -> Part? fail
 
 // Returns false if the piece has a bad line, or can't follow those before it.
 fn add(edit so_far: Progress, take scanned: Part?) -> Bool {
-  var part = take scanned else return false
-  so_far.add(edit part) catch _ { return false }
-  Supplies.return_part(part, so_far.reaches())
+  part = take scanned else return false
+  spare = so_far.add(part) catch _ { return false }
+  Supplies.return_spare(spare, so_far.reaches())
   true
 }
 

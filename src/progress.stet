@@ -2,7 +2,7 @@
 import ./delay_table { DelayTable }
 import ./geometry { ByteCount, Delay }
 import ./planner { Impossible, Planner }
-import ./scanner { Part, Reaches }
+import ./scanner { Outlines, Part, Reaches }
 import ./schedule { Schedule }
 import ./tally { BadFrame, Tally }
 
@@ -27,18 +27,21 @@ pub fn Progress.reaches(self) -> Reaches {
   Reaches { plan: @request.buffer, delays: @delays.reach() }
 }
 
-pub fn Progress.add(edit self, edit part: Part) fails BadFrame {
+// Returns the part's memory, to be used again.
+pub fn Progress.add(edit self, take part: Part) -> Outlines fails BadFrame {
   before = @tally.total_bytes
   @tally.add(part.tally)
   if @planner is none and @tally.frame_count > 0 {
     @planner = Planner(@tally.first_due - @request.delay, @request.buffer)
   }
 
-  edit started = @planner else return
-  part.for_plan.raise(before)
-  started.add(part.for_plan)
-  part.for_delays.raise(before)
-  @delays.add(part.for_delays, @tally.first_due)
+  var outlines = part.into_outlines()
+  edit started = @planner else return outlines
+  outlines.for_plan.raise(before)
+  started.add(outlines.for_plan)
+  outlines.for_delays.raise(before)
+  @delays.add(outlines.for_delays, @tally.first_due)
+  outlines
 }
 
 // Returns none if there were no frames.

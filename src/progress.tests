@@ -40,15 +40,14 @@ fn expect_plain_answer(seed: u32, count: Size) {
   (buffer, delay) = (burst + rng.below(1 + (burst << rng.below(8))), 1 << rng.below(24))
 
   var so_far = Progress(Request { buffer, delay, compared: [delay, 30 * delay] })
-  var scanning = Scanner(), part = Part {}
+  var scanning = Scanner(), spare = Outlines {}
   for piece in frames.chunks(1 + count / (1 + rng.below(5))) {
-    scanning.start(so_far.reaches(), part)
+    scanning.start(so_far.reaches(), spare)
     for batch in piece.chunks(1 + rng.below(4000)) {
       scanning.add_lines(batch.map(line_of).join(""))
     }
 
-    part = scanning.finish()
-    so_far.add(edit part)
+    spare = so_far.add(scanning.finish())
   }
 
   answer = so_far.finish() else panic("there are frames")

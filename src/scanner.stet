@@ -1,9 +1,12 @@
 // Turns a piece of the input into what planning needs from it, without knowing what came before.
-import ./frame_list { BadLine }
+import ./frame_list { BadLine, Frame }
 import ./geometry { ByteCount, Point }
 import ./layout { Layout }
 import ./outline { Outline }
 import ./run_parser { RunParser }
+import ./spec/format { lists, starts_line }
+import ./spec/rules { dues_of }
+import ./spec/thinning { Excerpt }
 import ./tally { BadFrame, Tally }
 import ./window { Thinned, Window }
 
@@ -11,46 +14,86 @@ import ./window { Thinned, Window }
 const bytes_between_tries = 1024
 
 // How far each outline may be thinned.
-pub data Reaches { plan: ByteCount, delays: ByteCount }
+pub data Reaches { plan: ByteCount = 0, delays: ByteCount = 0 }
+
+pub data Outlines { for_plan: Outline = Outline {}, for_delays: Outline = Outline {} }
 
 // The outlines count bytes from the start of the piece.
-pub data Part {
-  tally: Tally = Tally {},
-  for_plan: Outline = Outline {},
-  for_delays: Outline = Outline {},
+pub type Part {
+  pub readonly tally: Tally,
+  pub readonly reaches: Reaches,
+  pub readonly outlines: Outlines,
+  pub readonly frames: ProofOnly<List<Frame>>,
+}
+  // The frames are in order, and all counted.
+  claim @tally.is_of(@frames)
+
+  // Thinning has only dropped what its rule allows.
+  claim @outlines.for_plan.is_of(all_of(@frames), @reaches.plan)
+  claim @outlines.for_delays.is_of(all_of(@frames), @reaches.delays)
+
+pub spec fn all_of(frames: [Frame]) -> Excerpt {
+  Excerpt { dues: dues_of(frames), to: dues_of(frames).size }
 }
 
+pub fn Part.into_outlines(take self) -> Outlines { take @outlines }
+
 pub type Scanner {
-  is_plan_finer: Bool = false,
+  reaches: Reaches = Reaches {},
   tally: Tally = Tally {},
   window: Window = Window(),
   parser: RunParser = RunParser(),
 
   // What the next lines are expected to look like.
   shape: Layout? = none,
+  pub readonly frames: ProofOnly<List<Frame>> = proof_only([]),
 }
+  claim @tally.is_of(@frames) and @window.is_valid() and @window.dues == dues_of(@frames)
+  claim @window.reaches()
+    == (min(@reaches.plan, @reaches.delays), max(@reaches.plan, @reaches.delays))
 
 pub inline fn Scanner.new() -> Scanner { Scanner {} }
 
-// Begins a piece, reusing the memory of a part that's no longer needed.
-pub fn Scanner.start(edit self, reaches: Reaches, take spare: Part) {
-  @tally = Tally {}
-  @is_plan_finer = reaches.plan < reaches.delays
+// Begins a piece, reusing the memory of outlines that are no longer needed.
+pub fn Scanner.start(edit self, reaches: Reaches, take spare: Outlines) {
+  claim @frames.is_empty()
+
+  (@reaches, @tally, @frames) = (reaches, Tally {}, proof_only([]))
   plan = Thinned(reaches.plan, take spare.for_plan)
   delays = Thinned(reaches.delays, take spare.for_delays)
-  if @is_plan_finer { @window.start(plan, delays) } else { @window.start(delays, plan) }
+  if reaches.is_plan_finer() { @window.start(plan, delays) } else { @window.start(delays, plan) }
 }
 
+fn Reaches.is_plan_finer(self) -> Bool { @plan < @delays }
+
 pub fn Scanner.add_lines(edit self, text: [u8]) fails BadLine | BadFrame {
+  // It adds exactly the frames that the text spells out, whichever parser reads them.
+  claim if succeeds { adds(text, old @frames, @frames) }
+
+  // No text can crash it, short of 2^56 lines.
+  claim never panics except [Tally.add]
+
   var at: Size = 0
   while at < text.size {
+    invariant at <= text.size and starts_line(text, at) and adds(text[..at], old @frames, @frames)
+
+    spec (start, so_far) = (at, @frames)
     if @shape is none { @shape = Layout.of_line(text[at..].cut('\n').0) }
     at = @add_some_lines(text, at)
+    proof additions_join(text, 0, start, at, old @frames, so_far, @frames)
   }
+}
+
+pub spec fn adds(text: [u8], before: [Frame], after: [Frame]) -> Bool {
+  before.is_prefix_of(after) and lists(text, after[before.size..])
 }
 
 // Returns where the lines that it added end.
 fn Scanner.add_some_lines(edit self, text: [u8], at: Size) -> Size fails BadLine | BadFrame {
+  require at < text.size
+  claim if succeeds { at < result <= text.size and starts_line(text, result) }
+  claim if succeeds { adds(text[at..result], old @frames, @frames) }
+
   if at < run_parser.lead_in { return @add_singly(text, at, run_parser.lead_in) }
   shape = @shape else return @add_singly(text, at, at + bytes_between_tries)
   end = @parser.take_lines(text, at, shape)
@@ -64,27 +107,75 @@ fn Scanner.add_some_lines(edit self, text: [u8], at: Size) -> Size fails BadLine
   }
 
   @tally.add(run.tally)
+  proof tally.tallies_add_up(@tally, old @tally, run.tally, @frames, run.frames)
   @window.add_run(run, before)
+  @frames = proof_only(@frames + run.frames)
+  prove @frames[old @frames.size..] == run.frames
   end
 }
 
 // Parses the lines that start from `start` up to `limit` one by one, and returns where they end.
-fn Scanner.add_singly(edit self, text: [u8], start: Size, limit: Size) -> Size
+fn Scanner.add_singly(edit self, text: [u8], start: Size, limit: Int) -> Size
     fails BadLine | BadFrame {
-  last = min(limit, text.size) - 1
-  end = min(last + text[last..].find_or_end('\n') + 1, text.size)
-  @tally.add_lines(text[start..end], (frame, before) => {
-    @window.add_frame(Point { time: frame.due, bytes: before }, frame.size)
-  })
+  require start < min(limit, text.size)
+  claim if succeeds { start < result <= text.size and starts_line(text, result) }
+  claim if succeeds { adds(text[start..result], old @frames, @frames) }
 
-  end
+  var at = start
+  while at < min(limit, text.size) {
+    invariant start <= at <= text.size and (at == start or starts_line(text, at))
+    invariant adds(text[start..at], old @frames, @frames)
+
+    spec (line_start, so_far) = (at, @frames)
+    @add_line(text, edit at)
+    proof additions_join(text, start, line_start, at, old @frames, so_far, @frames)
+  }
+
+  at
+}
+
+inline fn Scanner.add_line(edit self, text: [u8], edit at: Size) fails BadLine | BadFrame {
+  require at < text.size
+  claim if succeeds { old at < at <= text.size and starts_line(text, at) }
+  claim if succeeds { adds(text[old at..at], old @frames, @frames) }
+
+  before = @tally.total_bytes
+  frame = @tally.add_line(text, edit at) else return
+  proof tally.tallies_add_up(@tally, old @tally, Tally.of_frame(frame), @frames, [frame])
+  @window.add_frame(Point { time: frame.due, bytes: before }, frame.size)
+  @frames = proof_only(@frames + [frame])
+  prove @frames[old @frames.size..] == [frame]
 }
 
 pub fn Scanner.finish(edit self) -> Part {
+  claim result.frames == old @frames
+  claim never panics
+
   (fine, coarse) = @window.finish()
-  if @is_plan_finer {
-    Part { tally: @tally, for_plan: fine, for_delays: coarse }
+  outlines = if @reaches.is_plan_finer() {
+    Outlines { for_plan: fine, for_delays: coarse }
   } else {
-    Part { tally: @tally, for_plan: coarse, for_delays: fine }
+    Outlines { for_plan: coarse, for_delays: fine }
   }
+
+  part = Part { tally: @tally, reaches: @reaches, outlines, frames: @frames }
+  (@tally, @frames) = (Tally {}, proof_only([]))
+  part
+}
+
+proof fn additions_join(
+  text: [u8],
+  start: Int,
+  middle: Int,
+  end: Int,
+  before: [Frame],
+  between: [Frame],
+  after: [Frame],
+) {
+  require 0 <= start <= middle <= end <= text.size, start == middle or starts_line(text, middle)
+  require adds(text[start..middle], before, between), adds(text[middle..end], between, after)
+  claim adds(text[start..end], before, after)
+
+  format.lists_join(text, start, middle, end, between[before.size..], after[between.size..])
+  prove after[before.size..] == between[before.size..] + after[between.size..]
 }

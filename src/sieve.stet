@@ -140,7 +140,7 @@ pub fn Sieve.sift(edit self, totals: [u32], gaps: Gaps, reach: ByteCount) {
   }
 
   for row in unsifted..totals.size.ceil_div(lanes) {
-    invariant batch.is_sifted_by(@kept[..@kept_count], row)
+    invariant @kept_count <= row and batch.is_sifted_by(@kept[..@kept_count], row)
 
     @keep_whole(row)
   }
@@ -168,8 +168,8 @@ inline fn lowest_bits(marks: u16, count: masks.Lane16) -> u16 {
 }
 
 fn Sieve.keep_whole(edit self, row: Size) {
-  claim row < max_rows
-    and @kept[..@kept_count] == (old @kept)[..old @kept_count] + [Marks { row: u16(row) }]
+  require row < max_rows, @kept_count < max_rows
+  claim @kept[..@kept_count] == (old @kept)[..old @kept_count] + [Marks { row: u16(row) }]
 
   @kept[@kept_count] = Marks { row: u16(row) }
   @kept_count += 1
@@ -181,7 +181,7 @@ fn jitter_of(gaps: Gaps) -> Jitter? {
   claim if result is some(jitter) { jitter.allows(gaps) }
 
   if gaps.most == gaps.least { return Jitter { shift: 31, rounding: 0 } }
-  if gaps.most > 2 * gaps.least { return none }
+  if gaps.most - gaps.least > gaps.least { return none }
 
   shift = (gaps.least / (gaps.most - gaps.least)).bit_width() - 1
   prove 1 << shift <= gaps.least / (gaps.most - gaps.least)
@@ -278,6 +278,7 @@ simd fn Sieve.keep_lively_rows(edit self, totals: [u32], end_row: Size, batch: P
     end_row > 0,
     @kept[0] == Marks { row: 0 }
   proved require every row in 0..end_row { batch.is_dull_size(row, @dull_sizes[row]) }
+  claim @kept_count <= end_row
   claim batch.has_lively_rows_in(@kept[..@kept_count], end_row) and @kept[0] == Marks { row: 0 }
 
   var count: Size = 1

@@ -119,6 +119,7 @@ pub fn Window.make_room(edit self, count: Count) {
 
 // `start` has the frame's due time and the bytes before it.
 pub fn Window.add_frame(edit self, start: Point, size: ByteCount) {
+  require start.bytes + size <= geometry.max_bytes
   proved require @is_valid(), start.bytes == @dues.size, every due in @dues { due <= start.time }
   claim @is_valid() and @reaches() == (old self).reaches()
   claim @dues == old @dues + repeated(start.time, size)
@@ -143,6 +144,7 @@ pub fn Window.add_frame(edit self, start: Point, size: ByteCount) {
 // Takes in the run that has been written to `deadlines`.
 pub fn Window.add_run(edit self, run: Run, before: ByteCount) {
   require max(run.tally.last_due - run.tally.first_due, run.tally.total_bytes) <= max_span
+  require before + run.tally.total_bytes <= geometry.max_bytes
   proved require @is_valid(),
     before == @dues.size,
     every due in @dues { due <= run.tally.first_due }
@@ -234,7 +236,7 @@ fn Window.can_reach(self, point: Point) -> Bool {
 
 // Frames that are due together share a deadline.
 inline fn Window.push(edit self, time: u32, total: u32, end: ProofOnly<Point>) {
-  proved require @is_valid(), @drained_bytes() == @origin.bytes
+  proved require @is_valid(), @drained_bytes() == @origin.bytes, @count < capacity
   proved require are_low_bits(time, total, end), is_near(@origin, end)
   proved require end.bytes > @dues.size, every due in @dues { due <= end.time }
   claim @is_valid() and @reaches() == (old self).reaches() and @origin == old @origin

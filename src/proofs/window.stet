@@ -236,6 +236,7 @@ spec fn gathers(points: [Point], source: [Point], side: Side, rows: [Marks]) -> 
   lag = Int(side == :ceiling)
   end = lag + if rows.last() is some(last) { (last.row + 1) * lanes } else { 0 }
   is_rising(points)
+    and points.size <= min(end, source.size)
     and (every point in points {
       any i in 0..min(end, source.size) { source[i] == point }
     })
@@ -269,7 +270,7 @@ proof fn marked_are_from_row(source: [Point], at: Int, marks: u16, count: Int) {
   require is_rising(source), at >= 0, count >= 0
 
   spec points = chain.marked(source, at, marks, count)
-  claim is_rising(points)
+  claim is_rising(points) and points.size <= max(min(count, source.size - at), 0)
   claim every point in points {
     any i in at..min(at + count, source.size) { source[i] == point }
   }
