@@ -26,6 +26,9 @@ pub fn Outline.add_deadline(edit self, time: Time, before: ByteCount, after: Byt
 
 // Counts the bytes of what comes before this part of the recording.
 pub fn Outline.raise(edit self, bytes: ByteCount) {
+  claim thinning.are_raised(@floor, old @floor, bytes)
+    and thinning.are_raised(@ceiling, old @ceiling, bytes)
+
   for edit point in @floor { point.bytes += bytes }
   for edit point in @ceiling { point.bytes += bytes }
 }

@@ -9,7 +9,7 @@ fn plan_in_parts(frames: [Frame], delay: Int, buffer: Int, cuts: u32) -> Schedul
   var planner = Planner(model.start_time(frames, delay), buffer), parts = parts_of(frames, cuts)
   for edit part in parts {
     part.thin(buffer, no_excerpt())
-    planner.add(part)
+    planner.add(part, no_excerpt())
   }
 
   planner.finish()

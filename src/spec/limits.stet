@@ -1,5 +1,6 @@
 // What it means for a series of corners to stay within a limit, and to be taut.
 import ../geometry { Point, Side }
+import ./replay { moves_forward }
 
 // How far the line from `from` to `to` is on the wrong side of a limit's point, times the line's
 // length in time, to keep it whole.
@@ -78,4 +79,22 @@ pub spec fn stretch_that_clears(corners: [Point], side: Side, time: Int, bytes: 
   range_list(1, corners.size)
       .first_where(i => passes(corners[i - 1], corners[i], side, time, bytes))
     else 0
+}
+
+pub proof fn clears_higher_ceiling(corners: [Point], time: Int, bytes: Int, higher: Int) {
+  require clears(corners, :ceiling, time, bytes), bytes <= higher
+  claim clears(corners, :ceiling, time, higher)
+
+  spec k = stretch_that_clears(corners, :ceiling, time, bytes)
+  prove passes(corners[k - 1], corners[k], :ceiling, time, higher)
+}
+
+pub proof fn more_follows_upward_bend(corners: [Point], k: Int) {
+  require moves_forward(corners),
+    0 < k < corners.size - 1,
+    bends(:ceiling, corners[k - 1], corners[k], corners[k + 1])
+  claim corners[k].bytes < corners[corners.size - 1].bytes
+
+  prove corners[k].bytes < corners[k + 1].bytes
+  prove every later in k + 1..corners.size { corners[k].bytes < corners[later].bytes }
 }

@@ -21,6 +21,9 @@ pub spec fn are_in_order(frames: [Frame]) -> Bool {
   }
 }
 
+// When sending starts.
+pub spec fn start_of(frames: [Frame], delay: Int) -> Int { (frames.first()?.due else 0) - delay }
+
 // Rules 1 to 3.
 pub spec fn replays_cleanly(corners: [Point], frames: [Frame], buffer: Int) -> Bool {
   is_never_late = every time: Int { sent_by(corners, time) >= due_by(frames, time) }
@@ -68,6 +71,28 @@ pub spec fn covers_runs(dues: [Int], buffer: Int, rate: Rate) -> Bool {
   every last in 0..dues.size {
     every first in 0..last + 1 { covers_run(dues, buffer, rate, first, last) }
   }
+}
+
+pub spec fn is_enough(rate: Rate, dues: [Int], start: Int, buffer: Int) -> Bool {
+  keeps_up(dues, start, rate) and covers_runs(dues, buffer, rate)
+}
+
+// Whether no lower rate is enough.
+pub spec fn is_needed(peak: Rate, dues: [Int], start: Int, buffer: Int) -> Bool {
+  every rate: Rate {
+    if is_enough(rate, dues, start, buffer) { replay.is_at_most(peak, rate) }
+  }
+}
+
+// Whether this many bytes are due at one time.
+pub spec fn has_burst(dues: [Int], size: Int) -> Bool {
+  opaque
+  size <= 0 or any first, due in dues { dues.get(first + size - 1) == due }
+}
+
+pub proof fn ties_are_burst(dues: [Int], from: Int, to: Int) {
+  require 0 <= from < dues.size, dues.get(to - 1) == dues[from]
+  claim has_burst(dues, to - from)
 }
 
 pub proof fn one_more_frame(frames: [Frame], i: Int) {

@@ -343,3 +343,53 @@ pub proof fn outlines_join(
   require excerpt.is_outlined_by(later, side, reach)
   claim outlines(earlier + later, excerpt.dues, side, reach, 0, excerpt.to)
 }
+
+// Whether this is what comes after the earlier bytes, as far as the end so far.
+pub spec fn Excerpt.follows(self, earlier: [Int]) -> Bool {
+  is_sorted(@dues) and earlier.is_prefix_of(@dues) and @from == earlier.size and @to == @dues.size
+}
+
+pub proof fn last_byte_is_kept(floor: [Point], excerpt: Excerpt, reach: Int) {
+  require excerpt.is_outlined_by(floor, :floor, reach), excerpt.to == excerpt.dues.size
+  claim if floor.last() is some(last) {
+    last.bytes == excerpt.to
+  } else {
+    excerpt.from >= excerpt.to
+  }
+
+  unfold can_drop(excerpt.dues, :floor, reach, excerpt.to - 1)
+  prove not can_drop(excerpt.dues, :floor, reach, excerpt.to - 1)
+}
+
+pub spec fn are_raised(raised: [Point], points: [Point], bytes: Int) -> Bool {
+  raised.size == points.size and every i, point in points {
+    raised[i].time == point.time and raised[i].bytes == point.bytes + bytes
+  }
+}
+
+// A part's outline is an outline of its place in the whole recording, once it's raised.
+pub proof fn raised_part_outlines(
+  raised: [Point],
+  points: [Point],
+  part: [Int],
+  added: Excerpt,
+  side: Side,
+  reach: Int,
+  further: Int,
+) {
+  require outlines(points, part, side, reach, 0, part.size), are_raised(raised, points, added.from)
+  require has_part(added.dues, part, added.from),
+    added.to == added.from + part.size,
+    reach <= further
+  claim added.is_outlined_by(raised, side, further)
+
+  prove every i in added.from..added.to {
+    can_drop(added.dues, side, further, i) or has_byte(raised, side, i)
+  } by {
+    if can_drop(part, side, reach, i - added.from) {
+      can_still_drop(part, added.dues, added.from, side, reach, further, i - added.from)
+    } else {
+      prove has_byte(points, side, i - added.from)
+    }
+  }
+}

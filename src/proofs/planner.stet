@@ -1,0 +1,144 @@
+// Why checking a schedule against the kept points is as good as checking it against every byte.
+part of planner
+
+spec data Kept { floor: List<Point> = [], ceiling: List<Point> = [] }
+
+spec fn Kept.with_part(self, part: Outline) -> Kept {
+  Kept { floor: @floor + part.floor, ceiling: @ceiling + part.ceiling }
+}
+
+spec fn are_raised(upper: [Point], ceiling: [Point], buffer: ByteCount) -> Bool {
+  upper.size == ceiling.size
+    and every i, point in ceiling { upper[i] == upper_limit(point, buffer) }
+}
+
+spec fn Kept.are_limits(
+  self,
+  dues: [Int],
+  buffer: ByteCount,
+  lower: [Point],
+  upper: [Point],
+) -> Bool {
+  thinning.outlines(@floor, dues, :floor, buffer, 0, dues.size)
+    and thinning.outlines(@ceiling, dues, :ceiling, buffer, 0, dues.size)
+    and lower == @floor
+    and are_raised(upper, @ceiling, buffer)
+}
+
+spec fn Bursts.are_in(self, dues: [Int], start: Int) -> Bool {
+  has_burst(dues, @largest)
+    and (is_on(dues, :ceiling, @played) or (@played.time == start and @played.bytes == 0))
+}
+
+// What a finished draft shows.
+spec fn is_checked(done: Schedule, lower: [Point], upper: [Point], end: Point) -> Bool {
+  corners = done.stretches.corners
+  tops = if end.bytes > 0 { upper + [end] } else { upper }
+  (if end.bytes > 0 { done.stretches.end == end } else { corners.size == 1 })
+    and (every low in lower { clears(corners, :floor, low.time, low.bytes) })
+    and (every top in tops { clears(corners, :ceiling, top.time, top.bytes) })
+    and limits.is_taut(corners, lower, tops)
+    and schedule.is_forced(done.peak, corners[0], lower, tops)
+}
+
+proof fn bursts_remain(bursts: Bursts, dues: [Int], more: [Int], start: Int) {
+  require bursts.are_in(dues, start), dues.is_prefix_of(more)
+  claim bursts.are_in(more, start)
+
+  unfold has_burst(dues, bursts.largest)
+  unfold has_burst(more, bursts.largest)
+}
+
+proof fn limits_grow(
+  kept: Kept,
+  dues: [Int],
+  buffer: ByteCount,
+  lower: [Point],
+  upper: [Point],
+  part: Outline,
+  raised: [Point],
+  added: Excerpt,
+) {
+  require kept.are_limits(dues, buffer, lower, upper),
+    added.follows(dues),
+    part.is_of(added, buffer)
+  require are_raised(raised, part.ceiling, buffer)
+  claim kept.with_part(part).are_limits(added.dues, buffer, lower + part.floor, upper + raised)
+
+  thinning.still_outlines(kept.floor, dues, added.dues, :floor, buffer, buffer, 0, dues.size)
+  thinning.still_outlines(kept.ceiling, dues, added.dues, :ceiling, buffer, buffer, 0, dues.size)
+  thinning.outlines_join(kept.floor, part.floor, added, :floor, buffer)
+  thinning.outlines_join(kept.ceiling, part.ceiling, added, :ceiling, buffer)
+}
+
+proof fn checks_are_enough(done: Schedule, planned: Planner) {
+  spec (kept, dues, buffer, end) = (planned.kept, planned.dues, planned.buffer, planned.due)
+  spec (lower, upper) = (planned.string.lower(), planned.string.upper())
+  spec (corners, start) = (done.stretches.corners, done.stretches.start.time)
+
+  require kept.are_limits(dues, buffer, lower, upper), is_checked(done, lower, upper, end)
+  require start == planned.start
+
+  claim rules.fits(corners, dues, buffer) and rules.is_needed(done.peak, dues, start, buffer)
+
+  spec tops = if end.bytes > 0 { upper + [end] } else { upper }
+  prove every top in tops { is_full_at(dues, buffer, top) }
+  forced_rate_is_needed(done.peak, corners[0], lower, tops, dues, buffer)
+  if dues.is_empty() { return }
+
+  prove every i, point in kept.ceiling {
+    clears(corners, :ceiling, point.time, point.bytes + buffer)
+  } by {
+    prove tops[i] == upper_limit(point, buffer)
+    limits.clears_higher_ceiling(corners, point.time, tops[i].bytes, point.bytes + buffer)
+  }
+
+  prove every k in 1..corners.size - 1 {
+    if limits.bends(:ceiling, corners[k - 1], corners[k], corners[k + 1]) {
+      dropping.is_on_limit(dues, :ceiling, buffer, corners[k])
+    }
+  } by {
+    limits.more_follows_upward_bend(corners, k)
+  }
+
+  prove dropping.clears_kept(corners, dues, :floor, buffer)
+  prove dropping.clears_kept(corners, dues, :ceiling, buffer)
+  prove every i, due in dues {
+    clears(corners, :floor, due, i + 1) and clears(corners, :ceiling, due, i + buffer)
+  } by {
+    dropping.dropping_is_safe(corners, dues, :floor, buffer, i)
+    dropping.dropping_is_safe(corners, dues, :ceiling, buffer, i)
+  }
+}
+
+// Whether no more can have been sent by then, since the buffer is full or nothing is left.
+spec fn is_full_at(dues: [Int], buffer: Int, top: Point) -> Bool {
+  top.bytes >= dues.size or dropping.is_on_limit(dues, :ceiling, buffer, top)
+}
+
+proof fn forced_rate_is_needed(
+  peak: Rate,
+  start: Point,
+  lower: [Point],
+  tops: [Point],
+  dues: [Int],
+  buffer: Int,
+) {
+  require schedule.is_forced(peak, start, lower, tops), start.bytes == 0, is_sorted(dues)
+  require every low in lower { is_on(dues, :floor, low) },
+    every top in tops { is_full_at(dues, buffer, top) }
+  claim rules.is_needed(peak, dues, start.time, buffer)
+
+  prove every rate: Rate {
+    if rules.is_enough(rate, dues, start.time, buffer) { replay.is_at_most(peak, rate) }
+  } by {
+    prove every low in lower { replay.can_reach(rate, start, low) }
+    prove every low in lower {
+      every top in tops {
+        if top.time < low.time { replay.can_reach(rate, top, low) }
+      }
+    } by {
+      prove rules.covers_run(dues, buffer, rate, top.bytes - buffer, low.bytes - 1)
+    }
+  }
+}
