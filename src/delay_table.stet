@@ -5,64 +5,199 @@
 // of frames takes beyond what the peak delivers meanwhile. When a new part raises the peak, no run
 // that ended earlier beats the same run carried on to the new steepest deadline. So of the earlier
 // parts, only the places where a run might start have to be kept.
+part proofs/delay_table
+
 import ./geometry { ByteCount, Delay, DueTime, Point, Rate, Side }
 import ./outline { Outline }
+import ./spec/replay { can_reach, can_send, is_at_most }
+import ./spec/rules { covers_run, covers_runs, keeps_up }
+import ./spec/thinning { Excerpt, can_drop, climb_left, is_on, is_sorted, uphill }
 
 pub data Need { peak: Rate = geometry.idle, buffer: ByteCount = 0 }
 
 // `need` is none if no buffer would do, because the delay leaves no time to send the first bytes.
 pub data Row { delay: Delay, need: Need? = Need {} }
 
+pub spec fn Row.is_right(self, dues: [Int], start: Int) -> Bool {
+  if @need is some(need) { need.is_right(dues, start) } else { dues.size > 0 and dues[0] <= start }
+}
+
+// Whether the peak is just enough from the start, and the buffer is just enough at that rate.
+pub spec fn Need.is_right(self, dues: [Int], start: Int) -> Bool {
+  rules.is_enough(@peak, dues, start, @buffer)
+    and (@peak.bytes == 0 or dues.get(@peak.bytes - 1) == start + @peak.micros)
+    and (@buffer == 0 or not covers_runs(dues, @buffer - 1, @peak))
+}
+
 // `hull` is the lower convex hull of the ceiling so far.
-pub type DelayTable { pub readonly rows: List<Row>, hull: List<Point> = [] }
+pub type DelayTable {
+  pub readonly rows: List<Row>,
+  hull: List<Point> = [],
+  pub readonly dues: ProofOnly<List<Int>> = proof_only([]),
+  pub readonly first_due: ProofOnly<Int> = proof_only(0),
+}
+  claim every row in @rows { row.is_right(@dues, @first_due - row.delay) }
+  claim is_hull(@hull, @dues, @dues.size) and is_under_all(@hull, @dues)
 
 pub fn DelayTable.new(delays: [Delay]) -> DelayTable {
+  claim result.dues.is_empty() and result.rows.map(row => row.delay) == delays
+
   DelayTable { rows: delays.map(delay => Row { delay }) }
 }
 
 // How far later parts may be thinned. It stays valid, since the needed buffers only grow.
 pub fn DelayTable.reach(self) -> ByteCount {
-  @rows.filter_map(row => row.need?.buffer).min() else geometry.max_bytes
+  claim every row in @rows {
+    if row.need is some(need) { result <= need.buffer }
+  }
+
+  @rows.map(row => row.need?.buffer else geometry.max_bytes).min() else geometry.max_bytes
 }
 
-pub fn DelayTable.add(edit self, part: Outline, first_due: DueTime) {
-  first = part.floor.first() else return
-  for edit row in @rows {
-    start = Point { time: first_due - row.delay, bytes: 0 }
-    if first.time <= start.time { row.need = none }
-    edit need = row.need else continue
-    need.peak = raised_peak(need.peak, start, part.floor)
-    run_start = lowest_on(@hull, need.peak) else part.ceiling[0]
-    need.buffer = max(need.buffer, worst_run(part, run_start, need.peak))
-  }
+pub fn DelayTable.add(edit self, part: Outline, first_due: DueTime, added: ProofOnly<Excerpt>) {
+  proved require added.follows(@dues), part.is_of(added, @reach())
+  proved require @dues.is_empty() or first_due == @first_due
+  claim @dues == added.dues and @first_due == first_due
+  claim @rows.map(row => row.delay) == (old @rows).map(row => row.delay)
 
-  for point in part.ceiling {
-    while @hull.last_items(2) is [before, last]
-        and not Side.ceiling.is_further_in(before, last, point) {
-      @hull.pop()
+  spec reach = @reach()
+  proof thinning.last_byte_is_kept(part.floor, added, reach)
+  prove if part.floor.is_empty() { added.dues == @dues }
+  @first_due = proof_only(first_due)
+  if part.floor.is_empty() { return }
+
+  for i in 0..@rows.size {
+    invariant @rows.size == old @rows.size and every each, row in @rows {
+      row.delay == (old @rows)[each].delay
+        and if each < i {
+          row.is_right(added.dues, first_due - row.delay)
+        } else {
+          row == (old @rows)[each]
+        }
     }
 
-    @hull.push(point)
+    start = Point { time: first_due - @rows[i].delay, bytes: 0 }
+    @rows[i].add(part, start, @hull, proof_only(Step { earlier: @dues, added, reach }))
   }
+
+  extend_hull(edit @hull, part.ceiling, proof_only(Step { earlier: @dues, added, reach }))
+  @dues = proof_only(added.dues)
+}
+
+fn Row.add(edit self, part: Outline, start: Point, hull: [Point], step: ProofOnly<Step>) {
+  proved require step.is_given_as(part, hull), start.bytes == 0, not part.floor.is_empty()
+  proved require @is_right(step.earlier, start.time),
+    if @need is some(need) { step.reach <= need.buffer }
+  claim @is_right(step.added.dues, start.time) and @delay == old @delay
+
+  if part.floor[0].time <= start.time { @need = none }
+  before = @need else return
+  peak = raised_peak(before.peak, start, part.floor)
+  run_start = lowest_on(hull, peak) else part.ceiling[0]
+  proof runs_start_in_order(step, part, hull, run_start)
+  worst = worst_run(part, run_start, peak)
+  after = Need { peak, buffer: max(before.buffer, worst) }
+  proof need_is_enough(step, part, hull, start, before, after, run_start)
+  proof need_is_least(step, part, hull, start, before, after, run_start)
+  @need = after
+}
+
+fn extend_hull(edit hull: List<Point>, ceiling: [Point], step: ProofOnly<Step>) {
+  spec dues = step.added.dues
+  proved require step.added.follows(step.earlier),
+    step.added.is_outlined_by(ceiling, :ceiling, step.reach)
+  proved require is_hull(hull, step.earlier, step.earlier.size), is_under_all(hull, step.earlier)
+  claim is_hull(hull, dues, dues.size) and is_under_all(hull, dues)
+
+  for done, point in ceiling {
+    invariant hull.is_empty() == (done == 0 and (old hull).is_empty())
+    invariant is_hull(hull, dues, ceiling.get(done)?.bytes else dues.size)
+    invariant every rate: Rate {
+      lowest(hull, rate) <= min(lowest(old hull, rate), lowest(ceiling[..done], rate))
+    }
+
+    prove ceiling[..done + 1][..done] == ceiling[..done]
+    add_to_hull(edit hull, point, step)
+  }
+
+  proof unfold can_drop(dues, :ceiling, step.reach, 0)
+  prove every rate: Rate {
+    every i in 0..dues.size { lowest(hull, rate) <= byte_level(dues, i, rate) }
+  } by {
+    hull_is_under_byte(step, old hull, ceiling, rate, i)
+  }
+}
+
+inline fn add_to_hull(edit hull: List<Point>, point: Point, step: ProofOnly<Step>) {
+  spec dues = step.added.dues
+  proved require is_sorted(dues), is_on(dues, :ceiling, point), is_hull(hull, dues, point.bytes)
+  claim is_hull(hull, dues, point.bytes + 1) and not hull.is_empty()
+  claim every rate: Rate {
+    lowest(hull, rate) <= min(lowest(old hull, rate), level(point, rate))
+  }
+
+  while hull.last_items(2) is [before, last]
+      and not Side.ceiling.is_further_in(before, last, point) {
+    invariant is_hull(hull, dues, point.bytes)
+    invariant every rate: Rate {
+      min(lowest(hull, rate), level(point, rate)) <= lowest(old hull, rate)
+    }
+
+    proof inner_point_is_never_lowest(hull, point)
+    hull.pop()
+  }
+
+  prove (hull + [point])[..hull.size] == hull
+  hull.push(point)
 }
 
 fn raised_peak(so_far: Rate, start: Point, floor: [Point]) -> Rate {
+  proved require start.bytes == 0, every point in floor { start.time < point.time }
+  claim is_at_most(so_far, result) and every point in floor { can_reach(result, start, point) }
+  claim result == so_far or any point in floor { result == start.rate_to(point) }
+
   var peak = so_far, at: Size = 0
 
   // A running maximum would be slower, since each comparison would wait for the one before it.
   while floor[at..].find_where(later => start.rate_to(later).exceeds(peak)) is some(skipped) {
+    invariant at <= floor.size and is_at_most(so_far, peak)
+    invariant every done in 0..at { can_reach(peak, start, floor[done]) }
+    invariant peak == so_far or any point in floor { peak == start.rate_to(point) }
+
+    prove every done in at..at + skipped { can_reach(peak, start, floor[at..][done - at]) }
+    proof faster_reaches_all(
+      so_far,
+      peak,
+      start.rate_to(floor[at + skipped]),
+      start,
+      floor,
+      at + skipped,
+    )
     peak = start.rate_to(floor[at + skipped])
     at += skipped + 1
   }
 
+  prove every later in at..floor.size { can_reach(peak, start, floor[at..][later - at]) }
   peak
 }
 
 // The point that a line at this rate touches from below.
 fn lowest_on(hull: [Point], rate: Rate) -> Point? {
+  proved require is_convex(hull)
+  claim if result is some(point) {
+    hull.has(point) and every other in hull { level(point, rate) <= level(other, rate) }
+  } else {
+    hull.is_empty()
+  }
+
   var low = 0, high = hull.size - 1
   while low < high {
+    invariant 0 <= low and high < hull.size and (hull.is_empty() or low <= high)
+    invariant every i in 0..low { level(hull[low], rate) <= level(hull[i], rate) }
+    invariant every i in high + 1..hull.size { level(hull[high], rate) <= level(hull[i], rate) }
+
     middle = (low + high) / 2
+    proof hull_has_one_dip(hull, rate, middle)
     if height(hull[middle + 1], rate) < height(hull[middle], rate) {
       low = middle + 1
     } else {
@@ -75,16 +210,37 @@ fn lowest_on(hull: [Point], rate: Rate) -> Point? {
 
 // The buffer for the runs that end in this part, and start either in it or at `earlier`.
 fn worst_run(part: Outline, earlier: Point, rate: Rate) -> ByteCount {
-  var lowest = height(earlier, rate), worst = i128(0)
-  outline.walk(part.floor, part.ceiling, (side, _, point) => match side {
-    :ceiling => lowest = min(lowest, height(point, rate))
-    :floor => worst = max(worst, height(point, rate) - lowest)
-  })
+  proved require are_in_time(part.floor), are_in_time(part.ceiling)
+  claim covers_kept(part, earlier, rate, result * rate.micros, part.floor.size)
+  claim result == 0
+    or not covers_kept(part, earlier, rate, (result - 1) * rate.micros, part.floor.size)
 
-  Int((worst + rate.micros - 1) / rate.micros)
+  var low = height(earlier, rate), worst = i128(0), next: Size = 0
+  for done, point in part.floor {
+    invariant is_lowest(low, earlier, part.ceiling, next, rate)
+    invariant next == 0 or (done > 0 and part.ceiling[next - 1].time <= part.floor[done - 1].time)
+    invariant worst >= 0 and covers_kept(part, earlier, rate, worst, done)
+    invariant worst == 0 or not covers_kept(part, earlier, rate, worst - 1, done)
+
+    while next < part.ceiling.size and part.ceiling[next].time <= point.time {
+      invariant is_lowest(low, earlier, part.ceiling, next, rate)
+      invariant next == 0 or part.ceiling[next - 1].time <= point.time
+
+      low = min(low, height(part.ceiling[next], rate))
+      next += 1
+    }
+
+    worst = max(worst, height(point, rate) - low)
+  }
+
+  buffer = (worst + rate.micros - 1) / rate.micros
+  prove (buffer - 1) * rate.micros < worst <= buffer * rate.micros
+  Int(buffer)
 }
 
 // How far the point is above a line at this rate, times `rate.micros` to keep it whole.
 fn height(point: Point, rate: Rate) -> i128 {
+  claim result == level(point, rate)
+
   i128(point.bytes) * rate.micros - i128(rate.bytes) * point.time
 }

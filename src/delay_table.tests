@@ -9,7 +9,7 @@ fn expect_plain_answer(frames: [Frame], delays: [Delay], cuts: u32) {
   var needs = DelayTable(delays), parts = parts_of(frames, cuts)
   for edit part in parts {
     part.thin(needs.reach(), no_excerpt())
-    needs.add(part, recording.first_due)
+    needs.add(part, recording.first_due, no_excerpt())
   }
 
   expect needs.rows.map(row => row.delay) == delays

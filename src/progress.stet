@@ -23,6 +23,8 @@ pub type Progress {
   pub readonly frames: ProofOnly<List<frame_list.Frame>> = proof_only([]),
 }
   claim @tally.is_of(@frames) and (@planner is none) == @frames.is_empty()
+  claim @delays.dues == dues_of(@frames) and @delays.rows.map(row => row.delay) == @request.compared
+  claim @frames.is_empty() or @delays.first_due == @tally.first_due
   claim if @planner is some(started) {
     started.dues == dues_of(@frames)
       and started.start == rules.start_of(@frames, @request.delay)
@@ -41,7 +43,7 @@ pub fn Progress.reaches(self) -> Reaches {
 // Returns the part's memory, to be used again.
 pub fn Progress.add(edit self, take part: Part) -> Outlines fails BadFrame {
   // The reaches come by way of other cores, where a proof can't follow them.
-  require part.reaches.plan <= @request.buffer
+  require part.reaches.plan <= @request.buffer, part.reaches.delays <= @delays.reach()
   claim @frames == if succeeds { old @frames + part.frames } else { old @frames }
 
   (before, reaches) = (@tally.total_bytes, part.reaches)
@@ -65,7 +67,15 @@ pub fn Progress.add(edit self, take part: Part) -> Outlines fails BadFrame {
   )
   started.add(outlines.for_plan, proof_only(added))
   outlines.for_delays.raise(before)
-  @delays.add(outlines.for_delays, @tally.first_due)
+  proof raised_is_of(
+    outlines.for_delays,
+    scanned.for_delays,
+    later,
+    added,
+    reaches.delays,
+    @delays.reach(),
+  )
+  @delays.add(outlines.for_delays, @tally.first_due, proof_only(added))
   outlines
 }
 
