@@ -66,7 +66,7 @@ fn run(options: Options) fails Failure | io.Error {
       write("\n")
     }
 
-    write(report.summary(request, answer))
+    write(report.summary(answer))
     write("\n")
     write(report.delays(answer.delays))
   })

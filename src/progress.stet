@@ -1,18 +1,49 @@
 // All that's worked out from the input, as its parts arrive in order.
+part guarantees
+
 import ./delay_table { DelayTable }
 import ./frame_list
-import ./geometry { ByteCount, Delay }
+import ./geometry { ByteCount, Delay, Point, Rate }
 import ./outline { Outline }
 import ./planner { Impossible, Planner }
 import ./scanner { Outlines, Part, Reaches }
 import ./schedule { Schedule }
-import ./spec/rules { dues_of }
+import ./spec/replay { is_at_most, stays_under }
+import ./spec/rules { due_at, due_by, dues_of, fits, is_impossible, replays_cleanly, start_of }
 import ./spec/thinning { Excerpt }
 import ./tally { BadFrame, Tally }
 
 pub data Request { buffer: ByteCount, delay: Delay, compared: List<Delay> }
 
-pub data Answer { tally: Tally, schedule: Schedule, delays: List<delay_table.Row> }
+// All that the command prints. `frames` has every frame that was read, though none is held.
+pub type Answer {
+  pub readonly request: Request,
+  pub readonly tally: Tally,
+  pub readonly schedule: Schedule,
+  pub readonly delays: List<delay_table.Row>,
+  pub readonly frames: ProofOnly<List<frame_list.Frame>>,
+}
+  // Sending starts `--delay` before the first frame is due.
+  claim @schedule.stretches.start.time == start_of(@frames, @request.delay)
+
+  // Rules 1 to 3: no frame is late, the buffer never overflows, and the total is exact.
+  claim replays_cleanly(@schedule.stretches.corners, @frames, @request.buffer)
+
+  // The frames are in order, and all counted.
+  claim @tally.is_of(@frames)
+
+  // The table has the delays that were asked for.
+  claim @delays.map(row => row.delay) == @request.compared
+
+  // guarantees.stet derives rules 4 and 5 from these.
+  claim fits(@schedule.stretches.corners, dues_of(@frames), @request.buffer)
+  claim rules.is_needed(
+    @schedule.peak,
+    dues_of(@frames),
+    start_of(@frames, @request.delay),
+    @request.buffer,
+  )
+  claim every row in @delays { row.is_right(dues_of(@frames), start_of(@frames, row.delay)) }
 
 // Planning starts with the first frame.
 pub type Progress {
@@ -27,11 +58,13 @@ pub type Progress {
   claim @frames.is_empty() or @delays.first_due == @tally.first_due
   claim if @planner is some(started) {
     started.dues == dues_of(@frames)
-      and started.start == rules.start_of(@frames, @request.delay)
+      and started.start == start_of(@frames, @request.delay)
       and started.buffer == @request.buffer
   }
 
 pub fn Progress.new(request: Request) -> Progress {
+  claim result.request == request and result.frames.is_empty()
+
   Progress { request, delays: DelayTable(request.compared) }
 }
 
@@ -44,6 +77,7 @@ pub fn Progress.reaches(self) -> Reaches {
 pub fn Progress.add(edit self, take part: Part) -> Outlines fails BadFrame {
   // The reaches come by way of other cores, where a proof can't follow them.
   require part.reaches.plan <= @request.buffer, part.reaches.delays <= @delays.reach()
+  claim @request == old @request
   claim @frames == if succeeds { old @frames + part.frames } else { old @frames }
 
   (before, reaches) = (@tally.total_bytes, part.reaches)
@@ -81,8 +115,31 @@ pub fn Progress.add(edit self, take part: Part) -> Outlines fails BadFrame {
 
 // Returns none if there were no frames.
 pub fn Progress.finish(take self) -> Answer? fails Impossible {
-  started = try take @planner
-  Answer { tally: @tally, schedule: started.finish(), delays: @delays.rows }
+  claim if succeeds {
+    if result is some(answer) {
+      answer.frames == @frames and answer.request == @request
+    } else {
+      @frames.is_empty()
+    }
+  }
+
+  // Rule 6: it's refused exactly when no schedule exists, and for a true reason.
+  claim fails == is_impossible(@frames, @request.delay, @request.buffer)
+  claim if fails :no_time_to_start { due_by(@frames, start_of(@frames, @request.delay)) > 0 }
+  claim if fails :buffer_too_small(needed) {
+    needed > @request.buffer and any time: Int { due_at(@frames, time) >= needed }
+  }
+
+  Progress { request, delays, planner: maybe_started, tally: totals, frames } = take self
+  started = try take maybe_started
+  done = started.finish() catch reason {
+    proof refusal_is_true(frames, request, reason)
+    fail reason
+  }
+
+  proof rules.fitting_replays_cleanly(done.stretches.corners, frames, request.buffer)
+  proof impossible_has_no_schedule(frames, request.delay, request.buffer, done.stretches.corners)
+  Answer { request, tally: totals, schedule: done, delays: delays.rows, frames }
 }
 
 proof fn raised_is_of(

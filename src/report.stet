@@ -3,7 +3,7 @@ import cores
 import unicode
 import ./delay_table { Need, Row }
 import ./geometry { micros_per_second }
-import ./progress { Answer, Request }
+import ./progress { Answer }
 import ./schedule { Schedule }
 import ./stretches { Page }
 
@@ -14,12 +14,12 @@ const cell_room = 32
 
 const zeros: u64 = 0x3030_3030_3030_3030
 
-pub fn summary(request: Request, answer: Answer) -> Text {
+pub fn summary(answer: Answer) -> Text {
   frames = answer.tally.frame_count.with_noun("frame", "frames")
   """
     recording  {answer.tally.total_bytes} bytes in {frames}
-    buffer     {request.buffer} bytes
-    delay      {seconds(request.delay).without_trailing_zeros()} s
+    buffer     {answer.request.buffer} bytes
+    delay      {seconds(answer.request.delay).without_trailing_zeros()} s
     stretches  {answer.schedule.stretches.count}
     peak rate  {answer.schedule.peak.bytes_per_second()} bytes/s
 

@@ -34,6 +34,15 @@ pub spec fn replays_cleanly(corners: [Point], frames: [Frame], buffer: Int) -> B
     and corners[corners.size - 1].bytes == size_of(frames)
 }
 
+pub spec fn due_at(frames: [Frame], time: Int) -> Int {
+  due_by(frames, time) - due_by(frames, time - 1)
+}
+
+// Whether some bytes are due the moment that sending starts, or more at once than the buffer holds.
+pub spec fn is_impossible(frames: [Frame], delay: Int, buffer: Int) -> Bool {
+  due_by(frames, start_of(frames, delay)) > 0 or any time: Int { due_at(frames, time) > buffer }
+}
+
 // The due time of each byte.
 pub spec fn dues_of(frames: [Frame]) -> [Int] {
   claim result.size == size_of(frames)

@@ -1,0 +1,159 @@
+// The rules that compare an answer with another, or with any other schedule.
+part of progress
+
+// No series of stretches between the same limits has a lower peak rate.
+pub proof fn no_schedule_has_a_lower_peak(answer: Answer, corners: [Point], rate: Rate) {
+  require fits(corners, dues_of(answer.frames), answer.request.buffer), stays_under(corners, rate)
+  require corners[0] == answer.schedule.stretches.start
+  claim is_at_most(answer.schedule.peak, rate)
+
+  rules.dues_are_sorted(answer.frames)
+  rules.fitting_rate_is_enough(corners, dues_of(answer.frames), answer.request.buffer, rate)
+}
+
+// Rule 4.
+pub proof fn larger_buffer_never_raises_peak(small: Answer, large: Answer) {
+  require small.frames == large.frames, small.request.delay == large.request.delay
+  require small.request.buffer <= large.request.buffer
+  claim is_at_most(large.schedule.peak, small.schedule.peak)
+
+  peak_is_enough(small)
+  larger_buffer_covers_runs(
+    dues_of(small.frames),
+    small.schedule.peak,
+    small.request.buffer,
+    large.request.buffer,
+  )
+}
+
+// Rule 5: planned again with a row's delay, the peak is never below the row's rate, and is that
+// rate exactly if the buffer is at least the row's. These are the rates before they're rounded up.
+pub proof fn listed_buffer_is_just_enough(answer: Answer, row: delay_table.Row, again: Answer) {
+  require answer.delays.has(row), again.frames == answer.frames, again.request.delay == row.delay
+  claim if row.need is some(need) {
+    is_at_most(need.peak, again.schedule.peak)
+      and is_at_most(again.schedule.peak, need.peak) == (again.request.buffer >= need.buffer)
+  }
+
+  spec (dues, buffer, peak) = (dues_of(answer.frames), again.request.buffer, again.schedule.peak)
+  peak_is_enough(again)
+  rules.dues_are_sorted(answer.frames)
+  if row.need is some(need) {
+    prove need.is_right(dues, start_of(answer.frames, row.delay))
+    if buffer >= need.buffer {
+      larger_buffer_covers_runs(dues, need.peak, need.buffer, buffer)
+    } else if is_at_most(peak, need.peak) {
+      faster_rate_covers_runs(dues, buffer, peak, need.peak)
+      larger_buffer_covers_runs(dues, need.peak, buffer, need.buffer - 1)
+    }
+  }
+}
+
+// A row's buffer is never refused, and a row is only blank if every buffer would be.
+pub proof fn listed_buffer_has_a_schedule(answer: Answer, row: delay_table.Row, buffer: ByteCount) {
+  require answer.delays.has(row)
+  claim if row.need is some(need) {
+    buffer < need.buffer or not is_impossible(answer.frames, row.delay, buffer)
+  } else {
+    is_impossible(answer.frames, row.delay, buffer)
+  }
+
+  spec (frames, start) = (answer.frames, start_of(answer.frames, row.delay))
+  prove row.is_right(dues_of(frames), start)
+  rules.due_by_counts_bytes(frames, start)
+  if row.need is some(need) {
+    prove dues_of(frames).is_empty() or dues_of(frames)[0] > start
+    prove every time: Int { due_at(frames, time) <= need.buffer } by {
+      spec (first, last) = (due_by(frames, time - 1), due_by(frames, time) - 1)
+      rules.due_by_counts_bytes(frames, time - 1)
+      rules.due_by_counts_bytes(frames, time)
+      if first <= last {
+        prove dues_of(frames)[first] == dues_of(frames)[last]
+        prove rules.covers_run(dues_of(frames), need.buffer, need.peak, first, last)
+      }
+    }
+  }
+}
+
+// What rule 6 calls impossible really is.
+pub proof fn impossible_has_no_schedule(
+  frames: [frame_list.Frame],
+  delay: Delay,
+  buffer: ByteCount,
+  corners: [Point],
+) {
+  require replays_cleanly(corners, frames, buffer), corners[0].time == start_of(frames, delay)
+  claim not is_impossible(frames, delay, buffer)
+
+  rules.sent_at_corner(corners, 0)
+  prove every time: Int { due_at(frames, time) <= buffer } by {
+    prove due_by(frames, time) <= replay.sent_by(corners, time) <= due_by(frames, time - 1) + buffer
+  }
+}
+
+proof fn refusal_is_true(frames: [frame_list.Frame], request: Request, reason: Impossible) {
+  spec (dues, start) = (dues_of(frames), start_of(frames, request.delay))
+
+  require rules.are_in_order(frames)
+  require if reason is :buffer_too_small(needed) {
+    needed > 0 and rules.has_burst(dues, needed)
+  } else {
+    dues.first() == start
+  }
+
+  claim if reason is :buffer_too_small(needed) {
+    any time: Int { due_at(frames, time) >= needed }
+  } else {
+    due_by(frames, start) > 0
+  }
+
+  rules.due_by_counts_bytes(frames, start)
+  if reason is :buffer_too_small(needed) {
+    unfold rules.has_burst(dues, needed)
+    rules.dues_are_sorted(frames)
+    prove every first, due in dues {
+      if dues.get(first + needed - 1) == due { due_at(frames, due) >= needed }
+    } by {
+      rules.due_by_counts_bytes(frames, due - 1)
+      rules.due_by_counts_bytes(frames, due)
+    }
+  }
+}
+
+proof fn peak_is_enough(answer: Answer) {
+  spec (dues, buffer) = (dues_of(answer.frames), answer.request.buffer)
+  claim rules.is_enough(
+    answer.schedule.peak,
+    dues,
+    start_of(answer.frames, answer.request.delay),
+    buffer,
+  )
+
+  rules.dues_are_sorted(answer.frames)
+  rules.fitting_rate_is_enough(
+    answer.schedule.stretches.corners, dues, buffer, answer.schedule.peak,
+  )
+}
+
+proof fn larger_buffer_covers_runs(dues: [Int], rate: Rate, small: Int, large: Int) {
+  require small <= large, rules.covers_runs(dues, small, rate)
+  claim rules.covers_runs(dues, large, rate)
+
+  prove every last in 0..dues.size {
+    every first in 0..last + 1 { rules.covers_run(dues, large, rate, first, last) }
+  } by {
+    prove rules.covers_run(dues, small, rate, first, last)
+  }
+}
+
+proof fn faster_rate_covers_runs(dues: [Int], buffer: Int, slow: Rate, fast: Rate) {
+  require thinning.is_sorted(dues), is_at_most(slow, fast), rules.covers_runs(dues, buffer, slow)
+  claim rules.covers_runs(dues, buffer, fast)
+
+  prove every last in 0..dues.size {
+    every first in 0..last + 1 { rules.covers_run(dues, buffer, fast, first, last) }
+  } by {
+    prove rules.covers_run(dues, buffer, slow, first, last)
+    replay.faster_can_send(slow, fast, last + 1 - first - buffer, dues[last] - dues[first])
+  }
+}
