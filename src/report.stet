@@ -1,10 +1,13 @@
 // What the command prints.
+part proofs/report
+
 import cores
 import unicode
 import ./delay_table { Need, Row }
-import ./geometry { micros_per_second }
+import ./geometry { Point, micros_per_second }
 import ./progress { Answer }
 import ./schedule { Schedule }
+import ./spec/format { byte_of }
 import ./stretches { Page }
 
 const stretch_headings: [Str; 4] = ["from (s)", "to (s)", "bytes", "bytes/s"]
@@ -47,71 +50,212 @@ pub fn print_stretches(schedule: Schedule) {
 }
 
 fn format_page(page: Page, origin: Int, widths: [Int]) -> List<u8> {
-  (time_width, bytes_width, rate_width) = (widths[0], 2 + widths[2], 2 + widths[3])
+  require widths.size == 4
+  claim result == rows_of(page, origin, widths, page.count)
+
   var text = List.filled(page.count * (widths.sum() + 7) + cell_room, u8(0))
 
   edit out = text[..]
   var at: Size = 0
+  spec var done = 0
   page.each_stretch((from, to) => {
-    rate = from.rate_to(to)
-    put_time(edit out, edit at, time_width, from.time - origin)
-    put_time(edit out, edit at, 2 + time_width, to.time - origin)
-    put_number(edit out, edit at, bytes_width, rate.bytes)
-    put_wide_number(edit out, edit at, rate_width, rate.bytes_per_second())
-    out[at] = '\n'
-    at += 1
+    invariant at <= out.size and out[..at] == rows_of(page, origin, widths, done)
+
+    put_row(edit out, edit at, from, to, origin, widths)
+    spec done += 1
   })
 
   text.truncate(at)
   text
 }
 
+// The text of a page's first `count` rows.
+spec fn rows_of(page: Page, origin: Int, widths: [Int], count: Int) -> [u8] {
+  if count <= 0 { return [] }
+  rows_of(page, origin, widths, count - 1)
+    + row_of(page.corner(count - 1), page.corner(count), origin, widths)
+}
+
+spec fn row_of(from: Point, to: Point, origin: Int, widths: [Int]) -> [u8] {
+  opaque
+  [time_width, _, bytes_width, rate_width] = widths else return []
+  bytes = to.bytes - from.bytes
+  time_cell(from.time - origin, time_width)
+    + time_cell(to.time - origin, 2 + time_width)
+    + cell_of(bytes, 2 + bytes_width)
+    + cell_of((bytes * 1_000_000).ceil_div(max(to.time - from.time, 1)), 2 + rate_width)
+    + ['\n']
+}
+
+spec fn cell_of(number: Int, width: Int) -> [u8] {
+  opaque
+  repeated_byte(' ', width - signed_decimal(number).size) + signed_decimal(number)
+}
+
+spec fn time_cell(micros: Int, width: Int) -> [u8] {
+  cell_of(micros / 1_000_000, width - 7)
+    + ['.']
+    + range_list(0, 6).map(i => digit_at(micros % 1_000_000, 5 - i))
+}
+
+// The digit that's so many places from the right.
+spec fn digit_at(number: Int, place: Int) -> u8 {
+  u8('0' + without_digits(number, place).floor_mod(10))
+}
+
+spec fn without_digits(number: Int, count: Int) -> Int {
+  if count <= 0 { number } else { without_digits(number / 10, count - 1) }
+}
+
+inline fn put_row(
+  edit out: [u8],
+  edit at: Size,
+  from: Point,
+  to: Point,
+  origin: Int,
+  widths: [Int],
+) {
+  require widths.size == 4
+  claim is_put(row_of(from, to, origin, widths), old out, old at, out, at)
+
+  rate = from.rate_to(to)
+  put_time(edit out, edit at, widths[0], from.time - origin)
+  put_time(edit out, edit at, 2 + widths[0], to.time - origin)
+  put_number(edit out, edit at, 2 + widths[2], rate.bytes)
+  put_wide_number(edit out, edit at, 2 + widths[3], rate.bytes_per_second())
+  prove rate.bytes_per_second() == (rate.bytes * 1_000_000).ceil_div(rate.micros)
+  proof unfold row_of(from, to, origin, widths)
+  out[at] = '\n'
+  at += 1
+}
+
 inline fn put_time(edit out: [u8], edit at: Size, width: Size, micros: Int) {
+  claim is_put(time_cell(micros, width), old out, old at, out, at)
+
   put_number(edit out, edit at, width - 7, micros / micros_per_second)
   out[at] = '.'
-  out.store_le64(at + 1, (eight_digits(micros % micros_per_second) | zeros) >> 16)
+  put_last_bytes(edit out, at + 1, eight_digits(micros % micros_per_second) | zeros, 6)
   at += 7
 }
 
 // Puts a number at the right of `width` columns.
 inline fn put_number(edit out: [u8], edit at: Size, width: Size, number: Int) {
+  require width <= cell_room
+  claim is_put(cell_of(number, width), old out, old at, out, at)
+
   var first = number, later_groups = 0
   while first >= 100_000_000 {
+    invariant first == without_digits(number, 8 * later_groups) and first <= number
+    invariant later_groups == 0 or (later_groups > 0 and first > 0)
+
+    proof group_drops_eight(number, 8 * later_groups)
     first /= 100_000_000
     later_groups += 1
   }
 
-  // A space differs from '0' by one bit.
-  digits = eight_digits(first)
-  blank_bits = (digits | 1 << 56).trailing_zeros() & 56
-  word = (digits | zeros) ^ (0x1010_1010_1010_1010 & ((u64(1) << blank_bits) - 1))
   room = width - 8 * later_groups
-  out[at..at + cell_room].fill(' ')
-  out.store_le64(at + max(room - 8, 0), word >> (8 * max(8 - room, 0)))
+  put_first_group(edit out, at, room, first)
+  spec started = out
   at += width
 
   var rest = number
-  for group in 1..=later_groups {
-    out.store_le64(at - 8 * group, eight_digits(rest % 100_000_000) | zeros)
+  for group in 0..later_groups {
+    invariant rest == without_digits(number, 8 * group)
+      and out.size == started.size
+      and at <= out.size
+    invariant every i in 0..old at + room { out[i] == started[i] }
+    invariant every i in at - 8 * group..at { out[i] == digit_at(number, at - 1 - i) }
+
+    proof group_drops_eight(number, 8 * group)
+    put_last_bytes(edit out, at - 8 * group - 8, eight_digits(rest % 100_000_000) | zeros, 8)
     rest /= 100_000_000
+  }
+
+  proof groups_make_cell(out, old at, at, number, 8 * later_groups)
+}
+
+inline fn put_first_group(edit out: [u8], at: Size, room: Int, number: Int) {
+  require room <= cell_room
+  claim number >= 0 and room > 0 and without_digits(number, room) == 0
+  claim at + cell_room <= out.size and every i in 0..at { out[i] == (old out)[i] }
+  claim every i in at..at + room { out[i] == shown_at(number, at + room - 1 - i) }
+
+  digits = eight_digits(number)
+  blanks = leading_blanks(digits)
+  if 8 - blanks > room { panic("a number is wider than its column") }
+  proof blanks_are_leading_zeros(number, digits, blanks, room)
+  out[at..at + cell_room].fill(' ')
+  put_last_bytes(edit out, at + max(room - 8, 0), with_blanks(digits, blanks), min(room, 8))
+  prove every i in at..at + room { out[i] == shown_at(number, at + room - 1 - i) } by {
+    spec k = 8 - (at + room - i)
+    if k >= 0 {
+      prove out[i] == byte_of(with_blanks(digits, blanks), k)
+      digit_or_blank(byte_of(digits, k))
+    } else {
+      prove out[i] == ' '
+    }
   }
 }
 
+// How many zeros come before the first other digit, or the last.
+inline fn leading_blanks(digits: u64) -> Int {
+  claim 0 <= result < 8 and (result == 7 or byte_of(digits, result) != 0)
+  claim every k in 0..8 { k >= result or byte_of(digits, k) == 0 }
+
+  (digits | 1 << 56).trailing_zeros() / 8
+}
+
+// A space differs from '0' by one bit.
+inline fn with_blanks(digits: u64, count: Int) -> u64 {
+  require 0 <= count < 8
+  claim every k in 0..8 {
+    byte_of(result, k) == (byte_of(digits, k) | '0') ^ if k < count { 0x10 } else { 0 }
+  }
+
+  (digits | zeros) ^ (0x1010_1010_1010_1010 & ((u64(1) << (8 * count)) - 1))
+}
+
+// It overwrites eight bytes, whatever the count.
+inline fn put_last_bytes(edit out: [u8], at: Size, word: u64, count: Int) {
+  require 0 < count <= 8
+  claim at + 8 <= out.size
+    and every i in at..at + count { out[i] == byte_of(word, 8 - count + i - at) }
+  claim every i, byte in out { at <= i < at + 8 or byte == (old out)[i] }
+
+  proof shifting_drops_bytes(word, 8 - count)
+  out.store_le64(at, word >> (8 * (8 - count)))
+  prove every i in at..at + 8 { out[i] == byte_of(word >> (8 * (8 - count)), i - at) }
+}
+
 inline fn put_wide_number(edit out: [u8], edit at: Size, width: Size, number: i128) {
+  claim is_put(cell_of(number, width), old out, old at, out, at)
+
   if number <= Int.max_value() {
     put_number(edit out, edit at, width, Int(number))
   } else {
     out[at..at + width].copy_from("{number}".pad_start(width))
+    proof unfold cell_of(number, width)
     at += width
   }
 }
 
-// A digit in each byte, with the first in the lowest. It halves the number three times, and divides
-// all the parts at once by multiplying.
+// A digit in each byte, with the first in the lowest.
 inline fn eight_digits(number: Int) -> u64 {
   require 0 <= number < 100_000_000
+  claim every k in 0..8 { byte_of(result, k) == without_digits(number, 7 - k) % 10 }
+  claim every k in 0..8 { byte_of(result | zeros, k) == digit_at(number, 7 - k) }
 
-  fours = u64(number / 10_000) | (u64(number % 10_000) << 32)
+  digits = split_fours(u64(number / 10_000), u64(number % 10_000))
+  proof fours_make_eight(number, digits)
+  digits
+}
+
+// It halves the numbers twice, and divides all the parts at once by multiplying.
+inline fn split_fours(high: u64, low: u64) -> u64 {
+  require high < 10_000, low < 10_000
+  claim are_four_digits(result, 0, high) and are_four_digits(result, 4, low) by bits
+
+  fours = high | (low << 32)
   high_twos = ((fours * 10_486) >> 20) & 0x7f_0000_007f
   twos = high_twos | ((fours - high_twos * 100) << 16)
   tens = ((twos * 103) >> 10) & 0xf_000f_000f_000f

@@ -10,7 +10,7 @@ import ./frame_list { Frame }
 import ./geometry { ByteCount }
 import ./layout { Layout, Pattern, head_bytes, scale, tail_bytes }
 import ./sieve { Gaps, store_lanes }
-import ./spec/format
+import ./spec/format { byte_of }
 import ./spec/rules { size_of }
 import ./tally { Tally }
 import ./window { Deadlines, Run, max_span }

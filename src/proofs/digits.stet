@@ -255,8 +255,6 @@ proof fn extremes_bound_dues(
   scaling_keeps_order(most[1], scale(shape.head.expected, 8, 16), low)
 }
 
-spec fn byte_of(word: u64, index: Int) -> u8 { u8.wrap(word >> (8 * index.clamp(0, 7))) }
-
 spec fn tail_word(tails: [u8; tail_bytes * slots], shape: Layout, slot: Int) -> u64 {
   if 0 <= slot < slots {
     tails.load_le64(tail_bytes * slot) ^ shape.tail.expected.load_le64(0)

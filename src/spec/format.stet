@@ -227,3 +227,6 @@ pub proof fn alike_lines_read_alike(sample: [u8], line: [u8], count: Int) {
   unfold read(line, count)
   if count > 0 { alike_lines_read_alike(sample, line, count - 1) }
 }
+
+// The lowest byte comes first in a text.
+pub spec fn byte_of(word: u64, index: Int) -> u8 { u8.wrap(word >> (8 * index.clamp(0, 7))) }
