@@ -11,6 +11,7 @@ import ./geometry { ByteCount, Delay, DueTime, Point, Rate, Side }
 import ./outline { Outline }
 import ./spec/replay { can_reach, can_send, is_at_most }
 import ./spec/rules { covers_run, covers_runs, keeps_up }
+import ./spec/taut { are_in_time }
 import ./spec/thinning { Excerpt, can_drop, climb_left, is_on, is_sorted, uphill }
 
 pub data Need { peak: Rate = geometry.idle, buffer: ByteCount = 0 }

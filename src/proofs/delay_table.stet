@@ -50,12 +50,6 @@ spec fn is_under_all(hull: [Point], dues: [Int]) -> Bool {
   }
 }
 
-spec fn are_in_time(points: [Point]) -> Bool {
-  every later in 0..points.size {
-    every earlier in 0..later { points[earlier].time <= points[later].time }
-  }
-}
-
 spec fn is_lowest(low: Int, earlier: Point, ceiling: [Point], count: Int, rate: Rate) -> Bool {
   count <= ceiling.size
     and low <= level(earlier, rate)

@@ -6,7 +6,9 @@
 // buffer, so the climb can't get past such a bend, where the buffer is full. So it ends on a kept
 // point that the string misses too. The ceiling is the same, upside down.
 import ../geometry { Point, Side }
-import ./limits { bends, clears, excess, passes }
+import ./limits {
+  bends, beyond, clears, excess, keeps_turning_away, line_clears_passed, opposite, passes,
+}
 import ./replay { corners_are_ordered, moves_forward }
 import ./thinning { can_drop, climb_left, is_sorted, uphill }
 
@@ -17,10 +19,6 @@ pub spec fn limit_of(side: Side, buffer: Int, i: Int) -> Int {
 
 pub spec fn is_on_limit(dues: [Int], side: Side, buffer: Int, point: Point) -> Bool {
   dues.get(point.bytes - limit_of(side, buffer, 0)) == point.time
-}
-
-pub spec fn opposite(side: Side) -> Side {
-  if side == :floor { :ceiling } else { :floor }
 }
 
 // What the checks show, of one side.
@@ -60,10 +58,6 @@ spec fn stretch_at(corners: [Point], time: Int, k: Int) -> Int {
   if corners[k - 1].time <= time { k } else { stretch_at(corners, time, k - 1) }
 }
 
-spec fn beyond(from: Point, to: Point, side: Side, point: Point) -> Int {
-  excess(from, to, side, point.time, point.bytes)
-}
-
 // From corner `k` on, the string moves away from the line as far as this corner.
 spec fn last_shielded(corners: [Point], side: Side, from: Point, to: Point, k: Int) -> Int {
   require moves_forward(corners), from.time < to.time, 1 <= k < corners.size
@@ -93,56 +87,6 @@ spec fn first_shielded(corners: [Point], side: Side, from: Point, to: Point, k: 
   if k == 0 or bends(opposite(side), corners[k - 1], corners[k], corners[k + 1]) { return k }
   proof keeps_turning_away(from, to, side, corners[k - 1], corners[k], corners[k + 1])
   first_shielded(corners, side, from, to, k - 1)
-}
-
-proof fn keeps_turning_away(from: Point, to: Point, side: Side, a: Point, b: Point, c: Point) {
-  require from.time < to.time, a.time < b.time < c.time, not bends(opposite(side), a, b, c)
-  claim if beyond(from, to, side, b) <= beyond(from, to, side, a) {
-    beyond(from, to, side, c) <= beyond(from, to, side, b)
-  }
-
-  claim if beyond(from, to, side, b) <= beyond(from, to, side, c) {
-    beyond(from, to, side, a) <= beyond(from, to, side, b)
-  }
-
-  spec first = beyond(from, to, side, b) - beyond(from, to, side, a)
-  spec second = beyond(from, to, side, c) - beyond(from, to, side, b)
-  prove second * (b.time - a.time)
-    == first * (c.time - b.time) + beyond(a, b, side, c) * (to.time - from.time)
-  signs_follow(
-    second,
-    b.time - a.time,
-    first,
-    c.time - b.time,
-    beyond(a, b, side, c),
-    to.time - from.time,
-  )
-}
-
-proof fn signs_follow(x: Int, p: Int, y: Int, q: Int, z: Int, r: Int) {
-  require p > 0, q > 0, r > 0, z <= 0, x * p == y * q + z * r
-  claim y > 0 or x <= 0, x < 0 or y >= 0
-}
-
-// A line that's clear of a stretch is clear of what the stretch passes.
-proof fn line_clears_passed(
-  from: Point,
-  to: Point,
-  side: Side,
-  a: Point,
-  b: Point,
-  time: Int,
-  bytes: Int,
-) {
-  require from.time < to.time, a.time < b.time, passes(a, b, side, time, bytes)
-  require time == b.time or beyond(from, to, side, a) <= 0
-  require time == a.time or beyond(from, to, side, b) <= 0
-  claim excess(from, to, side, time, bytes) <= 0
-
-  prove excess(from, to, side, time, bytes) * (b.time - a.time)
-    == excess(a, b, side, time, bytes) * (to.time - from.time)
-      + beyond(from, to, side, a) * (b.time - time)
-      + beyond(from, to, side, b) * (time - a.time)
 }
 
 proof fn line_clears_cleared(

@@ -98,3 +98,61 @@ pub proof fn more_follows_upward_bend(corners: [Point], k: Int) {
   prove corners[k].bytes < corners[k + 1].bytes
   prove every later in k + 1..corners.size { corners[k].bytes < corners[later].bytes }
 }
+
+pub spec fn opposite(side: Side) -> Side {
+  if side == :floor { :ceiling } else { :floor }
+}
+
+pub spec fn beyond(from: Point, to: Point, side: Side, point: Point) -> Int {
+  excess(from, to, side, point.time, point.bytes)
+}
+
+pub proof fn keeps_turning_away(from: Point, to: Point, side: Side, a: Point, b: Point, c: Point) {
+  require from.time < to.time, a.time < b.time < c.time, not bends(opposite(side), a, b, c)
+  claim if beyond(from, to, side, b) <= beyond(from, to, side, a) {
+    beyond(from, to, side, c) <= beyond(from, to, side, b)
+  }
+
+  claim if beyond(from, to, side, b) <= beyond(from, to, side, c) {
+    beyond(from, to, side, a) <= beyond(from, to, side, b)
+  }
+
+  spec first = beyond(from, to, side, b) - beyond(from, to, side, a)
+  spec second = beyond(from, to, side, c) - beyond(from, to, side, b)
+  prove second * (b.time - a.time)
+    == first * (c.time - b.time) + beyond(a, b, side, c) * (to.time - from.time)
+  signs_follow(
+    second,
+    b.time - a.time,
+    first,
+    c.time - b.time,
+    beyond(a, b, side, c),
+    to.time - from.time,
+  )
+}
+
+proof fn signs_follow(x: Int, p: Int, y: Int, q: Int, z: Int, r: Int) {
+  require p > 0, q > 0, r > 0, z <= 0, x * p == y * q + z * r
+  claim y > 0 or x <= 0, x < 0 or y >= 0
+}
+
+// A line that's clear of a stretch is clear of what the stretch passes.
+pub proof fn line_clears_passed(
+  from: Point,
+  to: Point,
+  side: Side,
+  a: Point,
+  b: Point,
+  time: Int,
+  bytes: Int,
+) {
+  require from.time < to.time, a.time < b.time, passes(a, b, side, time, bytes)
+  require time == b.time or beyond(from, to, side, a) <= 0
+  require time == a.time or beyond(from, to, side, b) <= 0
+  claim excess(from, to, side, time, bytes) <= 0
+
+  prove excess(from, to, side, time, bytes) * (b.time - a.time)
+    == excess(a, b, side, time, bytes) * (to.time - from.time)
+      + beyond(from, to, side, a) * (b.time - time)
+      + beyond(from, to, side, b) * (time - a.time)
+}

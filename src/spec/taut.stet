@@ -1,0 +1,84 @@
+// What the funnel has to propose for the checks to pass: a string that's taut between two limits.
+import ../geometry { Point, Side }
+import ./limits { bends, beyond }
+
+pub spec data Limits { lower: List<Point> = [], upper: List<Point> = [] }
+
+pub spec fn Limits.on(self, side: Side) -> [Point] {
+  if side == :floor { @lower } else { @upper }
+}
+
+pub spec fn Limits.with_more(self, lower: [Point], upper: [Point]) -> Limits {
+  Limits { lower: @lower + lower, upper: @upper + upper }
+}
+
+pub spec fn are_in_time(points: [Point]) -> Bool {
+  every later in 0..points.size {
+    every earlier in 0..later { points[earlier].time <= points[later].time }
+  }
+}
+
+// Whether a stretch stays between the limits, and ends on one.
+pub spec fn Limits.allow(self, from: Point, to: Point) -> Bool {
+  opaque
+  from.time < to.time
+    and (@lower.has(to) or @upper.has(to))
+    and (every low in @lower {
+      if from.time < low.time <= to.time { beyond(from, to, :floor, low) <= 0 }
+    })
+    and every top in @upper {
+      if from.time < top.time <= to.time { beyond(from, to, :ceiling, top) <= 0 }
+    }
+}
+
+// Whether the string bends at `corner`, and is held there by a limit.
+pub spec fn Limits.hold(self, before: Point, corner: Point, after: Point) -> Bool {
+  opaque
+  (@lower.has(corner) and bends(:floor, before, corner, after))
+    or (@upper.has(corner) and bends(:ceiling, before, corner, after))
+}
+
+pub spec fn Limits.have_string(self, corners: [Point]) -> Bool {
+  corners.size > 0
+    and (every k in 1..corners.size {
+      @allow(corners[k - 1], corners[k]) and corners[k].time <= corners[corners.size - 1].time
+    })
+    and every k in 2..corners.size { @hold(corners[k - 2], corners[k - 1], corners[k]) }
+}
+
+pub spec fn Limits.turn_toward(self, corners: [Point], next: Point) -> Bool {
+  corners.size < 2 or @hold(corners[corners.size - 2], corners[corners.size - 1], next)
+}
+
+pub proof fn string_grows(all: Limits, corners: [Point], next: Point) {
+  require all.have_string(corners),
+    all.allow(corners[corners.size - 1], next),
+    all.turn_toward(corners, next)
+  claim all.have_string(corners + [next])
+
+  unfold all.allow(corners[corners.size - 1], next)
+}
+
+pub proof fn string_ignores_later_points(
+  all: Limits,
+  corners: [Point],
+  lower: [Point],
+  upper: [Point],
+) {
+  require all.have_string(corners)
+  require every point in lower { corners[corners.size - 1].time < point.time }
+  require every point in upper { corners[corners.size - 1].time < point.time }
+
+  spec more = all.with_more(lower, upper)
+  claim more.have_string(corners)
+
+  prove every k in 1..corners.size { more.allow(corners[k - 1], corners[k]) } by {
+    unfold all.allow(corners[k - 1], corners[k])
+    unfold more.allow(corners[k - 1], corners[k])
+  }
+
+  prove every k in 2..corners.size { more.hold(corners[k - 2], corners[k - 1], corners[k]) } by {
+    unfold all.hold(corners[k - 2], corners[k - 1], corners[k])
+    unfold more.hold(corners[k - 2], corners[k - 1], corners[k])
+  }
+}
