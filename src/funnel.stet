@@ -81,7 +81,9 @@ pub fn Funnel.add(edit self, lower: [Point], upper: [Point]) -> List<Point> fail
     @is_valid() and @pulled.limits == all and @pulled.corners() == (old @pulled).corners() + result
   }
 
-  claim if fails crossing { crossing.is_in(all) }
+  claim if fails crossing {
+    crossing.is_in(all) and (lower.has(crossing.low) or upper.has(crossing.top))
+  }
 
   pulled = @pulled
   var caught = Caught { apex: @floor.points[@floor.apex], pulled, before: pulled }
@@ -166,7 +168,7 @@ inline fn Caught.add(
       and @before == old @before
   }
 
-  claim if fails crossing { crossing.is_in(all) }
+  claim if fails crossing { crossing.is_in(all) and crossing.on(side) == point }
 
   spec earlier = @pulled
   edge = edge_between(@apex, point)
@@ -214,7 +216,7 @@ inline fn Caught.catch_on(
   }
 
   claim if succeeds and wall.chain().size > 1 { beyond(@apex, wall.chain()[1], side, point) <= 0 }
-  claim if fails crossing { crossing.is_in(all) }
+  claim if fails crossing { crossing.is_in(all) and crossing.on(side) == point }
 
   proof wall_is_in_view(Pulled { ..@pulled, limits: earlier }, wall.chain(), side, point)
   while wall.points.get(wall.apex + 1) is some(nearest)

@@ -1,7 +1,7 @@
 // Plans the sending of a recording a part at a time, or finds that no schedule exists.
 part proofs/planner
 
-import ./funnel { Funnel }
+import ./funnel { Funnel, LimitsCross }
 import ./geometry { ByteCount, Point, Rate, Side, Time }
 import ./outline { Outline }
 import ./schedule { Draft, Schedule }
@@ -9,6 +9,7 @@ import ./spec/dropping
 import ./spec/limits { clears }
 import ./spec/replay
 import ./spec/rules { has_burst }
+import ./spec/taut { Limits, are_in_time }
 import ./spec/thinning { Excerpt, is_on, is_sorted }
 
 // Why no schedule exists.
@@ -20,7 +21,6 @@ pub type Planner {
   string: TautString,
   bursts: Bursts,
   is_due_at_start: Bool = false,
-  is_too_small: Bool = false,
 
   // The latest deadline, with the bytes that are due by then.
   due: Point,
@@ -31,13 +31,14 @@ pub type Planner {
 }
   claim is_sorted(@dues) and every time in @dues { @start <= time }
   claim @due.bytes == @dues.size and (@dues.is_empty() or is_on(@dues, :floor, @due))
-  claim if @is_due_at_start { @dues.first() == @start }
+  claim @is_due_at_start == (@dues.first() == @start)
   claim @bursts.are_in(@dues, @start)
   claim @string.draft.stretches.start.time == @start
   claim if @dues.is_empty() { @string.draft.stretches.count == 0 }
   claim @is_due_at_start
-    or @is_too_small
-    or @kept.are_limits(@dues, @buffer, @string.lower(), @string.upper())
+    or @bursts.largest > @buffer
+    or (@string.is_on_track()
+      and @kept.are_limits(@dues, @buffer, @string.lower(), @string.upper()))
 
 // The funnel proposes the corners, and the draft checks them.
 type TautString { funnel: Funnel, draft: Draft }
@@ -79,12 +80,17 @@ pub fn Planner.add(edit self, part: Outline, added: ProofOnly<Excerpt>) {
   @due = part.floor.last() else return
   proof bursts_remain(@bursts, @dues, added.dues, @start)
   @dues = proof_only(added.dues)
+  proof if added.from == 0 {
+    thinning.first_deadline_is_kept(part.floor, added, @buffer, 0)
+  }
+
   if part.floor[0].time <= @start { @is_due_at_start = true }
   if @is_due_at_start { return }
 
-  if not @is_too_small {
+  if @bursts.largest <= @buffer {
     buffer = @buffer
     upper = part.ceiling.map(point => upper_limit(point, buffer))
+    prove every top in @string.upper() { top.time <= added.dues[added.from] }
     proof limits_grow(
       @kept,
       old @dues,
@@ -96,10 +102,20 @@ pub fn Planner.add(edit self, part: Outline, added: ProofOnly<Excerpt>) {
       added,
     )
     @kept = proof_only(@kept.with_part(part))
-    @is_too_small = not @string.pull(part.floor, upper)
+    proof part_can_follow(@string, @kept, added, buffer, part, upper)
+    @string.pull(part.floor, upper) catch crossing {
+      proof crossing_is_burst(
+        crossing,
+        @string.limits().with_more(part.floor, upper),
+        @kept,
+        @dues,
+        buffer,
+      )
+      @bursts.largest = buffer + crossing.low.bytes - crossing.top.bytes
+    }
   }
 
-  if @is_too_small { @bursts.measure(part, @dues, @start) }
+  if @bursts.largest > @buffer { @bursts.measure(part, @dues, @start) }
   if @due.time > @bursts.played.time {
     @bursts.played = part.ceiling[part.ceiling.partition_point(point => point.time < @due.time)]
   }
@@ -123,43 +139,58 @@ pub fn Planner.finish(take self) -> Schedule fails Impossible {
 
   if @is_due_at_start { fail :no_time_to_start }
   if @bursts.largest > @buffer { fail :buffer_too_small(@bursts.largest) }
-  if @is_too_small {
-    panic("the limits crossed, but every deadline fits in the buffer")
-  }
 
   spec planned = self
+  proof string_can_end(planned)
   done = (take @string).finish(@due)
   proof checks_are_enough(done, planned)
   done
 }
 
-// Returns false if the limits cross.
-fn TautString.pull(edit self, lower: [Point], upper: [Point]) -> Bool {
-  claim if result {
-    @lower() == (old self).lower() + lower and @upper() == (old self).upper() + upper
-  }
+fn TautString.pull(edit self, lower: [Point], upper: [Point]) fails LimitsCross {
+  spec all = (old self).limits().with_more(lower, upper)
+  proved require @can_take(lower, upper)
+  claim if succeeds { @is_on_track() and @limits() == all } else { @draft == old @draft }
+  claim if fails crossing { crossing.is_in(all) }
 
-  corners = @funnel.add(lower, upper) catch funnel.LimitsCross(_) { return false }
+  corners = @funnel.add(lower, upper)
+  proof funnel.string_is_taut(@funnel)
+  proof taut.string_never_falls(all, @funnel.pulled.corners(), @funnel.pulled.corners().size)
   @draft.add_limits(lower, upper)
   @draft.add_corners(corners) catch _ { failed_checks() }
-  true
 }
 
 fn TautString.finish(take self, end: Point) -> Schedule {
-  proved require end.bytes > 0 or @draft.stretches.count == 0
+  proved require @can_end_at(end)
   claim result.stretches.start == @draft.stretches.start
   claim is_checked(result, @lower(), @upper(), end)
 
   // There's no more to send than what's due, so both walls then run straight to that point.
   if end.bytes > 0 {
-    if not @pull([], [end]) { failed_checks() }
+    @pull([], [end]) catch _ { failed_checks() }
+    proof {
+      prove @upper()[@upper().size - 1] == end
+      funnel.string_is_taut(@funnel)
+      funnel.string_reaches_end(@funnel, end)
+      taut.string_never_falls(
+        @limits(),
+        @funnel.pulled.corners() + [end],
+        @funnel.pulled.corners().size + 1,
+      )
+    }
+
     @draft.add_corners([end]) catch _ { failed_checks() }
   }
 
   (take @draft).finish() catch _ { failed_checks() }
 }
 
-fn failed_checks() -> never { panic("the taut string failed its checks") }
+fn failed_checks() -> never {
+  // The funnel's string always passes its checks.
+  proved require false
+
+  panic("the taut string failed its checks")
+}
 
 fn Bursts.measure(edit self, part: Outline, dues: ProofOnly<List<Int>>, start: Time) {
   proved require @are_in(dues, start), is_sorted(dues), every time in dues { start <= time }

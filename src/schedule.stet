@@ -1,8 +1,9 @@
 // A sending schedule. The funnel proposes its corners, and each is checked here, against the points
 // of the limits that its stretch passes, before anyone can use it.
 import ./geometry { Point, Rate, Side }
-import ./spec/limits { clears, excess, is_taut }
+import ./spec/limits { clears, is_taut }
 import ./spec/replay { can_reach, stays_under }
+import ./spec/taut { Limits, are_in_time }
 import ./stretches { Stretches }
 
 pub type Schedule { pub readonly stretches: Stretches, pub readonly peak: Rate }
@@ -33,7 +34,22 @@ pub type Draft {
       and (not @ends_on_top or @ceiling.all.has(@stretches.end))
   }
 
-// Only a bug can cause one of these.
+pub spec fn Draft.limits(self) -> Limits { Limits { lower: @floor.all, upper: @ceiling.all } }
+
+// What holds as long as the corners are those of a taut string. If the peak isn't forced yet, a
+// steeper stretch is still to come.
+pub spec fn Draft.is_on_track(self) -> Bool {
+  (end, is_new) = (@stretches.end, @stretches.count == 0)
+  @is_taut
+    and @floor.is_split_at(end.time)
+    and @ceiling.is_split_at(end.time)
+    and (@ends_on_floor or not (is_new or @floor.all.has(end)))
+    and (@ends_on_top or not (is_new or @ceiling.all.has(end)))
+    and replay.is_at_most(@last_rate, @peak)
+    and (@is_peak_forced or (@peak == @last_rate and not @ends_on_floor))
+}
+
+// The funnel is proved to cause none of these.
 pub type Fault = goes_back | leaves_limits | ends_early | slack_at_peak | slack
 
 // No stretch has passed `points[passed..]` yet. `all` has every point that was ever added.
@@ -46,6 +62,10 @@ pub type Limit {
   claim every i, point in @points { point == @all[@all.size - @points.size + i] }
 
 spec fn Limit.passed_in_all(self) -> Int { @all.size - @points.size + @passed }
+
+spec fn Limit.is_split_at(self, time: Int) -> Bool {
+  are_in_time(@all) and every i, point in @all { (point.time <= time) == (i < @passed_in_all()) }
+}
 
 spec fn Limit.is_cleared_by(self, corners: [Point], side: Side) -> Bool {
   every i in 0..@passed_in_all() { clears(corners, side, @all[i].time, @all[i].bytes) }
@@ -71,19 +91,36 @@ pub fn Draft.new(start: Point) -> Draft {
 
 pub fn Draft.add_limits(edit self, lower: [Point], upper: [Point]) {
   claim @floor.all == old @floor.all + lower and @ceiling.all == old @ceiling.all + upper
+  claim if (old self).is_on_track()
+      and are_in_time(@floor.all)
+      and are_in_time(@ceiling.all)
+      and (every low in lower { @stretches.end.time < low.time })
+      and (every top in upper { @stretches.end.time < top.time }) {
+    @is_on_track()
+  }
 
   @floor.add(lower)
   @ceiling.add(upper)
 }
 
 pub fn Draft.add_corners(edit self, corners: [Point]) {
+  spec string = old @stretches.corners + corners
+  spec is_good = (old self).is_on_track()
+    and (old self).limits().have_string(string)
+    and taut.never_falls(string)
+  claim if is_good { succeeds and @is_on_track() }
   claim @floor.all == old @floor.all and @ceiling.all == old @ceiling.all
   claim if succeeds { @stretches.corners == old @stretches.corners + corners }
 
   for done, corner in corners {
     invariant @floor.all == old @floor.all and @ceiling.all == old @ceiling.all
     invariant @stretches.corners == old @stretches.corners + corners[..done]
+    invariant if is_good { @is_on_track() }
 
+    spec k = @stretches.corners.size
+    prove string[k] == corner
+      and string[k - 1] == @stretches.end
+      and (k < 2 or string[k - 2] == @stretches.corners[k - 2])
     @add_stretch(corner)
   }
 
@@ -92,10 +129,20 @@ pub fn Draft.add_corners(edit self, corners: [Point]) {
 }
 
 fn Draft.add_stretch(edit self, to: Point) {
+  spec is_good = (old self).is_on_track()
+    and old @stretches.end.bytes <= to.bytes
+    and (old self).limits().allow(old @stretches.end, to)
+    and (old self).limits().turn_toward(old @stretches.corners, to)
+  claim if is_good { succeeds and @is_on_track() }
   claim @floor.all == old @floor.all and @ceiling.all == old @ceiling.all
   claim if succeeds { @stretches.corners == old @stretches.corners + [to] }
 
   from = @stretches.end
+  proof unfold @limits().allow(from, to)
+  proof if @stretches.count > 0 {
+    unfold @limits().hold(@stretches.corners[@stretches.count - 1], from, to)
+  }
+
   if to.time <= from.time or to.bytes < from.bytes { fail Fault.goes_back }
   below = @floor.check(:floor, from, to)
   above = @ceiling.check(:ceiling, from, to)
@@ -124,6 +171,7 @@ fn Draft.add_stretch(edit self, to: Point) {
 pub fn Draft.finish(take self) -> Schedule {
   spec corners = old @stretches.corners
   claim if succeeds { result.stretches.corners == corners }
+  claim if @is_on_track() and @is_complete() { succeeds }
 
   // It stays between all the points that it was given.
   claim if succeeds {
@@ -145,6 +193,13 @@ pub fn Draft.finish(take self) -> Schedule {
   Schedule { peak: @peak, stretches: take @stretches }
 }
 
+pub spec fn Draft.is_complete(self) -> Bool {
+  end = @stretches.end
+  (@stretches.count == 0 or @floor.all.has(end))
+    and (every low in @floor.all { low.time <= end.time })
+    and every top in @ceiling.all { top.time <= end.time }
+}
+
 // Where the points end that a stretch passes, and whether it ends on one of them.
 type Passage { end: Size, touches: Bool }
 
@@ -158,8 +213,22 @@ inline fn Limit.check(self, side: Side, from: Point, to: Point) -> Passage {
     }
   }
 
+  claim if @is_split_at(from.time) and from.time < to.time {
+    if succeeds {
+      (result.touches or not @all.has(to)) and every i, point in @all {
+        (point.time <= to.time) == (i < @all.size - @points.size + result.end)
+      }
+    } else {
+      any point in @all {
+        from.time < point.time <= to.time and limits.beyond(from, to, side, point) > 0
+      }
+    }
+  }
+
   var at = @passed, touches = false
   while at < @points.size and @points[at].time <= to.time {
+    invariant touches
+      or every i in @passed_in_all()..@all.size - @points.size + at { @all[i] != to }
     invariant @passed <= at <= @points.size and (not touches or @all.has(to))
     invariant every i in @passed_in_all()..@all.size - @points.size + at {
       limits.passes(from, to, side, @all[i].time, @all[i].bytes)

@@ -1,6 +1,10 @@
 // Why the corners that the funnel settles are those of a taut string.
 part of funnel
 
+spec fn LimitsCross.on(self, side: Side) -> Point {
+  if side == :floor { @low } else { @top }
+}
+
 spec fn with_point(all: Limits, side: Side, point: Point) -> Limits {
   if side == :floor {
     Limits { ..all, lower: all.lower + [point] }

@@ -142,3 +142,98 @@ proof fn forced_rate_is_needed(
     }
   }
 }
+
+spec fn TautString.limits(self) -> Limits { @draft.limits() }
+
+spec fn TautString.is_on_track(self) -> Bool {
+  @funnel.is_valid()
+    and @draft.is_on_track()
+    and @funnel.pulled.limits == @limits()
+    and @funnel.pulled.corners() == @draft.stretches.corners
+}
+
+spec fn TautString.can_take(self, lower: [Point], upper: [Point]) -> Bool {
+  @is_on_track()
+    and are_in_time(lower)
+    and are_in_time(upper)
+    and @limits().with_more(lower, upper).only_rise()
+    and (every low in lower { @funnel.pulled.is_before(low.time) })
+    and every top in upper { @funnel.pulled.is_before(top.time) }
+}
+
+spec fn TautString.can_end_at(self, end: Point) -> Bool {
+  if end.bytes == 0 {
+    return @is_on_track() and @draft.is_complete() and @draft.stretches.count == 0
+  }
+
+  @can_take([], [end]) and @lower().has(end) and every low in @lower() { low.bytes <= end.bytes }
+}
+
+proof fn limits_only_rise(all: Limits, dues: [Int], buffer: ByteCount) {
+  require is_sorted(dues), every low in all.lower { is_on(dues, :floor, low) }
+  require every top in all.upper { is_full_at(dues, buffer, top) }
+  claim all.only_rise()
+
+  unfold all.only_rise()
+}
+
+proof fn part_can_follow(
+  string: TautString,
+  kept: Kept,
+  added: Excerpt,
+  buffer: ByteCount,
+  part: Outline,
+  upper: [Point],
+) {
+  spec all = string.limits().with_more(part.floor, upper)
+
+  require string.is_on_track(),
+    is_sorted(added.dues),
+    kept.are_limits(added.dues, buffer, all.lower, all.upper)
+  require part.is_of(added, buffer), are_raised(upper, part.ceiling, buffer)
+  require 0 <= added.from < added.dues.size <= geometry.max_bytes,
+    string.draft.stretches.start.time < added.dues[0]
+  require every low in string.lower() { low.time <= added.dues[added.from] }
+  require every top in string.upper() { top.time <= added.dues[added.from] }
+
+  claim string.can_take(part.floor, upper)
+
+  limits_only_rise(all, added.dues, buffer)
+  funnel.string_is_taut(string.funnel)
+  prove string.funnel.pulled.is_before(added.dues[added.from])
+  prove every low in part.floor { added.dues[added.from] <= low.time }
+  prove every top in upper { added.dues[added.from] <= top.time }
+}
+
+proof fn crossing_is_burst(
+  crossing: LimitsCross,
+  all: Limits,
+  kept: Kept,
+  dues: [Int],
+  buffer: ByteCount,
+) {
+  require crossing.is_in(all), kept.are_limits(dues, buffer, all.lower, all.upper)
+  claim buffer <= crossing.top.bytes
+    and has_burst(dues, buffer + crossing.low.bytes - crossing.top.bytes)
+
+  prove dropping.is_on_limit(dues, :ceiling, buffer, crossing.top)
+
+  rules.ties_are_burst(dues, crossing.top.bytes - buffer, crossing.low.bytes)
+}
+
+proof fn string_can_end(planned: Planner) {
+  spec (string, dues, end) = (planned.string, planned.dues, planned.due)
+
+  require not planned.is_due_at_start, planned.bursts.largest <= planned.buffer
+
+  claim string.can_end_at(end)
+
+  if dues.is_empty() { return }
+  funnel.string_is_taut(string.funnel)
+  limits_only_rise(string.limits().with_more([], [end]), dues, planned.buffer)
+  thinning.last_byte_is_kept(string.lower(), Excerpt { dues, to: dues.size }, planned.buffer)
+  prove string.lower()[string.lower().size - 1] == end
+  prove every low in string.lower() { low.time <= end.time }
+  prove every top in string.upper() { top.time <= end.time }
+  prove string.funnel.pulled.is_before(end.time)
+}

@@ -82,3 +82,43 @@ pub proof fn string_ignores_later_points(
     unfold more.hold(corners[k - 2], corners[k - 1], corners[k])
   }
 }
+
+pub spec fn never_falls(corners: [Point]) -> Bool {
+  every k in 1..corners.size { corners[k - 1].bytes <= corners[k].bytes }
+}
+
+// Whether neither limit comes back below an earlier point of the lower one.
+pub spec fn Limits.only_rise(self) -> Bool {
+  opaque
+  every low in @lower {
+    (every later in @lower {
+      if low.time < later.time { low.bytes <= later.bytes }
+    })
+      and every later in @upper {
+        if low.time < later.time { low.bytes <= later.bytes }
+      }
+  }
+}
+
+pub proof fn string_never_falls(all: Limits, corners: [Point], count: Int) {
+  require all.only_rise(),
+    all.have_string(corners),
+    corners[0].bytes == 0,
+    1 <= count <= corners.size
+  claim every k in 1..count { corners[k - 1].bytes <= corners[k].bytes }
+  decreases count
+
+  if count > 2 {
+    spec (before, corner, after) = (corners[count - 3], corners[count - 2], corners[count - 1])
+    string_never_falls(all, corners, count - 1)
+    unfold all.only_rise()
+    unfold all.allow(before, corner)
+    unfold all.allow(corner, after)
+    unfold all.hold(before, corner, after)
+    prove before.bytes <= corner.bytes
+      and all.allow(before, corner)
+      and all.allow(corner, after)
+      and all.hold(before, corner, after)
+    prove corner.bytes <= after.bytes
+  }
+}

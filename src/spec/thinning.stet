@@ -393,3 +393,21 @@ pub proof fn raised_part_outlines(
     }
   }
 }
+
+pub proof fn first_deadline_is_kept(floor: [Point], excerpt: Excerpt, reach: Int, i: Int) {
+  require excerpt.is_outlined_by(floor, :floor, reach), is_sorted(excerpt.dues)
+  require 0 <= excerpt.from <= i < excerpt.to,
+    excerpt.to == excerpt.dues.size,
+    excerpt.dues[i] == excerpt.dues[0]
+  claim floor.size > 0 and floor[0].time == excerpt.dues[0]
+  decreases excerpt.to - i
+
+  if is_outdone(excerpt.dues, :floor, i) {
+    first_deadline_is_kept(floor, excerpt, reach, i + 1)
+  } else {
+    unfold can_drop(excerpt.dues, :floor, reach, i)
+    prove every before in 0..i { excerpt.dues[before] == excerpt.dues[i] }
+    prove every after in i + 1..excerpt.to { excerpt.dues[after] > excerpt.dues[i] }
+    prove has_byte(floor, :floor, i)
+  }
+}
