@@ -212,6 +212,7 @@ fn lowest_on(hull: [Point], rate: Rate) -> Point? {
 // The buffer for the runs that end in this part, and start either in it or at `earlier`.
 fn worst_run(part: Outline, earlier: Point, rate: Rate) -> ByteCount {
   proved require are_in_time(part.floor), are_in_time(part.ceiling)
+  proved require every point in part.floor { earlier.time <= point.time }
   claim covers_kept(part, earlier, rate, result * rate.micros, part.floor.size)
   claim result == 0
     or not covers_kept(part, earlier, rate, (result - 1) * rate.micros, part.floor.size)
@@ -236,6 +237,8 @@ fn worst_run(part: Outline, earlier: Point, rate: Rate) -> ByteCount {
 
   buffer = (worst + rate.micros - 1) / rate.micros
   prove (buffer - 1) * rate.micros < worst <= buffer * rate.micros
+  prove covers_kept(part, earlier, rate, geometry.max_bytes * rate.micros, part.floor.size)
+  prove 0 <= buffer <= geometry.max_bytes
   Int(buffer)
 }
 

@@ -26,11 +26,27 @@ pub fn Outline.add_deadline(edit self, time: Time, before: ByteCount, after: Byt
 
 // Counts the bytes of what comes before this part of the recording.
 pub fn Outline.raise(edit self, bytes: ByteCount) {
+  proved require can_raise(@floor, bytes), can_raise(@ceiling, bytes)
   claim thinning.are_raised(@floor, old @floor, bytes)
     and thinning.are_raised(@ceiling, old @ceiling, bytes)
 
-  for edit point in @floor { point.bytes += bytes }
-  for edit point in @ceiling { point.bytes += bytes }
+  raise_side(edit @floor, bytes)
+  raise_side(edit @ceiling, bytes)
+}
+
+pub spec fn can_raise(points: [Point], bytes: Int) -> Bool {
+  every point in points { point.bytes + bytes <= geometry.max_bytes }
+}
+
+fn raise_side(edit points: [Point], bytes: ByteCount) {
+  proved require can_raise(points, bytes)
+  claim thinning.are_raised(points, old points, bytes)
+
+  for i in 0..points.size {
+    invariant every later in i..points.size { points[later] == (old points)[later] }
+
+    points[i].bytes += bytes
+  }
 }
 
 // Visits each point and its index, in order of time. At a tie, the ceiling's come first.

@@ -116,8 +116,8 @@ pub fn Planner.add(edit self, part: Outline, added: ProofOnly<Excerpt>) {
   }
 
   if @bursts.largest > @buffer { @bursts.measure(part, @dues, @start) }
-  if @due.time > @bursts.played.time {
-    @bursts.played = part.ceiling[part.ceiling.partition_point(point => point.time < @due.time)]
+  if part.ceiling.last() is some(last) and last.time > @bursts.played.time {
+    @bursts.played = part.ceiling[part.ceiling.partition_point(point => point.time < last.time)]
   }
 }
 

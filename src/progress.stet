@@ -11,6 +11,7 @@ import ./schedule { Schedule }
 import ./spec/replay { is_at_most, stays_under }
 import ./spec/rules { due_at, due_by, dues_of, fits, is_impossible, replays_cleanly, start_of }
 import ./spec/thinning { Excerpt }
+import ./stretches
 import ./tally { BadFrame, Tally }
 
 pub data Request { buffer: ByteCount, delay: Delay, compared: List<Delay> }
@@ -77,6 +78,9 @@ pub fn Progress.reaches(self) -> Reaches {
 pub fn Progress.add(edit self, take part: Part) -> Outlines fails BadFrame {
   // The reaches come by way of other cores, where a proof can't follow them.
   require part.reaches.plan <= @request.buffer, part.reaches.delays <= @delays.reach()
+
+  // Nothing can crash it, short of 2^56 lines.
+  claim never panics except [Tally.add, stretches.Stretches.push, stretches.Page.push]
   claim @request == old @request
   claim @frames == if succeeds { old @frames + part.frames } else { old @frames }
 
@@ -122,6 +126,8 @@ pub fn Progress.finish(take self) -> Answer? fails Impossible {
       @frames.is_empty()
     }
   }
+
+  claim never panics except [stretches.Stretches.push, stretches.Page.push]
 
   // Rule 6: it's refused exactly when no schedule exists, and for a true reason.
   claim fails == is_impossible(@frames, @request.delay, @request.buffer)
