@@ -1,5 +1,7 @@
 // These tests run the real main on a simulated machine.
 import server/scenarios { CommandResult, run_command, start_command, write_file }
+import ./model
+import ./samples { Frame, Small, bursty_frames }
 
 const lesson = "0 1000\n1 1000\n2 1000\n3 10000\n4 10000\n5 1000\n"
 
@@ -141,5 +143,50 @@ test "a reader that goes away ends the tool with 141" with scenarios {
     process = start_command("lesson -b 10K")
     process.close_output()
     expect process.wait_for_exit(1m) == 141
+  })
+}
+
+// The numbers in each row of a table. Times have six places, so they come out in microseconds.
+fn numbers_in(rows: Str) -> List<List<Int>> {
+  rows.replace(".", "").lines()[1..].map(row => row.words().filter_map(word => word.to_int()))
+}
+
+test "what it prints is the model's string" (seed: u32, wait: Small, spare: Small, scale: Small)
+    with scenarios {
+  frames = bursty_frames(seed)
+    .map(frame => Frame { due: frame.due * 1000, size: frame.size * 7.pow(scale) })
+  (delay, buffer) = ((1 + wait) * 1000, model.most_due_at_once(frames) + spare * 7.pow(scale))
+  lines = frames.map(frame => "0.{frame.due.zero_pad(6)} {frame.size}\n").join("")
+  corners = model.taut_string(frames, delay, buffer)
+  rows: List<List<Int>> = List.filled_by(corners.size - 1, i => {
+    (from, to) = (corners[i].time - corners[0].time, corners[i + 1].time - corners[0].time)
+    bytes = corners[i + 1].bytes - corners[i].bytes
+    [from, to, bytes, (bytes * 1000).ceil_div((to - from) / 1000)]
+  })
+
+  with_tool(() => {
+    output = run_command("-b {buffer} -d {delay}us", input: lines).stdout
+    expect numbers_in(output.cut_text("\n\n").0) == rows
+    expect output.contains("{frames.sum(frame => frame.size)} bytes in {frames.size} frames\n")
+    expect output.contains(
+      "stretches  {rows.size}\npeak rate  {rows.map(row => row[3]).max() else 0} bytes/s\n"
+    )
+  })
+}
+
+test "a failed read or write never passes off part of a plan as the whole" with scenarios {
+  set_time_limit(120s)
+  lines = List.filled_by(40, i => "{i} {1 + i * i % 7} # {"x".repeat(3400)}\n").join("")
+  scenarios.run(main, autostart: false, files: [("long", lines)], () => {
+    whole = run_command("-b 9", input: lines)
+    outcome = simulate(only: [:error, :slow], () => run_command("long -b 9"))
+    expect whole.stdout.contains("in 40 frames")
+    if outcome.stderr.starts_with("smooth: \"long\": ") {
+      expect outcome.exit_code == 2 and outcome.stdout == ""
+    } else if outcome.stderr.starts_with("smooth: the output is incomplete: ") {
+      expect outcome.exit_code == 3 and whole.stdout.starts_with(outcome.stdout)
+    } else {
+      expect outcome == whole
+    }
   })
 }

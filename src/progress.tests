@@ -32,16 +32,13 @@ fn line_of(frame: Frame) -> Text {
   "{sign}{micros / 1_000_000}.{(micros % 1_000_000).zero_pad(6)},{frame.size}\n"
 }
 
-fn expect_plain_answer(seed: u32, count: Size) {
-  var rng = random.new(seed)
-  frames = any_lesson(edit rng, count)
-  burst =
-    frames.chunks_by(frame => frame.due).map(same => same.sum(frame => frame.size)).max() else 0
-  (buffer, delay) = (burst + rng.below(1 + (burst << rng.below(8))), 1 << rng.below(24))
+fn largest_burst(frames: [Frame]) -> Int {
+  frames.chunks_by(frame => frame.due).map(same => same.sum(frame => frame.size)).max() else 0
+}
 
-  var so_far = Progress(Request { buffer, delay, compared: [delay, 30 * delay] })
-  var scanning = Scanner(), spare = Outlines {}
-  for piece in frames.chunks(1 + count / (1 + rng.below(5))) {
+fn answer_in_pieces(frames: [Frame], request: Request, edit rng: random.Rng) -> Answer {
+  var so_far = Progress(request), scanning = Scanner(), spare = Outlines {}
+  for piece in frames.chunks(1 + frames.size / (1 + rng.below(5))) {
     scanning.start(so_far.reaches(), spare)
     for batch in piece.chunks(1 + rng.below(4000)) {
       scanning.add_lines(batch.map(line_of).join(""))
@@ -50,7 +47,17 @@ fn expect_plain_answer(seed: u32, count: Size) {
     spare = so_far.add(scanning.finish())
   }
 
-  answer = so_far.finish() else panic("there are frames")
+  so_far.finish() else panic("there are frames")
+}
+
+fn expect_plain_answer(seed: u32, count: Size) {
+  var rng = random.new(seed)
+  frames = any_lesson(edit rng, count)
+  burst = largest_burst(frames)
+  (buffer, delay) = (burst + rng.below(1 + (burst << rng.below(8))), 1 << rng.below(24))
+
+  answer =
+    answer_in_pieces(frames, Request { buffer, delay, compared: [delay, 30 * delay] }, edit rng)
   recording = recording_of(frames)
   expected = plain_schedule.plan(Corridor(recording, delay, buffer))
   expect answer.schedule.stretches.unpack() == expected.corners
@@ -70,4 +77,15 @@ test "it matches the plain version" (seed: u32, length: u8) {
 test "it matches the plain version over several windows" {
   set_time_limit(120s)
   expect_plain_answer(u32(each(0..12)), 25_000)
+}
+
+test "a refusal names the smallest buffer that would do" (seed: u32, length: u8) {
+  var rng = random.new(seed)
+  frames = [Frame { due: -3_000_000, size: 1 }] + any_lesson(edit rng, 3 * Int(length))
+  burst = largest_burst(frames)
+  for buffer in [burst - 1, rng.below(burst)] {
+    request = Request { buffer, delay: 1, compared: [1] }
+    expect answer_in_pieces(frames, request, edit rng) fails :buffer_too_small(needed)
+      and needed == burst
+  }
 }
