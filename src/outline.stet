@@ -49,20 +49,19 @@ fn raise_side(edit points: [Point], bytes: ByteCount) {
   }
 }
 
-// Visits each point and its index, in order of time. At a tie, the ceiling's come first.
-pub inline fn walk<E>(floor: [Point], ceiling: [Point], visit: fn(Side, Size, Point) fails E)
-    fails E {
+// Visits each point in order of time. At a tie, the ceiling's come first.
+pub inline fn walk<E>(floor: [Point], ceiling: [Point], visit: fn(Side, Point) fails E) fails E {
   var next: Size = 0
-  for at, point in floor {
+  for point in floor {
     while next < ceiling.size and ceiling[next].time <= point.time {
-      visit(:ceiling, next, ceiling[next])
+      visit(:ceiling, ceiling[next])
       next += 1
     }
 
-    visit(:floor, at, point)
+    visit(:floor, point)
   }
 
-  for at in next..ceiling.size { visit(:ceiling, at, ceiling[at]) }
+  for at in next..ceiling.size { visit(:ceiling, ceiling[at]) }
 }
 
 // Drops points that don't matter to any buffer of at least `reach` bytes. The ends always stay, and

@@ -198,7 +198,7 @@ fn Bursts.measure(edit self, part: Outline, dues: ProofOnly<List<Int>>, start: T
   proved require every point in part.ceiling { is_on(dues, :ceiling, point) }
   claim @are_in(dues, start)
 
-  outline.walk(part.floor, part.ceiling, (side, _, point) => {
+  outline.walk(part.floor, part.ceiling, (side, point) => {
     invariant @are_in(dues, start)
 
     match side {
