@@ -2,6 +2,7 @@
 
 ## Open questions about the spec
 - **What is "the buffer needed" for a startup delay?** On a fast enough connection the largest frame is enough, whatever the delay, so that can't be meant. Each delay has a lowest peak rate that no buffer improves on. The program prints that rate, and the smallest buffer that reaches it.
+- **Is rule 5 about the exact rate, or the printed one?** It's taken to be the exact one. Rates are printed rounded up, so a buffer that's a few bytes smaller than the listed one can print the same bytes/s.
 - **Does "draws the limits" ask for a picture?** It's taken to describe the method. The output is text.
 - **What if a tight buffer needs more than "a few" stretches?** They're all printed, since a part of a schedule can't be replayed.
 

@@ -66,24 +66,31 @@ The recording isn't held in memory. Each stretch takes about seven bytes. But if
 2. It drops the points of the limits that can't shape the plan. src/outline.stet has the rule, and src/sieve.stet and src/chain.stet apply it with vector instructions.
 3. The rest go in order to the taut string (src/funnel.stet), its checks (src/schedule.stet) and the table of delays (src/delay_table.stet).
 
-src/plain has a simple planner that holds the whole recording. Only the tests run it.
+src/spec says what the input, the rules and thinning mean, and src/proofs has each module's lemmas. Neither is built into the command. src/plain has a simple planner that holds the whole recording. Only the tests run it.
 
 ## What's proved, checked and tested
-Of the command, it's **proved** that its running totals take parsed frames exactly if they follow on in time and keep the recording within 10^18 bytes, that they then count those frames and bytes in full, and that a rate in bytes/s is rounded up exactly. Parsing, including the order within a run of lines that are parsed together, is only tested.
+These are **proved** of the code that the command runs, for every frame that it reads, including those whose points step 2 drops. The claims are on `Answer` and `Progress.finish` in src/progress.stet, and in src/guarantees.stet. The numbers are those in NOTES.md.
+- Replayed in whole bytes, the schedule leaves no frame late (1), never overflows the buffer (2) and sends exactly the recording's size (3). Each frame counts in full from its due time on.
+- No other series of stretches whose exact line stays between the same limits has a lower peak rate. So with the same delay, a larger buffer never gives a higher peak (4).
+- Planning again with a row's delay never beats that row's rate. It reaches that rate with the listed buffer or more, and doesn't with less (5). That's the exact rate, before it's rounded up. A row is `-` exactly if no buffer would do.
+- "No schedule exists" is the answer exactly when more bytes are due at once than the buffer holds, or some are due the moment that sending starts, and then none does exist (6). The buffer that the message asks for really is needed.
 
-These rules are **checked on every run**, before anything is printed, but only against the points that step 2 keeps. The checks themselves are only tested.
-- The schedule stays between the limits, and ends on the last deadline with exactly the bytes that are due.
-- The limits force its peak rate.
+So are these, of the steps on the way:
+- Whichever parser reads a batch of lines, if it's accepted then its frames are exactly the numbers that are written, and are in order (`Scanner.add_lines`).
+- The running totals take frames exactly if they follow on in time and keep the recording within 10^18 bytes (`Tally.add`).
+- The funnel's string always passes its checks, so it only bends where a limit holds it (`failed_checks` in src/planner.stet).
+- No input can crash parsing, thinning, planning or the table. That leaves out running out of memory, `Tally.add`, whose counts stop at 2^56 lines, and the packing in `Stretches.push`.
+- Stretches are unpacked as they were checked (`Stretches.unpack`), and each page's rows are its stretches in decimal, with bytes/s rounded up exactly (`format_page`).
 
-These are **proved of the plain planner only**, the first three by way of checks that it makes on each plan:
-- Replayed in whole bytes, the schedule leaves no frame late and never overflows the buffer.
-- It sends exactly the recording's size.
-- No other series of stretches between the same limits has a lower peak rate. So with the same delay, a larger buffer never gives a higher peak.
-- Each frame counts in full from its due time on.
-- "No schedule exists" is the answer exactly when more bytes are due at once than the buffer holds, or some are due the moment that sending starts.
+These are **checked on every run**, and would end it with a panic:
+- A part wasn't thinned further than the plan and the table allow. How far to thin goes from core to core, where the proofs don't follow it.
+- Each number fits its column.
 
 The rest is **only tested**:
-- That the command gives the plain planner's schedules and tables, and refuses only when no schedule exists. A point that was dropped wrongly wouldn't be noticed as it runs.
-- That the plain planner's string passes its checks, and is taut away from its peak too. It's compared with a slow model.
-- The table of delays, against a simulated sender with the listed buffer and with one byte less.
-- Reading, printing and speed. Lines that are parsed sixteen at a time are compared with the same lines parsed singly. test/large.py replays what the built program prints for two million frames, and compares its output on different numbers of cores.
+- That the input is cut into batches that have each line once and in order, and that a failed read or write is reported.
+- That no good line is refused, and that a message names the first bad line.
+- That the buffer which a refusal asks for is enough.
+- Reading the options, printing the pages in order with times counted from the start, and the text of the summary and of the table.
+- That a run ends, in roughly linear time (7). test/large.py gives the built program two million frames, including the worst cases. It replays what's printed, works out the table again, and compares the output on different numbers of cores.
+
+The command is also compared with the plain planner, which has proofs of its own, and with a slow model.
