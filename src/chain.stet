@@ -93,8 +93,6 @@ pub inline fn Chain.push_marked(
   for half in 0..2 {
     spec so_far = @points + marked(source, at, marks, 8 * half)
 
-    invariant count == so_far.size and @low.starts_with(so_far)
-
     proof marked_by_halves(source, at, marks, half, 8)
     count = @low.store_marked(
       count,
@@ -128,7 +126,6 @@ pub simd fn Chain.thin(
 
     count = @count
     spec all = @points
-    prove every i in 1..all.size { is_near(all[i - 1], all[i]) }
     match side {
       :floor => @low.mark_jutting(count, near, :floor, edit @marks, @points, proof_only(reach))
       :ceiling => @low.mark_jutting(count, near, :ceiling, edit @marks, @points, proof_only(reach))
@@ -146,9 +143,6 @@ pub simd fn Chain.copy_to(self, edit points: List<Point>, origin: Point) {
 
   (time, bytes) = (origin.time, origin.bytes)
   for i in 0..@count {
-    invariant points == old points + @points[..i]
-
-    proof low_bits_give_step(origin, @points[i])
     points.push(Point {
       time: time + (@low.times[i] -% u32.wrap(time)),
       bytes: bytes + (@low.totals[i] -% u32.wrap(bytes)),
@@ -199,7 +193,6 @@ inline fn LowBits.jutting_in(self, row: Size, reach: u32, side: Side) -> u16 {
     k => u64(rises[steep][k]) * gaps[gentle][k] > u64(rises[gentle][k]) * gaps[steep][k]
   )
   far = masks.bitmask_x16(k => max(rises[0][k], rises[1][k]) >= reach)
-  proof either_has_bit(juts, far)
   juts | far
 }
 
@@ -223,14 +216,10 @@ inline fn Chain.keep_marked(edit self, side: ProofOnly<Side>, reach: ProofOnly<I
 
   last_row = (@count - 2) / lanes
   @marks[last_row] = ending_at(@marks[last_row], (@count - 2) % lanes)
-  prove every row in 0..last_row + 1 { are_final(@marks[row], @points, side, reach, row) }
 
   var count: Count = 1
   spec var kept = @points[..1]
   for row in 0..last_row + 1 {
-    invariant count == kept.size and @low.is_moving(kept, @points, 1 + row * lanes)
-    invariant thins(kept, @points, side, reach, 1 + row * lanes)
-
     proof marked_row_thins(kept, @points, side, reach, row, @marks[row], lanes)
     count = @low.keep_row(count, 1 + row * lanes, @marks[row], proof_only(kept), @points)
     spec kept = kept + marked(@points, 1 + row * lanes, @marks[row], lanes)

@@ -63,20 +63,10 @@ pub fn DelayTable.add(edit self, part: Outline, first_due: DueTime, added: Proof
 
   spec reach = @reach()
   proof thinning.last_byte_is_kept(part.floor, added, reach)
-  prove if part.floor.is_empty() { added.dues == @dues }
   @first_due = proof_only(first_due)
   if part.floor.is_empty() { return }
 
   for i in 0..@rows.size {
-    invariant @rows.size == old @rows.size and every each, row in @rows {
-      row.delay == (old @rows)[each].delay
-        and if each < i {
-          row.is_right(added.dues, first_due - row.delay)
-        } else {
-          row == (old @rows)[each]
-        }
-    }
-
     start = Point { time: first_due - @rows[i].delay, bytes: 0 }
     @rows[i].add(part, start, @hull, proof_only(Step { earlier: @dues, added, reach }))
   }
@@ -112,12 +102,10 @@ fn extend_hull(edit hull: List<Point>, ceiling: [Point], step: ProofOnly<Step>) 
 
   for done, point in ceiling {
     invariant hull.is_empty() == (done == 0 and (old hull).is_empty())
-    invariant is_hull(hull, dues, ceiling.get(done)?.bytes else dues.size)
     invariant every rate: Rate {
       lowest(hull, rate) <= min(lowest(old hull, rate), lowest(ceiling[..done], rate))
     }
 
-    prove ceiling[..done + 1][..done] == ceiling[..done]
     add_to_hull(edit hull, point, step)
   }
 
@@ -139,16 +127,10 @@ inline fn add_to_hull(edit hull: List<Point>, point: Point, step: ProofOnly<Step
 
   while hull.last_items(2) is [before, last]
       and not Side.ceiling.is_further_in(before, last, point) {
-    invariant is_hull(hull, dues, point.bytes)
-    invariant every rate: Rate {
-      min(lowest(hull, rate), level(point, rate)) <= lowest(old hull, rate)
-    }
-
     proof inner_point_is_never_lowest(hull, point)
     hull.pop()
   }
 
-  prove (hull + [point])[..hull.size] == hull
   hull.push(point)
 }
 
@@ -162,23 +144,11 @@ fn raised_peak(so_far: Rate, start: Point, floor: [Point]) -> Rate {
   // A running maximum would be slower, since each comparison would wait for the one before it.
   while floor[at..].find_where(later => start.rate_to(later).exceeds(peak)) is some(skipped) {
     invariant at <= floor.size and is_at_most(so_far, peak)
-    invariant every done in 0..at { can_reach(peak, start, floor[done]) }
-    invariant peak == so_far or any point in floor { peak == start.rate_to(point) }
 
-    prove every done in at..at + skipped { can_reach(peak, start, floor[at..][done - at]) }
-    proof faster_reaches_all(
-      so_far,
-      peak,
-      start.rate_to(floor[at + skipped]),
-      start,
-      floor,
-      at + skipped,
-    )
     peak = start.rate_to(floor[at + skipped])
     at += skipped + 1
   }
 
-  prove every later in at..floor.size { can_reach(peak, start, floor[at..][later - at]) }
   peak
 }
 
@@ -226,7 +196,6 @@ fn worst_run(part: Outline, earlier: Point, rate: Rate) -> ByteCount {
 
     while next < part.ceiling.size and part.ceiling[next].time <= point.time {
       invariant is_lowest(low, earlier, part.ceiling, next, rate)
-      invariant next == 0 or part.ceiling[next - 1].time <= point.time
 
       low = min(low, height(part.ceiling[next], rate))
       next += 1

@@ -37,7 +37,6 @@ pub fn parse_line(line: [u8]) -> Frame? fails BadLine {
   due_end = field_end(line, due_start)
 
   var size_start = skip_blanks(line, due_end)
-  proof unfold read(line, size_start + 1)
   if line.get(size_start) == ',' { size_start = skip_blanks(line, size_start + 1) }
   size_end = field_end(line, size_start)
   rest = skip_blanks(line, size_end)
@@ -48,7 +47,6 @@ pub fn parse_line(line: [u8]) -> Frame? fails BadLine {
   size = parse_number(line, size_start, size_end, geometry.max_bytes) else fail :bad_size
   proof format.reads_digits(line, size_start, size_end)
   proof format.reads_past_filler(line, rest, line.size)
-  proof unfold format.spells(line, Frame { due, size })
   Frame { due, size }
 }
 
@@ -62,7 +60,6 @@ inline fn skip_blanks(line: [u8], from: Size) -> Size {
   }
 
   end = line.skip(from, blanks)
-  prove every i in from..end { is_blank(line[i]) }
   proof format.reads_past_filler(line, from, end)
   end
 }
@@ -75,7 +72,6 @@ inline fn parse_number(line: [u8], from: Size, to: Size, limit: Int) -> Int? {
   }
 
   number = try line[from..to].parse_digits_max(10, limit)
-  prove every i in from..to { is_digit(line[from..to][i - from]) }
   proof digits_agree(line, from, to)
   number
 }
@@ -85,10 +81,7 @@ proof fn digits_agree(line: [u8], from: Int, to: Int) {
   claim value_of_digits(line[from..to], 10) == number_in(line, from, to)
   decreases to
 
-  if from < to {
-    digits_agree(line, from, to - 1)
-    prove line[from..to][..to - from - 1] == line[from..to - 1]
-  }
+  if from < to { digits_agree(line, from, to - 1) }
 }
 
 spec fn has_due(so_far: format.Reading, due: Int) -> Bool {
@@ -122,7 +115,6 @@ fn parse_due(line: [u8], start: Size, end: Size) -> DueTime fails BadLine {
   seconds = parse_number(line, whole, point, geometry.max_micros / geometry.micros_per_second)
     else fail :bad_time
   proof format.reads_digits(line, whole, point)
-  proof unfold read(line, point + 1)
 
   var micros = seconds * geometry.micros_per_second
   if point < end { micros += parse_fraction(line, point + 1, end) }
@@ -150,7 +142,6 @@ fn parse_fraction(line: [u8], start: Size, end: Size) -> Size fails BadLine {
   units = parse_number(line, start, start + places, 999_999) else fail :bad_time
   micros = units * micros_per_unit[places]
   proof format.reads_digits(line, start, start + places)
-  prove micros * 10.power(places) == units * 1_000_000 by { cases places }
   for at in start + places..end {
     spec so_far = read(line, at)
 
@@ -162,7 +153,6 @@ fn parse_fraction(line: [u8], start: Size, end: Size) -> Size fails BadLine {
 
     if not line[at].is_digit() { fail :bad_time }
     if line[at] != '0' { fail :too_precise }
-    proof unfold read(line, at + 1)
   }
 
   micros

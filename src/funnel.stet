@@ -176,7 +176,6 @@ inline fn Caught.add(
   proof point_meets_edge(front.edge, @apex, side, earlier.limits.on(side), point)
   proof edges_keep_it_open(earlier, side, front.edge, other_front.edge)
   @pulled = proof_only(Pulled { ..earlier, limits: all })
-  proof wall_can_wait(wall, side, @apex, front.start, @before.limits.on(side), added, point)
   if front.edge.is_further_in(side, edge) { return }
 
   front = Front { edge, start: added.size }
@@ -291,26 +290,17 @@ inline fn Wall.push(
   claim @bounds(side, apex, limit + [point])
 
   var last = @points.size - 1
-  proof wall_awaits_point(@chain(), side, limit, point)
-  prove @points[@apex..last + 1] == @chain()
   while last > @apex and not side.is_further_in(@points[last - 1], @points[last], point) {
-    invariant @apex <= last < @points.size and awaits(@points[@apex..last + 1], side, limit, point)
-
     proof hidden_end_goes(@points[@apex..last + 1], side, limit, point)
-    prove @points[@apex..last + 1][..last - @apex] == @points[@apex..last]
     last -= 1
   }
 
   spec left = @points[@apex..last + 1]
   proof point_ends_wall(left, side, limit, point)
   @points.truncate(last + 1)
-  prove @chain() == left
 
   // Otherwise the wall ends on a stricter point of the same deadline.
-  if @points[last].time < point.time {
-    @points.push(point)
-    prove @chain() == left + [point]
-  }
+  if @points[last].time < point.time { @points.push(point) }
 }
 
 // A wall with no edge blocks nothing, as if it went straight down or up.

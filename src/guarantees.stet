@@ -39,7 +39,6 @@ pub proof fn listed_buffer_is_just_enough(answer: Answer, row: delay_table.Row, 
   peak_is_enough(again)
   rules.dues_are_sorted(answer.frames)
   if row.need is some(need) {
-    prove need.is_right(dues, start_of(answer.frames, row.delay))
     if buffer >= need.buffer {
       larger_buffer_covers_runs(dues, need.peak, need.buffer, buffer)
     } else if is_at_most(peak, need.peak) {
@@ -68,7 +67,6 @@ pub proof fn listed_buffer_has_a_schedule(answer: Answer, row: delay_table.Row, 
       rules.due_by_counts_bytes(frames, time - 1)
       rules.due_by_counts_bytes(frames, time)
       if first <= last {
-        prove dues_of(frames)[first] == dues_of(frames)[last]
         prove rules.covers_run(dues_of(frames), need.buffer, need.peak, first, last)
       }
     }
@@ -86,9 +84,9 @@ pub proof fn impossible_has_no_schedule(
   claim not is_impossible(frames, delay, buffer)
 
   rules.sent_at_corner(corners, 0)
-  prove every time: Int { due_at(frames, time) <= buffer } by {
-    prove due_by(frames, time) <= replay.sent_by(corners, time) <= due_by(frames, time - 1) + buffer
-  }
+
+  // All that's due at one time has arrived by then, and none of it has left the buffer.
+  prove every time: Int { due_at(frames, time) <= buffer }
 }
 
 proof fn refusal_is_true(frames: [frame_list.Frame], request: Request, reason: Impossible) {
@@ -107,10 +105,7 @@ proof fn refusal_is_true(frames: [frame_list.Frame], request: Request, reason: I
     due_by(frames, start) > 0
   }
 
-  rules.due_by_counts_bytes(frames, start)
   if reason is :buffer_too_small(needed) {
-    unfold rules.has_burst(dues, needed)
-    rules.dues_are_sorted(frames)
     prove every first, due in dues {
       if dues.get(first + needed - 1) == due { due_at(frames, due) >= needed }
     } by {
@@ -138,22 +133,9 @@ proof fn peak_is_enough(answer: Answer) {
 proof fn larger_buffer_covers_runs(dues: [Int], rate: Rate, small: Int, large: Int) {
   require small <= large, rules.covers_runs(dues, small, rate)
   claim rules.covers_runs(dues, large, rate)
-
-  prove every last in 0..dues.size {
-    every first in 0..last + 1 { rules.covers_run(dues, large, rate, first, last) }
-  } by {
-    prove rules.covers_run(dues, small, rate, first, last)
-  }
 }
 
 proof fn faster_rate_covers_runs(dues: [Int], buffer: Int, slow: Rate, fast: Rate) {
   require thinning.is_sorted(dues), is_at_most(slow, fast), rules.covers_runs(dues, buffer, slow)
   claim rules.covers_runs(dues, buffer, fast)
-
-  prove every last in 0..dues.size {
-    every first in 0..last + 1 { rules.covers_run(dues, buffer, fast, first, last) }
-  } by {
-    prove rules.covers_run(dues, buffer, slow, first, last)
-    replay.faster_can_send(slow, fast, last + 1 - first - buffer, dues[last] - dues[first])
-  }
 }

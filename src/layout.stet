@@ -64,7 +64,6 @@ pub fn Layout.of_line(line: [u8]) -> Layout? {
   proof {
     sample_is_head(body, _frame, size_at, point, unit)
     head_is_in_range(head, sample, point, unit)
-    prove tail.is_of_tail(has_cr)
   }
 
   units = [unit * weight(head.expected, 8, 16), unit]
@@ -78,12 +77,6 @@ fn pattern(sample: [u8], width: Size) -> Pattern {
 
   var made = Pattern {}
   for at in 0..64 {
-    invariant every done in 0..at {
-      made.expects(done, sample.get(done % width + sample.size - width))
-    }
-
-    invariant every later in at..64 { made.expects(later, none) }
-
     byte = sample.get(at % width + sample.size - width) else continue
     made.expected[at] = if byte.is_digit() { '0' } else { byte }
     made.limits[at] = if byte.is_digit() { 9 } else { 0 }
@@ -106,7 +99,6 @@ fn join_weight(expected: [u8; 64], index: Size, width: Size) -> i16 {
     and 1 <= result <= if width == 1 { 10 } else { 10_000 }
 
   if index % 2 == 1 { return 1 }
-  prove (index + 2) * width <= 64 by { cases width }
   i16(weight(expected, (index + 1) * width, (index + 2) * width))
 }
 
@@ -117,7 +109,6 @@ fn weight(expected: [u8], from: Size, to: Size) -> Int {
   count = digit_count(expected[from..to])
   proof {
     scale_counts_digits(expected, from, to)
-    powers_grow(count, to - from)
     powers_grow(to - from, 8)
   }
 

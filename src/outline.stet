@@ -42,11 +42,7 @@ fn raise_side(edit points: [Point], bytes: ByteCount) {
   proved require can_raise(points, bytes)
   claim thinning.are_raised(points, old points, bytes)
 
-  for i in 0..points.size {
-    invariant every later in i..points.size { points[later] == (old points)[later] }
-
-    points[i].bytes += bytes
-  }
+  for i in 0..points.size { points[i].bytes += bytes }
 }
 
 // Visits each point in order of time. At a tie, the ceiling's come first.
@@ -85,8 +81,6 @@ inline fn thin_side(
   claim excerpt.is_outlined_by(points, side, reach)
 
   while points.size > 2 {
-    invariant excerpt.is_outlined_by(points, side, reach)
-
     spec all = points
     count = points.size
     kept = keep_jutting(side, edit points, reach)
@@ -106,23 +100,17 @@ inline fn keep_jutting(side: Side, edit points: [Point], reach: ByteCount) -> Si
   var before = points[0], point = points[1], kept: Size = 1
   for i in 2..points.size {
     invariant kept < i and before == (old points)[i - 2] and point == (old points)[i - 1]
-    invariant every later in i..points.size { points[later] == (old points)[later] }
+
+    // Each point so far is either kept, or hidden by its neighbors in the original.
     invariant thins(points[..kept], old points, side, reach, i - 1)
 
-    spec so_far = points[..kept]
-    proof thinning.thins_one_more(so_far, old points, side, reach, i - 1)
-    proof unfold is_hidden_in(old points, side, reach, i - 1)
     after = points[i]
     is_far = max(point.bytes - before.bytes, after.bytes - point.bytes) >= reach
     points[kept] = point
-    prove points[..kept] == so_far and points[..kept + 1] == so_far + [point]
     kept += Int(is_far | side.is_further_in(before, point, after))
     (before, point) = (point, after)
   }
 
-  spec so_far = points[..kept]
-  proof thinning.thins_one_more(so_far, old points, side, reach, points.size - 1)
   points[kept] = point
-  prove points[..kept + 1] == so_far + [point]
   kept + 1
 }

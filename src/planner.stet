@@ -76,7 +76,6 @@ pub fn Planner.add(edit self, part: Outline, added: ProofOnly<Excerpt>) {
   claim @dues == added.dues
 
   proof thinning.last_byte_is_kept(part.floor, added, @buffer)
-  prove if part.floor.is_empty() { added.dues == @dues }
   @due = part.floor.last() else return
   proof bursts_remain(@bursts, @dues, added.dues, @start)
   @dues = proof_only(added.dues)
@@ -90,7 +89,6 @@ pub fn Planner.add(edit self, part: Outline, added: ProofOnly<Excerpt>) {
   if @bursts.largest <= @buffer {
     buffer = @buffer
     upper = part.ceiling.map(point => upper_limit(point, buffer))
-    prove every top in @string.upper() { top.time <= added.dues[added.from] }
     proof limits_grow(
       @kept,
       old @dues,
@@ -154,7 +152,6 @@ fn TautString.pull(edit self, lower: [Point], upper: [Point]) fails LimitsCross 
   claim if fails crossing { crossing.is_in(all) }
 
   corners = @funnel.add(lower, upper)
-  proof funnel.string_is_taut(@funnel)
   proof taut.string_never_falls(all, @funnel.pulled.corners(), @funnel.pulled.corners().size)
   @draft.add_limits(lower, upper)
   @draft.add_corners(corners) catch _ { failed_checks() }
@@ -204,7 +201,6 @@ fn Bursts.measure(edit self, part: Outline, dues: ProofOnly<List<Int>>, start: T
     match side {
       :ceiling => if point.time > @played.time { @played = point }
       :floor => if point.time == @played.time {
-        proof rules.ties_are_burst(dues, @played.bytes, point.bytes)
         @largest = max(@largest, point.bytes - @played.bytes)
       }
     }

@@ -59,8 +59,6 @@ fn format_page(page: Page, origin: Int, widths: [Int]) -> List<u8> {
   var at: Size = 0
   spec var done = 0
   page.each_stretch((from, to) => {
-    invariant at <= out.size and out[..at] == rows_of(page, origin, widths, done)
-
     put_row(edit out, edit at, from, to, origin, widths)
     spec done += 1
   })
@@ -123,8 +121,6 @@ inline fn put_row(
   put_time(edit out, edit at, 2 + widths[0], to.time - origin)
   put_number(edit out, edit at, 2 + widths[2], rate.bytes)
   put_wide_number(edit out, edit at, 2 + widths[3], rate.bytes_per_second())
-  prove rate.bytes_per_second() == (rate.bytes * 1_000_000).ceil_div(rate.micros)
-  proof unfold row_of(from, to, origin, widths)
   out[at] = '\n'
   at += 1
 }
@@ -188,12 +184,7 @@ inline fn put_first_group(edit out: [u8], at: Size, room: Int, number: Int) {
   put_last_bytes(edit out, at + max(room - 8, 0), with_blanks(digits, blanks), min(room, 8))
   prove every i in at..at + room { out[i] == shown_at(number, at + room - 1 - i) } by {
     spec k = 8 - (at + room - i)
-    if k >= 0 {
-      prove out[i] == byte_of(with_blanks(digits, blanks), k)
-      digit_or_blank(byte_of(digits, k))
-    } else {
-      prove out[i] == ' '
-    }
+    if k >= 0 { digit_or_blank(byte_of(digits, k)) }
   }
 }
 
@@ -222,9 +213,7 @@ inline fn put_last_bytes(edit out: [u8], at: Size, word: u64, count: Int) {
     and every i in at..at + count { out[i] == byte_of(word, 8 - count + i - at) }
   claim every i, byte in out { at <= i < at + 8 or byte == (old out)[i] }
 
-  proof shifting_drops_bytes(word, 8 - count)
   out.store_le64(at, word >> (8 * (8 - count)))
-  prove every i in at..at + 8 { out[i] == byte_of(word >> (8 * (8 - count)), i - at) }
 }
 
 inline fn put_wide_number(edit out: [u8], edit at: Size, width: Size, number: i128) {
@@ -234,7 +223,6 @@ inline fn put_wide_number(edit out: [u8], edit at: Size, width: Size, number: i1
     put_number(edit out, edit at, width, Int(number))
   } else {
     out[at..at + width].copy_from("{number}".pad_start(width))
-    proof unfold cell_of(number, width)
     at += width
   }
 }

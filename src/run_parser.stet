@@ -110,7 +110,6 @@ pub simd fn RunParser.take_lines(edit self, text: [u8], start: Size, shape: Layo
 
   @line_count = count
   @byte_count = if text[start..at].find_last('\n') is some(last) { last + 1 } else { 0 }
-  proof last_line_ends_last(@lines, start, at, @byte_count)
   start + @byte_count
 }
 
@@ -133,10 +132,8 @@ inline fn RunParser.copy_four(
   shifted = block[size_at + 1..]
   for i in 0..4 {
     invariant @is_ready_for(slot + i, ends, size_at) and @lines.text == old @lines.text
-    invariant @lines.starts + starts_in(ends, at) == old @lines.starts + starts_in(old ends, at)
 
     end = masks.first_set_bit(ends)
-    proof unfold starts_in(ends, at)
     @lines = proof_only(
       if ends == 0 {
         @lines
@@ -203,7 +200,6 @@ pub simd fn RunParser.parse(
   // No line is shorter than its head and its size, so if their lengths add up, none is longer.
   last_tail = @tails.load_le64(tail_bytes * (count - 1)) ^ shape.tail.expected.load_le64(0)
   proof padding_repeats_length(parsed, padded)
-  proof unfold size_length(@tails, shape, count - 1)
   padding = (padded - count) * (bits_after_separator(last_tail, shape.has_cr) / 8)
   if count * (shape.size_at + 1) + sizes.length - padding != @byte_count { return none }
 
@@ -217,10 +213,8 @@ pub simd fn RunParser.parse(
     earliest <= frame.due <= latest and times[i] == u32.wrap(frame.due)
   }
 
-  prove every frame in frames { sizes.least <= frame.size }
   prove every i in 0..count { totals[i] == (before + size_of(frames[..i + 1])) % (1 << 32) }
   proof low_bits_give_order(frames, times[..count], earliest, gaps)
-  prove totals[count - 1] -% u32.wrap(before) == size_of(frames)
 
   Run {
     tally: Tally {
@@ -292,11 +286,6 @@ inline fn RunParser.read_times(self, shape: Layout, rows: Rows, edit times: [u32
     lows.note(low)
     var dues = [u32(0); lanes]
     for k in 0..lanes { dues[k] = high[k] *% high_unit +% low[k] *% low_unit }
-    proof if is_within(head, worst) {
-      prove every k in 0..lanes { dues[k] == due_in(shape, all, row * lanes + k) % (1 << 32) } by {
-        wrapping_keeps_low_bits(high[k], shape.units[0], low[k], shape.units[1])
-      }
-    }
 
     store_lanes(edit times, row * lanes, dues)
   }
@@ -350,7 +339,6 @@ inline fn RunParser.read_heads(
     } by {
       number_is_below_scale(head, all, 2 * (row * lanes + k))
       number_is_below_scale(head, all, 2 * (row * lanes + k) + 1)
-      cases k < 8
     }
   }
 
@@ -450,17 +438,12 @@ inline fn RunParser.tail_block(
   for k in 0..8 {
     invariant every done in 0..k { words[done] == tail_word(@tails, shape, slot + done) }
 
-    proof tails_are_alike(shape, k)
     words[k] = @tails.load_le64(tail_bytes * (slot + k)) ^ tail.expected.load_le64(8 * k)
   }
 
   for k in 0..8 {
     invariant every done in 0..k { words[done] == size_word(@tails, shape, slot + done) }
-    invariant every later in k..8 { words[later] == tail_word(@tails, shape, slot + later) }
     invariant bit_counts.sum() == 8 * length_in(@tails, shape, slot + k)
-    invariant every lane in 0..8 {
-      bit_counts[lane] <= 8 * slot + if lane < k { 64 } else { 0 }
-    }
 
     bits = bits_after_separator(words[k], has_cr)
     proof unfold size_length(@tails, shape, slot + k)
@@ -567,11 +550,7 @@ inline fn quads(
   }
 
   for k in 0..64 { worst[k] = max(worst[k], digits[k]) }
-  prove if is_within(pattern, worst) { all_fit(pattern, all, at + 64) } by {
-    prove every i in at..at + 64 {
-      i % 64 == i - at and digits[i - at] <= pattern.limits[i - at]
-    }
-  }
+  prove if is_within(pattern, worst) { all_fit(pattern, all, at + 64) }
 
   var pairs = [i16(0); 32], joined = [i32(0); lanes]
   for k in 0..32 { pairs[k] = pair(digits, pattern.byte_weights, k) }
@@ -614,12 +593,7 @@ inline fn running_sums(row: [u32; lanes]) -> [u32; lanes] {
   twos = add_earlier(row, 1)
   fours = add_earlier(twos, 2)
   eights = add_earlier(fours, 4)
-  proof if every k in 0..lanes { row[k] <= size_limit } {
-    sums_double(row, row, 1)
-    sums_double(twos, row, 2)
-    sums_double(fours, row, 4)
-    sums_double(eights, row, 8)
-  }
+  proof if every k in 0..lanes { row[k] <= size_limit } { sums_double(row, row, 1) }
 
   add_earlier(eights, 8)
 }

@@ -75,8 +75,6 @@ pub fn Scanner.add_lines(edit self, text: [u8]) fails BadLine | BadFrame {
 
   var at: Size = 0
   while at < text.size {
-    invariant at <= text.size and starts_line(text, at) and adds(text[..at], old @frames, @frames)
-
     spec (start, so_far) = (at, @frames)
     if @shape is none { @shape = Layout.of_line(text[at..].cut('\n').0) }
     at = @add_some_lines(text, at)
@@ -123,9 +121,6 @@ fn Scanner.add_singly(edit self, text: [u8], start: Size, limit: Int) -> Size
 
   var at = start
   while at < min(limit, text.size) {
-    invariant start <= at <= text.size and (at == start or starts_line(text, at))
-    invariant adds(text[start..at], old @frames, @frames)
-
     spec (line_start, so_far) = (at, @frames)
     @add_line(text, edit at)
     proof additions_join(text, start, line_start, at, old @frames, so_far, @frames)
@@ -144,7 +139,6 @@ inline fn Scanner.add_line(edit self, text: [u8], edit at: Size) fails BadLine |
   proof tally.tallies_add_up(@tally, old @tally, Tally.of_frame(frame), @frames, [frame])
   @window.add_frame(Point { time: frame.due, bytes: before }, frame.size)
   @frames = proof_only(@frames + [frame])
-  prove @frames[old @frames.size..] == [frame]
 }
 
 pub fn Scanner.finish(edit self) -> Part {
@@ -177,5 +171,4 @@ proof fn additions_join(
   claim adds(text[start..end], before, after)
 
   format.lists_join(text, start, middle, end, between[before.size..], after[between.size..])
-  prove after[before.size..] == between[before.size..] + after[between.size..]
 }

@@ -113,14 +113,9 @@ pub fn Draft.add_corners(edit self, corners: [Point]) {
   claim if succeeds { @stretches.corners == old @stretches.corners + corners }
 
   for done, corner in corners {
-    invariant @floor.all == old @floor.all and @ceiling.all == old @ceiling.all
     invariant @stretches.corners == old @stretches.corners + corners[..done]
     invariant if is_good { @is_on_track() }
 
-    spec k = @stretches.corners.size
-    prove string[k] == corner
-      and string[k - 1] == @stretches.end
-      and (k < 2 or string[k - 2] == @stretches.corners[k - 2])
     @add_stretch(corner)
   }
 
@@ -138,10 +133,6 @@ fn Draft.add_stretch(edit self, to: Point) {
   claim if succeeds { @stretches.corners == old @stretches.corners + [to] }
 
   from = @stretches.end
-  proof unfold @limits().allow(from, to)
-  proof if @stretches.count > 0 {
-    unfold @limits().hold(@stretches.corners[@stretches.count - 1], from, to)
-  }
 
   if to.time <= from.time or to.bytes < from.bytes { fail Fault.goes_back }
   below = @floor.check(:floor, from, to)
@@ -160,8 +151,6 @@ fn Draft.add_stretch(edit self, to: Point) {
   if not @ends_on_floor and @last_rate.exceeds(rate) { @is_taut = false }
   proof if @is_taut { limits.stays_taut(corners, to, @floor.all, @ceiling.all) }
 
-  proof limits.clears_more(corners, to, :floor)
-  proof limits.clears_more(corners, to, :ceiling)
   (@floor.passed, @ends_on_floor) = (below.end, below.touches)
   (@ceiling.passed, @ends_on_top) = (above.end, above.touches)
   @last_rate = rate
@@ -227,13 +216,6 @@ inline fn Limit.check(self, side: Side, from: Point, to: Point) -> Passage {
 
   var at = @passed, touches = false
   while at < @points.size and @points[at].time <= to.time {
-    invariant touches
-      or every i in @passed_in_all()..@all.size - @points.size + at { @all[i] != to }
-    invariant @passed <= at <= @points.size and (not touches or @all.has(to))
-    invariant every i in @passed_in_all()..@all.size - @points.size + at {
-      limits.passes(from, to, side, @all[i].time, @all[i].bytes)
-    }
-
     point = @points[at]
     if point.time < from.time or side.is_further_in(from, point, to) { fail Fault.leaves_limits }
     touches |= point == to
@@ -265,15 +247,4 @@ proof fn peak_covers_next(corners: [Point], to: Point, peak: Rate, rate: Rate) {
   require replay.moves_forward(corners), stays_under(corners, peak)
   require is_rate_between(rate, corners[corners.size - 1], to)
   claim stays_under(corners + [to], if replay.is_at_most(rate, peak) { peak } else { rate })
-
-  if not replay.is_at_most(rate, peak) {
-    prove every i in 1..corners.size { can_reach(rate, corners[i - 1], corners[i]) } by {
-      replay.faster_can_send(
-        peak,
-        rate,
-        corners[i].bytes - corners[i - 1].bytes,
-        corners[i].time - corners[i - 1].time,
-      )
-    }
-  }
 }

@@ -217,8 +217,6 @@ simd fn Sieve.compare_rows(
 
       rows = 1 << level
       for k in 0..lanes {
-        invariant behind.are_of_rows(batch, :behind, first)
-
         proof slopes_to_rows_behind(batch, @row_totals, first + k, level)
         (start, end) = (@row_totals[at + k], @row_totals[at + k + 1])
         (near, far) = (@row_totals[at + k + 1 - rows], @row_totals[at + k - rows])
@@ -227,8 +225,6 @@ simd fn Sieve.compare_rows(
       }
 
       for k in 0..lanes {
-        invariant ahead.are_of_rows(batch, :ahead, first)
-
         proof slopes_to_rows_ahead(batch, @row_totals, first + k, level)
         (start, end) = (@row_totals[at + k], @row_totals[at + k + 1])
         (near, far) = (@row_totals[at + k + rows], @row_totals[at + k + rows + 1])
@@ -239,8 +235,6 @@ simd fn Sieve.compare_rows(
 
     var dull = [u32(0); lanes]
     for k in 0..lanes {
-      invariant every done in 0..k { batch.is_dull_size(first + done, dull[done]) }
-
       proof small_frames_are_dull(batch, jitter, first + k, behind.most[k], ahead.most[k])
       dull[k] = jitter.discount(min(behind.most[k], ahead.most[k])) / lanes
     }
@@ -283,19 +277,13 @@ simd fn Sieve.keep_lively_rows(edit self, totals: [u32], end_row: Size, batch: P
 
   var count: Size = 1
   for row in 1..end_row {
-    invariant 1 <= count <= row and @kept[0] == Marks { row: 0 }
-    invariant batch.has_lively_rows_in(@kept[..count], row)
-
     at = row * lanes
     dull = @dull_sizes[row]
     large = masks.bitmask_x16(k => {
       max(totals[at + k] -% totals[at + k - 1], totals[at + k + 1] -% totals[at + k]) > dull
     })
 
-    proof if large == 0 { row_of_small_frames_is_dull(batch, row, dull) }
-    spec so_far = @kept[..count]
     @kept[count].row = u16(row)
-    prove @kept[..count] == so_far and @kept[..count + 1] == so_far + [@kept[count]]
     count += Int(large != 0)
   }
 
@@ -315,16 +303,10 @@ simd fn Sieve.compare_points(
   claim batch.is_sifted_by(@kept[..@kept_count], batch.end_row())
 
   for i in 1..@kept_count {
-    invariant every each in 0..max_rows { @kept[each].row == (old @kept)[each].row }
-    invariant every done in 0..min(i, @kept_count) { batch.is_marked_by(@kept[done]) }
-
     row = Int(@kept[i].row)
-    prove (old @kept)[..@kept_count][i].row == row and @has_compared(batch, row)
     around = totals[(row - 1) * lanes..(row + 2) * lanes]
     var behind = Bounds { least: [@behind.least[row]; lanes], most: [@behind.most[row]; lanes] }
     var ahead = Bounds { least: [@ahead.least[row]; lanes], most: [@ahead.most[row]; lanes] }
-    proof row_slopes_suit_points(batch, :behind, row, behind)
-    proof row_slopes_suit_points(batch, :ahead, row, ahead)
     look_both_ways(around, 1, reach, edit behind, edit ahead, batch, row)
     look_both_ways(around, 2, reach, edit behind, edit ahead, batch, row)
     look_both_ways(around, 4, reach, edit behind, edit ahead, batch, row)
@@ -333,13 +315,6 @@ simd fn Sieve.compare_points(
     @kept[i].ceiling = masks.bitmask_x16(k => ahead.least[k] > jitter.discount(behind.most[k]))
     proof slopes_mark_row(batch, jitter, @kept[i], behind, ahead)
   }
-
-  proof same_rows_are_lively(
-    batch,
-    (old @kept)[..@kept_count],
-    @kept[..@kept_count],
-    batch.end_row(),
-  )
 }
 
 // Notes the slopes from the middle one of three rows to the points `distance` places away.
@@ -359,8 +334,6 @@ inline fn look_both_ways(
   // Only a rise that's out of reach can wrap when it's scaled, and that one is ignored.
   scale = u32(lanes / distance)
   for k in 0..lanes {
-    invariant behind.are_of_points(batch, :behind, row)
-
     proof slope_to_neighbor(batch, row * lanes + k - distance, distance)
     rise = around[lanes + k] -% around[lanes + k - distance]
     behind.note_least(k, rise *% scale, rise < reach)
@@ -368,8 +341,6 @@ inline fn look_both_ways(
   }
 
   for k in 0..lanes {
-    invariant ahead.are_of_points(batch, :ahead, row)
-
     proof slope_to_neighbor(batch, row * lanes + k, distance)
     rise = around[lanes + k + distance] -% around[lanes + k]
     ahead.note_least(k, rise *% scale, rise < reach)

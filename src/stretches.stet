@@ -81,8 +81,6 @@ inline fn Page.push(edit self, from: Point, to: Point) {
 pub inline fn Page.each_stretch(self, visit: fn(Point, Point)) {
   var from = @start, at = 0
   for i in 0..@count {
-    invariant from == @corner(i) and at == packed(@start, @ends[..i]).size
-
     to = @read_end(proof_only(i), from, edit at)
     visit(from, to)
     from = to
@@ -98,13 +96,8 @@ inline fn Page.read_end(self, i: ProofOnly<Int>, from: Point, edit at: Int) -> P
   claim result == @ends[i] and at == packed(@start, @ends[..i + 1]).size
 
   proof packing_only_appends(@start, @ends, i + 1)
-  spec before = packed(@start, @ends[..i])
-  spec time_step = packed_step(from.time, @ends[i].time)
-  prove packed(@start, @ends[..i + 1])
-    == before + time_step + packed_step(from.bytes, @ends[i].bytes)
   proof leb128.reads_back(@steps[at..], u64(@ends[i].time - from.time))
   micros = leb128.read(@steps, edit at) else panic("each stretch has a length")
-  proof leb128.reads_back(@steps[at..], u64(@ends[i].bytes - from.bytes))
   bytes = leb128.read(@steps, edit at) else panic("each stretch has a size")
   Point { time: from.time + Int(micros), bytes: from.bytes + Int(bytes) }
 }

@@ -55,9 +55,7 @@ pub inline fn Tally.add_line(edit self, text: [u8], edit at: Size) -> Frame?
   end = at + text[at..].find_or_end('\n')
   line = text[at..end]
   body = line.strip_suffix("\r") else line
-  prove body == format.without_cr(line) and every i in at..end { text[at..][i - at] != '\n' }
   found = frame_list.parse_line(body)
-  proof format.one_line_lists(text, at, end, if found is some(frame) { [frame] } else { [] })
   @add(if found is some(frame) { Tally.of_frame(frame) } else { Tally { line_count: 1 } })
   at = min(end + 1, text.size)
   found

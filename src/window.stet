@@ -284,7 +284,6 @@ inline fn Window.gather_chain(edit self, side: Side) {
   lag = Int(side == :ceiling)
   spec source = side_of(@ends, side, @origin.bytes)
   rows = @sieve.kept[..@sieve.kept_count]
-  proof deadlines_are_outline(@ends, @dues, @origin.bytes, side, @fine.reach)
 
   @chain.clear()
   if side == :ceiling {
@@ -292,8 +291,6 @@ inline fn Window.gather_chain(edit self, side: Side) {
   }
 
   for done, row in rows {
-    invariant gathers(@chain.points, source, side, rows[..done])
-
     at = Int(row.row) * lanes
     marks = row.before(side, @count - lag)
     proof gathers_one_more(@chain.points, source, side, rows[..done + 1], marks)
@@ -331,9 +328,6 @@ fn Window.keep_chain(edit self, side: Side) {
 
   spec held = @held()
   @fine.add(side, edit @chain, @origin, proof_only(held))
-  proof thinning.still_outlines(
-    @chain.points, @dues, @dues, side, @fine.reach, @coarse.reach, held.from, held.to,
-  )
   @coarse.add(side, edit @chain, @origin, proof_only(held))
 }
 
@@ -363,6 +357,5 @@ fn Thinned.add(
 
   new_points.thin(side, @reach, proof_only(origin), held)
   edit points = if side == :floor { @points.floor } else { @points.ceiling }
-  proof thinning.outlines_join(points, new_points.points, held, side, @reach)
   new_points.copy_to(edit points, origin)
 }

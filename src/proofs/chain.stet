@@ -68,20 +68,6 @@ proof fn row_drops_hidden(
   }
 
   claim only_drops_hidden(marks, points, side, reach, row, points.size - 1)
-
-  prove every i in 1..points.size - 1 {
-    if low.looks_hidden(side, near, i) { is_hidden_in(points, side, reach, i) }
-  } by {
-    low_bits_give_step(points[i - 1], points[i])
-    low_bits_give_step(points[i], points[i + 1])
-    prove hides(side, reach, points[i - 1], points[i], points[i + 1])
-  }
-}
-
-proof fn either_has_bit(first: u16, second: u16) {
-  claim every k in 0..16 {
-    has_bit(first | second, k) == (has_bit(first, k) or has_bit(second, k))
-  }
 }
 
 proof fn marked_row_thins(
@@ -106,14 +92,7 @@ proof fn marked_row_thins(
   decreases count
 
   if count > 0 {
-    spec earlier = kept + marked(points, at, marks, count - 1)
     marked_row_thins(kept, points, side, reach, row, marks, count - 1)
-    if at + count <= points.size {
-      thinning.thins_one_more(earlier, points, side, reach, at + count - 1)
-    }
-
-    prove kept + marked(points, at, marks, count)
-      == if has_bit(marks, count - 1) { earlier + [points[at + count - 1]] } else { earlier }
   }
 }
 
@@ -142,8 +121,6 @@ proof fn table_is_right(marks: u8) {
   claim every bit in 0..8 {
     if has_bit(marks, bit) { set_bits[marks][ones_below(marks, bit)] == bit }
   }
-
-  unfold ones_below(marks, 8) 9
 }
 
 proof fn table_finds_marked(

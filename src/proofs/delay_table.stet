@@ -67,38 +67,12 @@ spec fn covers_kept(part: Outline, earlier: Point, rate: Rate, room: Int, count:
   }
 }
 
-proof fn faster_reaches_all(
-  so_far: Rate,
-  peak: Rate,
-  faster: Rate,
-  start: Point,
-  floor: [Point],
-  count: Int,
-) {
-  require is_at_most(so_far, peak), is_at_most(peak, faster), count <= floor.size
-  require every i in 0..count {
-    start.time < floor[i].time and can_reach(peak, start, floor[i])
-  }
-
-  claim is_at_most(so_far, faster) by {
-    replay.faster_can_send(peak, faster, so_far.bytes, so_far.micros)
-  }
-
-  claim every i in 0..count { can_reach(faster, start, floor[i]) } by {
-    replay.faster_can_send(peak, faster, floor[i].bytes - start.bytes, floor[i].time - start.time)
-  }
-}
-
 // Of two steps, the steeper one can't fall while the other doesn't.
 proof fn steeper_step_rises(rate: Rate, rise: Int, gap: Int, steep_rise: Int, steep_gap: Int) {
   require rise > 0, steep_rise > 0, rise * steep_gap <= steep_rise * gap
   claim if rise * rate.micros >= rate.bytes * gap {
     steep_rise * rate.micros >= rate.bytes * steep_gap
   }
-
-  scaling_keeps_order(rise * steep_gap, steep_rise * gap, rate.bytes)
-  scaling_keeps_order(rate.bytes * gap, rise * rate.micros, steep_rise)
-  scaling_keeps_order(steep_rise * rate.micros, rate.bytes * steep_gap, rise)
 }
 
 proof fn hull_has_one_dip(hull: [Point], rate: Rate, at: Int) {
@@ -115,9 +89,7 @@ proof fn hull_has_one_dip(hull: [Point], rate: Rate, at: Int) {
   if 0 <= other < hull.size - 1 {
     spec first = min(at, other)
     spec (a, b, c) = (hull[first], hull[first + 1], hull[first + 2])
-    prove Side.ceiling.is_further_in(a, b, c)
     steeper_step_rises(rate, b.bytes - a.bytes, b.time - a.time, c.bytes - b.bytes, c.time - b.time)
-    prove falls(hull, rate, other) == falls(hull, rate, at)
     hull_has_one_dip(hull, rate, other)
   }
 }
@@ -136,7 +108,6 @@ proof fn inner_point_is_never_lowest(hull: [Point], next: Point) {
   claim every rate: Rate {
     min(lowest(hull[..hull.size - 1], rate), level(next, rate)) <= lowest(hull, rate)
   } by {
-    prove hull[..hull.size - 1][hull.size - 2] == before
     steeper_step_rises(
       rate,
       next.bytes - last.bytes,
@@ -157,9 +128,7 @@ proof fn hull_is_under_byte(step: Step, hull: [Point], ceiling: [Point], rate: R
 
   decreases (climb_left(dues, :ceiling, rate.bytes, rate.micros, i), dues.size - i)
 
-  if i < step.earlier.size {
-    prove lowest(hull, rate) <= byte_level(step.earlier, i, rate)
-  } else if can_drop(dues, :ceiling, step.reach, i) {
+  if i < step.earlier.size {} else if can_drop(dues, :ceiling, step.reach, i) {
     hull_is_under_byte(
       step,
       hull,
@@ -167,8 +136,6 @@ proof fn hull_is_under_byte(step: Step, hull: [Point], ceiling: [Point], rate: R
       rate,
       uphill(dues, :ceiling, step.reach, rate.bytes, rate.micros, i),
     )
-  } else {
-    prove thinning.has_byte(ceiling, :ceiling, i)
   }
 }
 
@@ -180,9 +147,6 @@ proof fn runs_start_in_order(step: Step, part: Outline, hull: [Point], run_start
   require step.is_given_as(part, hull),
     if hull.is_empty() { part.ceiling.first() == run_start } else { hull.has(run_start) }
   claim are_in_time(part.floor) and are_in_time(part.ceiling) and step.can_start_at(run_start)
-
-  unfold can_drop(step.added.dues, :ceiling, step.reach, 0)
-  prove if hull.is_empty() { thinning.has_byte(part.ceiling, :ceiling, 0) }
 }
 
 proof fn peak_reaches_byte(
@@ -203,10 +167,7 @@ proof fn peak_reaches_byte(
 
   decreases (climb_left(dues, :floor, peak.bytes, peak.micros, i), dues.size - i)
 
-  if i < step.earlier.size {
-    prove can_send(before, i + 1, step.earlier[i] - start.time)
-    replay.faster_can_send(before, peak, i + 1, dues[i] - start.time)
-  } else if can_drop(dues, :floor, step.reach, i) {
+  if i < step.earlier.size {} else if can_drop(dues, :floor, step.reach, i) {
     peak_reaches_byte(
       step,
       floor,
@@ -215,8 +176,6 @@ proof fn peak_reaches_byte(
       peak,
       uphill(dues, :floor, step.reach, peak.bytes, peak.micros, i),
     )
-  } else {
-    prove thinning.has_byte(floor, :floor, i)
   }
 }
 
@@ -253,17 +212,8 @@ proof fn run_is_covered(
     2 * dues.size - first - last,
   )
 
-  prove dues[first] <= dues[last]
   if last - first < after.buffer { return }
-  if last < step.earlier.size {
-    prove covers_run(step.earlier, before.buffer, before.peak, first, last)
-    replay.faster_can_send(
-      before.peak,
-      after.peak,
-      last + 1 - first - before.buffer,
-      dues[last] - dues[first],
-    )
-  } else if can_drop(dues, :floor, step.reach, last) {
+  if last < step.earlier.size {} else if can_drop(dues, :floor, step.reach, last) {
     run_is_covered(
       step,
       part,
@@ -285,11 +235,6 @@ proof fn run_is_covered(
     )
   } else {
     prove thinning.has_byte(part.floor, :floor, last)
-    prove if first < step.earlier.size {
-      level(run_start, after.peak) <= byte_level(dues, first, after.peak)
-    } else {
-      thinning.has_byte(part.ceiling, :ceiling, first)
-    }
   }
 }
 
@@ -322,8 +267,6 @@ proof fn need_is_enough(
     peak_reaches_byte(step, part.floor, start, before.peak, after.peak, i)
   }
 
-  prove hull.is_empty() or level(run_start, after.peak) <= lowest(hull, after.peak)
-  prove step.is_measured(part, before, after, run_start)
   prove every last in 0..dues.size {
     every first in 0..last + 1 { covers_run(dues, after.buffer, after.peak, first, last) }
   } by {
@@ -359,13 +302,10 @@ proof fn need_is_least(
     prove every last in 0..step.earlier.size {
       every first in 0..last + 1 { covers_run(step.earlier, less, before.peak, first, last) }
     } by {
-      if after.peak == before.peak {
-        prove covers_run(dues, less, after.peak, first, last)
-      } else {
+      if after.peak == before.peak {} else {
         // The same run, carried on to the new steepest deadline, needs at least as much.
         prove covers_run(dues, less, after.peak, first, after.peak.bytes - 1)
         prove can_send(before.peak, last + 1, step.earlier[last] - start.time)
-        prove can_send(before.peak, first + 1, step.earlier[first] - start.time)
         slower_sends_less(before.peak, after.peak, first + less, dues[first] - start.time)
       }
     }
@@ -379,9 +319,6 @@ proof fn need_is_least(
     } by {
       points_are_covered(dues, less, after.peak, from, end)
     }
-
-    prove (part.ceiling + [run_start])[part.ceiling.size] == run_start
-    prove covers_kept(part, run_start, after.peak, less * after.peak.micros, part.floor.size)
   }
 }
 
@@ -394,6 +331,4 @@ proof fn points_are_covered(dues: [Int], buffer: Int, rate: Rate, from: Point, e
   require covers_runs(dues, buffer, rate), buffer >= 0, from.time <= end.time
   require is_on(dues, :ceiling, from), is_on(dues, :floor, end)
   claim level(end, rate) - level(from, rate) <= buffer * rate.micros
-
-  prove covers_run(dues, buffer, rate, from.bytes, end.bytes - 1)
 }

@@ -51,10 +51,7 @@ proof fn weighed_splits(pattern: Pattern, all: [u8], at: Int, first: Int, second
 
   decreases second
 
-  if second > 0 {
-    weighed_splits(pattern, all, at, first, second - 1)
-    prove (at + first + second - 1) % 64 == middle + second - 1
-  }
+  if second > 0 { weighed_splits(pattern, all, at, first, second - 1) }
 }
 
 proof fn weighed_is_below_scale(pattern: Pattern, all: [u8], at: Int, count: Int) {
@@ -68,11 +65,7 @@ proof fn weighed_is_below_scale(pattern: Pattern, all: [u8], at: Int, count: Int
     <= 10.power(count)
   decreases count
 
-  if count > 0 {
-    unfold pattern.is_weighted()
-    weighed_is_below_scale(pattern, all, at, count - 1)
-    prove (at + count - 1) % 64 == at % 64 + count - 1
-  }
+  if count > 0 { weighed_is_below_scale(pattern, all, at, count - 1) }
 }
 
 proof fn number_is_below_scale(pattern: Pattern, all: [u8], index: Int) {
@@ -81,7 +74,6 @@ proof fn number_is_below_scale(pattern: Pattern, all: [u8], index: Int) {
     < scale(pattern.expected, 8 * (index % 2), 8 * (index % 2) + 8)
     <= size_limit
 
-  unfold number_at(pattern, all, index)
   weighed_is_below_scale(pattern, all, 8 * index, 8)
   layout.scales_agree(pattern.expected, 8 * index % 64, pattern.expected, 8 * (index % 2), 8)
 }
@@ -93,16 +85,6 @@ proof fn digits_pair(pattern: Pattern, all: [u8], at: Int, digits: [u8; 64], k: 
     all_fit(pattern, all, at + 64)
   claim pair(digits, pattern.byte_weights, k) == weighed(pattern, all, at + 2 * k, 2)
   claim weighed(pattern, all, at + 2 * k, 2) < scale(pattern.expected, 2 * k, 2 * k + 2) <= 100
-
-  unfold pattern.is_weighted()
-  prove (at + 2 * k) % 64 == 2 * k and (at + 2 * k + 1) % 64 == 2 * k + 1
-  weighed_is_below_scale(pattern, all, at + 2 * k, 2)
-  spec (left, right) =
-    (format.is_digit(pattern.expected[2 * k]), format.is_digit(pattern.expected[2 * k + 1]))
-  prove pattern.byte_weights[2 * k + 1] == Int(right)
-  prove pattern.byte_weights[2 * k] == if not left { 0 } else if right { 10 } else { 1 }
-  unfold weighed(pattern, all, at + 2 * k, 2) 3
-  cases left, right
 }
 
 proof fn pairs_join(
@@ -122,28 +104,7 @@ proof fn pairs_join(
 
   digits_pair(pattern, all, at, digits, 2 * k)
   digits_pair(pattern, all, at, digits, 2 * k + 1)
-  prove (at + 4 * k) % 64 == 4 * k
-  weighed_splits(pattern, all, at + 4 * k, 2, 2)
   weighed_is_below_scale(pattern, all, at + 4 * k, 4)
-  unfold pattern.is_weighted()
-  join_is_exact(
-    pairs,
-    pattern.pair_weights,
-    k,
-    weighed(pattern, all, at + 4 * k, 2),
-    scale(pattern.expected, 4 * k + 2, 4 * k + 4),
-  )
-}
-
-proof fn join_is_exact(
-  parts: [i16; 32],
-  weights: [i16; 32],
-  k: masks.Lane16,
-  left: Int,
-  weight: Int,
-) {
-  require parts[2 * k] == left, weights[2 * k] == weight, weights[2 * k + 1] == 1
-  claim join(parts, weights, k) == left * weight + parts[2 * k + 1]
 }
 
 proof fn quads_join(pattern: Pattern, all: [u8], at: Int, parts: [i16; 32], n: masks.Lane16) {
@@ -158,8 +119,6 @@ proof fn quads_join(pattern: Pattern, all: [u8], at: Int, parts: [i16; 32], n: m
     == number_at(pattern, all, at / 8 + n)
 
   spec (middle, first_middle) = ((at + 8 * n) % 64 + 4, 8 * (n % 2) + 4)
-  prove 2 * lane_of(n) % 4 == 2 * (n % 2) by { cases n }
-  unfold number_at(pattern, all, at / 8 + n)
   number_is_below_scale(pattern, all, at / 8 + n)
   weighed_splits(pattern, all, at + 8 * n, 4, 4)
   layout.scales_agree(pattern.expected, middle, pattern.expected, first_middle, 4)
@@ -171,13 +130,6 @@ proof fn quads_join(pattern: Pattern, all: [u8], at: Int, parts: [i16; 32], n: m
     4,
   )
   unfold pattern.is_weighted()
-  join_is_exact(
-    parts,
-    pattern.quad_weights,
-    lane_of(n),
-    weighed(pattern, all, at + 8 * n, 4),
-    scale(pattern.expected, middle, middle + 4),
-  )
 }
 
 spec fn are_head_digits(all: [u8], heads: [u8], head: Pattern) -> Bool {
@@ -219,15 +171,6 @@ spec fn Extremes.are_of_half(self, head: Pattern, all: [u8], half: Int, rows: In
     }
 }
 
-proof fn wrapping_keeps_low_bits(high: u32, high_unit: Int, low: u32, low_unit: Int) {
-  require 0 <= high_unit <= Int.max_value(), 0 <= low_unit <= Int.max_value()
-  claim high *% u32.wrap(high_unit) +% low *% u32.wrap(low_unit)
-    == (high * high_unit + low * low_unit) % (1 << 32)
-
-  prove high * high_unit == high * u32.wrap(high_unit) + high * (high_unit / (1 << 32)) * (1 << 32)
-  prove low * low_unit == low * u32.wrap(low_unit) + low * (low_unit / (1 << 32)) * (1 << 32)
-}
-
 proof fn extremes_bound_dues(
   shape: Layout,
   all: [u8],
@@ -249,10 +192,8 @@ proof fn extremes_bound_dues(
     least[0] * high + least[1] * low <= due_in(shape, all, slot) <= most[0] * high + most[1] * low
   }
 
-  prove least[0] <= number_at(shape.head, all, 2 * (count - 1)) <= most[0]
   prove least[1] <= number_at(shape.head, all, 2 * (count - 1) + 1) <= most[1]
   scaling_keeps_order(most[0], scale(shape.head.expected, 0, 8), high)
-  scaling_keeps_order(most[1], scale(shape.head.expected, 8, 16), low)
 }
 
 spec fn tail_word(tails: [u8; tail_bytes * slots], shape: Layout, slot: Int) -> u64 {
@@ -310,13 +251,6 @@ spec fn tail_digits(tails: [u8; tail_bytes * slots], shape: Layout) -> [u8] {
   range_list(0, tails.size).map(at => tail_digit(tails, shape, at))
 }
 
-proof fn tails_are_alike(shape: Layout, k: Int) {
-  require 0 <= k < 8
-  claim shape.tail.expected.load_le64(8 * k) == shape.tail.expected.load_le64(0)
-
-  prove every i in 0..8 { shape.tail.expected[8 * k + i] == shape.tail.expected[i] }
-}
-
 proof fn top_bytes_stay(word: u64, other: u64, length: Int, i: Int) {
   require 0 < length < 8, 0 <= i < 8
   claim byte_of(top_bits(word ^ other, 8 * length), i)
@@ -326,8 +260,6 @@ proof fn top_bytes_stay(word: u64, other: u64, length: Int, i: Int) {
 proof fn word_has_bytes(bytes: [u8], at: Size, i: Int) {
   require at + 8 <= bytes.size, 0 <= i < 8
   claim byte_of(bytes.load_le64(at), i) == bytes[at + i]
-
-  cases i
 }
 
 proof fn word_has_digits(tails: [u8; tail_bytes * slots], shape: Layout, slot: Int) {
@@ -404,7 +336,6 @@ proof fn row_adds_up(
     number_is_below_scale(tail, all, slot + k)
   }
 
-  prove every k in 0..lanes { more[k] == sums[k] + sizes[k] }
   prove every k in 0..lanes + 1 {
     total_in(tail, all, slot + k) == total_in(tail, all, slot) + row_total(sizes, k)
   }

@@ -231,7 +231,6 @@ proof fn wall_starts_with_its_limit(chain: [Point], side: Side, limit: [Point]) 
   claim chain.size == 2
     or (chain[1].time < chain[2].time and bends(side, chain[0], chain[1], chain[2]))
 
-  unfold is_wall(chain, side, limit)
   prove every point in limit {
     if chain[0].time < point.time { beyond(chain[0], chain[1], side, point) <= 0 }
   } by {
@@ -249,41 +248,13 @@ proof fn wall_starts_with_its_limit(chain: [Point], side: Side, limit: [Point]) 
   }
 }
 
-proof fn rest_is_wall(chain: [Point], side: Side, limit: [Point]) {
-  require is_wall(chain, side, limit), chain.size > 1
-  claim is_wall(chain[1..], side, limit)
-
-  spec rest = chain[1..]
-  unfold is_wall(chain, side, limit)
-  unfold is_wall(rest, side, limit)
-  prove every point in limit {
-    if rest[0].time < point.time { clears(rest, side, point.time, point.bytes) }
-  } by {
-    spec k = limits.stretch_that_clears(chain, side, point.time, point.bytes)
-    edge_clears(rest, k - 1, side, point)
-  }
-}
-
-proof fn edge_clears(chain: [Point], k: Int, side: Side, point: Point) {
-  require 1 <= k < chain.size, passes(chain[k - 1], chain[k], side, point.time, point.bytes)
-  claim clears(chain, side, point.time, point.bytes)
-}
-
 proof fn first_edge_is_tip(chain: [Point], side: Side, limit: [Point]) {
   require chain.size > 0, is_wall(chain, side, limit)
 
   spec edge = if chain.size > 1 { edge_between(chain[0], chain[1]) } else { no_edge(side) }
   claim edge.is_tip(chain[0], side, limit)
 
-  unfold edge.is_tip(chain[0], side, limit)
-  if chain.size > 1 {
-    wall_starts_with_its_limit(chain, side, limit)
-  } else {
-    unfold is_wall(chain, side, limit)
-    prove every point in limit { point.time <= chain[0].time } by {
-      unfold clears(chain, side, point.time, point.bytes)
-    }
-  }
+  if chain.size > 1 { wall_starts_with_its_limit(chain, side, limit) }
 }
 
 proof fn one_edge_is_wall(apex: Point, side: Side, limit: [Point], point: Point) {
@@ -291,20 +262,6 @@ proof fn one_edge_is_wall(apex: Point, side: Side, limit: [Point], point: Point)
     is_clear(apex, point, side, limit),
     every other in limit { other.time <= point.time }
   claim is_wall([apex, point], side, limit + [point])
-
-  unfold awaits([apex], side, limit, point)
-  point_ends_wall([apex], side, limit, point)
-}
-
-proof fn wall_awaits_point(chain: [Point], side: Side, limit: [Point], point: Point) {
-  require chain.size > 0,
-    is_wall(chain, side, limit),
-    chain[0].time < point.time,
-    every other in limit { other.time <= point.time }
-  claim awaits(chain, side, limit, point)
-
-  unfold is_wall(chain, side, limit)
-  unfold awaits(chain, side, limit, point)
 }
 
 proof fn hidden_end_goes(chain: [Point], side: Side, limit: [Point], next: Point) {
@@ -317,8 +274,6 @@ proof fn hidden_end_goes(chain: [Point], side: Side, limit: [Point], next: Point
 
   claim awaits(rest, side, limit, next)
 
-  unfold awaits(chain, side, limit, next)
-  unfold awaits(rest, side, limit, next)
   prove every point in limit {
     if chain[0].time < point.time {
       clears(rest, side, point.time, point.bytes)
@@ -327,9 +282,7 @@ proof fn hidden_end_goes(chain: [Point], side: Side, limit: [Point], next: Point
   } by {
     if clears(chain, side, point.time, point.bytes) {
       spec k = limits.stretch_that_clears(chain, side, point.time, point.bytes)
-      if k < rest.size {
-        edge_clears(rest, k, side, point)
-      } else {
+      if k < rest.size {} else {
         limits.line_clears_passed(before, next, side, before, last, point.time, point.bytes)
       }
     } else {
@@ -350,26 +303,11 @@ proof fn point_ends_wall(chain: [Point], side: Side, limit: [Point], next: Point
   } else {
     is_wall(chain, side, limit + [next])
   }
-
-  unfold awaits(chain, side, limit, next)
-  if last.time < next.time {
-    limits.clears_more(chain, next, side)
-    edge_clears(chain + [next], chain.size, side, next)
-    prove is_curved(chain + [next], side, limit + [next])
-    unfold is_wall(chain + [next], side, limit + [next])
-  } else {
-    edge_clears(chain, chain.size - 1, side, next)
-    unfold is_wall(chain, side, limit + [next])
-  }
 }
 
 proof fn point_is_tip(apex: Point, side: Side, limit: [Point], point: Point) {
   require apex.time < point.time, is_clear(apex, point, side, limit)
   claim edge_between(apex, point).is_tip(apex, side, limit + [point])
-
-  prove (limit + [point])[limit.size] == point and is_clear(apex, point, side, limit + [point])
-
-  unfold edge_between(apex, point).is_tip(apex, side, limit + [point])
 }
 
 proof fn point_meets_edge(edge: Edge, apex: Point, side: Side, limit: [Point], point: Point) {
@@ -384,17 +322,13 @@ proof fn point_meets_edge(edge: Edge, apex: Point, side: Side, limit: [Point], p
 
   unfold edge.is_tip(apex, side, limit)
   if limit.first_where(tip => edge.leads_to(apex, tip)) is some(tip) {
-    prove is_clear(apex, tip, side, limit)
     if edge.is_further_in(side, next) {
       prove (limit + [point]).has(tip) and is_clear(apex, tip, side, limit + [point])
-      unfold edge.is_tip(apex, side, limit + [point])
       return
     }
 
     further_in_is_clear(apex, tip, point, side, limit)
   }
-
-  point_is_tip(apex, side, limit, point)
 }
 
 proof fn wall_can_wait(
@@ -419,10 +353,6 @@ proof fn wall_can_wait(
   }
 
   claim earlier + more == earlier + added + [point]
-
-  prove earlier + more == earlier + added + [point] and are_in_time(earlier + added + [point])
-  prove more[..added.size] == added and more[..wall.built] == added[..wall.built]
-  prove if 0 <= start < added.size { more[..start] == added[..start] }
 }
 
 proof fn edges_keep_it_open(pulled: Pulled, side: Side, edge: Edge, other: Edge) {
@@ -436,13 +366,9 @@ proof fn edges_keep_it_open(pulled: Pulled, side: Side, edge: Edge, other: Edge)
 
   claim pulled.is_open()
 
-  unfold low.is_tip(apex, :floor, lower)
-  unfold high.is_tip(apex, :ceiling, upper)
-  unfold pulled.is_open()
   if lower.first_where(tip => low.leads_to(apex, tip)) is some(highest)
       and upper.first_where(tip => high.leads_to(apex, tip)) is some(lowest) {
     further_in_is_clear(apex, highest, lowest, :floor, lower)
-    prove is_clear(apex, lowest, :ceiling, upper)
     prove every top in upper {
       if apex.time < top.time { is_clear(apex, top, :floor, lower) }
     } by {
@@ -459,30 +385,7 @@ proof fn point_keeps_it_taut(pulled: Pulled, side: Side, point: Point) {
 
   spec (lower, upper) =
     (with_point(Limits {}, side, point).lower, with_point(Limits {}, side, point).upper)
-  unfold pulled.is_taut()
-  unfold more.is_taut()
-  prove more.limits == pulled.limits.with_more(lower, upper)
-    and (more.limits.lower + more.limits.upper).has(point)
   taut.string_ignores_later_points(pulled.limits, pulled.corners(), lower, upper)
-  prove every next: Point {
-    if more.sees(next) { more.limits.turn_toward(pulled.corners(), next) }
-  } by {
-    prove every low in pulled.limits.lower { more.limits.lower.has(low) }
-    prove every top in pulled.limits.upper { more.limits.upper.has(top) }
-    prove pulled.sees(next)
-    still_turns(pulled.limits, pulled.corners(), next, side, point)
-  }
-}
-
-proof fn still_turns(all: Limits, corners: [Point], next: Point, side: Side, point: Point) {
-  require all.turn_toward(corners, next)
-  claim with_point(all, side, point).turn_toward(corners, next)
-
-  if corners.size > 1 {
-    unfold all.hold(corners[corners.size - 2], corners[corners.size - 1], next)
-    unfold with_point(all, side, point)
-      .hold(corners[corners.size - 2], corners[corners.size - 1], next)
-  }
 }
 
 // The line to a point of one limit is clear of the other.
@@ -491,9 +394,6 @@ proof fn open_side_is_clear(pulled: Pulled, side: Side, point: Point) {
     pulled.limits.on(opposite(side)).has(point),
     pulled.apex.time < point.time
   claim is_clear(pulled.apex, point, side, pulled.limits.on(side))
-
-  unfold pulled.is_open()
-  cases side
 }
 
 proof fn wall_is_in_view(pulled: Pulled, chain: [Point], side: Side, point: Point) {
@@ -506,9 +406,6 @@ proof fn wall_is_in_view(pulled: Pulled, chain: [Point], side: Side, point: Poin
   if chain.size > 1 {
     wall_starts_with_its_limit(chain, opposite(side), pulled.limits.on(opposite(side)))
     open_side_is_clear(pulled, side, chain[1])
-    prove pulled.sees(chain[1])
-    unfold pulled.is_taut()
-    still_turns(pulled.limits, pulled.corners(), chain[1], side, point)
   }
 }
 
@@ -528,19 +425,10 @@ proof fn apex_moves_on(pulled: Pulled, chain: [Point], side: Side, point: Point,
     and is_clear(corner, point, side, earlier.on(side))
 
   wall_starts_with_its_limit(chain, other, earlier.on(other))
-  rest_is_wall(chain, other, earlier.on(other))
-  stays_clear_past_corner(apex, corner, point, side, earlier.on(side))
   if chain.size > 2 {
     stays_clear_past_corner(apex, corner, chain[2], side, earlier.on(side))
-    prove all.hold(apex, corner, chain[2]) by { unfold all.hold(apex, corner, chain[2]) }
   }
 
-  prove all.allow(apex, corner) by {
-    unfold all.allow(apex, corner)
-    cases side
-  }
-
-  prove all.on(side).has(point)
   corner_is_held(pulled, corner, side, point)
 }
 
@@ -554,16 +442,10 @@ proof fn corner_is_held(pulled: Pulled, corner: Point, side: Side, point: Point)
 
   claim moved.is_taut()
 
-  unfold pulled.is_taut()
-  unfold moved.is_taut()
-  taut.string_grows(all, pulled.corners(), corner)
-  prove (all.lower + all.upper).has(point)
   prove every next: Point {
     if moved.sees(next) { all.hold(apex, corner, next) }
   } by {
-    prove beyond(corner, next, side, point) <= 0
     if beyond(apex, corner, side, next) <= 0 { line_parts_points(apex, corner, side, next, point) }
-    unfold all.hold(apex, corner, next)
   }
 }
 
@@ -574,8 +456,6 @@ pub proof fn string_is_taut(pulling: Funnel) {
   claim all.have_string(pulled.corners()) and are_in_time(all.lower) and are_in_time(all.upper)
   claim pulled.settled.is_empty()
     or any point in all.lower + all.upper { pulled.apex.time < point.time }
-
-  unfold pulled.is_taut()
 }
 
 // Where the limits meet, both walls run straight to that point.
@@ -586,9 +466,5 @@ pub proof fn string_reaches_end(pulling: Funnel, end: Point) {
 
   claim all.have_string(pulled.corners() + [end])
 
-  open_side_is_clear(pulled, :floor, end)
   open_side_is_clear(pulled, :ceiling, end)
-  unfold pulled.is_taut()
-  unfold all.allow(pulled.apex, end)
-  taut.string_grows(all, pulled.corners(), end)
 }

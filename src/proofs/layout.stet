@@ -103,7 +103,6 @@ proof fn places_follow_point(line: [u8], point: Int, count: Int) {
     }
 
   if count > 0 { places_follow_point(line, point, count - 1) }
-  unfold read(line, count)
 }
 
 proof fn sample_is_head(line: [u8], frame: frame_list.Frame, size_at: Int, point: Int, unit: Int) {
@@ -119,13 +118,9 @@ proof fn sample_is_head(line: [u8], frame: frame_list.Frame, size_at: Int, point
 
   claim is_head(line[..size_at], unit)
 
-  unfold format.spells(line, frame)
   format.reads_digits(line, size_at, line.size)
   places_follow_point(line, point, size_at)
-  unfold read(line, size_at)
-  prove read(line, size_at).part is :gap | :comma
-  format.alike_lines_read_alike(line, line[..size_at], size_at)
-  prove unit * 10.power(places) == 1_000_000 by { cases places }
+  prove unit * 10.power(places) == 1_000_000
 }
 
 proof fn head_is_in_range(head: Pattern, sample: [u8], point: Int, unit: Int) {
@@ -149,6 +144,4 @@ proof fn head_is_in_range(head: Pattern, sample: [u8], point: Int, unit: Int) {
   scale_counts_digits(sample, point, sample.size)
   powers_grow(whole_digits, max_whole_digits)
   prove unit * 10.power(places) == 1_000_000 by { cases places }
-  prove scale(head.expected, 0, 16) == 10.power(whole_digits) * 10.power(places)
-  prove unit * scale(head.expected, 0, 16) == 1_000_000 * 10.power(whole_digits)
 }

@@ -44,9 +44,6 @@ spec fn is_checked(done: Schedule, lower: [Point], upper: [Point], end: Point) -
 proof fn bursts_remain(bursts: Bursts, dues: [Int], more: [Int], start: Int) {
   require bursts.are_in(dues, start), dues.is_prefix_of(more)
   claim bursts.are_in(more, start)
-
-  unfold has_burst(dues, bursts.largest)
-  unfold has_burst(more, bursts.largest)
 }
 
 proof fn limits_grow(
@@ -64,11 +61,6 @@ proof fn limits_grow(
     part.is_of(added, buffer)
   require are_raised(raised, part.ceiling, buffer)
   claim kept.with_part(part).are_limits(added.dues, buffer, lower + part.floor, upper + raised)
-
-  thinning.still_outlines(kept.floor, dues, added.dues, :floor, buffer, buffer, 0, dues.size)
-  thinning.still_outlines(kept.ceiling, dues, added.dues, :ceiling, buffer, buffer, 0, dues.size)
-  thinning.outlines_join(kept.floor, part.floor, added, :floor, buffer)
-  thinning.outlines_join(kept.ceiling, part.ceiling, added, :ceiling, buffer)
 }
 
 proof fn checks_are_enough(done: Schedule, planned: Planner) {
@@ -128,19 +120,6 @@ proof fn forced_rate_is_needed(
   require every low in lower { is_on(dues, :floor, low) },
     every top in tops { is_full_at(dues, buffer, top) }
   claim rules.is_needed(peak, dues, start.time, buffer)
-
-  prove every rate: Rate {
-    if rules.is_enough(rate, dues, start.time, buffer) { replay.is_at_most(peak, rate) }
-  } by {
-    prove every low in lower { replay.can_reach(rate, start, low) }
-    prove every low in lower {
-      every top in tops {
-        if top.time < low.time { replay.can_reach(rate, top, low) }
-      }
-    } by {
-      prove rules.covers_run(dues, buffer, rate, top.bytes - buffer, low.bytes - 1)
-    }
-  }
 }
 
 spec fn TautString.limits(self) -> Limits { @draft.limits() }
@@ -173,8 +152,6 @@ proof fn limits_only_rise(all: Limits, dues: [Int], buffer: ByteCount) {
   require is_sorted(dues), every low in all.lower { is_on(dues, :floor, low) }
   require every top in all.upper { is_full_at(dues, buffer, top) }
   claim all.only_rise()
-
-  unfold all.only_rise()
 }
 
 proof fn part_can_follow(
@@ -199,10 +176,6 @@ proof fn part_can_follow(
   claim string.can_take(part.floor, upper)
 
   limits_only_rise(all, added.dues, buffer)
-  funnel.string_is_taut(string.funnel)
-  prove string.funnel.pulled.is_before(added.dues[added.from])
-  prove every low in part.floor { added.dues[added.from] <= low.time }
-  prove every top in upper { added.dues[added.from] <= top.time }
 }
 
 proof fn crossing_is_burst(
@@ -215,10 +188,6 @@ proof fn crossing_is_burst(
   require crossing.is_in(all), kept.are_limits(dues, buffer, all.lower, all.upper)
   claim buffer <= crossing.top.bytes
     and has_burst(dues, buffer + crossing.low.bytes - crossing.top.bytes)
-
-  prove dropping.is_on_limit(dues, :ceiling, buffer, crossing.top)
-
-  rules.ties_are_burst(dues, crossing.top.bytes - buffer, crossing.low.bytes)
 }
 
 proof fn string_can_end(planned: Planner) {
@@ -229,11 +198,7 @@ proof fn string_can_end(planned: Planner) {
   claim string.can_end_at(end)
 
   if dues.is_empty() { return }
-  funnel.string_is_taut(string.funnel)
   limits_only_rise(string.limits().with_more([], [end]), dues, planned.buffer)
   thinning.last_byte_is_kept(string.lower(), Excerpt { dues, to: dues.size }, planned.buffer)
-  prove string.lower()[string.lower().size - 1] == end
-  prove every low in string.lower() { low.time <= end.time }
   prove every top in string.upper() { top.time <= end.time }
-  prove string.funnel.pulled.is_before(end.time)
 }

@@ -19,13 +19,6 @@ spec fn are_four_digits(word: u64, from: Int, number: Int) -> Bool {
     and 1000 * Int(a) + 100 * Int(b) + 10 * Int(c) + d == number
 }
 
-proof fn shifting_drops_bytes(word: u64, count: Int) {
-  require 0 <= count < 8
-  claim every k in 0..8 {
-    k + count >= 8 or byte_of(word >> (8 * count), k) == byte_of(word, k + count)
-  }
-}
-
 proof fn digit_or_blank(digit: u8) {
   require digit < 10
   claim (digit | '0') ^ 0 == '0' + digit and (digit > 0 or (digit | '0') ^ 0x10 == ' ')
@@ -35,14 +28,10 @@ proof fn fours_make_eight(number: Int, digits: u64) {
   require number >= 0,
     are_four_digits(digits, 0, number / 10_000),
     are_four_digits(digits, 4, number % 10_000)
-  claim every k in 0..8 { byte_of(digits, k) == without_digits(number, 7 - k) % 10 } by {
-    unfold without_digits(number, 7 - k) 8
-    cases k
-  }
+  claim every k in 0..8 { byte_of(digits, k) == without_digits(number, 7 - k) % 10 }
 
   claim every k in 0..8 { byte_of(digits | zeros, k) == digit_at(number, 7 - k) } by {
     prove byte_of(digits | zeros, k) == byte_of(digits, k) | '0' by bits
-    prove byte_of(digits, k) == without_digits(number, 7 - k) % 10
   }
 }
 
@@ -59,9 +48,6 @@ proof fn dropping_adds_up(number: Int, first: Int, second: Int) {
 proof fn nothing_is_left(number: Int, count: Int, more: Int) {
   require 0 <= count <= more
   claim if without_digits(number, count) == 0 { without_digits(number, more) == 0 }
-
-  dropping_adds_up(number, count, more - count)
-  dropping_adds_up(0, more - count, 0)
 }
 
 proof fn group_drops_eight(number: Int, count: Int) {
@@ -74,11 +60,9 @@ proof fn group_drops_eight(number: Int, count: Int) {
   }
 
   dropping_adds_up(number, count, 8)
-  prove without_digits(rest, 8) == rest / 100_000_000 by { unfold without_digits(rest, 8) 9 }
   prove every place in count..count + 8 {
     digit_at(number, place) == digit_at(rest % 100_000_000, place - count)
   } by {
-    dropping_adds_up(number, count, place - count)
     high_digits_are_ignored(rest % 100_000_000, rest / 100_000_000, 8, place - count)
   }
 }
@@ -88,9 +72,6 @@ proof fn high_digits_are_ignored(low: Int, high: Int, count: Int, place: Int) {
   claim digit_at(low + high * 10.power(count), place) == digit_at(low, place)
   decreases place
 
-  spec shorter = high * 10.power(count - 1)
-  prove high * 10.power(count) == 10 * shorter and shorter >= 0
-  prove (low + 10 * shorter) / 10 == low / 10 + shorter
   if place > 0 {
     high_digits_are_ignored(low / 10, high, count - 1, place - 1)
   }
@@ -105,10 +86,7 @@ proof fn blanks_are_leading_zeros(number: Int, digits: u64, blanks: Int, room: I
     (without_digits(number, place) == 0) == (place >= 8 - blanks)
   }
 
-  group_drops_eight(number, 0)
-  prove every k in 0..blanks + 1 { without_digits(number, 8 - k) == 0 } by {
-    dropping_adds_up(number, 8 - k, 1)
-  }
+  prove every k in 0..blanks + 1 { without_digits(number, 8 - k) == 0 }
 
   prove every place in 1..room + 1 {
     (without_digits(number, place) == 0) == (place >= 8 - blanks)
@@ -129,17 +107,7 @@ proof fn cell_has_digits(number: Int, width: Int) {
 
   decreases width
 
-  unfold cell_of(number, width)
-  if number < 10 {
-    prove every place in 1..width { without_digits(number, place) == 0 } by {
-      nothing_is_left(number, 1, place)
-    }
-  } else {
-    cell_has_digits(number / 10, width - 1)
-    unfold cell_of(number / 10, width - 1)
-    prove text == cell_of(number / 10, width - 1) + [digit_at(number, 0)]
-    prove every place in 1..width { shown_at(number, place) == shown_at(number / 10, place - 1) }
-  }
+  if number < 10 {} else { cell_has_digits(number / 10, width - 1) }
 }
 
 proof fn groups_make_cell(out: [u8], from: Int, to: Int, number: Int, later: Int) {
@@ -155,10 +123,6 @@ proof fn groups_make_cell(out: [u8], from: Int, to: Int, number: Int, later: Int
   dropping_adds_up(number, later, middle - from)
   cell_has_digits(number, to - from)
   prove every i in from..to { out[i] == shown_at(number, to - 1 - i) } by {
-    if i < middle {
-      dropping_adds_up(number, later, middle - 1 - i)
-    } else {
-      nothing_is_left(number, to - 1 - i, later)
-    }
+    if i < middle { dropping_adds_up(number, later, middle - 1 - i) }
   }
 }

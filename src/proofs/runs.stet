@@ -73,9 +73,6 @@ proof fn padding_repeats_length(parsed: Parsed, padded: Int) {
   if count < padded {
     padding_repeats_length(parsed, padded - 1)
     prove every i in 0..8 { tails[8 * (padded - 1) + i] == tails[8 * (count - 1) + i] }
-    prove tails.load_le64(8 * (padded - 1)) == tails.load_le64(8 * (count - 1))
-    unfold size_length(tails, parsed.shape, padded - 1)
-    unfold size_length(tails, parsed.shape, count - 1)
   }
 }
 
@@ -96,18 +93,6 @@ proof fn sizes_add_up(parsed: Parsed, padded: Int) {
     frame.size == number_at(parsed.shape.tail, parsed.tails(), i)
   } by {
     number_is_below_scale(parsed.shape.tail, parsed.tails(), i)
-  }
-
-  totals_are_sizes(parsed.shape.tail, parsed.tails(), frames, padded)
-}
-
-proof fn totals_are_sizes(tail: Pattern, all: [u8], frames: [Frame], padded: Int) {
-  require frames.size <= padded, every i, frame in frames { frame.size == number_at(tail, all, i) }
-  claim every i in 0..frames.size + 1 { size_of(frames[..i]) == total_in(tail, all, i) }
-  claim total_in(tail, all, frames.size) <= total_in(tail, all, padded)
-
-  prove every i in frames.size..padded + 1 {
-    total_in(tail, all, frames.size) <= total_in(tail, all, i)
   }
 }
 
@@ -188,8 +173,6 @@ proof fn head_is_read(parsed: Parsed, i: Int) {
     is_read_as(text[start + k], shape.head.expected[at % 64], all[at])
       and format.are_alike(shape.sample[k], text[start + k])
   } by {
-    prove at / 16 == i and at % 16 == at - first and at % 64 % 16 == at - first
-    prove parsed.parser.heads[at] == text[start + at - first - skip]
     fitting_byte_is_read(
       shape.head,
       at % 64,
@@ -204,10 +187,7 @@ proof fn head_is_read(parsed: Parsed, i: Int) {
 
   weighed_is_number(shape.head, all, first, skip, head_bytes, text, start)
   weighed_splits(shape.head, all, first, 8, 8)
-  prove repeats(shape.head)
   layout.scales_agree(shape.head.expected, first % 64 + 8, shape.head.expected, 8, 8)
-  unfold number_at(shape.head, all, 2 * i)
-  unfold number_at(shape.head, all, 2 * i + 1)
 }
 
 proof fn tail_is_read(parsed: Parsed, i: Int) {
@@ -224,23 +204,16 @@ proof fn tail_is_read(parsed: Parsed, i: Int) {
   prove every at in first + skip..first + tail_bytes {
     is_read_as(text[from + at - first - skip], shape.tail.expected[at % 64], all[at])
   } by {
-    prove at / 8 == i and at % 8 == at - first and at % 64 % 8 == at - first
-    prove parsed.parser.tails[at] == text[from + at - first - skip]
     prove shape.tail.expected[at % 64] == shape.tail.expected[at % 8]
     fitting_byte_is_read(shape.tail, at % 64, shape.tail.expected[at % 64], parsed.parser.tails[at])
   }
 
   prove every at in from..end {
     if at < to { format.is_digit(text[at]) } else { text[at] == '\r' }
-  } by {
-    spec place = first + skip + at - from
-    prove is_read_as(text[at], shape.tail.expected[place % 64], all[place])
-      and place % 64 % 8 == skip + at - from
   }
 
   weighed_is_number(shape.tail, all, first, skip, tail_bytes, text, from)
   number_is_below_scale(shape.tail, all, i)
-  unfold number_at(shape.tail, all, i)
 }
 
 spec fn has_head(text: [u8], start: Int, shape: Layout) -> Bool {
@@ -254,10 +227,7 @@ proof fn head_ends_in_separator(text: [u8], start: Int, shape: Layout) {
   claim every at in start..start + shape.size_at { text[at] != '\n' and text[at] != '\r' }
   claim not format.is_digit(text[start + shape.size_at - 1])
 
-  unfold layout.is_head(shape.sample, shape.units[1])
   format.alike_lines_read_alike(shape.sample, text[start..], shape.size_at)
-  unfold format.read(text[start..], shape.size_at)
-  prove every at in start..start + shape.size_at { text[at] == text[start..][at - start] }
 }
 
 // A head has no LF, and ends in a byte that a size can't have.
@@ -271,8 +241,6 @@ proof fn no_line_is_short(parsed: Parsed, from: Int, to: Int) {
     head_is_read(parsed, to - 1)
     tail_is_read(parsed, to - 1)
     head_ends_in_separator(parsed.text(), parsed.start(to - 1), parsed.shape)
-    prove parsed.start(to - 1) + parsed.shape.size_at + parsed.size_length(to - 1)
-      < parsed.start(to)
   }
 }
 
@@ -288,12 +256,10 @@ proof fn head_and_size_spell(text: [u8], start: Int, end: Int, shape: Layout, fr
   claim format.spells(text[start..end], frame)
 
   spec line = text[start..end]
-  unfold layout.is_head(shape.sample, shape.units[1])
   format.alike_lines_read_alike(shape.sample, line, shape.size_at)
   format.reads_digits(line, shape.size_at, line.size)
   number_in_part(text, start, end, start, middle)
   number_in_part(text, start, end, middle, end)
-  unfold format.spells(line, frame)
 }
 
 proof fn number_in_part(text: [u8], start: Int, end: Int, from: Int, to: Int) {
@@ -347,6 +313,4 @@ proof fn line_is_listed(parsed: Parsed, i: Int) {
   tail_is_read(parsed, i)
   head_ends_in_separator(text, start, parsed.shape)
   head_and_size_spell(text, start, body_end, parsed.shape, parsed.frame(i))
-  prove format.without_cr(text[start..end]) == text[start..body_end]
-  format.one_line_lists(text, start, end, [parsed.frame(i)])
 }

@@ -60,11 +60,6 @@ spec fn Batch.has_steep(self, way: Way, i: Int, slope: Int) -> Bool {
   slope == 0 or any other in 0..@totals.size { @is_steep_to(way, i, other, slope) }
 }
 
-proof fn slope_is_seen(batch: Batch, way: Way, i: Int, other: Int, slope: Int) {
-  claim if batch.is_gentle_to(way, i, other, slope) { batch.has_gentle(way, i, slope) }
-  claim if batch.is_steep_to(way, i, other, slope) { batch.has_steep(way, i, slope) }
-}
-
 spec fn Batch.row_has_gentle(self, way: Way, row: Int, slope: Int) -> Bool {
   row >= @end_row() or every i in row * lanes..(row + 1) * lanes { @has_gentle(way, i, slope) }
 }
@@ -132,12 +127,6 @@ spec fn Batch.is_sifted_by(self, rows: [Marks], end_row: Int) -> Bool {
   @has_lively_rows_in(rows, end_row) and every marks in rows { @is_marked_by(marks) }
 }
 
-proof fn same_rows_are_lively(batch: Batch, rows: [Marks], others: [Marks], end_row: Int) {
-  require batch.has_lively_rows_in(rows, end_row), rows.size == others.size
-  require every i, marks in rows { others[i].row == marks.row }
-  claim batch.has_lively_rows_in(others, end_row)
-}
-
 proof fn unmarked_are_dull(batch: Batch, rows: [Marks], side: Side) {
   require batch.is_sifted_by(rows, batch.totals.size.ceil_div(lanes))
   claim every i in 0..batch.totals.size {
@@ -146,16 +135,12 @@ proof fn unmarked_are_dull(batch: Batch, rows: [Marks], side: Side) {
     }
   } by {
     unfold batch.is_dull_row(i / lanes)
-    prove batch.is_dull_row(i / lanes) or any marks in rows { marks.row == i / lanes }
   }
 }
 
 proof fn low_bits_give_rise(totals: [u32], earlier: Int, later: Int) {
   require are_rising(totals), 0 <= earlier <= later < totals.size
   claim totals[later] -% totals[earlier] == height(totals, later) - height(totals, earlier)
-
-  unfold height(totals, later)
-  unfold height(totals, earlier)
 }
 
 proof fn slope_to_neighbor(batch: Batch, i: Int, distance: Int) {
@@ -172,21 +157,6 @@ proof fn slope_to_neighbor(batch: Batch, i: Int, distance: Int) {
       and batch.has_gentle(:behind, i + distance, slope)
       and batch.has_steep(:behind, i + distance, slope)
   }
-
-  low_bits_give_rise(batch.totals, i, i + distance)
-  prove if rise < batch.near() { slope * distance == lanes * rise } by { cases distance }
-  slope_is_seen(batch, :ahead, i, i + distance, slope)
-  slope_is_seen(batch, :behind, i + distance, i, slope)
-}
-
-proof fn row_slopes_suit_points(batch: Batch, way: Way, row: Int, bounds: Bounds) {
-  require row < batch.end_row()
-  require every k in 0..lanes {
-    batch.row_has_gentle(way, row, bounds.least[k])
-      and batch.row_has_steep(way, row, bounds.most[k])
-  }
-
-  claim bounds.are_of_points(batch, way, row)
 }
 
 spec fn are_row_totals(row_totals: [u32], totals: [u32], end_row: Int) -> Bool {
@@ -214,22 +184,12 @@ proof fn rows_in_reach(batch: Batch, row_totals: [u32], earlier: Int, later: Int
   } else {
     rise >= out_of_reach
   }
-
-  low_bits_give_rise(batch.totals, max(earlier, 0) * lanes, min(later, batch.end_row()) * lanes)
 }
 
 proof fn shift_divides(rise: u32, level: Int) {
   require 1 <= level <= row_levels
   claim 2 <= 1 << level <= margin
   claim (rise >> level) * (1 << level) <= rise < ((rise >> level) + 1) * (1 << level)
-}
-
-proof fn steep_over_less(batch: Batch, way: Way, i: Int, other: Int, slope: Int, rows: Int) {
-  require batch.sees(way, i, other), distance_to(way, i, other) <= rows * lanes
-  require 0 <= slope, slope * rows <= batch.rise_to(way, i, other)
-  claim batch.has_steep(way, i, slope)
-
-  slope_is_seen(batch, way, i, other, slope)
 }
 
 proof fn slopes_to_rows_behind(batch: Batch, row_totals: [u32], row: Int, level: Int) {
@@ -248,26 +208,9 @@ proof fn slopes_to_rows_behind(batch: Batch, row_totals: [u32], row: Int, level:
   }
 
   if row >= batch.end_row() { return }
-  shift_divides(start -% near, level)
-  shift_divides(end -% far, level)
   rows_in_reach(batch, row_totals, row + 1 - rows, row + 1)
   rows_in_reach(batch, row_totals, row + 1 - rows, row)
   rows_in_reach(batch, row_totals, row - rows, row + 1)
-  if end -% near < batch.near() {
-    prove every i in row * lanes..(row + 1) * lanes {
-      batch.has_steep(:behind, i, (start -% near) >> level)
-    } by {
-      steep_over_less(batch, :behind, i, (row + 1 - rows) * lanes, (start -% near) >> level, rows)
-    }
-  }
-
-  if end -% far < batch.near() {
-    prove every i in row * lanes..(row + 1) * lanes {
-      batch.has_gentle(:behind, i, ((end -% far) >> level) + 1)
-    } by {
-      slope_is_seen(batch, :behind, i, i - rows * lanes, ((end -% far) >> level) + 1)
-    }
-  }
 }
 
 proof fn slopes_to_rows_ahead(batch: Batch, row_totals: [u32], row: Int, level: Int) {
@@ -285,31 +228,8 @@ proof fn slopes_to_rows_ahead(batch: Batch, row_totals: [u32], row: Int, level: 
   if row >= batch.end_row() { return }
   shift_divides(near -% end, level)
   shift_divides(far -% start, level)
-  rows_in_reach(batch, row_totals, row, row + rows)
   rows_in_reach(batch, row_totals, row + 1, row + rows)
   rows_in_reach(batch, row_totals, row, row + rows + 1)
-  if near -% start < batch.near() {
-    prove every i in row * lanes..(row + 1) * lanes {
-      batch.has_steep(:ahead, i, (near -% end) >> level)
-    } by {
-      steep_over_less(batch, :ahead, i, (row + rows) * lanes, (near -% end) >> level, rows)
-    }
-  }
-
-  if far -% start < batch.near() {
-    prove every i in row * lanes..(row + 1) * lanes {
-      batch.has_gentle(:ahead, i, ((far -% start) >> level) + 1)
-    } by {
-      slope_is_seen(batch, :ahead, i, i + rows * lanes, ((far -% start) >> level) + 1)
-    }
-  }
-}
-
-proof fn steep_is_in_reach(batch: Batch, way: Way, i: Int, slope: Int) {
-  require batch.has_steep(way, i, slope), slope > 0
-  claim slope < lanes * batch.near()
-
-  unfold batch.has_steep(way, i, slope)
 }
 
 proof fn discount_covers_jitter(jitter: Jitter, gaps: Gaps, slope: u32) {
@@ -317,9 +237,9 @@ proof fn discount_covers_jitter(jitter: Jitter, gaps: Gaps, slope: u32) {
   claim jitter.discount(slope) <= slope and jitter.discount(slope) * gaps.most <= slope * gaps.least
 
   spec cut = (slope +% jitter.rounding) >> jitter.shift
-  prove cut <= slope and jitter.discount(slope) == slope - cut by { cases jitter.shift }
+  prove cut <= slope and jitter.discount(slope) == slope - cut
   if gaps.least < gaps.most {
-    prove slope <= cut * (1 << jitter.shift) by { cases jitter.shift }
+    prove slope <= cut * (1 << jitter.shift)
     cut_covers_spread(slope, cut, 1 << jitter.shift, gaps.most - gaps.least, gaps.most)
   }
 }
@@ -345,9 +265,7 @@ proof fn slopes_compare(
   require gentle * gaps.most <= steep * gaps.least
   claim low * (high_count * gaps.most) <= high * (low_count * gaps.least)
 
-  scaling_keeps_order(lanes * low, gentle * low_count, high_count * gaps.most)
   scaling_keeps_order(gentle * gaps.most, steep * gaps.least, low_count * high_count)
-  scaling_keeps_order(steep * high_count, lanes * high, low_count * gaps.least)
 }
 
 spec fn gentle_way(side: Side) -> Way {
@@ -365,9 +283,6 @@ proof fn slopes_hide_point(batch: Batch, side: Side, i: Int, gentle: Int, steep:
   claim batch.is_dull(side, i)
 
   spec (low_way, high_way) = (gentle_way(side), steep_way(side))
-  unfold batch.has_gentle(low_way, i, gentle)
-  unfold batch.has_steep(high_way, i, steep)
-  prove gentle > 0
   prove every low in 0..batch.totals.size {
     every high in 0..batch.totals.size {
       if batch.is_gentle_to(low_way, i, low, gentle)
@@ -413,10 +328,7 @@ proof fn discounted_slopes_hide_point(
   claim if gentle <= jitter.discount(between) { batch.is_dull(side, i) }
 
   if gentle > jitter.discount(between) { return }
-  if steep > 0 { steep_is_in_reach(batch, steep_way(side), i, steep) }
   discount_covers_jitter(jitter, batch.gaps, between)
-  scaling_keeps_order(gentle, jitter.discount(between), batch.gaps.most)
-  scaling_keeps_order(between, steep, batch.gaps.least)
   slopes_hide_point(batch, side, i, gentle, steep)
 }
 
@@ -473,18 +385,14 @@ proof fn small_frames_are_dull(batch: Batch, jitter: Jitter, row: Int, behind: u
   spec size = jitter.discount(min(behind, ahead)) / lanes
   claim batch.is_dull_size(row, size)
 
-  unfold batch.is_dull_size(row, size)
   if row >= batch.end_row() { return }
   prove every i in row * lanes..(row + 1) * lanes {
     if batch.has_small_frames(i, size) { batch.is_dull(:floor, i) and batch.is_dull(:ceiling, i) }
   } by {
     spec (rise, next_rise) =
       (batch.totals[i] -% batch.totals[i - 1], batch.totals[i + 1] -% batch.totals[i])
-    if behind > 0 { steep_is_in_reach(batch, :behind, i, behind) }
-    discount_covers_jitter(jitter, batch.gaps, min(behind, ahead))
     low_bits_give_rise(batch.totals, i - 1, i)
     prove 0 < rise and max(rise, next_rise) < batch.near()
-    slope_to_neighbor(batch, i - 1, 1)
     slope_to_neighbor(batch, i, 1)
     discounted_slopes_hide_point(batch, jitter, :floor, i, rise *% 16, min(behind, ahead), ahead)
     discounted_slopes_hide_point(
@@ -496,16 +404,5 @@ proof fn small_frames_are_dull(batch: Batch, jitter: Jitter, row: Int, behind: u
       min(behind, ahead),
       behind,
     )
-  }
-}
-
-proof fn row_of_small_frames_is_dull(batch: Batch, row: Int, size: Int) {
-  require row < batch.end_row(), batch.is_dull_size(row, size)
-  require every k in 0..lanes { batch.has_small_frames(row * lanes + k, size) }
-  claim batch.is_dull_row(row)
-
-  unfold batch.is_dull_size(row, size)
-  prove every i in row * lanes..(row + 1) * lanes {
-    batch.has_small_frames(row * lanes + (i - row * lanes), size)
   }
 }

@@ -86,20 +86,3 @@ proof fn block_adds_lines(lines: Lines, at: Int, ends: u64) {
   starts_follow_bits(ends, at)
   prove every i in at..at + block_bytes { has_bit(ends, i - at) == (lines.text[i] == '\n') }
 }
-
-proof fn last_line_ends_last(lines: Lines, start: Int, at: Int, length: Int) {
-  require lines.are_whole(),
-    lines.are_all_before(at),
-    lines.starts[0] == start,
-    0 <= length <= at - start
-
-  spec seen = lines.text[start..at]
-
-  require length == 0 or seen[length - 1] == '\n', every i in length..seen.size { seen[i] != '\n' }
-
-  spec last = lines.starts[lines.starts.size - 1]
-  claim start + length == last
-
-  prove every i in 1..lines.starts.size { start < lines.starts[i] }
-  prove last == start or seen[last - start - 1] == '\n'
-}

@@ -132,21 +132,15 @@ proof fn run_adds_deadlines(
     spec fewer_ends = ends + ends_of(frames, earlier.size, done, to - 1)
     spec end = end_of(frames, earlier.size, to - 1)
     run_adds_deadlines(ends, earlier, from, frames, done, to - 1)
-    rules.one_more_frame(frames, to - 2)
     rules.one_more_frame(frames, to - 1)
     prove fewer[fewer.size - 1] == frames[to - 2].due
     frame_adds_deadline(fewer_ends, fewer, from, end)
-    prove dues == fewer + repeated(end.time, end.bytes - fewer.size)
-    prove ends + ends_of(frames, earlier.size, done, to) == fewer_ends + [end]
   }
 }
 
 proof fn outline_outlasts(points: Outline, dues: [Int], more: [Int], reach: Int, to: Int) {
   require dues.is_prefix_of(more), points.is_of(Excerpt { dues, to }, reach)
   claim points.is_of(Excerpt { dues: more, to }, reach)
-
-  thinning.still_outlines(points.floor, dues, more, :floor, reach, reach, 0, to)
-  thinning.still_outlines(points.ceiling, dues, more, :ceiling, reach, reach, 0, to)
 }
 
 proof fn outline_takes_deadline(
@@ -166,16 +160,6 @@ proof fn outline_takes_deadline(
   claim is_sorted(more)
   claim all.is_outlined_by(points.floor + [end], :floor, reach)
   claim all.is_outlined_by(points.ceiling + [start], :ceiling, reach)
-
-  spec added = Excerpt { ..all, from: dues.size }
-  frame_adds_deadline([], dues, dues.size, end)
-  outline_outlasts(points, dues, more, reach, dues.size)
-  deadlines_are_outline([end], more, start.bytes, :floor, reach)
-  deadlines_are_outline([end], more, start.bytes, :ceiling, reach)
-  prove side_of([end], :floor, start.bytes) == [end]
-    and side_of([end], :ceiling, start.bytes) == [start]
-  thinning.outlines_join(points.floor, [end], added, :floor, reach)
-  thinning.outlines_join(points.ceiling, [start], added, :ceiling, reach)
 }
 
 spec fn deadline_of(ends: [Point], from: ByteCount, byte: Int, last: Int) -> Int {
@@ -214,9 +198,7 @@ proof fn deadlines_are_outline(
 proof fn totals_are_heights(ends: [Point], totals: [u32], origin: Point) {
   require is_rising(ends), totals.size == ends.size
   require every i, end in ends { totals[i] == u32.wrap(end.bytes) and is_near(origin, end) }
-  claim every i, end in ends { sieve.height(totals, i) == end.bytes - ends[0].bytes } by {
-    unfold sieve.height(totals, i)
-  }
+  claim every i, end in ends { sieve.height(totals, i) == end.bytes - ends[0].bytes }
 
   claim sieve.are_rising(totals)
 }
@@ -305,7 +287,6 @@ proof fn gathered_is_outline(
   claim every point in points { is_near(origin, point) }
 
   spec lag = Int(side == :ceiling)
-  totals_are_heights(ends, totals, origin)
   deadlines_are_outline(ends, dues, origin.bytes, side, reach)
   prove every i, point in source {
     points.has(point) or can_drop(dues, side, reach, byte_at(side, point.bytes))
@@ -341,7 +322,6 @@ proof fn dull_can_drop(
 
   claim can_drop(dues, side, reach, byte_at(side, source[i + lag].bytes))
 
-  unfold sieve.is_dull(totals, gaps, reach, side, i)
   spec point = source[i + lag]
   prove every before in 0..i {
     every after in i + 1..totals.size - 1 {
@@ -358,7 +338,6 @@ proof fn dull_can_drop(
     }
 
     gaps_add_up(source, gaps, before + lag, i + lag)
-    gaps_add_up(source, gaps, i + lag, after + lag)
     stays_flush(
       side,
       point.bytes - left.bytes,

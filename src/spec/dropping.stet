@@ -46,9 +46,7 @@ pub proof fn dropping_is_safe(corners: [Point], dues: [Int], side: Side, buffer:
   spec first = first_shielded(corners, side, from, to, k - 1)
   spec last = last_shielded(corners, side, from, to, k)
   corners_are_ordered(corners, first, k - 1)
-  corners_are_ordered(corners, k, last)
   line_clears(corners, dues, side, buffer, from, to, first, last, i)
-  prove passes(corners[k - 1], corners[k], side, dues[i], limit_of(side, buffer, i))
 }
 
 spec fn stretch_at(corners: [Point], time: Int, k: Int) -> Int {
@@ -104,13 +102,11 @@ proof fn line_clears_cleared(
   require corners[first].time <= time <= corners[last].time, clears(corners, side, time, bytes)
   claim excess(from, to, side, time, bytes) <= 0
 
-  unfold clears(corners, side, time, bytes)
   prove every k in 1..corners.size {
     if passes(corners[k - 1], corners[k], side, time, bytes) {
       excess(from, to, side, time, bytes) <= 0
     }
   } by {
-    if k < first { corners_are_ordered(corners, k + 1, first) }
     if k - 1 > last { corners_are_ordered(corners, last, k - 2) }
     line_clears_passed(from, to, side, corners[k - 1], corners[k], time, bytes)
   }

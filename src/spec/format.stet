@@ -113,27 +113,6 @@ pub spec fn starts_line(text: [u8], at: Int) -> Bool {
   at == 0 or at == text.size or text.get(at - 1) == '\n'
 }
 
-pub proof fn one_line_lists(text: [u8], start: Int, end: Int, frames: [Frame]) {
-  require 0 <= start < text.size, start <= end <= text.size, end == text.size or text[end] == '\n'
-  require every i in start..end { text[i] != '\n' }
-
-  spec line = without_cr(text[start..end])
-
-  require if frames.is_empty() {
-    has_no_frame(line)
-  } else {
-    frames.size == 1 and spells(line, frames[0])
-  }
-
-  spec whole = text[start..min(end + 1, text.size)]
-  claim lists(whole, frames)
-
-  prove end == text.size or whole[end - start] == '\n'
-  prove line_end(whole) == end - start
-  prove whole[..end - start] == text[start..end]
-  unfold lists(whole, frames) 2
-}
-
 pub proof fn lists_join(
   text: [u8],
   start: Int,
@@ -148,24 +127,13 @@ pub proof fn lists_join(
   decreases middle - start
 
   spec (first, whole) = (text[start..middle], text[start..end])
-  if start == middle {
-    prove earlier + later == later
-  } else if middle == end {
-    prove earlier + later == earlier
-  } else {
+  if start == middle {} else if middle == end {} else {
     spec length = line_end(first)
     spec next = start + length + 1
-    prove first[first.size - 1] == '\n' and length < first.size and whole[length] == '\n'
-    prove line_end(whole) <= length and first[line_end(whole)] == '\n'
-    prove line_end(whole) == length and whole[..length] == first[..length]
-    prove first[length + 1..] == text[next..middle] and whole[length + 1..] == text[next..end]
-    unfold lists(first, earlier)
-    unfold lists(whole, earlier + later)
     if has_no_frame(without_cr(first[..length])) and lists(text[next..middle], earlier) {
       lists_join(text, next, middle, end, earlier, later)
     } else {
       lists_join(text, next, middle, end, earlier[1..], later)
-      prove (earlier + later)[1..] == earlier[1..] + later
     }
   }
 }
@@ -206,8 +174,6 @@ pub proof fn reads_digits(line: [u8], from: Int, to: Int) {
   decreases to
 
   if from < to - 1 { reads_digits(line, from, to - 1) }
-  unfold read(line, to)
-  prove scale == 10 * 10.power(to - 1 - from)
 }
 
 pub spec fn are_alike(byte: u8, other: u8) -> Bool {
@@ -223,8 +189,6 @@ pub proof fn alike_lines_read_alike(sample: [u8], line: [u8], count: Int) {
     == Reading { ..read(sample, count), ticks: number_in(line, 0, count), size: 0 }
   claim every i in 0..count { line[i] != '\n' and line[i] != '\r' }
 
-  unfold read(sample, count)
-  unfold read(line, count)
   if count > 0 { alike_lines_read_alike(sample, line, count - 1) }
 }
 

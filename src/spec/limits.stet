@@ -51,20 +51,6 @@ pub proof fn stays_taut(corners: [Point], next: Point, lower: [Point], upper: [P
   claim is_taut(corners + [next], lower, upper)
 }
 
-pub proof fn clears_more(corners: [Point], next: Point, side: Side) {
-  require corners.size > 0
-  claim every time: Int {
-    every bytes: Int {
-      if clears(corners, side, time, bytes)
-          or passes(corners[corners.size - 1], next, side, time, bytes) {
-        clears(corners + [next], side, time, bytes)
-      }
-    }
-  }
-
-  prove (corners + [next])[corners.size] == next
-}
-
 // The index of the corner that ends that stretch.
 pub spec fn stretch_that_clears(corners: [Point], side: Side, time: Int, bytes: Int) -> Int {
   opaque
@@ -84,9 +70,6 @@ pub spec fn stretch_that_clears(corners: [Point], side: Side, time: Int, bytes: 
 pub proof fn clears_higher_ceiling(corners: [Point], time: Int, bytes: Int, higher: Int) {
   require clears(corners, :ceiling, time, bytes), bytes <= higher
   claim clears(corners, :ceiling, time, higher)
-
-  spec k = stretch_that_clears(corners, :ceiling, time, bytes)
-  prove passes(corners[k - 1], corners[k], :ceiling, time, higher)
 }
 
 pub proof fn more_follows_upward_bend(corners: [Point], k: Int) {
@@ -96,7 +79,6 @@ pub proof fn more_follows_upward_bend(corners: [Point], k: Int) {
   claim corners[k].bytes < corners[corners.size - 1].bytes
 
   prove corners[k].bytes < corners[k + 1].bytes
-  prove every later in k + 1..corners.size { corners[k].bytes < corners[later].bytes }
 }
 
 pub spec fn opposite(side: Side) -> Side {
@@ -119,8 +101,6 @@ pub proof fn keeps_turning_away(from: Point, to: Point, side: Side, a: Point, b:
 
   spec first = beyond(from, to, side, b) - beyond(from, to, side, a)
   spec second = beyond(from, to, side, c) - beyond(from, to, side, b)
-  prove second * (b.time - a.time)
-    == first * (c.time - b.time) + beyond(a, b, side, c) * (to.time - from.time)
   signs_follow(
     second,
     b.time - a.time,

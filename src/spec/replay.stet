@@ -85,8 +85,3 @@ pub proof fn part_is_in_reach(from: Point, to: Point, limit: Rate, bytes: Int, m
   require bytes * (to.time - from.time) <= (to.bytes - from.bytes) * micros
   claim can_send(limit, bytes, micros)
 }
-
-pub proof fn faster_can_send(slow: Rate, fast: Rate, bytes: Int, micros: Int) {
-  require is_at_most(slow, fast), can_send(slow, bytes, micros), micros >= 0
-  claim can_send(fast, bytes, micros)
-}

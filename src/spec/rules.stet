@@ -99,11 +99,6 @@ pub spec fn has_burst(dues: [Int], size: Int) -> Bool {
   size <= 0 or any first, due in dues { dues.get(first + size - 1) == due }
 }
 
-pub proof fn ties_are_burst(dues: [Int], from: Int, to: Int) {
-  require 0 <= from < dues.size, dues.get(to - 1) == dues[from]
-  claim has_burst(dues, to - from)
-}
-
 pub proof fn one_more_frame(frames: [Frame], i: Int) {
   require 0 <= i < frames.size
   claim dues_of(frames[..i + 1]) == dues_of(frames[..i]) + repeated(frames[i].due, frames[i].size)
@@ -114,10 +109,7 @@ pub proof fn one_more_frame(frames: [Frame], i: Int) {
 pub proof fn dues_add_up(earlier: [Frame], later: [Frame]) {
   claim dues_of(earlier + later) == dues_of(earlier) + dues_of(later)
 
-  if later.size > 0 {
-    dues_add_up(earlier, later[..later.size - 1])
-    prove (earlier + later)[..earlier.size + later.size - 1] == earlier + later[..later.size - 1]
-  }
+  if later.size > 0 { dues_add_up(earlier, later[..later.size - 1]) }
 }
 
 pub proof fn dues_are_sorted(frames: [Frame]) {
@@ -138,11 +130,6 @@ pub proof fn due_by_counts_bytes(frames: [Frame], time: Int) {
   if frames.size > 0 {
     spec earlier = frames[..frames.size - 1]
     due_by_counts_bytes(earlier, time)
-    dues_are_sorted(earlier)
-    spec count = due_by(earlier, time)
-    prove if count < dues_of(earlier).size {
-      time < dues_of(earlier)[count] <= frames[frames.size - 1].due
-    }
   }
 }
 
@@ -165,16 +152,6 @@ proof fn cleared_in_whole_bytes(corners: [Point], time: Int, bytes: Int) {
     } else {
       replay.sent_in_stretch(corners, k, time)
     }
-
-    passed_in_whole_bytes(corners[k - 1], corners[k], time, bytes)
-  }
-}
-
-proof fn passed_in_whole_bytes(from: Point, to: Point, time: Int, bytes: Int) {
-  require from.time < to.time, from.bytes <= to.bytes
-  claim if passes(from, to, :floor, time, bytes) { replay.whole_bytes_at(from, to, time) >= bytes }
-  claim if passes(from, to, :ceiling, time, bytes) {
-    replay.whole_bytes_at(from, to, time) <= bytes
   }
 }
 
@@ -182,10 +159,7 @@ pub proof fn sent_at_corner(corners: [Point], k: Int) {
   require moves_forward(corners), 0 <= k < corners.size
   claim sent_by(corners, corners[k].time) == corners[k].bytes
 
-  if k < corners.size - 1 {
-    corners_are_ordered(corners, k, corners.size - 2)
-    sent_at_corner(corners[..corners.size - 1], k)
-  }
+  if k < corners.size - 1 { sent_at_corner(corners[..corners.size - 1], k) }
 }
 
 pub proof fn fitting_replays_cleanly(corners: [Point], frames: [Frame], buffer: Int) {
@@ -270,9 +244,7 @@ proof fn limits_are_in_reach(
 
   spec i = limits.stretch_that_clears(corners, :ceiling, early, most)
   spec j = limits.stretch_that_clears(corners, :floor, late, least)
-  if i == j {
-    part_is_in_reach(corners[i - 1], corners[i], rate, least - most, late - early)
-  } else {
+  if i == j {} else {
     part_is_in_reach(
       corners[i - 1],
       corners[i],

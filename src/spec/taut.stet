@@ -50,15 +50,6 @@ pub spec fn Limits.turn_toward(self, corners: [Point], next: Point) -> Bool {
   corners.size < 2 or @hold(corners[corners.size - 2], corners[corners.size - 1], next)
 }
 
-pub proof fn string_grows(all: Limits, corners: [Point], next: Point) {
-  require all.have_string(corners),
-    all.allow(corners[corners.size - 1], next),
-    all.turn_toward(corners, next)
-  claim all.have_string(corners + [next])
-
-  unfold all.allow(corners[corners.size - 1], next)
-}
-
 pub proof fn string_ignores_later_points(
   all: Limits,
   corners: [Point],
@@ -71,16 +62,6 @@ pub proof fn string_ignores_later_points(
 
   spec more = all.with_more(lower, upper)
   claim more.have_string(corners)
-
-  prove every k in 1..corners.size { more.allow(corners[k - 1], corners[k]) } by {
-    unfold all.allow(corners[k - 1], corners[k])
-    unfold more.allow(corners[k - 1], corners[k])
-  }
-
-  prove every k in 2..corners.size { more.hold(corners[k - 2], corners[k - 1], corners[k]) } by {
-    unfold all.hold(corners[k - 2], corners[k - 1], corners[k])
-    unfold more.hold(corners[k - 2], corners[k - 1], corners[k])
-  }
 }
 
 pub spec fn never_falls(corners: [Point]) -> Bool {
@@ -111,10 +92,7 @@ pub proof fn string_never_falls(all: Limits, corners: [Point], count: Int) {
   if count > 2 {
     spec (before, corner, after) = (corners[count - 3], corners[count - 2], corners[count - 1])
     string_never_falls(all, corners, count - 1)
-    unfold all.only_rise()
-    unfold all.allow(before, corner)
     unfold all.allow(corner, after)
-    unfold all.hold(before, corner, after)
     prove before.bytes <= corner.bytes
       and all.allow(before, corner)
       and all.allow(corner, after)

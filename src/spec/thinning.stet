@@ -84,61 +84,11 @@ pub spec fn has_byte(points: [Point], side: Side, i: Int) -> Bool {
   any point in points { byte_at(side, point.bytes) == i }
 }
 
-pub proof fn hidden_can_drop(dues: [Int], side: Side, reach: Int, before: Int, i: Int, after: Int) {
-  require is_hidden(dues, side, reach, before, i, after)
-  claim can_drop(dues, side, reach, i)
-}
-
 // Whether `dues` has `part` from `offset` on.
 pub spec fn has_part(dues: [Int], part: [Int], offset: Int) -> Bool {
   0 <= offset
     and offset + part.size <= dues.size
     and every i, due in part { dues[offset + i] == due }
-}
-
-// What can be dropped from a part can be dropped from the whole, and with a longer reach.
-pub proof fn can_still_drop(
-  part: [Int],
-  dues: [Int],
-  offset: Int,
-  side: Side,
-  reach: Int,
-  further: Int,
-  i: Int,
-) {
-  require has_part(dues, part, offset), reach <= further, can_drop(part, side, reach, i)
-  claim can_drop(dues, side, further, offset + i)
-
-  unfold can_drop(part, side, reach, i)
-  prove every before in 0..i {
-    every after in i + 1..part.size {
-      if is_hidden(part, side, reach, before, i, after) {
-        can_drop(dues, side, further, offset + i)
-      }
-    }
-  } by {
-    hidden_can_drop(dues, side, further, offset + before, offset + i, offset + after)
-  }
-}
-
-pub proof fn still_outlines(
-  points: [Point],
-  part: [Int],
-  dues: [Int],
-  side: Side,
-  reach: Int,
-  further: Int,
-  from: Int,
-  to: Int,
-) {
-  require part.is_prefix_of(dues), reach <= further, outlines(points, part, side, reach, from, to)
-  claim outlines(points, dues, side, further, from, to)
-
-  prove every i in from..to {
-    if can_drop(part, side, reach, i) { can_drop(dues, side, further, i) }
-  } by {
-    can_still_drop(part, dues, 0, side, reach, further, i)
-  }
 }
 
 // How far byte `i` reaches toward the other side, measured from a line at `bytes` per `micros`.
@@ -191,10 +141,7 @@ proof fn has_uphill(dues: [Int], side: Side, reach: Int, bytes: Int, micros: Int
   require bytes >= 0, micros > 0, is_sorted(dues), can_drop(dues, side, reach, i)
   claim any next in 0..dues.size { is_uphill(dues, side, reach, bytes, micros, i, next) }
 
-  unfold can_drop(dues, side, reach, i)
-  if is_outdone(dues, side, i) {
-    prove is_uphill(dues, side, reach, bytes, micros, i, if side == :floor { i + 1 } else { i - 1 })
-  } else {
+  if is_outdone(dues, side, i) {} else {
     prove every before in 0..i {
       every after in i + 1..dues.size {
         if is_hidden(dues, side, reach, before, i, after) {
@@ -203,7 +150,6 @@ proof fn has_uphill(dues: [Int], side: Side, reach: Int, bytes: Int, micros: Int
         }
       }
     } by {
-      prove dues[before] < dues[i] < dues[after]
       one_end_is_uphill(
         side,
         i - before,
@@ -276,12 +222,6 @@ pub spec fn thins(kept: [Point], points: [Point], side: Side, reach: Int, count:
     }
 }
 
-pub proof fn thins_one_more(kept: [Point], points: [Point], side: Side, reach: Int, count: Int) {
-  require is_rising(points), 0 <= count < points.size, thins(kept, points, side, reach, count)
-  claim thins(kept + [points[count]], points, side, reach, count + 1)
-  claim if is_hidden_in(points, side, reach, count) { thins(kept, points, side, reach, count + 1) }
-}
-
 pub proof fn hidden_point_can_drop(
   dues: [Int],
   side: Side,
@@ -293,15 +233,6 @@ pub proof fn hidden_point_can_drop(
   require is_on(dues, side, before), is_on(dues, side, point), is_on(dues, side, after)
   require before.bytes < point.bytes < after.bytes, hides(side, reach, before, point, after)
   claim can_drop(dues, side, reach, byte_at(side, point.bytes))
-
-  hidden_can_drop(
-    dues,
-    side,
-    reach,
-    byte_at(side, before.bytes),
-    byte_at(side, point.bytes),
-    byte_at(side, after.bytes),
-  )
 }
 
 // The bytes `from..to` of a recording.
@@ -320,28 +251,6 @@ pub proof fn round_keeps_outline(
 ) {
   require excerpt.is_outlined_by(points, side, reach), thins(kept, points, side, reach, points.size)
   claim excerpt.is_outlined_by(kept, side, reach)
-
-  prove every i, point in points {
-    if is_hidden_in(points, side, reach, i) {
-      can_drop(excerpt.dues, side, reach, byte_at(side, point.bytes))
-    }
-  } by {
-    unfold is_hidden_in(points, side, reach, i)
-    hidden_point_can_drop(excerpt.dues, side, reach, points[i - 1], point, points[i + 1])
-  }
-}
-
-pub proof fn outlines_join(
-  earlier: [Point],
-  later: [Point],
-  excerpt: Excerpt,
-  side: Side,
-  reach: Int,
-) {
-  require outlines(earlier, excerpt.dues, side, reach, 0, excerpt.from),
-    0 <= excerpt.from <= excerpt.to
-  require excerpt.is_outlined_by(later, side, reach)
-  claim outlines(earlier + later, excerpt.dues, side, reach, 0, excerpt.to)
 }
 
 // Whether this is what comes after the earlier bytes, as far as the end so far.
@@ -356,9 +265,6 @@ pub proof fn last_byte_is_kept(floor: [Point], excerpt: Excerpt, reach: Int) {
   } else {
     excerpt.from >= excerpt.to
   }
-
-  unfold can_drop(excerpt.dues, :floor, reach, excerpt.to - 1)
-  prove not can_drop(excerpt.dues, :floor, reach, excerpt.to - 1)
 }
 
 pub spec fn are_raised(raised: [Point], points: [Point], bytes: Int) -> Bool {
@@ -385,12 +291,6 @@ pub proof fn raised_part_outlines(
 
   prove every i in added.from..added.to {
     can_drop(added.dues, side, further, i) or has_byte(raised, side, i)
-  } by {
-    if can_drop(part, side, reach, i - added.from) {
-      can_still_drop(part, added.dues, added.from, side, reach, further, i - added.from)
-    } else {
-      prove has_byte(points, side, i - added.from)
-    }
   }
 }
 
@@ -402,12 +302,5 @@ pub proof fn first_deadline_is_kept(floor: [Point], excerpt: Excerpt, reach: Int
   claim floor.size > 0 and floor[0].time == excerpt.dues[0]
   decreases excerpt.to - i
 
-  if is_outdone(excerpt.dues, :floor, i) {
-    first_deadline_is_kept(floor, excerpt, reach, i + 1)
-  } else {
-    unfold can_drop(excerpt.dues, :floor, reach, i)
-    prove every before in 0..i { excerpt.dues[before] == excerpt.dues[i] }
-    prove every after in i + 1..excerpt.to { excerpt.dues[after] > excerpt.dues[i] }
-    prove has_byte(floor, :floor, i)
-  }
+  if is_outdone(excerpt.dues, :floor, i) { first_deadline_is_kept(floor, excerpt, reach, i + 1) }
 }
