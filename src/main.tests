@@ -1,4 +1,5 @@
 // These tests run the real main on a simulated machine.
+import sim
 import server/scenarios { CommandResult, run_command, start_command, write_file }
 import ./model
 import ./samples { Frame, Small, bursty_frames }
@@ -189,4 +190,23 @@ test "a failed read or write never passes off part of a plan as the whole" with 
       expect outcome == whole
     }
   })
+}
+
+test "a file that's rewritten while it's read isn't planned as a mix of both" with scenarios {
+  (before, after) = (padded_frames(40, 1), padded_frames(40, 9))
+  scenarios.run(main, autostart: false, files: [("frames", before)], () => {
+    (outcome, _) = sim.pause_at_file_operation(
+      10,
+      1m,
+      () => run_command("frames -b 9 -s"),
+      _ => write_file("frames", after),
+    )
+
+    expect outcome == refusal(2, "\"frames\": it has changed since it was read")
+  })
+}
+
+// Forty of these are more than a batch, so a file of them is read in ranges.
+fn padded_frames(count: Size, size: Int) -> Text {
+  List.filled_by(count, i => "{i} {size} # {"x".repeat(3400)}\n").join("")
 }
