@@ -202,9 +202,45 @@ test "a file that's rewritten while it's read isn't planned as a mix of both" wi
       _ => write_file("frames", after),
     )
 
-    expect outcome == refusal(2, "\"frames\": it has changed since it was read")
+    expect outcome == changed_file()
   })
 }
+
+test "whenever a file changes, the answer is for one version of it, or says that it changed"
+    with scenarios {
+  set_time_limit(120s)
+  count = each(4, 40)
+  before = padded_frames(count, 1)
+  after = each(
+    padded_frames(count, 9),
+    padded_frames(count, 10),
+    padded_frames(count / 2, 9),
+    padded_frames(count + 1, 1),
+  )
+
+  scenarios.run(main, autostart: false, () => {
+    allowed = [before, after].map(text => run_command("-b 10", input: text)) + [changed_file()]
+    for operation in 1..Int.max_value() {
+      write_file("frames", before)
+      (outcome, change) = sim.pause_at_file_operation(
+        operation,
+        1m,
+        () => run_command("frames -b 10"),
+        _ => write_file("frames", after),
+      )
+
+      // The run had ended, so no operation was left out.
+      if change is none {
+        expect outcome == allowed[0]
+        break
+      }
+
+      expect allowed.has(outcome)
+    }
+  })
+}
+
+fn changed_file() -> CommandResult { refusal(2, "\"frames\": it has changed since it was read") }
 
 // Forty of these are more than a batch, so a file of them is read in ranges.
 fn padded_frames(count: Size, size: Int) -> Text {
