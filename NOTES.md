@@ -20,6 +20,7 @@
 - Frames with the same due time have to fit in the buffer together.
 - Due times may be negative, or start anywhere. Only their distance from the first frame's matters.
 - Frames that are out of order are refused, and not sorted. So is an input with no frames.
+- A file that changes while it's read is refused, even if it only grows, since its last line may be half written. That goes by its size and modification time. It isn't noticed on standard input that's a pipe, already partly read, or open for writing too.
 - A time that's finer than a microsecond is refused, since rounding it could break rule 1 or 2.
 - The recording and the buffer can each be up to 10^18 bytes, and times up to 10^12 seconds, so that the arithmetic is exact.
 - A frame may be empty. The schedule ends when the last frame that has any bytes is due.

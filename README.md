@@ -87,7 +87,7 @@ These are **checked on every run**, and would end it with a panic:
 - Each number fits its column.
 
 The rest is **only tested**:
-- That the input is cut into batches that have each line once and in order, and that a failed read or write is reported.
+- That the input is cut into batches that have each line once and in order, and that a failed read or write, or a file that changes meanwhile, is reported.
 - That no good line is refused, and that a message names the first bad line.
 - That the buffer which a refusal asks for is enough.
 - Reading the options, printing the pages in order with times counted from the start, and the text of the summary and of the table.

@@ -43,9 +43,21 @@ pub fn read(path: Path?, take start: Progress) -> Progress fails BadInput {
 
 fn read_any(path: Path?, take start: Progress) -> Progress {
   file = open_if_regular(path) else return read_stream(io.reader_or_stdin(path), start)
-  if file.size() <= pieces.batch_bytes { return read_stream(file.into_reader(), start) }
+  opened = file.stat()
 
-  read_file(file, start)
+  // A change can also make a good line look bad, and `File.fail_if_changed` would pass that on.
+  done = read_file(file, opened.size, start) catch e {
+    check_unchanged(file, opened)
+    fail e
+  }
+
+  check_unchanged(file, opened)
+  done
+}
+
+// Otherwise what was read could be partly one recording and partly another.
+fn check_unchanged(file: io.File, opened: io.Stat) {
+  if file.stat() != opened { fail file.error(:changed) }
 }
 
 fn open_if_regular(path: Path?) -> io.File? {
@@ -53,9 +65,11 @@ fn open_if_regular(path: Path?) -> io.File? {
   if io.stat(name)?.kind == :file { io.open(name) } else { none }
 }
 
-fn read_file(file: io.File, take start: Progress) -> Progress {
+fn read_file(file: io.File, size: Size, take start: Progress) -> Progress {
+  if size <= pieces.batch_bytes { return read_stream(file.reader(), start) }
+
   cores.fold(
-    pieces.ranges(file.size()),
+    pieces.ranges(size),
     :in_order,
     start,
     range => (scan((edit worker) => worker.add_range(file, range)), range),
