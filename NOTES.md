@@ -2,9 +2,12 @@
 
 ## Open questions about the spec
 - **What is "the buffer needed" for a startup delay?** On a fast enough connection the largest frame is enough, whatever the delay, so that can't be meant. Each delay has a lowest peak rate that no buffer improves on. The program prints that rate, and the smallest buffer that reaches it.
-- **Is rule 5 about the exact rate, or the printed one?** It's taken to be the exact one. Rates are printed rounded up, so a buffer that's a few bytes smaller than the listed one can print the same bytes/s.
+- **Is rule 5 about the exact rate, or the printed one?** It's taken to be the exact one. Rates are printed rounded up, so a smaller buffer than the listed one can print the same bytes/s. The difference grows with the recording: 6 bytes in the README's example, and 24 KB of 52 MB for ten hours of lessons with a delay of ten minutes.
 - **Does "draws the limits" ask for a picture?** It's taken to describe the method. The output is text.
 - **What if a tight buffer needs more than "a few" stretches?** They're all printed, since a part of a schedule can't be replayed.
+- **Should a last line with no line ending be refused?** It's accepted, as editors often write one. So an input that was cut short within its last number, as by a writer that died, is planned with too small a last frame. Refusing would catch that, but not a cut between lines.
+- **Should a lone CR end a line?** Only LF and CR LF do. A file with lone CRs is refused, unless its first line has a frame and a comment. The rest is then part of that comment, and one frame is planned.
+- **Should `--buffer 2Mb` mean megabits, or be refused?** It's taken as 2,000,000 bytes, like `2MB`. Someone who meant bits gets a plan for eight times their buffer, though the summary shows the size in bytes.
 
 ## Rules that must always hold
 1. No frame is late: all its bytes have arrived when it's due.

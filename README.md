@@ -90,6 +90,7 @@ The rest is **only tested**:
 - That the input is cut into batches that have each line once and in order, and that a failed read or write, or a file that changes meanwhile, is reported.
 - That no good line is refused, and that a message names the first bad line.
 - That the buffer which a refusal asks for is enough.
+- That there are no needless stretches. The claims would allow one to be split into several at the same rate.
 - Reading the options, printing the pages in order with times counted from the start, and the text of the summary and of the table.
 - That a run ends, in roughly linear time (7). test/large.py gives the built program two million frames, including the worst cases. It replays what's printed, works out the table again, and compares the output on different numbers of cores.
 
