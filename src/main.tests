@@ -139,6 +139,21 @@ test "it exits with 2 for a bad option" with scenarios {
   })
 }
 
+test "a buffer that could be in bits is refused" with scenarios {
+  with_tool(() => {
+    for size in ["2Mb", "2mb", "500kb", "2Mib", "800b", "8000b"] {
+      expect run_command("--buffer {size}", input: "0 100\n1 5000\n2 7000\n") == could_be_bits()
+    }
+  })
+}
+
+fn could_be_bits() -> CommandResult {
+  refusal(
+    2,
+    `--buffer is in bytes, and "b" could mean bits: write "B" for bytes, and divide bits by 8`,
+  )
+}
+
 test "a reader that goes away ends the tool with 141" with scenarios {
   with_tool(() => {
     process = start_command("lesson -b 10K")
