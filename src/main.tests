@@ -147,6 +147,34 @@ test "a buffer that could be in bits is refused" with scenarios {
   })
 }
 
+test "however a size is spelled, it's planned as the bytes that it plainly means, or refused"
+    with scenarios {
+  (amount, bytes) = each(
+    ("800", 800),
+    ("1e3", 1000),
+    ("500k", 500_000),
+    ("500K", 500_000),
+    ("2M", 2_000_000),
+    ("2Mi", 2 << 20),
+    ("2mI", 2 << 20),
+    ("1.5 G", 1_500_000_000),
+    ("3t", 3 * 10.pow(12)),
+    ("1000P", 10.pow(18)),
+  )
+
+  with_tool(() => {
+    for unit in ["", "B", "b", "Bb", "b ", "b/s", "bps", "bit", "Bit", "bits"] {
+      outcome = run_command("-b '{amount}{unit}'", input: "0 1")
+      match unit {
+        "" | "B" => expect outcome.stdout.contains("buffer     {bytes} bytes\n")
+        "b" | "Bb" => expect outcome == could_be_bits()
+        else => expect outcome
+          == refusal(2, "--buffer has to be a size such as 65536 or 2MiB, up to 10^18 bytes")
+      }
+    }
+  })
+}
+
 fn could_be_bits() -> CommandResult {
   refusal(
     2,
