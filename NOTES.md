@@ -7,7 +7,6 @@
 - **What if a tight buffer needs more than "a few" stretches?** They're all printed, since a part of a schedule can't be replayed.
 - **Should a last line with no line ending be refused?** It's accepted, as editors often write one. So an input that was cut short within its last number, as by a writer that died, is planned with too small a last frame. Refusing would catch that, but not a cut between lines.
 - **Should a lone CR end a line?** Only LF and CR LF do. A file with lone CRs is refused, unless its first line has a frame and a comment. The rest is then part of that comment, and one frame is planned.
-- **Should `--buffer 2Mb` mean megabits, or be refused?** It's taken as 2,000,000 bytes, like `2MB`. Someone who meant bits gets a plan for eight times their buffer, though the summary shows the size in bytes.
 
 ## Rules that must always hold
 1. No frame is late: all its bytes have arrived when it's due.
@@ -17,6 +16,7 @@
 5. The buffer listed for a delay reaches the listed rate, and one byte less doesn't.
 6. A plan is refused only if no schedule exists.
 7. Planning takes roughly linear time, over millions of frames.
+8. A size that ends in a lowercase `b` never gives a plan.
 
 ## Other rules
 - A frame leaves the buffer whole, the instant that it's due, and bytes that arrive at that instant are in time. The network adds no delay.
@@ -27,4 +27,5 @@
 - A time that's finer than a microsecond is refused, since rounding it could break rule 1 or 2.
 - The recording and the buffer can each be up to 10^18 bytes, and times up to 10^12 seconds, so that the arithmetic is exact.
 - A frame may be empty. The schedule ends when the last frame that has any bytes is due.
+- Any `--buffer` that ends in `b` gets the message about bits, even if it's too large or isn't a size at all. If `--buffer` is repeated, only the last one is read.
 - The table of delays always includes `--delay`, and shows `-` for a delay that has no schedule.

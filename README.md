@@ -36,7 +36,7 @@ The input, from a file or standard input, has a line for each frame, in order of
 
 | Option | Meaning |
 |-|-|
-| `-b`, `--buffer SIZE` | The player's buffer, such as `65536`, `500K` (500,000) or `2MiB`. Required. |
+| `-b`, `--buffer SIZE` | The player's buffer in bytes, such as `65536`, `500K` (500,000) or `2MiB`. A size that ends in a lowercase `b` is refused, since it could mean bits. Required. |
 | `-d`, `--delay TIME` | How long before the first frame is due sending starts. The default is `1s`. |
 | `-c`, `--compare TIME` | A delay for the last table, in place of the usual six. It can be repeated. |
 | `-s`, `--summary` | Leave out the list of stretches. |
@@ -91,7 +91,8 @@ The rest is **only tested**:
 - That no good line is refused, and that a message names the first bad line.
 - That the buffer which a refusal asks for is enough.
 - That there are no needless stretches. The claims would allow one to be split into several at the same rate.
-- Reading the options, printing the pages in order with times counted from the start, and the text of the summary and of the table.
+- Reading the options, including that a size which ends in `b` is refused (8).
+- Printing the pages in order with times counted from the start, and the text of the summary and of the table.
 - That a run ends, in roughly linear time (7). test/large.py gives the built program two million frames, including the worst cases. It replays what's printed, works out the table again, and compares the output on different numbers of cores.
 
 The command is also compared with the plain planner, which has proofs of its own, and with a slow model.

@@ -34,8 +34,18 @@ Options is cli.Cli {
 
 type Failure = no_schedule(planner.Impossible) | bad_input(Text)
 
-fn parse_buffer(text: Str) -> ByteCount? {
-  ByteCount.of(try settings.SizeBase.decimal.parse_size(text))
+fn parse_buffer(text: Str) -> ByteCount fails Failure {
+  if text.ends_with("b") {
+    fail Failure.bad_input(
+      `--buffer is in bytes, and "b" could mean bits: write "B" for bytes, and divide bits by 8`
+    )
+  }
+
+  if settings.SizeBase.decimal.parse_size(text) is some(size) and size <= geometry.max_bytes {
+    return size
+  }
+
+  fail Failure.bad_input("--buffer has to be a size such as 65536 or 2MiB, up to 10^18 bytes")
 }
 
 // The table always has the plan's own delay.
@@ -49,9 +59,7 @@ fn compared_delays(options: Options) -> List<Delay> {
 }
 
 fn run(options: Options) fails Failure | io.Error {
-  buffer = parse_buffer(options.buffer) else fail Failure.bad_input(
-    "--buffer has to be a size such as 65536 or 2MiB, up to 10^18 bytes"
-  )
+  buffer = parse_buffer(options.buffer)
   request = Request { buffer, delay: options.delay.micros(), compared: compared_delays(options) }
   done = input.read(options.file?.path(), Progress(request)) catch e {
     fail Failure.bad_input(e.message)
