@@ -130,6 +130,45 @@ test "a file that's read in ranges gives the same plan or refusal as a pipe" wit
   })
 }
 
+test "a carriage return alone makes its line bad, even in a comment" with scenarios {
+  with_tool(() => {
+    expect run_command("--buffer 1M", input: "0 100 # first\r1 5000\r2 7000\r") == lone_cr(1)
+    write_file("parts", "0 100\n# part two\r1 5000\r2 7000\n3 50\n")
+    expect run_command("parts --buffer 1M") == lone_cr(2)
+    expect run_command("--buffer 1M", input: "0 100\r\n\r\n1 5000\r2 7000\r\n") == lone_cr(3)
+    expect run_command("--buffer 1M", input: "1 100\n0 5000\n# part two\r2 7000\n")
+      == refusal(2, "line 2: this frame is due earlier than the one before it")
+  })
+}
+
+test "the last line may end in a carriage return, or in nothing" with scenarios {
+  stdout = """
+    from (s)    to (s)  bytes  bytes/s
+    0.000000  3.000000  12100     4034
+
+    recording  12100 bytes in 3 frames
+    buffer     8000 bytes
+    delay      1 s
+    stretches  1
+    peak rate  4034 bytes/s
+
+    delay (s)  lowest peak (bytes/s)  buffer needed (bytes)
+            1                   4034                   7967
+            2                   3025                   8975
+
+    """
+  with_tool(() => {
+    expect run_command("-b 8kB -c 2s", input: "0 100\n1 5000\n2 7000") == CommandResult { stdout }
+    commented = "# lesson\r\n0 100 # first\r\n\r\n1 5000\r\n2 7000 # last\r"
+    expect run_command("-b 2MB -c 2s", input: commented)
+      == CommandResult { stdout: stdout.replace("8000 bytes", "2000000 bytes") }
+  })
+}
+
+fn lone_cr(line: Int) -> CommandResult {
+  refusal(2, "line {line}: a carriage return alone doesn't end a line")
+}
+
 test "it exits with 2 for a bad option" with scenarios {
   with_tool(() => {
     for options in ["", "-b big", "-b 1001P", "-b 1M --delay=-1s", "-b 1M -d 1000000000001s"] {
