@@ -165,6 +165,40 @@ test "the last line may end in a carriage return, or in nothing" with scenarios 
   })
 }
 
+table Ending | bytes: Str {
+  lf         | "\n"
+  cr_lf      | "\r\n"
+  cr         | "\r"
+}
+
+data Line { has_frame: Bool, blanks: u8, has_comment: Bool, ending: Ending }
+type FewLines = List<Line> where it.size <= 8
+
+fn Line.written(self) -> Text {
+  frame = if @has_frame { "0 1" } else { "" }
+  comment = if @has_comment { "# note" } else { "" }
+  "{frame}{" ".repeat(@blanks)}{comment}{@ending.bytes}"
+}
+
+test "however lines end, every frame is planned or the input is refused" (lines: FewLines)
+    with scenarios {
+  text = lines.map(line => line.written()).join("")
+  count = lines.count(line => line.has_frame)
+  stray = text.replace("\r\n", "\n").trim_suffix("\r").cut('\r')
+  with_tool(() => {
+    outcome = run_command("-b 1M", input: text)
+    write_file("frames", text)
+    expect run_command("frames -b 1M") == outcome
+    if stray is (earlier, some(_)) {
+      expect outcome == lone_cr(earlier.count("\n") + 1)
+    } else if count == 0 {
+      expect outcome == refusal(2, "the input has no frames")
+    } else {
+      expect outcome.stdout.contains("recording  {count} bytes in {count} frame")
+    }
+  })
+}
+
 fn lone_cr(line: Int) -> CommandResult {
   refusal(2, "line {line}: a carriage return alone doesn't end a line")
 }

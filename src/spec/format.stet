@@ -99,12 +99,14 @@ pub spec fn line_end(text: [u8]) -> Int {
   text.find_where(byte => byte == '\n') else text.size
 }
 
-// Whether the text has just these frames, in this order, and no bad line.
+// Whether the text has just these frames, in this order, and no bad line. A CR inside a line makes
+// it bad, even in a comment, since what follows may be meant as another line.
 pub spec fn lists(text: [u8], frames: [Frame]) -> Bool {
   decreases text.size
 
   if text.is_empty() { return frames.is_empty() }
   (line, rest) = (without_cr(text[..line_end(text)]), text[min(line_end(text) + 1, text.size)..])
+  if line.has('\r') { return false }
   (has_no_frame(line) and lists(rest, frames))
     or (frames.size > 0 and spells(line, frames[0]) and lists(rest, frames[1..]))
 }
