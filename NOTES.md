@@ -6,7 +6,6 @@
 - **Does "draws the limits" ask for a picture?** It's taken to describe the method. The output is text.
 - **What if a tight buffer needs more than "a few" stretches?** They're all printed, since a part of a schedule can't be replayed.
 - **Should a last line with no line ending be refused?** It's accepted, as editors often write one. So an input that was cut short within its last number, as by a writer that died, is planned with too small a last frame. Refusing would catch that, but not a cut between lines.
-- **Should a lone CR end a line?** Only LF and CR LF do. A file with lone CRs is refused, unless its first line has a frame and a comment. The rest is then part of that comment, and one frame is planned.
 
 ## Rules that must always hold
 1. No frame is late: all its bytes have arrived when it's due.
@@ -17,12 +16,14 @@
 6. A plan is refused only if no schedule exists.
 7. Planning takes roughly linear time, over millions of frames.
 8. A size that ends in a lowercase `b` never gives a plan.
+9. No frame is silently left out because of how a line ends.
 
 ## Other rules
 - A frame leaves the buffer whole, the instant that it's due, and bytes that arrive at that instant are in time. The network adds no delay.
 - Frames with the same due time have to fit in the buffer together.
 - Due times may be negative, or start anywhere. Only their distance from the first frame's matters.
 - Frames that are out of order are refused, and not sorted. So is an input with no frames.
+- A message names the first bad line, counting by line feeds. If that line has a carriage return alone, the message says so, whatever else is wrong with it.
 - A file that changes while it's read is refused, even if it only grows, since its last line may be half written. That goes by its size and modification time. It isn't noticed on standard input that's a pipe, already partly read, or open for writing too.
 - A time that's finer than a microsecond is refused, since rounding it could break rule 1 or 2.
 - The recording and the buffer can each be up to 10^18 bytes, and times up to 10^12 seconds, so that the arithmetic is exact.

@@ -34,6 +34,8 @@ It prints:
 ## Input and options
 The input, from a file or standard input, has a line for each frame, in order of time: its due time in seconds, and its size in bytes. Blanks or a comma separate them, and `#` starts a comment.
 
+Lines end in LF or CR LF. A carriage return is allowed only just before a line feed, or as the input's last byte. Anywhere else, even in a comment, it makes its line bad.
+
 | Option | Meaning |
 |-|-|
 | `-b`, `--buffer SIZE` | The player's buffer in bytes, such as `65536`, `500K` (500,000) or `2MiB`. A size that ends in a lowercase `b` is refused, since it could mean bits. Required. |
@@ -76,7 +78,7 @@ These are **proved** of the code that the command runs, for every frame that it 
 - "No schedule exists" is the answer exactly when more bytes are due at once than the buffer holds, or some are due the moment that sending starts, and then none does exist (6). The buffer that the message asks for really is needed.
 
 So are these, of the steps on the way:
-- Whichever parser reads a batch of lines, if it's accepted then its frames are exactly the numbers that are written, and are in order (`Scanner.add_lines`).
+- Whichever parser reads a batch of lines, if it's accepted then its frames are exactly the numbers that are written, and are in order (`Scanner.add_lines`). Each carriage return in it is just before a line feed or is its last byte, so none hides a frame in a comment (9).
 - The running totals take frames exactly if they follow on in time and keep the recording within 10^18 bytes (`Tally.add`).
 - The funnel's string always passes its checks, so it only bends where a limit holds it (`failed_checks` in src/planner.stet).
 - No input can crash parsing, thinning, planning or the table. That leaves out running out of memory, `Tally.add`, whose counts stop at 2^56 lines, and the packing in `Stretches.push`.
@@ -87,7 +89,7 @@ These are **checked on every run**, and would end it with a panic:
 - Each number fits its column.
 
 The rest is **only tested**:
-- That the input is cut into batches that have each line once and in order, and that a failed read or write, or a file that changes meanwhile, is reported.
+- That the input is cut into batches that have each line once, whole and in order, and that a failed read or write, or a file that changes meanwhile, is reported.
 - That no good line is refused, and that a message names the first bad line.
 - That the buffer which a refusal asks for is enough.
 - That there are no needless stretches. The claims would allow one to be split into several at the same rate.

@@ -23,6 +23,7 @@ pub table BadLine | message: Str {
   bad_time        | "the due time has to be a decimal number of seconds, within 10^12 of zero"
   too_precise     | "the due time is finer than a microsecond"
   bad_size        | "the size has to be a whole number of bytes, up to 10^18"
+  lone_cr         | "a carriage return alone doesn't end a line"
 }
 
 // Returns none for a line that's blank or only a comment.
