@@ -1,0 +1,58 @@
+#!/usr/bin/env python3
+"""Gives the built program carriage returns in long inputs, which it cuts up and parses in runs."""
+import os
+import subprocess
+
+# Where a file's first range ends, the read past it, a pipe's capacity, and a batch.
+CUTS = 1 << 13, (1 << 13) + 128, 1 << 16, 1 << 17
+
+
+def answer(text):
+    """Returns the exit code, the output and the message, which a file and a pipe must agree on."""
+    with open("frames", "wb") as file:
+        file.write(text)
+
+    def run(name, piped):
+        command = [os.environ["PROGRAM"], name, "-s", "-b", "1G"]
+        done = subprocess.run(command, input=piped, capture_output=True, timeout=30)
+        return done.returncode, done.stdout.decode(), done.stderr.decode()
+
+    from_file, from_pipe = run("frames", b""), run("-", text)
+    assert from_file == from_pipe, f"a file gave {from_file}, and a pipe {from_pipe}"
+    return from_file
+
+
+def expect_planned(text):
+    code, output, message = answer(text)
+    count = text.count(b"0 1")
+    assert code == 0 and f"recording  {count} bytes in {count:,} frames" in output, output + message
+
+
+def expect_refused(text, line):
+    got = answer(text)
+    assert got == (2, "", f"smooth: line {line}: a carriage return alone doesn't end a line\n"), got
+
+
+def main():
+    frame = b"0 1\r\n"
+    rest = frame * 30_000
+
+    # A CR that ends a piece isn't the input's last byte.
+    for cut in CUTS:
+        for cr_at in range(cut - 3, cut + 3):
+            before = cr_at // len(frame) - 1
+            start = (frame * before).ljust(cr_at, b"#")
+            expect_planned(start + b"\r")
+            expect_planned(start + b"\r\n" + rest)
+            expect_refused(start + b"\r" + rest, before + 1)
+            expect_refused(start + b"\r\r\n" + rest, before + 1)
+            expect_refused(start + b"\r\r", before + 1)
+
+    # It's found among lines that share a layout, and before anything else that's wrong.
+    for line in b"\r0 1", b"0\r1", b"0 1\r1", b"0 1\r", b" \r ", b"x #\r1", b"-1 1 #\r1":
+        expect_refused(rest + line + b"\r\n" + rest + b"bad", 30_001)
+
+    expect_refused(b"0 1 # note\r" * 2_000_000, 1)
+
+
+main()
