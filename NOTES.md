@@ -1,18 +1,14 @@
 # Notes
 
 ## Open questions about the spec
-- **What is "the buffer needed" for a startup delay?** On a fast enough connection the largest frame is enough, whatever the delay, so that can't be meant. Each delay has a lowest peak rate that no buffer improves on. The program prints that rate, and the smallest buffer that reaches it.
-- **Is rule 5 about the exact rate, or the printed one?** It's taken to be the exact one. Rates are printed rounded up, so a smaller buffer than the listed one can print the same bytes/s. The difference grows with the recording: 6 bytes in the README's example, and 24 KB of 52 MB for ten hours of lessons with a delay of ten minutes.
-- **Does "draws the limits" ask for a picture?** It's taken to describe the method. The output is text.
-- **What if a tight buffer needs more than "a few" stretches?** They're all printed, since a part of a schedule can't be replayed.
-- **Should a last line with no line ending be refused?** It's accepted, as editors often write one. So an input that was cut short within its last number, as by a writer that died, is planned with too small a last frame. Refusing would catch that, but not a cut between lines.
+None.
 
 ## Rules that must always hold
 1. No frame is late: all its bytes have arrived when it's due.
 2. The player's buffer never overflows.
 3. The bytes sent equal the recording's size exactly.
 4. With the same startup delay, a larger buffer never gives a higher peak rate.
-5. The buffer listed for a delay reaches the listed rate, and one byte less doesn't.
+5. The buffer listed for a delay reaches that delay's lowest peak rate, and one byte less doesn't. That's the exact rate, not the printed one.
 6. A plan is refused only if no schedule exists.
 7. Planning takes roughly linear time, over millions of frames.
 8. A size that ends in a lowercase `b` never gives a plan.
@@ -24,9 +20,10 @@
 - Due times may be negative, or start anywhere. Only their distance from the first frame's matters.
 - Frames that are out of order are refused, and not sorted. So is an input with no frames.
 - A message names the first bad line, counting by line feeds. If that line has a carriage return alone, the message says so, whatever else is wrong with it.
-- A file that changes while it's read is refused, even if it only grows, since its last line may be half written. That goes by its size and modification time. It isn't noticed on standard input that's a pipe, already partly read, or open for writing too.
+- A file that changes while it's read is refused, even if it only grows, since its last line may be half written.
 - A time that's finer than a microsecond is refused, since rounding it could break rule 1 or 2.
 - The recording and the buffer can each be up to 10^18 bytes, and times up to 10^12 seconds, so that the arithmetic is exact.
 - A frame may be empty. The schedule ends when the last frame that has any bytes is due.
 - Any `--buffer` that ends in `b` gets the message about bits, even if it's too large or isn't a size at all. If `--buffer` is repeated, only the last one is read.
+- The output is text, with no picture. The list of stretches has every one, however many there are.
 - The table of delays always includes `--delay`, and shows `-` for a delay that has no schedule.

@@ -45,6 +45,10 @@ Lines end in LF or CR LF. A carriage return is allowed only just before a line f
 
 It exits with 1 if no schedule exists, 2 for bad input or options, and 3 if output was lost.
 
+There are two limits on what it notices:
+- **An input that was cut short can be planned as if it were whole.** A last line with no line ending is accepted, even if the cut was within its size.
+- **Some changes to the input during a run aren't noticed.** A file that changes is refused, but not if the change keeps its size and modification time. Nor is a change noticed if standard input is a pipe, was already partly read, or is open for writing too.
+
 ## Reading the output
 Times count from the start of sending. By time `t`, a stretch has sent `bytes × (t − from) / (to − from)` of its bytes, rounded down. Pace a sender by that formula, since `bytes/s` is rounded up.
 
