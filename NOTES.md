@@ -9,10 +9,12 @@ None.
 3. The bytes sent equal the recording's size exactly.
 4. With the same startup delay, a larger buffer never gives a higher peak rate.
 5. The buffer listed for a delay reaches that delay's lowest peak rate, and one byte less doesn't. That's the exact rate, not the printed one.
-6. A plan is refused only if no schedule exists.
+6. A plan is refused only if no schedule exists, or with `--rate`, only if none fits the slowest link.
 7. Planning takes roughly linear time, over millions of frames.
-8. A size that ends in a lowercase `b` never gives a plan.
+8. A size or a rate that ends in a lowercase `b` never gives a plan.
 9. No frame is silently left out because of how a line ends.
+10. A plan never sends faster than the slowest link.
+11. A link's shortest delay and smallest buffer together give a plan that fits it. With a microsecond less, or a byte less, none does.
 
 ## Other rules
 - A frame leaves the buffer whole, the instant that it's due, and bytes that arrive at that instant are in time. The network adds no delay.
@@ -26,4 +28,7 @@ None.
 - A frame may be empty. The schedule ends when the last frame that has any bytes is due.
 - Any `--buffer` that ends in `b` gets the message about bits, even if it's too large or isn't a size at all. If `--buffer` is repeated, only the last one is read.
 - The output is text, with no picture. The list of stretches has every one, however many there are.
-- The table of delays always includes `--delay`, and shows `-` for a delay that has no schedule.
+- The table of delays always includes the plan's own delay, and shows `-` for a delay that has no schedule.
+- Every `--rate` is read, so one bad one refuses the run. Rates that come to the same whole number of bytes share a row.
+- A rate in bits is written as a size is, so `bit` is in lowercase, `2Mibit` counts in powers of 1,024, and `8.5bit` is refused.
+- The link that a refusal asks for may be faster than the 10^18 bytes/s that `--rate` takes.
