@@ -212,7 +212,7 @@ fn worst_run(part: Outline, earlier: Point, rate: Rate) -> ByteCount {
 }
 
 // How far the point is above a line at this rate, times `rate.micros` to keep it whole.
-fn height(point: Point, rate: Rate) -> i128 {
+pub fn height(point: Point, rate: Rate) -> i128 {
   claim result == level(point, rate)
 
   i128(point.bytes) * rate.micros - i128(rate.bytes) * point.time

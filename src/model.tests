@@ -108,3 +108,44 @@ pub fn keeps_up(frames: [Frame], delay: Int, buffer: Int, bytes: Int, micros: In
 
   true
 }
+
+// The least number from `low` to `high` that passes, given that all greater ones do.
+pub fn least(low: Int, high: Int, passes: fn(Int) -> Bool) -> Int {
+  var from = low, to = high
+  while from < to {
+    middle = (from + to) / 2
+    if passes(middle) { to = middle } else { from = middle + 1 }
+  }
+
+  from
+}
+
+// No sample needs a longer delay or a larger buffer than this.
+pub const plenty = 1_000_000_000
+
+pub fn shortest_delay(frames: [Frame], bytes: Int, micros: Int) -> Int {
+  least(0, plenty, delay => keeps_up(frames, delay, plenty, bytes, micros))
+}
+
+pub fn smallest_buffer(frames: [Frame], bytes: Int, micros: Int) -> Int {
+  least(0, plenty, buffer => keeps_up(frames, plenty, buffer, bytes, micros))
+}
+
+// The first and last due times of the run that most exceeds what the link carries between them.
+// Runs are tried in order of their ends, shortest first, so the first of a tie stays.
+pub fn hardest_part(frames: [Frame], bytes: Int, micros: Int) -> (Int, Int)? {
+  var hardest: (Int, Int)? = none, worst = i128(0)
+  for last in 0..frames.size {
+    var total = 0
+    for first in reverse 0..last + 1 {
+      total += frames[first].size
+      excess = i128(total) * micros - i128(bytes) * (frames[last].due - frames[first].due)
+      if excess > worst {
+        worst = excess
+        hardest = (frames[first].due, frames[last].due)
+      }
+    }
+  }
+
+  hardest
+}
