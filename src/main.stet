@@ -48,19 +48,14 @@ fn parse_buffer(text: Str) -> ByteCount fails Failure {
   fail Failure.bad_input("--buffer has to be a size such as 65536 or 2MiB, up to 10^18 bytes")
 }
 
-// The table always has the plan's own delay.
 fn compared_delays(options: Options) -> List<Delay> {
-  others = if options.compare.is_empty() { usual_delays } else { options.compare }
-  var delays = others.map(delay => Delay(delay.micros()))
-  delays.push(options.delay.micros())
-  delays.sort()
-  delays.dedup()
-  delays
+  delays = if options.compare.is_empty() { usual_delays } else { options.compare }
+  delays.map(delay => Delay(delay.micros()))
 }
 
 fn run(options: Options) fails Failure | io.Error {
   buffer = parse_buffer(options.buffer)
-  request = Request { buffer, delay: options.delay.micros(), compared: compared_delays(options) }
+  request = Request(buffer, options.delay.micros(), compared_delays(options))
   done = input.read(options.file?.path(), Progress(request)) catch e {
     fail Failure.bad_input(e.message)
   }

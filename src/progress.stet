@@ -16,6 +16,15 @@ import ./tally { BadFrame, Tally }
 
 pub data Request { buffer: ByteCount, delay: Delay, compared: List<Delay> }
 
+// The table always has the plan's own delay.
+pub fn Request.new(buffer: ByteCount, delay: Delay, others: [Delay]) -> Request {
+  var compared = copy others
+  compared.push(delay)
+  compared.sort()
+  compared.dedup()
+  Request { buffer, delay, compared }
+}
+
 // All that the command prints. `frames` has every frame that was read, though none is held.
 pub type Answer {
   pub readonly request: Request,

@@ -3,7 +3,7 @@ import random
 import ./plain/corridor { Corridor }
 import ./plain/schedule as plain_schedule
 import ./plain/startup
-import ./samples { Frame, recording_of }
+import ./samples { Frame, line_of, recording_of }
 import ./scanner { Scanner }
 
 // Slides, motion and key frames, at any scale. Now and then a frame is empty, early or late.
@@ -25,11 +25,6 @@ fn any_lesson(edit rng: random.Rng, count: Size) -> List<Frame> {
   }
 
   frames
-}
-
-fn line_of(frame: Frame) -> Text {
-  (sign, micros) = (if frame.due < 0 { "-" } else { "" }, frame.due.abs())
-  "{sign}{micros / 1_000_000}.{(micros % 1_000_000).zero_pad(6)},{frame.size}\n"
 }
 
 fn largest_burst(frames: [Frame]) -> Int {

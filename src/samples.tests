@@ -20,6 +20,11 @@ pub fn recording_of(frames: [Frame]) -> Recording {
   recording
 }
 
+pub fn line_of(frame: Frame) -> Text {
+  (sign, micros) = (if frame.due < 0 { "-" } else { "" }, frame.due.abs())
+  "{sign}{micros / 1_000_000}.{(micros % 1_000_000).zero_pad(6)},{frame.size}\n"
+}
+
 // Small numbers make ties, empty frames and points in a line common.
 pub type Small = Int where 0 <= it <= 12
 pub data Step { gap: Small, size: Small }

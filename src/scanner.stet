@@ -38,6 +38,27 @@ pub spec fn all_of(frames: [Frame]) -> Excerpt {
 
 pub fn Part.into_outlines(take self) -> Outlines { take @outlines }
 
+// A part that's planned later. To save memory, the outline for the delays serves for the plan too.
+pub type HeldPart {
+  tally: Tally,
+  reach: ByteCount,
+  outline: Outline,
+  pub readonly frames: ProofOnly<List<Frame>>,
+}
+
+pub fn Part.held(self) -> HeldPart {
+  HeldPart { tally: @tally, reach: @reaches.delays, outline: @outlines.for_delays, frames: @frames }
+}
+
+pub fn HeldPart.into_part(take self) -> Part {
+  Part {
+    tally: @tally,
+    reaches: Reaches { plan: @reach, delays: @reach },
+    outlines: Outlines { for_plan: @outline, for_delays: @outline },
+    frames: @frames,
+  }
+}
+
 pub type Scanner {
   reaches: Reaches = Reaches {},
   tally: Tally = Tally {},
