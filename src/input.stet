@@ -5,9 +5,29 @@ import ./frame_list { BadLine }
 import ./pieces { Range, Stream }
 import ./progress { Progress }
 import ./scanner { Outlines, Part, Reaches, Scanner }
+import ./survey { Survey }
 import ./tally { BadFrame, Tally }
 
 pub data BadInput { message: Text }
+
+// What takes the input's parts, in order.
+pub trait Collector {
+  totals(self) -> Tally
+  allowed_reaches(self) -> Reaches
+  collect(edit self, take part: Part) -> Outlines fails BadFrame
+}
+
+Progress is Collector {
+  fn totals(self) -> Tally { @tally }
+  fn allowed_reaches(self) -> Reaches { @reaches() }
+  fn collect(edit self, take part: Part) -> Outlines fails BadFrame { @add(part) }
+}
+
+Survey is Collector {
+  fn totals(self) -> Tally { @tally }
+  fn allowed_reaches(self) -> Reaches { @reaches() }
+  fn collect(edit self, take part: Part) -> Outlines fails BadFrame { @add(part) }
+}
 
 // The memory that a core needs for one piece.
 type Worker { scanning: Scanner = Scanner(), buffer: List<u8> = [] }
@@ -33,15 +53,15 @@ fn Depot.return_spare(edit self, take spare: Outlines, reaches: Reaches) {
   @reaches = reaches
 }
 
-pub fn read(path: Path?, take start: Progress) -> Progress fails BadInput {
-  with Supplies = Depot { reaches: start.reaches() } {
+pub fn read<T: Collector + Owned>(path: Path?, take start: T) -> T fails BadInput {
+  with Supplies = Depot { reaches: start.allowed_reaches() } {
     read_any(path, start) catch e {
       fail if e is BadInput(problem) { problem } else { BadInput { message: "{e}" } }
     }
   }
 }
 
-fn read_any(path: Path?, take start: Progress) -> Progress {
+fn read_any<T: Collector + Owned>(path: Path?, take start: T) -> T {
   file = open_if_regular(path) else return read_stream(io.reader_or_stdin(path), start)
   opened = file.stat()
 
@@ -65,7 +85,7 @@ fn open_if_regular(path: Path?) -> io.File? {
   if io.stat(name)?.kind == :file { io.open(name) } else { none }
 }
 
-fn read_file(file: io.File, size: Size, take start: Progress) -> Progress {
+fn read_file<T: Collector + Owned>(file: io.File, size: Size, take start: T) -> T {
   if size <= pieces.batch_bytes { return read_stream(file.reader(), start) }
 
   cores.fold(
@@ -74,7 +94,7 @@ fn read_file(file: io.File, size: Size, take start: Progress) -> Progress {
     start,
     range => (scan((edit worker) => worker.add_range(file, range)), range),
     (edit so_far, take scanned) => {
-      var before = copy so_far.tally
+      var before = so_far.totals()
       if not add(edit so_far, take scanned.0) {
         var buffer = List<u8>()
         scanned.1.each_batch(file, edit buffer, text => check_lines(text, edit before))
@@ -84,7 +104,7 @@ fn read_file(file: io.File, size: Size, take start: Progress) -> Progress {
   )
 }
 
-fn read_stream(take reader: io.Reader, take start: Progress) -> Progress {
+fn read_stream<T: Collector + Owned>(take reader: io.Reader, take start: T) -> T {
   (done, _) = cores.fold_stream(
     Stream(reader),
     Stream.next_batch,
@@ -92,7 +112,7 @@ fn read_stream(take reader: io.Reader, take start: Progress) -> Progress {
     start,
     (take text) => (scan((edit worker) => worker.scanning.add_lines(text)), text),
     (edit so_far, take scanned) => {
-      var before = copy so_far.tally
+      var before = so_far.totals()
       if not add(edit so_far, take scanned.0) {
         check_lines(scanned.1, edit before)
         panic("a piece with no bad line was refused")
@@ -119,10 +139,10 @@ fn scan(feed: fn(edit Worker) fails BadLine | BadFrame | io.Error) -> Part? fail
 }
 
 // Returns false if the piece has a bad line, or can't follow those before it.
-fn add(edit so_far: Progress, take scanned: Part?) -> Bool {
+fn add(edit so_far: any Collector, take scanned: Part?) -> Bool {
   part = take scanned else return false
-  spare = so_far.add(part) catch _ { return false }
-  Supplies.return_spare(spare, so_far.reaches())
+  spare = so_far.collect(part) catch _ { return false }
+  Supplies.return_spare(spare, so_far.allowed_reaches())
   true
 }
 

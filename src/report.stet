@@ -5,10 +5,12 @@ import cores
 import unicode
 import ./delay_table { Need, Row }
 import ./geometry { Point, micros_per_second }
+import ./link { Link }
 import ./progress { Answer }
 import ./schedule { Schedule }
 import ./spec/format { byte_of }
 import ./stretches { Page }
+import ./survey { Misfit }
 
 const stretch_headings: [Str; 4] = ["from (s)", "to (s)", "bytes", "bytes/s"]
 
@@ -261,6 +263,48 @@ pub fn delays(needs: [Row]) -> Text {
   }
 
   unicode.format_table(rows, [:right, :right, :right])
+}
+
+// The hardest part's times count from the first frame's.
+pub fn links(measured: [Link], first_due: Int) -> Text {
+  var rows: List<List<Text>> = [
+    [
+      "link (bytes/s)",
+      "shortest delay (s)",
+      "smallest buffer (bytes)",
+      "hardest from (s)",
+      "hardest to (s)",
+    ],
+  ]
+  for each_link in measured {
+    (from, to) = match each_link.hardest {
+      some(run) => (seconds(run.from.time - first_due), seconds(run.to.time - first_due))
+      none => ("-", "-")
+    }
+
+    rows.push([
+      "{each_link.rate.bytes_per_second()}",
+      seconds(Int(each_link.shortest_delay())),
+      "{each_link.smallest_buffer()}",
+      from,
+      to,
+    ])
+  }
+
+  unicode.format_table(rows, [:right, :right, :right, :right, :right])
+}
+
+pub fn misfit(reason: Misfit) -> Text {
+  (slowest, why) = match reason {
+    :delay_over_limit(slow) => (slow, "the delay would be over 10^12 seconds")
+    :too_slow(slow, peak) => {
+      wait = seconds(Int(slow.shortest_delay())).without_trailing_zeros()
+      needs = "a delay of {wait} s and a buffer of {slow.smallest_buffer()} bytes"
+      (slow, "it needs {needs}, or a link of {peak.bytes_per_second()} bytes/s")
+    }
+  }
+
+  "no schedule fits {slowest.rate.bytes_per_second()} bytes/s: {why}"
 }
 
 fn seconds(micros: Int) -> Text {
