@@ -28,8 +28,8 @@ def write_frames(sizes):
             file.write("%d.%06d %d\n" % (*divmod(index * FRAME_MICROS, 1_000_000), size))
 
 
-def planned_stretches(buffer):
-    command = [os.environ["PROGRAM"], "frames", "-b", str(buffer), "-d", f"{DELAY_MICROS}us"]
+def planned_stretches(buffer, delay):
+    command = [os.environ["PROGRAM"], "frames", "-b", str(buffer), "-d", f"{delay}us"]
     output = subprocess.check_output(command, text=True, timeout=TIME_LIMIT_SECONDS)
 
     # Times have six places, so without their points they're in microseconds.
@@ -37,12 +37,16 @@ def planned_stretches(buffer):
         yield map(int, row.split())
 
 
-def replay(sizes, buffer):
+def replay(sizes, buffer, delay=DELAY_MICROS):
     """Checks the plan for this buffer, and returns its peak rate."""
-    stretches = planned_stretches(buffer)
+    stretches = planned_stretches(buffer, delay)
     end = amount = sent_before = played = peak = 0
     for index, size in enumerate(sizes):
-        due = DELAY_MICROS + index * FRAME_MICROS
+        # The schedule may have ended by then, and the buffer is no emptier at the next frame.
+        if size == 0:
+            continue
+
+        due = delay + index * FRAME_MICROS
         while end < due:
             sent_before += amount
             previous_end = end
@@ -81,12 +85,12 @@ def expect_right_table(sizes):
         assert list(map(int, row.split())) == expected, f"{row} should be {expected}"
 
 
-def expect_one_answer(buffer):
+def expect_one_answer(options):
     """The output mustn't depend on how the input arrives, or on how the cores share it."""
     outputs = set()
     for cores in 1, 3, 8:
         for command in '"$PROGRAM" frames', '"$PROGRAM" < frames', 'cat frames | "$PROGRAM"':
-            script = f"export STET_CORES={cores}; {command} -b {buffer}"
+            script = f"export STET_CORES={cores}; {command} {options}"
             outputs.add(subprocess.check_output(script, shell=True, timeout=TIME_LIMIT_SECONDS))
     assert len(outputs) == 1, "the same frames gave different answers"
 
@@ -97,8 +101,8 @@ def main():
     peaks = [replay(sizes, buffer) for buffer in (max(sizes), 10**6, 10**8)]
     assert peaks == sorted(peaks, reverse=True), f"a larger buffer raised the peak: {peaks}"
     expect_right_table(sizes)
-    expect_one_answer(max(sizes))
-    expect_one_answer(10**10)
+    expect_one_answer(f"-b {max(sizes)}")
+    expect_one_answer(f"-b {10**10}")
 
     # The worst cases. Shrinking frames keep every point in the funnel's floor until the end, and
     # growing ones wrap the string around the upper limit. If equal frames each fill the buffer,
@@ -112,4 +116,5 @@ def main():
         replay(sizes, buffer)
 
 
-main()
+if __name__ == "__main__":
+    main()
