@@ -115,7 +115,7 @@ proof fn refusal_is_true(frames: [frame_list.Frame], request: Request, reason: I
   }
 }
 
-proof fn peak_is_enough(answer: Answer) {
+pub proof fn peak_is_enough(answer: Answer) {
   spec (dues, buffer) = (dues_of(answer.frames), answer.request.buffer)
   claim rules.is_enough(
     answer.schedule.peak,
@@ -130,12 +130,12 @@ proof fn peak_is_enough(answer: Answer) {
   )
 }
 
-proof fn larger_buffer_covers_runs(dues: [Int], rate: Rate, small: Int, large: Int) {
+pub proof fn larger_buffer_covers_runs(dues: [Int], rate: Rate, small: Int, large: Int) {
   require small <= large, rules.covers_runs(dues, small, rate)
   claim rules.covers_runs(dues, large, rate)
 }
 
-proof fn faster_rate_covers_runs(dues: [Int], buffer: Int, slow: Rate, fast: Rate) {
+pub proof fn faster_rate_covers_runs(dues: [Int], buffer: Int, slow: Rate, fast: Rate) {
   require thinning.is_sorted(dues), is_at_most(slow, fast), rules.covers_runs(dues, buffer, slow)
   claim rules.covers_runs(dues, buffer, fast)
 }

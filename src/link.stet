@@ -3,9 +3,15 @@
 //
 // Neither depends on the other. The delay is set by the deadline that's furthest above a line at
 // the link's rate, and the buffer by the run of frames that rises furthest from such a line.
-import ./delay_table { height }
+part proofs/link
+
+import ./delay_table { byte_level, height, level }
+import ./frame_list
 import ./geometry { ByteCount, DueTime, Point, Rate }
 import ./outline { Outline }
+import ./spec/rules { covers_run, covers_runs, keeps_up }
+import ./spec/taut { are_in_time }
+import ./spec/thinning { Excerpt, can_drop, climb_left, is_on, is_rising, is_sorted, uphill }
 
 pub type BytesPerSecond = Int where 1 <= it <= geometry.max_bytes
 
@@ -15,7 +21,29 @@ pub type LinkRate = Rate where it.bytes > 0
 // last.
 pub data Run { from: Point, to: Point }
 
-// The runs are none until there are some bytes.
+// By how much it exceeds what's carried at this rate meanwhile, times `rate.micros`.
+fn Run.excess(self, rate: Rate) -> i128 { height(@to, rate) - height(@from, rate) }
+
+// Whether every other run of bytes has less excess, or as much and ends later or is longer.
+pub spec fn Run.is_hardest(self, dues: [Int], rate: Rate) -> Bool {
+  is_on(dues, :ceiling, @from)
+    and is_on(dues, :floor, @to)
+    and @from.bytes < @to.bytes
+    and every last in 0..dues.size {
+      every first in 0..last + 1 { @beats_bytes(dues, rate, first, last) }
+    }
+}
+
+spec fn Run.beats_bytes(self, dues: [Int], rate: Rate, first: Int, last: Int) -> Bool {
+  excess = byte_level(dues, last, rate) + rate.micros - byte_level(dues, first, rate)
+  @beats(rate, excess, first, last + 1)
+}
+
+spec fn Run.beats(self, rate: Rate, excess: Int, from: Int, to: Int) -> Bool {
+  own = level(@to, rate) - level(@from, rate)
+  own > excess or (own == excess and (@to.bytes < to or (@to.bytes == to and @from.bytes >= from)))
+}
+
 pub type Link {
   pub readonly rate: LinkRate,
 
@@ -25,46 +53,127 @@ pub type Link {
 
   // Where the hardest run to any later deadline starts, unless it starts later.
   lowest: Point? = none,
+  pub readonly dues: ProofOnly<List<Int>> = proof_only([]),
+  pub readonly first_due: ProofOnly<DueTime> = proof_only(0),
+}
+  claim if @hardest is some(run) { run.is_hardest(@dues, @rate) } else { @dues.is_empty() }
+  claim if @lowest is some(point) { is_lowest(point, @dues, @rate) } else { @dues.is_empty() }
+  claim is_backlog(@backlog, @dues, @first_due, @rate) and is_sorted(@dues)
+
+pub spec fn Link.is_of(self, frames: [frame_list.Frame]) -> Bool {
+  @dues == rules.dues_of(frames) and (frames.is_empty() or @first_due == frames[0].due)
 }
 
-pub fn Link.new(rate: LinkRate) -> Link { Link { rate } }
+pub fn Link.new(rate: LinkRate) -> Link {
+  claim result.rate == rate and result.dues.is_empty()
+
+  Link { rate }
+}
 
 // In microseconds. It may be beyond the limit on a delay.
-pub fn Link.shortest_delay(self) -> i128 { (@backlog + @rate.bytes - 1) / @rate.bytes }
-
-pub fn Link.smallest_buffer(self) -> ByteCount {
-  Int((@excess() + @rate.micros - 1) / @rate.micros)
-}
-
-// How far later parts may be thinned. It stays valid, since the excess only grows.
-pub fn Link.reach(self) -> ByteCount { Int(@excess() / @rate.micros) }
-
-// By how much the hardest run exceeds what the link carries meanwhile, times `rate.micros`.
-fn Link.excess(self) -> i128 {
-  run = @hardest else return 0
-  height(run.to, @rate) - height(run.from, @rate)
-}
-
-pub fn Link.add(edit self, part: Outline, first_due: DueTime) {
-  if part.floor.is_empty() { return }
-
-  origin = height(Point { time: first_due, bytes: 0 }, @rate)
-  for point in part.floor { @backlog = max(@backlog, height(point, @rate) - origin) }
-
-  // At a tie, the later start and the earlier end are kept.
-  var from = @lowest else part.ceiling[0], worst = @excess(), next: Size = 0
-  for to in part.floor {
-    while next < part.ceiling.size and part.ceiling[next].time <= to.time {
-      if height(part.ceiling[next], @rate) <= height(from, @rate) { from = part.ceiling[next] }
-      next += 1
-    }
-
-    excess = height(to, @rate) - height(from, @rate)
-    if excess > worst {
-      worst = excess
-      @hardest = Run { from, to }
+pub fn Link.shortest_delay(self) -> i128 {
+  claim never panics
+  claim result >= 0 and every delay: Int {
+    if delay >= 0 {
+      keeps_up(@dues, @first_due - delay, @rate) == (delay >= result)
     }
   }
 
-  @lowest = from
+  (@backlog + @rate.bytes - 1) / @rate.bytes
+}
+
+pub fn Link.smallest_buffer(self) -> ByteCount {
+  claim never panics
+  claim every buffer: Int {
+    if buffer >= 0 { covers_runs(@dues, buffer, @rate) == (buffer >= result) }
+  }
+
+  run = @hardest else return 0
+  Int((run.excess(@rate) + @rate.micros - 1) / @rate.micros)
+}
+
+// How far later parts may be thinned. It stays valid, since the excess only grows.
+pub fn Link.reach(self) -> ByteCount {
+  run = @hardest else return 0
+  Int(run.excess(@rate) / @rate.micros)
+}
+
+pub fn Link.add(edit self, part: Outline, first_due: DueTime, added: ProofOnly<Excerpt>) {
+  proved require added.follows(@dues), part.is_of(added, @reach())
+  proved require @dues.is_empty() or first_due == @first_due
+  claim @dues == added.dues and @first_due == first_due and @rate == old @rate
+  claim never panics
+
+  spec step = Step { earlier: @dues, added, reach: @reach(), rate: @rate }
+  proof thinning.last_byte_is_kept(part.floor, added, step.reach)
+  if not part.floor.is_empty() {
+    earlier = @lowest else part.ceiling[0]
+    so_far = @hardest else Run { from: earlier, to: earlier }
+    (lowest, hardest) = scan_runs(part, earlier, so_far, @rate)
+    backlog = raised_backlog(@backlog, part.floor, first_due, @rate)
+    proof {
+      prove every i in 0..added.dues.size { is_below(lowest, added.dues, step.rate, i) } by {
+        lowest_is_below(step, part, earlier, lowest, i)
+      }
+
+      prove every last in 0..added.dues.size {
+        every first in 0..last + 1 { hardest.beats_bytes(added.dues, step.rate, first, last) }
+      } by {
+        hardest_beats(step, part, earlier, so_far, hardest, first, last)
+      }
+
+      hardest_is_a_run(step, part, earlier, so_far, hardest)
+      prove hardest.is_hardest(added.dues, step.rate)
+      prove every i in 0..added.dues.size {
+        overdue(added.dues, first_due, step.rate, i) <= backlog
+      } by {
+        backlog_covers(step, part, first_due, backlog, i)
+      }
+    }
+
+    (@lowest, @hardest, @backlog) = (lowest, hardest, backlog)
+  }
+
+  (@dues, @first_due) = (proof_only(added.dues), proof_only(first_due))
+}
+
+fn raised_backlog(so_far: i128, floor: [Point], first_due: DueTime, rate: Rate) -> i128 {
+  spec base = -rate.bytes * first_due
+  claim result >= so_far and every point in floor { result >= level(point, rate) - base }
+  claim result == so_far or any point in floor { result == level(point, rate) - base }
+
+  origin = height(Point { time: first_due, bytes: 0 }, rate)
+  var backlog = so_far
+  for point in floor { backlog = max(backlog, height(point, rate) - origin) }
+  backlog
+}
+
+// Returns the lowest start and the hardest run, given those from before this part. At a tie, the
+// later start and the earlier end are kept.
+fn scan_runs(part: Outline, earlier: Point, so_far: Run, rate: Rate) -> (Point, Run) {
+  proved require can_follow(part, earlier, so_far)
+  claim is_lowest_kept(result.0, earlier, part.ceiling, part.ceiling.size, rate)
+  claim is_hardest_kept(result.1, so_far, earlier, part, part.floor.size, rate)
+
+  var from = earlier, hardest = so_far, next: Size = 0
+  for done, to in part.floor {
+    invariant is_lowest_kept(from, earlier, part.ceiling, next, rate)
+    invariant next == 0 or (done > 0 and part.ceiling[next - 1].time <= part.floor[done - 1].time)
+    invariant done == 0
+      or next == part.ceiling.size
+      or part.ceiling[next].time > part.floor[done - 1].time
+    invariant is_hardest_kept(hardest, so_far, earlier, part, done, rate)
+
+    while next < part.ceiling.size and part.ceiling[next].time <= to.time {
+      invariant is_lowest_kept(from, earlier, part.ceiling, next, rate)
+
+      if height(part.ceiling[next], rate) <= height(from, rate) { from = part.ceiling[next] }
+      next += 1
+    }
+
+    run = Run { from, to }
+    if run.excess(rate) > hardest.excess(rate) { hardest = run }
+  }
+
+  (from, hardest)
 }

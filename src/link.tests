@@ -8,7 +8,7 @@ fn measured(frames: [Frame], rate: LinkRate, cuts: u32) -> Link {
   var link = Link(rate), parts = parts_of(frames, cuts)
   for edit part in parts {
     part.thin(link.reach(), no_excerpt())
-    link.add(part, frames.first()?.due else 0)
+    link.add(part, frames.first()?.due else 0, no_excerpt())
   }
 
   link

@@ -157,7 +157,7 @@ pub fn Progress.finish(take self) -> Answer? fails Impossible {
   Answer { request, tally: totals, schedule: done, delays: delays.rows, frames }
 }
 
-proof fn raised_is_of(
+pub proof fn raised_is_of(
   raised: Outline,
   part: Outline,
   dues: [Int],

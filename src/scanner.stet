@@ -45,6 +45,7 @@ pub type HeldPart {
   outline: Outline,
   pub readonly frames: ProofOnly<List<Frame>>,
 }
+  claim @tally.is_of(@frames) and @outline.is_of(all_of(@frames), @reach)
 
 pub fn Part.held(self) -> HeldPart {
   HeldPart { tally: @tally, reach: @reaches.delays, outline: @outlines.for_delays, frames: @frames }

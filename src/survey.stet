@@ -1,17 +1,62 @@
 // Plans for a link. The delay and the buffer then depend on the whole recording, so its parts are
 // measured as they arrive, and held to be planned at the end.
-import ./geometry { ByteCount, Delay, Rate }
+part link_guarantees
+
+import ./frame_list
+import ./geometry { ByteCount, Delay, Point, Rate }
 import ./link { BytesPerSecond, Link }
 import ./planner { Impossible }
 import ./progress { Answer, Progress, Request }
 import ./scanner { HeldPart, Outlines, Part, Reaches }
+import ./spec/replay { is_at_most, stays_under }
+import ./spec/rules {
+  covers_runs, due_at, due_by, dues_of, is_enough, is_impossible, keeps_up, start_of,
+}
+import ./spec/thinning { Excerpt }
 import ./tally { BadFrame, Tally }
 
-// The plan is for the first rate. A buffer or a delay that's left out is the least that fits it.
+// The plan is for the slowest rate. A buffer or a delay that's left out is the least that fits it.
 pub data LinkRequest { rates: Rates, buffer: ByteCount?, delay: Delay?, compared: List<Delay> }
-pub type Rates = List<BytesPerSecond> where it.size > 0
+pub type Rates = List<BytesPerSecond> where it.size > 0 and it.is_sorted()
 
-pub type LinkAnswer { pub readonly plan: Answer, pub readonly links: List<Link> }
+// The most that a plan could have, keeping what was given.
+spec fn LinkRequest.longest_delay(self) -> Delay { @delay else geometry.max_micros }
+
+spec fn LinkRequest.largest_buffer(self) -> ByteCount { @buffer else geometry.max_bytes }
+
+// Whether this rate is enough with them.
+spec fn LinkRequest.allows(self, frames: [frame_list.Frame], rate: Rate) -> Bool {
+  is_enough(rate, dues_of(frames), start_of(frames, @longest_delay()), @largest_buffer())
+}
+
+// Whether there's a link for each rate, and each has seen all these frames.
+spec fn LinkRequest.is_measured_by(self, links: [Link], frames: [frame_list.Frame]) -> Bool {
+  links.size == @rates.size and every i, each_link in links {
+    each_link.rate.bytes == @rates[i]
+      and each_link.rate.micros == 1_000_000
+      and each_link.is_of(frames)
+  }
+}
+
+pub type LinkAnswer {
+  pub readonly request: LinkRequest,
+  pub readonly plan: Answer,
+  pub readonly links: List<Link>,
+}
+  claim @request.is_measured_by(@links, @plan.frames)
+
+  // Rule 10.
+  claim every each_link in @links {
+    stays_under(@plan.schedule.stretches.corners, each_link.rate)
+  }
+
+  // What was given is used, and the rest is the least that fits the slowest link.
+  claim @plan.request.buffer == (@request.buffer else @links[0].smallest_buffer())
+  claim if @request.delay is some(given) {
+    @plan.request.delay == given
+  } else {
+    @plan.request.delay == @links[0].shortest_delay()
+  }
 
 // Why no schedule fits the link. `peak` is the lowest that the given buffer and delay allow.
 pub type Misfit = delay_over_limit(Link) | too_slow(Link, peak: Rate)
@@ -25,9 +70,19 @@ pub type Survey {
   fastest: Link = Link(instant),
   parts: List<HeldPart> = [],
   pub readonly tally: Tally = Tally {},
+  pub readonly frames: ProofOnly<List<frame_list.Frame>> = proof_only([]),
+}
+  claim @tally.is_of(@frames) and frames_in(@parts) == @frames
+  claim @request.is_measured_by(@links, @frames) and @fastest.is_of(@frames)
+
+spec fn frames_in(parts: [HeldPart]) -> [frame_list.Frame] {
+  last = parts.last() else return []
+  frames_in(parts[..parts.size - 1]) + last.frames
 }
 
 pub fn Survey.new(request: LinkRequest) -> Survey {
+  claim result.request == request and result.frames.is_empty()
+
   links = request.rates.map(bytes => Link(Rate { bytes, micros: geometry.micros_per_second }))
   Survey { request, links }
 }
@@ -47,40 +102,109 @@ pub fn Survey.add(edit self, take part: Part) -> Outlines fails BadFrame {
   require part.reaches.delays <= @fastest.reach()
   require @links.all(each_link => part.reaches.delays <= each_link.reach())
 
+  // Nothing can crash it, short of 2^56 lines.
+  claim never panics except [Tally.add]
+  claim @request == old @request
+  claim @frames == if succeeds { old @frames + part.frames } else { old @frames }
+
   before = @tally.total_bytes
   @tally.add(part.tally)
+  proof tally.tallies_add_up(@tally, old @tally, part.tally, @frames, part.frames)
+  @frames = proof_only(@frames + part.frames)
   @parts.push(part.held())
+
+  spec (later, scanned, reach) =
+    (dues_of(part.frames), part.outlines.for_delays, part.reaches.delays)
+  spec added = Excerpt { dues: dues_of(@frames), from: before, to: @tally.total_bytes }
+  proof rules.dues_are_sorted(@frames)
 
   var outlines = part.into_outlines()
   outlines.for_delays.raise(before)
-  @fastest.add(outlines.for_delays, @tally.first_due)
-  for edit each_link in @links { each_link.add(outlines.for_delays, @tally.first_due) }
+  proof progress.raised_is_of(outlines.for_delays, scanned, later, added, reach, @fastest.reach())
+  @fastest.add(outlines.for_delays, @tally.first_due, proof_only(added))
+  for i in 0..@links.size {
+    invariant @links.size == (old @links).size
+    invariant every k in i..@links.size { @links[k] == (old @links)[k] }
+    invariant every k in 0..i {
+      @links[k].rate == (old @links)[k].rate and @links[k].is_of(@frames)
+    }
+
+    proof progress.raised_is_of(
+      outlines.for_delays,
+      scanned,
+      later,
+      added,
+      reach,
+      @links[i].reach(),
+    )
+    @links[i].add(outlines.for_delays, @tally.first_due, proof_only(added))
+  }
+
   outlines
 }
 
 // Returns none if there were no frames.
 pub fn Survey.finish(take self) -> LinkAnswer? fails Impossible | Misfit {
-  Survey { request, links, parts, .. } = take self
+  claim if succeeds {
+    if result is some(answer) {
+      answer.plan.frames == @frames and answer.request == @request
+    } else {
+      @frames.is_empty()
+    }
+  }
+
+  // Rule 6: it's refused exactly when no schedule fits, and for the first reason that applies.
+  claim fails == not @request.allows(@frames, @links[0].rate)
+  claim (fails Impossible(_))
+    == is_impossible(@frames, @request.longest_delay(), @request.largest_buffer())
+  claim if fails Misfit(:delay_over_limit(slowest)) {
+    slowest == @links[0] and slowest.shortest_delay() > geometry.max_micros
+  }
+
+  claim if fails Misfit(:too_slow(slowest, peak)) {
+    slowest == @links[0]
+      and slowest.shortest_delay() <= geometry.max_micros
+      and every rate: Rate { @request.allows(@frames, rate) == is_at_most(peak, rate) }
+  }
+
+  Survey { request, links, parts, frames, .. } = take self
   slowest = links[0]
 
   // If the shortest delay is too long, planning still finds out whether any schedule exists.
   shortest = Delay.of(slowest.shortest_delay())
   delay = request.delay else shortest else geometry.max_micros
   buffer = request.buffer else slowest.smallest_buffer()
+  proof choice_loses_nothing(request, frames, slowest, delay, buffer)
   plan = try plan_held(parts, Request(buffer, delay, request.compared))
+  proof plan_fits_exactly_if_link_allows(plan, slowest)
 
   // What was left out is enough for the link, so it doesn't hold up any higher peak.
   if plan.schedule.peak.exceeds(slowest.rate) {
     if shortest is none { fail Misfit.delay_over_limit(slowest) }
+    proof peak_is_lowest_allowed(request, slowest, plan)
     fail Misfit.too_slow(slowest, plan.schedule.peak)
   }
 
-  LinkAnswer { plan, links }
+  proof plan_stays_under_all(request, links, plan)
+  LinkAnswer { request, plan, links }
 }
 
 fn plan_held(take parts: List<HeldPart>, request: Request) -> Answer? fails Impossible {
+  spec frames = frames_in(old parts)
+  claim if succeeds {
+    if result is some(answer) {
+      answer.frames == frames and answer.request == request
+    } else {
+      frames.is_empty()
+    }
+  }
+
+  claim fails == is_impossible(frames, request.delay, request.buffer)
+
   var so_far = Progress(request)
-  for held in take parts {
+  for done, held in take parts {
+    invariant so_far.request == request and so_far.frames == frames_in((old parts)[..done])
+
     // allow(slow-guard): it only loops over the table's rows, once for each part.
     _ = so_far.add(held.into_part()) catch _ { panic("a part that was accepted is now refused") }
   }

@@ -14,11 +14,11 @@ spec fn Step.is_given_as(self, part: Outline, hull: [Point]) -> Bool {
     and is_under_all(hull, @earlier)
 }
 
-spec fn level(point: Point, rate: Rate) -> Int {
+pub spec fn level(point: Point, rate: Rate) -> Int {
   point.bytes * rate.micros - rate.bytes * point.time
 }
 
-spec fn byte_level(dues: [Int], i: Int, rate: Rate) -> Int {
+pub spec fn byte_level(dues: [Int], i: Int, rate: Rate) -> Int {
   thinning.depth(dues, :floor, rate.bytes, rate.micros, i)
 }
 
