@@ -157,6 +157,7 @@ fn scan_runs(part: Outline, earlier: Point, so_far: Run, rate: Rate) -> (Point, 
 
   var from = earlier, hardest = so_far, next: Size = 0
   for done, to in part.floor {
+    // The hardest run to a deadline starts at the lowest point up to it.
     invariant is_lowest_kept(from, earlier, part.ceiling, next, rate)
     invariant next == 0 or (done > 0 and part.ceiling[next - 1].time <= part.floor[done - 1].time)
     invariant done == 0

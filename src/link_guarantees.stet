@@ -9,7 +9,6 @@ pub proof fn plan_fits_exactly_if_link_allows(plan: Answer, measured: Link) {
       and plan.request.buffer >= measured.smallest_buffer())
 
   enough_exactly_from_peak(plan, measured.rate)
-  link_says_what_is_enough(measured, plan.frames, plan.request.delay, plan.request.buffer)
 }
 
 // Nor is such a plan refused.
@@ -25,7 +24,6 @@ pub proof fn link_needs_have_a_schedule(
     every time: Int { due_at(frames, time) <= buffer }
   }
 
-  link_says_what_is_enough(measured, frames, delay, buffer)
   rules.due_by_counts_bytes(frames, start_of(frames, delay))
   if buffer >= measured.smallest_buffer() {
     prove every time: Int { due_at(frames, time) <= buffer } by {
@@ -62,20 +60,6 @@ pub proof fn fitting_schedule_is_allowed(
     start_of(frames, delay),
     start_of(frames, request.longest_delay()),
   )
-  progress.larger_buffer_covers_runs(dues_of(frames), rate, buffer, request.largest_buffer())
-}
-
-proof fn link_says_what_is_enough(
-  measured: Link,
-  frames: [frame_list.Frame],
-  delay: Delay,
-  buffer: ByteCount,
-) {
-  require measured.is_of(frames)
-  claim keeps_up(dues_of(frames), start_of(frames, delay), measured.rate)
-    == (delay >= measured.shortest_delay())
-  claim covers_runs(dues_of(frames), buffer, measured.rate)
-    == (buffer >= measured.smallest_buffer())
 }
 
 proof fn enough_exactly_from_peak(plan: Answer, rate: Rate) {
@@ -84,10 +68,6 @@ proof fn enough_exactly_from_peak(plan: Answer, rate: Rate) {
 
   progress.peak_is_enough(plan)
   rules.dues_are_sorted(plan.frames)
-  if is_at_most(plan.schedule.peak, rate) {
-    faster_rate_keeps_up(dues, start, plan.schedule.peak, rate)
-    progress.faster_rate_covers_runs(dues, plan.request.buffer, plan.schedule.peak, rate)
-  }
 }
 
 // Whether each is as given, or else the least that the link allows, within its limit.
@@ -116,9 +96,7 @@ proof fn choice_loses_nothing(
   claim is_impossible(frames, delay, buffer) == is_impossible(frames, longest, largest)
   claim not (request.allows(frames, slowest.rate) and is_impossible(frames, delay, buffer))
 
-  link_says_what_is_enough(slowest, frames, longest, largest)
   link_needs_have_a_schedule(slowest, frames, delay, buffer)
-  link_needs_have_a_schedule(slowest, frames, longest, largest)
 }
 
 proof fn peak_is_lowest_allowed(request: LinkRequest, slowest: Link, plan: Answer) {
@@ -132,9 +110,7 @@ proof fn peak_is_lowest_allowed(request: LinkRequest, slowest: Link, plan: Answe
   } by {
     spec (dues, start) = (dues_of(frames), start_of(frames, delay))
     spec earliest = start_of(frames, request.longest_delay())
-    rules.dues_are_sorted(frames)
     enough_exactly_from_peak(plan, rate)
-    link_says_what_is_enough(slowest, frames, delay, buffer)
     if is_enough(rate, dues, start, buffer) {
       earlier_start_keeps_up(dues, rate, start, earliest)
       progress.larger_buffer_covers_runs(dues, rate, buffer, request.largest_buffer())

@@ -123,7 +123,6 @@ pub fn Survey.add(edit self, take part: Part) -> Outlines fails BadFrame {
   proof progress.raised_is_of(outlines.for_delays, scanned, later, added, reach, @fastest.reach())
   @fastest.add(outlines.for_delays, @tally.first_due, proof_only(added))
   for i in 0..@links.size {
-    invariant @links.size == (old @links).size
     invariant every k in i..@links.size { @links[k] == (old @links)[k] }
     invariant every k in 0..i {
       @links[k].rate == (old @links)[k].rate and @links[k].is_of(@frames)
@@ -176,7 +175,6 @@ pub fn Survey.finish(take self) -> LinkAnswer? fails Impossible | Misfit {
   buffer = request.buffer else slowest.smallest_buffer()
   proof choice_loses_nothing(request, frames, slowest, delay, buffer)
   plan = try plan_held(parts, Request(buffer, delay, request.compared))
-  proof plan_fits_exactly_if_link_allows(plan, slowest)
 
   // What was left out is enough for the link, so it doesn't hold up any higher peak.
   if plan.schedule.peak.exceeds(slowest.rate) {

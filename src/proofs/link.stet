@@ -150,12 +150,9 @@ proof fn hardest_beats(
   )
 
   if last + 1 - first < step.reach { return }
-  if last < step.earlier.size {
-    prove so_far.beats_bytes(step.earlier, rate, first, last)
-  } else if thinning.is_outdone(dues, :floor, last) {
+  if last < step.earlier.size {} else if thinning.is_outdone(dues, :floor, last) {
     hardest_beats(step, part, earlier, so_far, run, first, last + 1)
   } else if can_drop(dues, :floor, step.reach, last) {
-    unfold can_drop(dues, :floor, step.reach, last)
     prove every before in 0..last {
       every after in last + 1..dues.size {
         if thinning.is_hidden(dues, :floor, step.reach, before, last, after) {
@@ -211,7 +208,4 @@ proof fn hardest_is_a_run(step: Step, part: Outline, earlier: Point, so_far: Run
 
   claim is_on(dues, :ceiling, run.from) and is_on(dues, :floor, run.to)
   claim run.from.bytes < run.to.bytes
-
-  prove step.earlier.is_empty() or so_far.beats_bytes(step.earlier, rate, 0, 0)
-  prove run.excess(rate) > 0
 }
