@@ -38,12 +38,13 @@ Lines end in LF or CR LF. A carriage return is allowed only just before a line f
 
 | Option | Meaning |
 |-|-|
-| `-b`, `--buffer SIZE` | The player's buffer in bytes, such as `65536`, `500K` (500,000) or `2MiB`. A size that ends in a lowercase `b` is refused, since it could mean bits. Required. |
-| `-d`, `--delay TIME` | How long before the first frame is due sending starts. The default is `1s`. |
+| `-b`, `--buffer SIZE` | The player's buffer in bytes, such as `65536`, `500K` (500,000) or `2MiB`. A size that ends in a lowercase `b` is refused, since it could mean bits. Required without `--rate`. |
+| `-d`, `--delay TIME` | How long before the first frame is due sending starts. Without `--rate`, the default is `1s`. |
+| `-r`, `--rate RATE` | The most that a link carries in a second, from 1 to 10^18 bytes. It's written like a size, such as `32K`, or in bits, such as `256kbit`, which are divided by 8 and rounded down. It can be repeated. |
 | `-c`, `--compare TIME` | A delay for the last table, in place of the usual six. It can be repeated. |
 | `-s`, `--summary` | Leave out the list of stretches. |
 
-It exits with 1 if no schedule exists, 2 for bad input or options, and 3 if output was lost.
+It exits with 1 if no schedule exists or none fits the link, 2 for bad input or options, and 3 if output was lost.
 
 There are two limits on what it notices:
 - **An input that was cut short can be planned as if it were whole.** A last line with no line ending is accepted, even if the cut was within its size.
@@ -53,6 +54,21 @@ There are two limits on what it notices:
 Times count from the start of sending. By time `t`, a stretch has sent `bytes × (t − from) / (to − from)` of its bytes, rounded down. Pace a sender by that formula, since `bytes/s` is rounded up.
 
 For each startup delay, the last table gives the lowest peak rate that any buffer allows, and the smallest buffer that reaches it.
+
+## Planning for a link
+With `--rate`, the plan has to *fit* the slowest link, which means that its peak rate is at most the link's. A `--buffer` that's left out is the smallest that fits, and a `--delay` that's left out is the shortest. After the usual output comes a row for each link. With `--rate 512kbit --rate 1Mbit`, the lesson above gives:
+
+    link (bytes/s)  shortest delay (s)  smallest buffer (bytes)  hardest from (s)  hardest to (s)
+             64000            0.006250                  1362560         40.000000       49.960000
+            125000            0.003200                   755000         40.000000       49.960000
+
+The rows don't depend on `--buffer` or `--delay`. The *hardest part* is the run of frames whose bytes most exceed what the link carries between its first and last due times. Of equally hard runs, it's the one that ends first, and then the shortest. Its times count from the first frame's, and not from the start of sending. They're `-` if the recording has no bytes.
+
+If the buffer or the delay that you gave is too small for the link, it says what the link needs, and the slowest link that would do with what you gave. With `--rate 512kbit --buffer 1M`:
+
+    smooth: no schedule fits 64000 bytes/s: it needs a delay of 0.00625 s and a buffer of 1362560 bytes, or a link of 100402 bytes/s
+
+It also refuses a link whose shortest delay is over 10^12 seconds.
 
 ## Speed
 The time is linear in the number of frames. bench/lessons.py writes 30 million frames of lessons, which come to 540 MB. With that file cached, `--delay 2s` and four cores that have AVX-512:
@@ -65,12 +81,14 @@ The time is linear in the number of frames. bench/lessons.py writes 30 million f
 
 With only AVX2 it takes a third longer, and from a pipe about 0.2 s. Lines are read fastest if their due times all have the same number of places, and they have no comments. Otherwise 30 million take about 0.4 s.
 
-The recording isn't held in memory. Each stretch takes about seven bytes. But if nearly every frame could be a corner of the string, as when sizes only ever shrink or the buffer holds just one frame, memory can reach about 60 bytes a frame.
+Without `--rate`, the recording isn't held in memory. Each stretch takes about seven bytes. But if nearly every frame could be a corner of the string, as when sizes only ever shrink or the buffer holds just one frame, memory can reach about 60 bytes a frame.
+
+With `--rate`, the points that could shape the plan are held until the input ends. The 30 million frames then take about 40 MB, and four times as long, and each further link adds about a twentieth to that time. At worst, as when all frames are the same size, it holds 32 bytes a frame on top of the memory above.
 
 ## How it works
 1. Each core reads its own pieces of the input (src/input.stet), and parses sixteen lines at a time (src/run_parser.stet).
 2. It drops the points of the limits that can't shape the plan. src/outline.stet has the rule, and src/sieve.stet and src/chain.stet apply it with vector instructions.
-3. The rest go in order to the taut string (src/funnel.stet), its checks (src/schedule.stet) and the table of delays (src/delay_table.stet).
+3. The rest go in order to the taut string (src/funnel.stet), its checks (src/schedule.stet) and the table of delays (src/delay_table.stet). With `--rate`, they're first measured against each link (src/link.stet), and held until the delay and the buffer are known (src/survey.stet).
 
 src/spec says what the input, the rules and thinning mean, and src/proofs has each module's lemmas. Neither is built into the command. src/plain has a simple planner that holds the whole recording. Only the tests run it.
 
@@ -81,6 +99,12 @@ These are **proved** of the code that the command runs, for every frame that it 
 - Planning again with a row's delay never beats that row's rate. It reaches that rate with the listed buffer or more, and doesn't with less (5). That's the exact rate, before it's rounded up. A row is `-` exactly if no buffer would do.
 - "No schedule exists" is the answer exactly when more bytes are due at once than the buffer holds, or some are due the moment that sending starts, and then none does exist (6). The buffer that the message asks for really is needed.
 
+So are these, with `--rate`. The claims are on `LinkAnswer` and `Survey.finish` in src/survey.stet, on `Link` in src/link.stet, and in src/link_guarantees.stet.
+- The plan keeps the rules above, and no stretch is faster than the slowest link (10). It uses a buffer or a delay that was given, and otherwise that link's smallest buffer or shortest delay.
+- A plan fits a link exactly if it has at least the link's shortest delay and smallest buffer, and with those a schedule exists (11).
+- A plan is refused only if no series of stretches between the limits fits the slowest link, with what was given and any delay or buffer that's allowed for the rest (6). The reason is the first that applies, and the rate that a refusal asks for is the lowest that would do, before it's rounded up.
+- No run of bytes is harder than the hardest part, and one that's as hard ends later or is longer.
+
 So are these, of the steps on the way:
 - Whichever parser reads a batch of lines, if it's accepted then its frames are exactly the numbers that are written, and are in order (`Scanner.add_lines`). Each carriage return in it is just before a line feed or is its last byte, so none hides a frame in a comment (9).
 - The running totals take frames exactly if they follow on in time and keep the recording within 10^18 bytes (`Tally.add`).
@@ -89,7 +113,8 @@ So are these, of the steps on the way:
 - Stretches are unpacked as they were checked (`Stretches.unpack`), and each page's rows are its stretches in decimal, with bytes/s rounded up exactly (`format_page`).
 
 These are **checked on every run**, and would end it with a panic:
-- A part wasn't thinned further than the plan and the table allow. How far to thin goes from core to core, where the proofs don't follow it.
+- A part wasn't thinned further than the plan, the table and the links allow. How far to thin goes from core to core, where the proofs don't follow it.
+- A part that was held for `--rate` is accepted again when it's planned.
 - Each number fits its column.
 
 The rest is **only tested**:
@@ -97,8 +122,8 @@ The rest is **only tested**:
 - That no good line is refused, and that a message names the first bad line.
 - That the buffer which a refusal asks for is enough.
 - That there are no needless stretches. The claims would allow one to be split into several at the same rate.
-- Reading the options, including that a size which ends in `b` is refused (8).
-- Printing the pages in order with times counted from the start, and the text of the summary and of the table.
-- That a run ends, in roughly linear time (7). test/large.py gives the built program two million frames, including the worst cases. It replays what's printed, works out the table again, and compares the output on different numbers of cores.
+- Reading the options, including rates in bits, and that a size or a rate which ends in `b` is refused (8).
+- Printing the pages in order with times counted from the start, and the text of the summary, the tables and the refusals.
+- That a run ends, in roughly linear time (7). test/large.py gives the built program two million frames, including the worst cases. It replays what's printed, works out the table again, and compares the output on different numbers of cores. test/large_links.py does the same for links.
 
 The command is also compared with the plain planner, which has proofs of its own, and with a slow model.
