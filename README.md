@@ -109,7 +109,7 @@ So are these, of the steps on the way:
 - Whichever parser reads a batch of lines, if it's accepted then its frames are exactly the numbers that are written, and are in order (`Scanner.add_lines`). Each carriage return in it is just before a line feed or is its last byte, so none hides a frame in a comment (9).
 - The running totals take frames exactly if they follow on in time and keep the recording within 10^18 bytes (`Tally.add`).
 - The funnel's string always passes its checks, so it only bends where a limit holds it (`failed_checks` in src/planner.stet).
-- No input can crash parsing, thinning, planning or the table. That leaves out running out of memory, `Tally.add`, whose counts stop at 2^56 lines, and the packing in `Stretches.push`.
+- No input can crash parsing, thinning, planning or the table. That leaves out running out of memory, `Tally.add`, whose counts stop at 2^56 lines, the packing in `Stretches.push`, and `Survey.finish`, which hands the held parts on.
 - Stretches are unpacked as they were checked (`Stretches.unpack`), and each page's rows are its stretches in decimal, with bytes/s rounded up exactly (`format_page`).
 
 These are **checked on every run**, and would end it with a panic:
