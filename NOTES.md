@@ -15,6 +15,10 @@ None.
 9. No frame is silently left out because of how a line ends.
 10. A plan never sends faster than the slowest link.
 11. A link's shortest delay and smallest buffer together give a plan that fits it. With a microsecond less, or a byte less, none does.
+12. With `--longest`, no row of the list lasts longer than that.
+13. A stretch's pieces cover exactly its time, and add up to exactly its bytes.
+
+Rules 1 to 3 and 10 hold of the rows that are listed, whether they're stretches or pieces. The peak rate in rules 4 and 5 is that of the stretches before they're cut.
 
 ## Other rules
 - A frame leaves the buffer whole, the instant that it's due, and bytes that arrive at that instant are in time. The network adds no delay.
@@ -32,3 +36,4 @@ None.
 - Every `--rate` is read, so one bad one refuses the run. Rates that come to the same whole number of bytes share a row.
 - A rate in bits is written as a size is, so `bit` is in lowercase, `2Mibit` counts in powers of 1,024, and `8.5bit` is refused.
 - The link that a refusal asks for may be faster than the 10^18 bytes/s that `--rate` takes.
+- By the end of each piece, a stretch has sent its exact share so far, rounded up. Rounding down or to the nearest byte could break rule 1 or 10.
