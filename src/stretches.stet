@@ -78,7 +78,7 @@ inline fn Page.push(edit self, from: Point, to: Point) {
 }
 
 // Visits the two ends of each stretch.
-pub inline fn Page.each_stretch(self, visit: fn(Point, Point)) {
+pub inline fn Page.each_stretch<E>(self, visit: fn(Point, Point) fails E) fails E {
   var from = @start, at = 0
   for i in 0..@count {
     to = @read_end(proof_only(i), from, edit at)
