@@ -3,6 +3,7 @@ import cli
 import io
 import settings
 import system
+import ./cutting { Longest }
 import ./geometry { ByteCount, Delay }
 import ./input
 import ./link { BytesPerSecond }
@@ -17,6 +18,9 @@ const usual_delays: List<StartupDelay> = [500ms, 1s, 2s, 5s, 10s, 30s]
 type StartupDelay = Duration
   where 0 <= it.micros() <= geometry.max_micros, "has to be from 0 to 10^12 seconds"
 
+type LongestTime = Duration
+  where Longest.of(it.micros()) is not none, "has to be a whole number of seconds, from 1 to 10^12"
+
 // Finds the steadiest schedule for sending a recording through a player's buffer. Each line of the
 // input has a frame's due time in seconds and its size in bytes, as in "0.04 1500".
 // With --rate, the plan has to fit the slowest link, and the buffer and the delay default to the
@@ -27,6 +31,7 @@ data Options {
   delay: StartupDelay?,         // how long before the first frame sending starts
   rate: List<Text>,             // what a link carries in a second, such as 32K or 256kbit
   compare: List<StartupDelay>,  // a delay to list the needed buffer for, in place of 0.5s to 30s
+  longest: LongestTime?,        // cut stretches that last longer than this, in whole seconds
   summary: Bool,                // leave out the list of stretches
 } where buffer is not none or not rate.is_empty(), "--buffer is needed"
 
@@ -36,6 +41,7 @@ Options is cli.Cli {
   delay as "-d --delay TIME",
   rate as "-r --rate RATE",
   compare as "-c --compare TIME",
+  longest as "-l --longest TIME",
   summary as "-s --summary"
 }
 
@@ -122,12 +128,13 @@ fn read_input<T: input.Collector + Owned>(options: Options, take start: T) -> T 
 fn no_frames() -> Failure { :bad_input("the input has no frames") }
 
 fn print_plan(answer: Answer, options: Options, write: fn([u8]) fails io.Error) {
+  longest = options.longest.map(given => Longest(given.micros()))
   if not options.summary {
-    report.print_stretches(answer.schedule)
+    report.print_stretches(answer.schedule, longest, write)
     write("\n")
   }
 
-  write(report.summary(answer))
+  write(report.summary(answer, longest))
   write("\n")
   write(report.delays(answer.delays))
 }

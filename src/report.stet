@@ -2,14 +2,16 @@
 part proofs/report
 
 import cores
+import io
 import unicode
+import ./cutting { Longest }
 import ./delay_table { Need, Row }
 import ./geometry { Point, micros_per_second }
 import ./link { Link }
 import ./progress { Answer }
 import ./schedule { Schedule }
 import ./spec/format { byte_of }
-import ./stretches { Page }
+import ./stretches { Page, Stretches }
 import ./survey { Misfit }
 
 const stretch_headings: [Str; 4] = ["from (s)", "to (s)", "bytes", "bytes/s"]
@@ -17,23 +19,28 @@ const stretch_headings: [Str; 4] = ["from (s)", "to (s)", "bytes", "bytes/s"]
 // A cell is written eight bytes at a time, and may spill this far past its start.
 const cell_room = 32
 
+// Pieces are written about this many bytes at a time.
+const write_bytes = 1 << 16
+
 const zeros: u64 = 0x3030_3030_3030_3030
 
-pub fn summary(answer: Answer) -> Text {
+pub fn summary(answer: Answer, longest: Longest?) -> Text {
+  all = answer.schedule.stretches
+  row_count = if longest is some(limit) { cutting.count_pieces(all, limit) } else { all.count }
   frames = answer.tally.frame_count.with_noun("frame", "frames")
   """
     recording  {answer.tally.total_bytes} bytes in {frames}
     buffer     {answer.request.buffer} bytes
     delay      {seconds(answer.request.delay).without_trailing_zeros()} s
-    stretches  {answer.schedule.stretches.count}
+    stretches  {row_count}
     peak rate  {answer.schedule.peak.bytes_per_second()} bytes/s
 
     """
 }
 
-// Prints a row for each stretch, with times counted from the start of sending. There may be
-// millions, so the columns' widths come from the schedule's totals and not from the rows.
-pub fn print_stretches(schedule: Schedule) {
+// Prints a row for each stretch or piece, with times counted from the start of sending. There may
+// be millions, so the columns' widths come from the schedule's totals and not from the rows.
+pub fn print_stretches(schedule: Schedule, longest: Longest?, write: fn([u8]) fails io.Error) {
   (start, end) = (schedule.stretches.start, schedule.stretches.end)
   length = seconds(end.time - start.time)
   widest = [length, length, "{end.bytes}", "{schedule.peak.bytes_per_second()}"]
@@ -41,6 +48,11 @@ pub fn print_stretches(schedule: Schedule) {
 
   headings = List.filled_by(4, column => stretch_headings[column].pad_start(widths[column]))
   Stdout.write(headings.join("  ") + "\n")
+
+  if longest is some(limit) {
+    print_pieces(schedule.stretches, limit, widths, write)
+    return
+  }
 
   _ = cores.fold(
     schedule.stretches.pages,
@@ -51,11 +63,30 @@ pub fn print_stretches(schedule: Schedule) {
   )
 }
 
+// The list may take days to print, so it matters that `write` fails once any output is lost.
+fn print_pieces(all: Stretches, longest: Longest, widths: [Int], write: fn([u8]) fails io.Error) {
+  require widths.size == 4
+
+  var text = List.filled(write_bytes + row_size(widths) + cell_room, u8(0)), at: Size = 0
+  cutting.each_piece(all, longest, (from, to) => {
+    put_row(edit text, edit at, from, to, all.start.time, widths)
+    if at >= write_bytes {
+      write(text[..at])
+      at = 0
+    }
+  })
+
+  write(text[..at])
+}
+
+// A row has three gaps of two spaces, and a line feed.
+fn row_size(widths: [Int]) -> Int { widths.sum() + 7 }
+
 fn format_page(page: Page, origin: Int, widths: [Int]) -> List<u8> {
   require widths.size == 4
   claim result == rows_of(page, origin, widths, page.count)
 
-  var text = List.filled(page.count * (widths.sum() + 7) + cell_room, u8(0))
+  var text = List.filled(page.count * row_size(widths) + cell_room, u8(0))
 
   edit out = text[..]
   var at: Size = 0
