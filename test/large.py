@@ -28,8 +28,8 @@ def write_frames(sizes):
             file.write("%d.%06d %d\n" % (*divmod(index * FRAME_MICROS, 1_000_000), size))
 
 
-def planned_stretches(buffer, delay):
-    command = [os.environ["PROGRAM"], "frames", "-b", str(buffer), "-d", f"{delay}us"]
+def planned_stretches(buffer, delay, options=()):
+    command = [os.environ["PROGRAM"], "frames", "-b", str(buffer), "-d", f"{delay}us", *options]
     output = subprocess.check_output(command, text=True, timeout=TIME_LIMIT_SECONDS)
 
     # Times have six places, so without their points they're in microseconds.
@@ -37,9 +37,9 @@ def planned_stretches(buffer, delay):
         yield map(int, row.split())
 
 
-def replay(sizes, buffer, delay=DELAY_MICROS):
+def replay(sizes, buffer, delay=DELAY_MICROS, options=()):
     """Checks the plan for this buffer, and returns its peak rate."""
-    stretches = planned_stretches(buffer, delay)
+    stretches = planned_stretches(buffer, delay, options)
     end = amount = sent_before = played = peak = 0
     for index, size in enumerate(sizes):
         # The schedule may have ended by then, and the buffer is no emptier at the next frame.
