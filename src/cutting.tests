@@ -38,9 +38,10 @@ test "each piece is within a byte of its share, and only the last is short" (
 
   cut = corners_after_cutting([from, to], longest)
   expect cut.size == whole_pieces + 2 and cut.last() == to
-  for i in 1..cut.size {
-    piece = cut[i - 1].rate_to(cut[i])
-    expect piece.micros == if i <= whole_pieces { longest } else { last }
+  for i, (start, end) in list_pieces(from, to, longest) {
+    expect (start, end) == (cut[i], cut[i + 1])
+    piece = start.rate_to(end)
+    expect piece.micros == if i < whole_pieces { longest } else { last }
     expect -length < i128(piece.bytes) * length - i128(bytes) * piece.micros < length
     expect piece.bytes_per_second() <= from.rate_to(to).bytes_per_second()
   }
