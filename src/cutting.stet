@@ -1,10 +1,14 @@
 // Cuts long stretches into pieces. One stretch may have 10^12 of them, so they're never held.
 part cutting_guarantees, proofs/cutting
 
-import ./geometry { Point, micros_per_second }
+import ./geometry { Point, Rate, Side, micros_per_second }
+import ./progress { Answer }
 import ./spec/cuts { cut_up, piece_corner, piece_count }
-import ./spec/limits
+import ./spec/limits { passes }
+import ./spec/replay { can_reach, moves_forward, sent_by, stays_under }
+import ./spec/rules
 import ./stretches { Stretches }
+import ./survey { LinkAnswer }
 
 // In whole seconds, a link carries whole bytes. So a piece has room for its odd byte.
 pub type Longest = Int where 0 < it <= geometry.max_micros and it % micros_per_second == 0

@@ -166,12 +166,28 @@ pub proof fn fitting_replays_cleanly(corners: [Point], frames: [Frame], buffer: 
   require are_in_order(frames), buffer >= 0, fits(corners, dues_of(frames), buffer)
   claim replays_cleanly(corners, frames, buffer)
 
+  prove every i, due in dues_of(frames) { i < sent_by(corners, due) <= i + buffer } by {
+    cleared_in_whole_bytes(corners, due, i + 1)
+    cleared_in_whole_bytes(corners, due, i + buffer)
+  }
+
+  deadlines_are_enough(corners, frames, buffer)
+}
+
+// A replay is clean at all times if it is when each byte is due.
+pub proof fn deadlines_are_enough(corners: [Point], frames: [Frame], buffer: Int) {
   spec dues = dues_of(frames)
+
+  require are_in_order(frames), buffer >= 0
+  require moves_forward(corners), corners[corners.size - 1].bytes == dues.size
+  require every i, due in dues { i < sent_by(corners, due) <= i + buffer }
+
+  claim replays_cleanly(corners, frames, buffer)
+
   prove every time: Int { sent_by(corners, time) >= due_by(frames, time) } by {
     spec count = due_by(frames, time)
     due_by_counts_bytes(frames, time)
     if count > 0 {
-      cleared_in_whole_bytes(corners, dues[count - 1], count)
       replay.sent_only_grows(corners, dues[count - 1], time)
     } else {
       never_negative(corners, time)
@@ -182,9 +198,6 @@ pub proof fn fitting_replays_cleanly(corners: [Point], frames: [Frame], buffer: 
     spec played = due_by(frames, time - 1)
     due_by_counts_bytes(frames, time - 1)
     replay.sent_only_grows(corners, time, dues.get(played) else time)
-    if played < dues.size {
-      cleared_in_whole_bytes(corners, dues[played], played + buffer)
-    }
   }
 }
 
