@@ -50,8 +50,6 @@ inline fn cut_stretch<E>(from: Point, to: Point, longest: Longest, visit: fn(Poi
 
   var start = from
   for k in 0..(to.time - from.time).ceil_div(longest) {
-    invariant start == piece_corner(from, to, longest, k)
-
     end = piece_end(from, to, longest, k)
     visit(start, end)
     start = end

@@ -6,9 +6,6 @@ pub proof fn pieces_cover_stretch(from: Point, to: Point, longest: Longest) {
   require from.time < to.time, from.bytes <= to.bytes
   claim piece_count(from, to, longest) > 0 and piece_corner(from, to, longest, 0) == from
   claim piece_corner(from, to, longest, piece_count(from, to, longest)) == to
-
-  unfold piece_corner(from, to, longest, 0)
-  unfold piece_corner(from, to, longest, piece_count(from, to, longest))
 }
 
 pub proof fn piece_has_its_share(from: Point, to: Point, longest: Longest, k: Int) {
@@ -43,7 +40,6 @@ pub proof fn no_row_is_too_long(corners: [Point], longest: Longest) {
     spec (from, to) = (corners[corners.size - 2], corners[corners.size - 1])
     spec earlier = cut_up(corners[..corners.size - 1], longest)
     no_row_is_too_long(corners[..corners.size - 1], longest)
-    pieces_cover_stretch(from, to, longest)
     prove every i in 1..cut.size {
       0 < cut[i].time - cut[i - 1].time <= longest and cut[i - 1].bytes <= cut[i].bytes
     } by {
@@ -93,7 +89,6 @@ pub proof fn cutting_keeps_whole_rate(corners: [Point], longest: Longest, limit:
     spec earlier = cut_up(corners[..corners.size - 1], longest)
     cutting_keeps_whole_rate(corners[..corners.size - 1], longest, limit)
     no_row_is_too_long(corners[..corners.size - 1], longest)
-    pieces_cover_stretch(from, to, longest)
     prove every i in 1..cut.size { can_reach(limit, cut[i - 1], cut[i]) } by {
       if i >= earlier.size {
         piece_keeps_whole_rate(from, to, longest, i - earlier.size, limit)

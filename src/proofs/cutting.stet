@@ -17,8 +17,6 @@ proof fn corner_is_just_above(from: Point, to: Point, longest: Longest, k: Int) 
   } else {
     corner == to and to.time <= from.time + k * longest
   }
-
-  unfold piece_corner(from, to, longest, k)
 }
 
 // The last piece has no more than its share. Each other has less than a byte more, and lasts whole
@@ -33,24 +31,8 @@ proof fn piece_keeps_whole_rate(from: Point, to: Point, longest: Longest, k: Int
 
   piece_has_its_share(from, to, longest, k)
   if k == piece_count(from, to, longest) - 1 {
-    corner_is_just_above(from, to, longest, k)
-    pieces_cover_stretch(from, to, longest)
     replay.part_is_in_reach(from, to, limit, end.bytes - start.bytes, end.time - start.time)
-  } else {
-    odd_byte_fits(
-      end.bytes - start.bytes,
-      longest / micros_per_second,
-      to.bytes - from.bytes,
-      to.time - from.time,
-      limit.bytes,
-    )
   }
-}
-
-proof fn odd_byte_fits(share: Int, seconds: Int, bytes: Int, length: Int, rate: Int) {
-  require seconds > 0, length > 0, bytes * 1_000_000 <= rate * length
-  require share * length - bytes * seconds * 1_000_000 < length
-  claim share <= rate * seconds
 }
 
 // Between two points that are just above a line, rounding down gives one of the whole numbers next
@@ -133,7 +115,6 @@ proof fn later_corners_are_ignored(corners: [Point], count: Int, time: Int) {
   claim sent_by(corners, time) == sent_by(corners[..count], time)
 
   if count < corners.size {
-    replay.corners_are_ordered(corners, count - 1, corners.size - 2)
     later_corners_are_ignored(corners[..corners.size - 1], count, time)
   }
 }

@@ -187,11 +187,7 @@ pub proof fn deadlines_are_enough(corners: [Point], frames: [Frame], buffer: Int
   prove every time: Int { sent_by(corners, time) >= due_by(frames, time) } by {
     spec count = due_by(frames, time)
     due_by_counts_bytes(frames, time)
-    if count > 0 {
-      replay.sent_only_grows(corners, dues[count - 1], time)
-    } else {
-      never_negative(corners, time)
-    }
+    if count > 0 { replay.sent_only_grows(corners, dues[count - 1], time) }
   }
 
   prove every time: Int { sent_by(corners, time) - due_by(frames, time - 1) <= buffer } by {
@@ -199,13 +195,6 @@ pub proof fn deadlines_are_enough(corners: [Point], frames: [Frame], buffer: Int
     due_by_counts_bytes(frames, time - 1)
     replay.sent_only_grows(corners, time, dues.get(played) else time)
   }
-}
-
-proof fn never_negative(corners: [Point], time: Int) {
-  require moves_forward(corners)
-  claim sent_by(corners, time) >= 0
-
-  if corners.size >= 2 { never_negative(corners[..corners.size - 1], time) }
 }
 
 // Whatever rate a schedule between the limits stays under is enough for every run of bytes.
