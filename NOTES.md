@@ -37,3 +37,4 @@ Rules 1 to 3 and 10 hold of the rows that are listed, whether they're stretches 
 - A rate in bits is written as a size is, so `bit` is in lowercase, `2Mibit` counts in powers of 1,024, and `8.5bit` is refused.
 - The link that a refusal asks for may be faster than the 10^18 bytes/s that `--rate` takes.
 - By the end of each piece, a stretch has sent its exact share so far, rounded up. Rounding down or to the nearest byte could break rule 1 or 10.
+- If `--longest` is repeated, only the last one is read, as with `--delay`.

@@ -42,6 +42,7 @@ Lines end in LF or CR LF. A carriage return is allowed only just before a line f
 | `-d`, `--delay TIME` | How long before the first frame is due sending starts. Without `--rate`, the default is `1s`. |
 | `-r`, `--rate RATE` | The most that a link carries in a second, from 1 to 10^18 bytes. It's written like a size, such as `32K`, or in bits, such as `256kbit`, which are divided by 8 and rounded down. It can be repeated. |
 | `-c`, `--compare TIME` | A delay for the last table, in place of the usual six. It can be repeated. |
+| `-l`, `--longest TIME` | The longest that a listed stretch may last, such as `10s` or `1m`. It's a whole number of seconds, from 1 to 10^12. |
 | `-s`, `--summary` | Leave out the list of stretches. |
 
 It exits with 1 if no schedule exists or none fits the link, 2 for bad input or options, and 3 if output was lost.
@@ -54,6 +55,18 @@ There are two limits on what it notices:
 Times count from the start of sending. By time `t`, a stretch has sent `bytes × (t − from) / (to − from)` of its bytes, rounded down. Pace a sender by that formula, since `bytes/s` is rounded up.
 
 For each startup delay, the last table gives the lowest peak rate that any buffer allows, and the smallest buffer that reaches it.
+
+## Cutting long stretches
+With `--longest`, a stretch that lasts longer is listed as pieces. Counting from the stretch's start, each lasts exactly that long, except the last, which has the time that's left. With `--longest 20s`, the first stretch above becomes:
+
+      from (s)      to (s)    bytes  bytes/s
+      0.000000   20.000000   666667    33334
+     20.000000   40.000000   666667    33334
+     40.000000   42.000000    66666    33333
+
+Pace a piece just as you would a stretch. Each is less than a byte from its exact share, and may have no bytes. The odd bytes are sent early, so that no frame is late.
+
+`stretches` in the summary counts the rows, even with `--summary`. The rest of the summary, the tables and the refusals are those of the plan before it's cut.
 
 ## Planning for a link
 With `--rate`, the plan has to *fit* the slowest link, which means that its peak rate is at most the link's. A `--buffer` that's left out is the smallest that fits, and a `--delay` that's left out is the shortest. After the usual output comes a row for each link. With `--rate 512kbit --rate 1Mbit`, the lesson above gives:
@@ -85,10 +98,13 @@ Without `--rate`, the recording isn't held in memory. Each stretch takes about s
 
 With `--rate`, the points that could shape the plan are held until the input ends. The 30 million frames then take about 40 MB, and four times as long, and each further link adds about a twentieth to that time. At worst, as when all frames are the same size, it holds 32 bytes a frame on top of the memory above.
 
+With `--longest`, one core prints about ten million rows a second. Pieces aren't held in memory, and `--summary` counts them without going through them.
+
 ## How it works
 1. Each core reads its own pieces of the input (src/input.stet), and parses sixteen lines at a time (src/run_parser.stet).
 2. It drops the points of the limits that can't shape the plan. src/outline.stet has the rule, and src/sieve.stet and src/chain.stet apply it with vector instructions.
 3. The rest go in order to the taut string (src/funnel.stet), its checks (src/schedule.stet) and the table of delays (src/delay_table.stet). With `--rate`, they're first measured against each link (src/link.stet), and held until the delay and the buffer are known (src/survey.stet).
+4. With `--longest`, the stretches are cut as they're printed (src/cutting.stet).
 
 src/spec says what the input, the rules and thinning mean, and src/proofs has each module's lemmas. Neither is built into the command. src/plain has a simple planner that holds the whole recording. Only the tests run it.
 
@@ -104,6 +120,12 @@ So are these, with `--rate`. The claims are on `LinkAnswer` and `Survey.finish` 
 - A plan fits a link exactly if it has at least the link's shortest delay and smallest buffer, and with those a schedule exists (11).
 - A plan is refused only if no series of stretches between the limits fits the slowest link, with what was given and any delay or buffer that's allowed for the rest (6). The reason is the first that applies, and the rate that a refusal asks for is the lowest that would do, before it's rounded up.
 - No run of bytes is harder than the hardest part, and one that's as hard ends later or is longer.
+
+So are these, with `--longest`. The claims are in src/cutting.stet and src/cutting_guarantees.stet.
+- No piece lasts longer than that (12), or no time, and only a stretch's last piece is shorter.
+- A stretch's pieces cover exactly its time and its bytes (13), and each is less than a byte from its exact share.
+- Replayed in whole bytes, the pieces still leave no frame late, never overflow the buffer and send exactly the recording's size (1 to 3). With `--rate`, none is faster than the slowest link (10).
+- The count of pieces is right.
 
 So are these, of the steps on the way:
 - Whichever parser reads a batch of lines, if it's accepted then its frames are exactly the numbers that are written, and are in order (`Scanner.add_lines`). Each carriage return in it is just before a line feed or is its last byte, so none hides a frame in a comment (9).
@@ -124,6 +146,7 @@ The rest is **only tested**:
 - That there are no needless stretches. The claims would allow one to be split into several at the same rate.
 - Reading the options, including rates in bits, and that a size or a rate which ends in `b` is refused (8).
 - Printing the pages in order with times counted from the start, and the text of the summary, the tables and the refusals.
-- That a run ends, in roughly linear time (7). test/large.py gives the built program two million frames, including the worst cases. It replays what's printed, works out the table again, and compares the output on different numbers of cores. test/large_links.py does the same for links.
+- With `--longest`, that each stretch is handed on to be cut, and each piece's row is written, once and in order. Also that no piece's bytes/s is above the printed peak rate, and that cutting can't crash.
+- That a run ends, in roughly linear time (7). test/large.py gives the built program two million frames, including the worst cases. It replays what's printed, works out the table again, and compares the output on different numbers of cores. test/large_links.py does the same for links, and test/large_pieces.py checks and replays pieces.
 
 The command is also compared with the plain planner, which has proofs of its own, and with a slow model.
