@@ -109,44 +109,50 @@ With `--longest`, one core prints about ten million rows a second. Pieces aren't
 src/spec says what the input, the rules and thinning mean, and src/proofs has each module's lemmas. Neither is built into the command. src/plain has a simple planner that holds the whole recording. Only the tests run it.
 
 ## What's proved, checked and tested
-These are **proved** of the code that the command runs, for every frame that it reads, including those whose points step 2 drops. The claims are on `Answer` and `Progress.finish` in src/progress.stet, and in src/guarantees.stet. The numbers are those in NOTES.md.
-- Replayed in whole bytes, the schedule leaves no frame late (1), never overflows the buffer (2) and sends exactly the recording's size (3). Each frame counts in full from its due time on.
-- No other series of stretches whose exact line stays between the same limits has a lower peak rate. So with the same delay, a larger buffer never gives a higher peak (4).
-- Planning again with a row's delay never beats that row's rate. It reaches that rate with the listed buffer or more, and doesn't with less (5). That's the exact rate, before it's rounded up. A row is `-` exactly if no buffer would do.
-- "No schedule exists" is the answer exactly when more bytes are due at once than the buffer holds, or some are due the moment that sending starts, and then none does exist (6). The buffer that the message asks for really is needed.
+The numbers in brackets are the rules in NOTES.md.
+
+Where a rule says "lowest", "smallest" or "fits", it compares schedules whose exact line stays between the limits, by their exact rates. A schedule that goes a fraction of a byte over the buffer, and relies on the sender's rounding down, isn't considered. It could have a lower peak, but could save at most one byte of buffer.
+
+These are **proved** of the code that the command runs, for every frame that it reads. The claims are on `Answer` and `Progress.finish` in src/progress.stet, and in src/guarantees.stet.
+- Replayed in whole bytes, the schedule leaves no frame late (1), never overflows the buffer (2) and sends exactly the recording's size (3).
+- No schedule with the same delay and buffer has a lower peak rate. So with the same delay, a larger buffer never gives a higher peak (4).
+- In the table of delays, each rate is the lowest peak for its delay, and each buffer is the smallest that reaches it (5). A row is `-` exactly if no buffer would do.
+- It says "no schedule exists" exactly when none does (6): more bytes are due at once than the buffer holds, or some are due the moment that sending starts. Without `--rate`, the reason that it gives is true, and no buffer smaller than the one that it asks for would do.
 
 So are these, with `--rate`. The claims are on `LinkAnswer` and `Survey.finish` in src/survey.stet, on `Link` in src/link.stet, and in src/link_guarantees.stet.
-- The plan keeps the rules above, and no stretch is faster than the slowest link (10). It uses a buffer or a delay that was given, and otherwise that link's smallest buffer or shortest delay.
+- The plan keeps the rules above, and no stretch is faster than the slowest link (10). It uses the buffer and the delay that you gave. For one that you left out, it uses the least that fits that link.
 - A plan fits a link exactly if it has at least the link's shortest delay and smallest buffer, and with those a schedule exists (11).
-- A plan is refused only if no series of stretches between the limits fits the slowest link, with what was given and any delay or buffer that's allowed for the rest (6). The reason is the first that applies, and the rate that a refusal asks for is the lowest that would do, before it's rounded up.
-- No run of bytes is harder than the hardest part, and one that's as hard ends later or is longer.
+- It refuses only if no schedule fits the slowest link with what you gave, whatever is chosen for what you left out (6).
+- A refusal gives the first of these that applies: no schedule exists, the link needs a delay of over 10^12 seconds, or the link is too slow. The faster link that it asks for is the slowest that would do.
+- No run of frames is harder than the hardest part, and one that's as hard ends later or is longer.
 
 So are these, with `--longest`. The claims are in src/cutting.stet and src/cutting_guarantees.stet.
-- No piece lasts longer than that (12), or no time, and only a stretch's last piece is shorter.
+- Every piece lasts exactly that long, except a stretch's last, which may be shorter but always lasts some time (12).
 - A stretch's pieces cover exactly its time and its bytes (13), and each is less than a byte from its exact share.
 - Replayed in whole bytes, the pieces still leave no frame late, never overflow the buffer and send exactly the recording's size (1 to 3). With `--rate`, none is faster than the slowest link (10).
 - The count of pieces is right.
 
 So are these, of the steps on the way:
-- Whichever parser reads a batch of lines, if it's accepted then its frames are exactly the numbers that are written, and are in order (`Scanner.add_lines`). Each carriage return in it is just before a line feed or is its last byte, so none hides a frame in a comment (9).
-- The running totals take frames exactly if they follow on in time and keep the recording within 10^18 bytes (`Tally.add`).
-- The funnel's string always passes its checks, so it only bends where a limit holds it (`failed_checks` in src/planner.stet).
-- No input can crash parsing, thinning, planning or the table. That leaves out running out of memory, `Tally.add`, whose counts stop at 2^56 lines, the packing in `Stretches.push`, and `Survey.finish`, which hands the held parts on.
-- Stretches are unpacked as they were checked (`Stretches.unpack`), and each page's rows are its stretches in decimal, with bytes/s rounded up exactly (`format_page`).
+- When a batch of lines is accepted, its frames are exactly the numbers that are written, and are in order. No carriage return hides a frame in a comment (9). See `Scanner.add_lines`.
+- Frames are added to the totals exactly if they're in order of time and keep the recording within 10^18 bytes (`Tally.add`).
+- The string only bends where a limit holds it (`failed_checks` in src/planner.stet).
+- No input can crash the steps that parse lines, thin them, pull the string taut, and work out the table and the links, given enough memory and fewer than 2^56 lines. That isn't proved of the whole command, as the last list says.
+- Stretches are stored and read back unchanged (`Stretches.unpack`). Without `--longest`, each page of the list shows its stretches' numbers correctly, with bytes/s rounded up (`format_page`).
 
 These are **checked on every run**, and would end it with a panic:
-- A part wasn't thinned further than the plan, the table and the links allow. How far to thin goes from core to core, where the proofs don't follow it.
+- No part of the recording was thinned further than the plan, the table and the links allow.
 - A part that was held for `--rate` is accepted again when it's planned.
 - Each number fits its column.
 
 The rest is **only tested**:
 - That the input is cut into batches that have each line once, whole and in order, and that a failed read or write, or a file that changes meanwhile, is reported.
 - That no good line is refused, and that a message names the first bad line.
-- That the buffer which a refusal asks for is enough.
+- That the buffer which "no schedule exists" asks for is enough. With `--rate`, also that this message gives the right reason, and asks for no more than is needed.
 - That there are no needless stretches. The claims would allow one to be split into several at the same rate.
-- Reading the options, including rates in bits, and that a size or a rate which ends in `b` is refused (8).
+- Reading the options and handing them on, including which delays the table lists, rates in bits, and that a size or a rate which ends in `b` is refused (8).
 - Printing the pages in order with times counted from the start, and the text of the summary, the tables and the refusals.
-- With `--longest`, that each stretch is handed on to be cut, and each piece's row is written, once and in order. Also that no piece's bytes/s is above the printed peak rate, and that cutting can't crash.
+- With `--longest`, that each stretch is handed on to be cut, and each piece's row is written, once and in order. Also that no piece's bytes/s is above the printed peak rate.
+- That nothing else crashes: reading the input and sharing it among the cores, finding a bad line, handing on the parts held for `--rate`, storing stretches, cutting them and printing.
 - That a run ends, in roughly linear time (7). test/large.py gives the built program two million frames, including the worst cases. It replays what's printed, works out the table again, and compares the output on different numbers of cores. test/large_links.py does the same for links, and test/large_pieces.py checks and replays pieces.
 
 The command is also compared with the plain planner, which has proofs of its own, and with a slow model.
