@@ -204,6 +204,70 @@ fn lone_cr(line: Int) -> CommandResult {
   refusal(2, "line {line}: a carriage return alone doesn't end a line")
 }
 
+const other_breaks: List<Text> = ["\u{b}", "\u{c}", "\u{85}", "\u{2028}", "\u{2029}"]
+
+test "any other line break makes its line bad, even in a comment" with scenarios {
+  with_tool(() => {
+    for mark in other_breaks {
+      expect run_command("-b 1M", input: "0 100 # a{mark}1 5000\n2 7\n") == other_break(1)
+      write_file("frames", "0 100\n# part two{mark}1 5000\n2 7\n")
+      expect run_command("frames --rate 32K") == other_break(2)
+      write_file("frames", "0 100\n1 50 # end{mark}")
+      expect run_command("frames -b 1M") == other_break(2)
+      expect run_command(
+        "-b 1M -s",
+        input: "0 100\r\n\r\n1 50 # page{mark}2 5000\r\n3 7\r\nbad\r\n",
+      ) == other_break(3)
+    }
+  })
+}
+
+test "only an earlier bad line, or a carriage return alone, is named before such a break"
+    with scenarios {
+  with_tool(() => {
+    for mark in other_breaks {
+      for line in ["x{mark}1 5000", "{mark}", "1{mark}5", "1 5{mark}\r", "-1 5 #{mark}"] {
+        expect run_command("-b 1M", input: "0 100\n{line}\n2 7 #\r3 1\n") == other_break(2)
+        expect run_command("-b 1M", input: "0 100\n{line}") == other_break(2)
+      }
+
+      expect run_command("-b 1M", input: "0 100 # a{mark}1 5000\r2 7\n") == lone_cr(1)
+      expect run_command("-b 1M", input: "0 100 # a\r{mark}\n") == lone_cr(1)
+      expect run_command("-b 1M", input: "0 100\nbad\n# a{mark}1 5000\n") == wrong_fields(2)
+    }
+  })
+}
+
+test "a comment can hold characters that share bytes with a line break" with scenarios {
+  stdout = """
+    from (s)    to (s)  bytes  bytes/s
+    0.000000  2.000000   5100     2550
+    2.000000  3.000000      7        7
+
+    recording  5107 bytes in 3 frames
+    buffer     1000000 bytes
+    delay      1 s
+    stretches  2
+    peak rate  2550 bytes/s
+
+    delay (s)  lowest peak (bytes/s)  buffer needed (bytes)
+            1                   2550                   5000
+
+    """
+  with_tool(() => {
+    commented = "# Åsa ą … \u{2027} ₨ ¨ ©\r\n0 100 # Å\n1 5000 #…\n2 7 # ₩"
+    expect run_command("-b 1M -c 1s", input: commented) == CommandResult { stdout }
+  })
+}
+
+fn other_break(line: Int) -> CommandResult {
+  refusal(2, "line {line}: only LF or CR LF can end a line")
+}
+
+fn wrong_fields(line: Int) -> CommandResult {
+  refusal(2, "line {line}: expected a due time and a size, as in \"0.04 1500\"")
+}
+
 test "it exits with 2 for a bad option" with scenarios {
   with_tool(() => {
     for options in ["", "-b big", "-b 1001P", "-b 1M --delay=-1s", "-b 1M -d 1000000000001s"] {
