@@ -260,6 +260,63 @@ test "a comment can hold characters that share bytes with a line break" with sce
   })
 }
 
+// Each line break, its bytes one by one, and their neighbors.
+const scraps: List<List<u8>> = [
+  [0x09],
+  [0x0b],
+  [0x0c],
+  [0x0d],
+  [0x0e],
+  [0x1c],
+  [0x80],
+  [0x85],
+  [0xa8],
+  [0xa9],
+  [0xc2],
+  [0xe2],
+  [0xc2, 0x84],
+  [0xc2, 0x85],
+  [0xc2, 0x86],
+  [0xc3, 0x85],
+  [0xe2, 0x80],
+  [0xe2, 0x81, 0xa8],
+  [0xe2, 0x80, 0xa7],
+  [0xe2, 0x80, 0xa8],
+  [0xe2, 0x80, 0xa9],
+  [0xe2, 0x80, 0xaa],
+  [0xe3, 0x80, 0xa8],
+]
+
+data Comment { padding: u8, picks: FewPicks }
+type FewPicks = List<u8> where it.size <= 3
+type FewComments = List<Comment> where 1 <= it.size <= 3
+
+fn Comment.written(self) -> List<u8> {
+  concat(["#", " ".repeat(@padding), @picks.flat_map(pick => scraps[pick % scraps.size])])
+}
+
+test "a comment is refused exactly if it has a line break" (comments: FewComments, is_ended: Bool)
+    with scenarios {
+  lines = comments.map(comment => concat(["0 1 ", comment.written()]))
+  text = concat([lines.join("\n"), if is_ended { "\n" } else { "" }])
+  with_tool(() => {
+    outcome = run_command("-b 1M", input: text)
+    for i, line in lines {
+      if line[..line.size - 1].has('\r') {
+        expect outcome == lone_cr(i + 1)
+        return
+      }
+
+      if other_breaks.any(mark => line.contains(mark)) {
+        expect outcome == other_break(i + 1)
+        return
+      }
+    }
+
+    expect outcome == run_command("-b 1M", input: "0 1\n".repeat(lines.size))
+  })
+}
+
 fn other_break(line: Int) -> CommandResult {
   refusal(2, "line {line}: only LF or CR LF can end a line")
 }

@@ -99,14 +99,25 @@ pub spec fn line_end(text: [u8]) -> Int {
   text.find_where(byte => byte == '\n') else text.size
 }
 
-// Whether the text has just these frames, in this order, and no bad line. A CR inside a line makes
-// it bad, even in a comment, since what follows may be meant as another line.
+// Whether one of Unicode's line breaks starts here: LF, VT, FF, CR, U+0085, U+2028 or U+2029.
+pub spec fn has_break_at(text: [u8], at: Int) -> Bool {
+  (first, second, third) = (text.get(at), text.get(at + 1), text.get(at + 2))
+  first == '\n'
+    or first == 0x0b
+    or first == 0x0c
+    or first == '\r'
+    or (first == 0xc2 and second == 0x85)
+    or (first == 0xe2 and second == 0x80 and (third == 0xa8 or third == 0xa9))
+}
+
+// Whether the text has just these frames, in this order, and no bad line. A break inside a line
+// makes it bad, even in a comment, since what follows may be meant as another line.
 pub spec fn lists(text: [u8], frames: [Frame]) -> Bool {
   decreases text.size
 
   if text.is_empty() { return frames.is_empty() }
   (line, rest) = (without_cr(text[..line_end(text)]), text[min(line_end(text) + 1, text.size)..])
-  if line.has('\r') { return false }
+  if any at in 0..line.size { has_break_at(line, at) } { return false }
   (has_no_frame(line) and lists(rest, frames))
     or (frames.size > 0 and spells(line, frames[0]) and lists(rest, frames[1..]))
 }
