@@ -12,7 +12,7 @@ None.
 6. A plan is refused only if no schedule exists, or with `--rate`, only if none fits the slowest link.
 7. Planning takes roughly linear time, over millions of frames.
 8. A size or a rate that ends in a lowercase `b` never gives a plan.
-9. No frame is silently left out because of how a line ends.
+9. No line break silently hides a frame, whether it's LF, CR, a vertical tab, a form feed, U+0085, U+2028 or U+2029.
 10. A plan never sends faster than the slowest link.
 11. A link's shortest delay and smallest buffer together give a plan that fits it. With a microsecond less, or a byte less, none does.
 12. With `--longest`, no row of the list lasts longer than that.
@@ -25,7 +25,7 @@ Rules 1 to 3 and 10 hold of the rows that are listed, whether they're stretches 
 - Frames with the same due time have to fit in the buffer together.
 - Due times may be negative, or start anywhere. Only their distance from the first frame's matters.
 - Frames that are out of order are refused, and not sorted. So is an input with no frames.
-- A message names the first bad line, counting by line feeds. If that line has a carriage return alone, the message says so, whatever else is wrong with it.
+- A message names the first bad line, counting by line feeds. If that line has a carriage return alone, the message says so, whatever else is wrong with it. Next comes any other line break inside it, and then the rest.
 - A file that changes while it's read is refused, even if it only grows, since its last line may be half written.
 - A time that's finer than a microsecond is refused, since rounding it could break rule 1 or 2.
 - The recording and the buffer can each be up to 10^18 bytes, and times up to 10^12 seconds, so that the arithmetic is exact.

@@ -34,7 +34,7 @@ It prints:
 ## Input and options
 The input, from a file or standard input, has a line for each frame, in order of time: its due time in seconds, and its size in bytes. Blanks or a comma separate them, and `#` starts a comment.
 
-Lines end in LF or CR LF. A carriage return is allowed only just before a line feed, or as the input's last byte. Anywhere else, even in a comment, it makes its line bad.
+Lines end in LF or CR LF. A carriage return is allowed only just before a line feed, or as the input's last byte. Anywhere else, even in a comment, it makes its line bad. So does a vertical tab, a form feed, or the UTF-8 form of U+0085, U+2028 or U+2029, wherever it is. A comment can hold anything else, even bytes that aren't UTF-8.
 
 | Option | Meaning |
 |-|-|
@@ -133,7 +133,7 @@ So are these, with `--longest`. The claims are in src/cutting.stet and src/cutti
 - The count of pieces is right.
 
 So are these, of the steps on the way:
-- When a batch of lines is accepted, its frames are exactly the numbers that are written, and are in order. No carriage return hides a frame in a comment (9). See `Scanner.add_lines`.
+- When a batch of lines is accepted, its frames are exactly the numbers that are written, and are in order. It has no line break inside a line, so none hides a frame in a comment (9). See `Scanner.add_lines`.
 - Frames are added to the totals exactly if they're in order of time and keep the recording within 10^18 bytes (`Tally.add`).
 - The string only bends where a limit holds it (`failed_checks` in src/planner.stet).
 - No input can crash the steps that parse lines, thin them, pull the string taut, and work out the table and the links, given enough memory and fewer than 2^56 lines. That isn't proved of the whole command, as the last list says.

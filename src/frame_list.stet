@@ -24,6 +24,7 @@ pub table BadLine | message: Str {
   too_precise     | "the due time is finer than a microsecond"
   bad_size        | "the size has to be a whole number of bytes, up to 10^18"
   lone_cr         | "a carriage return alone doesn't end a line"
+  other_break     | "only LF or CR LF can end a line"
 }
 
 // Returns none for a line that's blank or only a comment.

@@ -5,8 +5,6 @@ import ./geometry { ByteCount, DueTime }
 import ./spec/format
 import ./spec/rules { are_in_order, dues_of, size_of }
 
-const cr_or_lf = ascii_set("\r\n")
-
 pub table BadFrame | message: Str {
   out_of_order     | "this frame is due earlier than the one before it"
   too_large        | "the recording is larger than 10^18 bytes"
@@ -55,9 +53,9 @@ pub inline fn Tally.add_line(edit self, text: [u8], edit at: Size) -> Frame?
     }
   }
 
-  body_end = find_cr_or_lf(text, at)
+  body_end = find_break(text, at)
   end = if text.get(body_end) == '\r' { body_end + 1 } else { body_end }
-  if end < text.size and text[end] != '\n' { fail BadLine.lone_cr }
+  if end < text.size and text[end] != '\n' { fail stray_break(text[at..].cut('\n').0) }
 
   found = frame_list.parse_line(text[at..body_end])
   @add(if found is some(frame) { Tally.of_frame(frame) } else { Tally { line_count: 1 } })
@@ -65,22 +63,38 @@ pub inline fn Tally.add_line(edit self, text: [u8], edit at: Size) -> Frame?
   found
 }
 
-// `find_in_or_end` alone gives the same answer, but lines are then read 4% to 9% more slowly.
-simd fn find_cr_or_lf(text: [u8], from: Size) -> Size {
+// Why a line with a break inside it is bad. A carriage return alone comes first, wherever it is.
+fn stray_break(line: [u8]) -> BadLine {
+  if (line.strip_suffix("\r") else line).has('\r') { :lone_cr } else { :other_break }
+}
+
+// Returns where the next line break of any kind starts, or else the text's end.
+simd fn find_break(text: [u8], from: Size) -> Size {
   require from <= text.size
   claim from <= result <= text.size
-  claim result == text.size or text[result] is '\r' | '\n'
-  claim every i in from..result { text[i] is not '\r' | '\n' }
+  claim result == text.size or format.has_break_at(text, result)
+  claim every i in from..result { not format.has_break_at(text, i) }
 
   var at = from
-  while at + 64 <= text.size {
-    block = text[at..at + 64]
-    found = masks.bitmask_x64(k => block[k] is '\r' | '\n')
+  while at + 66 <= text.size {
+    block = text[at..at + 66]
+    found = masks.bitmask_x64(k => starts_break(block[k], block[k + 1], block[k + 2]))
     if found != 0 { return at + masks.first_set_bit(found) }
     at += 64
   }
 
-  at + text[at..].find_in_or_end(cr_or_lf)
+  for i in at..text.size {
+    if starts_break(text[i], text.get(i + 1) else 0, text.get(i + 2) else 0) { return i }
+  }
+
+  text.size
+}
+
+// LF, VT, FF and CR are one byte each. U+0085 is two in UTF-8, and U+2028 and U+2029 are three.
+inline fn starts_break(first: u8, second: u8, third: u8) -> Bool {
+  first is '\n'..='\r'
+    or (first == 0xc2 and second == 0x85)
+    or (first == 0xe2 and second == 0x80 and third is 0xa8 | 0xa9)
 }
 
 pub fn Tally.of_frame(frame: Frame) -> Tally {

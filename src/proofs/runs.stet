@@ -224,7 +224,7 @@ spec fn has_head(text: [u8], start: Int, shape: Layout) -> Bool {
 
 proof fn head_ends_in_separator(text: [u8], start: Int, shape: Layout) {
   require has_head(text, start, shape)
-  claim every at in start..start + shape.size_at { text[at] != '\n' and text[at] != '\r' }
+  claim every at in start..start + shape.size_at { format.is_plain(text[at]) }
   claim not format.is_digit(text[start + shape.size_at - 1])
 
   format.alike_lines_read_alike(shape.sample, text[start..], shape.size_at)

@@ -193,6 +193,9 @@ pub spec fn are_alike(byte: u8, other: u8) -> Bool {
   byte == other or (is_digit(byte) and is_digit(other))
 }
 
+// No line break has any of these bytes.
+pub spec fn is_plain(byte: u8) -> Bool { byte == '\t' or ' ' <= byte <= '~' }
+
 // Up to its size, a line that only differs from a sample in its digits is read in the same way.
 pub proof fn alike_lines_read_alike(sample: [u8], line: [u8], count: Int) {
   require 0 <= count <= min(sample.size, line.size),
@@ -200,7 +203,7 @@ pub proof fn alike_lines_read_alike(sample: [u8], line: [u8], count: Int) {
   require read(sample, count).part is :indent | :sign | :whole | :point | :fraction | :gap | :comma
   claim read(line, count)
     == Reading { ..read(sample, count), ticks: number_in(line, 0, count), size: 0 }
-  claim every i in 0..count { line[i] != '\n' and line[i] != '\r' }
+  claim every i in 0..count { is_plain(line[i]) }
 
   if count > 0 { alike_lines_read_alike(sample, line, count - 1) }
 }
