@@ -1,6 +1,6 @@
 // These tests run the real main on a simulated machine.
 import sim
-import server/scenarios { CommandResult, run_command, start_command, write_file }
+import server/scenarios { CommandResult, HostProcess, run_command, start_command, write_file }
 import ./model
 import ./samples { Frame, Small, bursty_frames }
 
@@ -323,6 +323,32 @@ fn other_break(line: Int) -> CommandResult {
 
 fn wrong_fields(line: Int) -> CommandResult {
   refusal(2, "line {line}: expected a due time and a size, as in \"0.04 1500\"")
+}
+
+// What a command has done a second from now. It's none if it's still running.
+fn result_in_a_second(process: HostProcess) -> CommandResult? {
+  exit_code = try process.wait_for_exit(1s)
+  CommandResult { exit_code, stdout: process.stdout(), stderr: process.stderr() }
+}
+
+test "a bad line is reported within a second, though the input stays open" with scenarios {
+  with_tool(() => {
+    process = start_command(each("-b 1K", "-r 1K"))
+    process.type_text("0 1\nbad\n")
+    expect result_in_a_second(process) == wrong_fields(2)
+  })
+}
+
+test "a pause isn't the end of a line" with scenarios {
+  (before, after) = each(("0 1\r", "\n"), ("1 30", "00\n"))
+  with_tool(() => {
+    process = start_command("-b 3K")
+    process.type_text(before)
+    expect process.wait_for_exit(1h) is none
+    process.type_text(after)
+    process.close_input()
+    expect result_in_a_second(process) == run_command("-b 3K", input: before + after)
+  })
 }
 
 test "it exits with 2 for a bad option" with scenarios {
