@@ -17,6 +17,8 @@ None.
 11. A link's shortest delay and smallest buffer together give a plan that fits it. With a microsecond less, or a byte less, none does.
 12. With `--longest`, no row of the list lasts longer than that.
 13. A stretch's pieces cover exactly its time, and add up to exactly its bytes.
+14. The output, the message and the exit code never depend on how the input is split or paced as it arrives.
+15. A bad line is reported within a second of its line feed, even if the input stays open.
 
 Rules 1 to 3 and 10 hold of the rows that are listed, whether they're stretches or pieces. The peak rate in rules 4 and 5 is that of the stretches before they're cut.
 

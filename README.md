@@ -36,6 +36,8 @@ The input, from a file or standard input, has a line for each frame, in order of
 
 Lines end in LF or CR LF. A carriage return is allowed only just before a line feed, or as the input's last byte. Anywhere else, even in a comment, it makes its line bad. So does a vertical tab, a form feed, or the UTF-8 form of U+0085, U+2028 or U+2029, wherever it is. A comment can hold anything else, even bytes that aren't UTF-8.
 
+From a pipe or a terminal, a bad line is reported within a second of its line feed, even if nothing more comes. A pause never ends a line.
+
 | Option | Meaning |
 |-|-|
 | `-b`, `--buffer SIZE` | The player's buffer in bytes, such as `65536`, `500K` (500,000) or `2MiB`. A size that ends in a lowercase `b` is refused, since it could mean bits. Required without `--rate`. |
@@ -96,12 +98,12 @@ With only AVX2 it takes a third longer, and from a pipe about 0.2 s. Lines are r
 
 Without `--rate`, the recording isn't held in memory. Each stretch takes about seven bytes. But if nearly every frame could be a corner of the string, as when sizes only ever shrink or the buffer holds just one frame, memory can reach about 60 bytes a frame.
 
-With `--rate`, the points that could shape the plan are held until the input ends. The 30 million frames then take about 40 MB, and four times as long, and each further link adds about a twentieth to that time. At worst, as when all frames are the same size, it holds 32 bytes a frame on top of the memory above.
+With `--rate`, the points that could shape the plan are held until the input ends. The 30 million frames then take about 40 MB, and four times as long, and each further link adds about a twentieth to that time. At worst, as when all frames are the same size, it holds 32 bytes a frame on top of the memory above. A slow pipe is held in small parts, up to ten a second, and each adds a little to that.
 
 With `--longest`, one core prints about ten million rows a second. Pieces aren't held in memory, and `--summary` counts them without going through them.
 
 ## How it works
-1. Each core reads its own pieces of the input (src/input.stet), and parses sixteen lines at a time (src/run_parser.stet).
+1. Each core reads its own pieces of the input (src/input.stet), and parses sixteen lines at a time (src/run_parser.stet). A piece of a pipe waits at most a tenth of a second for more lines (src/pieces.stet).
 2. It drops the points of the limits that can't shape the plan. src/outline.stet has the rule, and src/sieve.stet and src/chain.stet apply it with vector instructions.
 3. The rest go in order to the taut string (src/funnel.stet), its checks (src/schedule.stet) and the table of delays (src/delay_table.stet). With `--rate`, they're first measured against each link (src/link.stet), and held until the delay and the buffer are known (src/survey.stet).
 4. With `--longest`, the stretches are cut as they're printed (src/cutting.stet).
@@ -147,6 +149,7 @@ These are **checked on every run**, and would end it with a panic:
 The rest is **only tested**:
 - That the input is cut into batches that have each line once, whole and in order, and that a failed read or write, or a file that changes meanwhile, is reported.
 - That no good line is refused, and that a message names the first bad line.
+- That pauses in the input change no answer (14), and that a bad line is reported within a second (15). test/slow_input.py tries real pipes and terminals.
 - That the buffer which "no schedule exists" asks for is enough. With `--rate`, also that this message gives the right reason, and asks for no more than is needed.
 - That there are no needless stretches. The claims would allow one to be split into several at the same rate.
 - Reading the options and handing them on, including which delays the table lists, rates in bits, and that a size or a rate which ends in `b` is refused (8).

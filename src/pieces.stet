@@ -1,7 +1,6 @@
 // Cuts the input into pieces of whole lines, for the cores to share.
 import io
-import streams
-import system
+import tasks
 
 const byte_order_mark: [u8; 3] = [0xef, 0xbb, 0xbf]
 
@@ -14,18 +13,32 @@ const longest_range = 1 << 20
 // Reading this far past a range's end usually finishes its last line.
 const overshoot = 128
 
+// How long a line waits for others to fill its batch. A bad one has to be reported within a second.
+const longest_wait = 100ms
+
 // Input that has to be read in order, such as a pipe. Each batch of it is a piece.
-pub type Stream { reader: io.Reader, lines: streams.LineReader }
+pub type Stream { reader: io.Reader, unfinished_line: List<u8> = [] }
 
-pub fn Stream.new(take reader: io.Reader) -> Stream {
-  Stream { reader, lines: streams.LineReader.new_batching(system.no_limit, batch_bytes) }
-}
+pub fn Stream.new(take reader: io.Reader) -> Stream { Stream { reader } }
 
+// Waits for one whole line, however long that takes, and then only briefly for more.
 pub fn Stream.next_batch(edit self) -> List<u8>? {
-  is_first = @lines.at == 0
-  if not @lines.next(() => @reader.next()) { return none }
+  is_first = @reader.position() == 0
+  var text = replace(edit @unfinished_line, [])
+  text.reserve(2 * batch_bytes)  // The last chunk usually goes past a batch's size.
+  while @reader.next() is some(chunk) {
+    text.extend(chunk)
+    if chunk.has('\n') { break }
+  }
 
-  var text = @lines.take_line_with_ending()
+  // Running out of time loses nothing. Any other failure comes again at the next read, once the
+  // lines before it have been handed on.
+  tasks.limit_waits(longest_wait, () => {
+    while text.size < batch_bytes and @reader.next() is some(chunk) { text.extend(chunk) }
+  }) catch _ {}
+
+  if text.is_empty() { return none }
+  if text.find_last('\n') is some(last) { @unfinished_line = text.split_off(last + 1) }
   if is_first and text.starts_with(byte_order_mark) { text.remove_range(0, byte_order_mark.size) }
   text
 }

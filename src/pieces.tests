@@ -1,4 +1,4 @@
-import system { FakeDisk }
+import system { FakeDisk, FakeStdin }
 
 with Fs, Disk, FileInfo, FileControl = FakeDisk.new()
 
@@ -54,4 +54,30 @@ test "the ranges cover the file" (size: u16, scale: u8) {
 
 test "a file that has become shorter isn't taken as complete" {
   expect batches("0 1\n", ranges(8)) fails io.Error { reason: :busy, .. }
+}
+
+test "a stream's batches have each line once, and whole, wherever it pauses"
+    with Stdin = FakeStdin.new("") {
+  long = "x".repeat(3 * batch_bytes)
+  text = "a\n{long}\n\u{feff}b\n{"c\n".repeat(batch_bytes)}{long}"
+  marked = concat([byte_order_mark, text])
+  cut = each(1, 4, 5, 6, 200_000, long.size + 6, long.size + 7, 500_000, marked.size - 1)
+  Stdin.after(1s, marked[..cut])
+  Stdin.after(1m, marked[cut..])
+
+  var stream = Stream(io.stdin()), all = List<List<u8>>()
+  while stream.next_batch() is some(batch) { all.push(batch) }
+  expect all.flatten() == text.bytes
+  for i in 1..all.size { expect all[i - 1].ends_with("\n") }
+}
+
+test "a read that fails is reported, after the whole lines that came before it"
+    with Stdin = FakeStdin.new("0 1\n1 30") {
+  var reader = io.stdin()
+  _ = reader.fill(1)
+  Stdin.read_into.answer_next(:failed(:other))
+
+  var stream = Stream(reader)
+  expect stream.next_batch() == "0 1\n".bytes
+  expect stream.next_batch() fails io.Error { .. }
 }
