@@ -22,6 +22,8 @@ None.
 
 Rules 1 to 3 and 10 hold of the rows that are listed, whether they're stretches or pieces. The peak rate in rules 4 and 5 is that of the stretches before they're cut.
 
+"No schedule", "fits" and "lowest peak" are judged by the exact line between the limits. A schedule that only stays within the buffer because the sender rounds down isn't considered.
+
 ## Other rules
 - A frame leaves the buffer whole, the instant that it's due, and bytes that arrive at that instant are in time. The network adds no delay.
 - Frames with the same due time have to fit in the buffer together.

@@ -47,11 +47,12 @@ From a pipe or a terminal, a bad line is reported within a second of its line fe
 | `-l`, `--longest TIME` | The longest that a listed stretch may last, such as `10s` or `1m`. It's a whole number of seconds, from 1 to 10^12. |
 | `-s`, `--summary` | Leave out the list of stretches. |
 
-It exits with 1 if no schedule exists or none fits the link, 2 for bad input or options, and 3 if output was lost.
+It exits with 1 if no schedule exists or none fits the link, 2 for bad input or options, 3 if output was lost, and 102 if it runs out of memory or threads.
 
-There are two limits on what it notices:
+There are three limits on what it notices:
 - **An input that was cut short can be planned as if it were whole.** A last line with no line ending is accepted, even if the cut was within its size.
 - **Some changes to the input during a run aren't noticed.** A file that changes is refused, but not if the change keeps its size and modification time. Nor is a change noticed if standard input is a pipe, was already partly read, or is open for writing too.
+- **Joining files can lose a frame.** If one ends in a comment with no line ending, the next one's first line becomes part of that comment. Nothing in the input shows that.
 
 ## Reading the output
 Times count from the start of sending. By time `t`, a stretch has sent `bytes × (t − from) / (to − from)` of its bytes, rounded down. Pace a sender by that formula, since `bytes/s` is rounded up.
