@@ -2,8 +2,9 @@
 import random
 import sim
 import server/scenarios { CommandResult, HostProcess, run_command, start_command, write_file }
+import ./command/answers { last_row, lone_cr, numbers_in, other_break, refusal, wrong_fields }
 import ./model
-import ./samples { Frame, Small, bursty_frames }
+import ./samples { Frame, Small, bursty_frames, one_burst, steady }
 
 const lesson = "0 1000\n1 1000\n2 1000\n3 10000\n4 10000\n5 1000\n"
 
@@ -32,12 +33,8 @@ const lesson_summary = """
 
   """
 
-fn with_tool(scene: fn()) {
+pub fn with_tool(scene: fn()) {
   scenarios.run(main, autostart: false, files: [("lesson", lesson)], scene)
-}
-
-fn refusal(exit_code: u8, message: Str) -> CommandResult {
-  CommandResult { exit_code, stderr: "smooth: {message}\n" }
 }
 
 test "it plans from a file or from standard input" with scenarios {
@@ -201,10 +198,6 @@ test "however lines end, every frame is planned or the input is refused" (lines:
   })
 }
 
-fn lone_cr(line: Int) -> CommandResult {
-  refusal(2, "line {line}: a carriage return alone doesn't end a line")
-}
-
 const other_breaks: List<Text> = ["\u{b}", "\u{c}", "\u{85}", "\u{2028}", "\u{2029}"]
 
 test "any other line break makes its line bad, even in a comment" with scenarios {
@@ -318,14 +311,6 @@ test "a comment is refused exactly if it has a line break" (comments: FewComment
   })
 }
 
-fn other_break(line: Int) -> CommandResult {
-  refusal(2, "line {line}: only LF or CR LF can end a line")
-}
-
-fn wrong_fields(line: Int) -> CommandResult {
-  refusal(2, "line {line}: expected a due time and a size, as in \"0.04 1500\"")
-}
-
 // What a command has done a second from now. It's none if it's still running.
 fn result_in_a_second(process: HostProcess) -> CommandResult? {
   exit_code = try process.wait_for_exit(1s)
@@ -403,69 +388,12 @@ test "however the input is paced, the answer is the same, and a bad line's comes
   })
 }
 
-test "it exits with 2 for a bad option" with scenarios {
-  with_tool(() => {
-    for options in ["", "-b big", "-b 1001P", "-b 1M --delay=-1s", "-b 1M -d 1000000000001s"] {
-      outcome = run_command("lesson {options}")
-      expect outcome.exit_code == 2 and outcome.stdout == ""
-    }
-  })
-}
-
-test "a buffer that could be in bits is refused" with scenarios {
-  with_tool(() => {
-    for size in ["2Mb", "2mb", "500kb", "2Mib", "800b", "8000b"] {
-      expect run_command("--buffer {size}", input: "0 100\n1 5000\n2 7000\n") == could_be_bits()
-    }
-  })
-}
-
-test "however a size is spelled, it's planned as the bytes that it plainly means, or refused"
-    with scenarios {
-  (amount, bytes) = each(
-    ("800", 800),
-    ("1e3", 1000),
-    ("500k", 500_000),
-    ("500K", 500_000),
-    ("2M", 2_000_000),
-    ("2Mi", 2 << 20),
-    ("2mI", 2 << 20),
-    ("1.5 G", 1_500_000_000),
-    ("3t", 3 * 10.pow(12)),
-    ("1000P", 10.pow(18)),
-  )
-
-  with_tool(() => {
-    for unit in ["", "B", "b", "Bb", "b ", "b/s", "bps", "bit", "Bit", "bits"] {
-      outcome = run_command("-b '{amount}{unit}'", input: "0 1")
-      match unit {
-        "" | "B" => expect outcome.stdout.contains("buffer     {bytes} bytes\n")
-        "b" | "Bb" => expect outcome == could_be_bits()
-        else => expect outcome
-          == refusal(2, "--buffer has to be a size such as 65536 or 2MiB, up to 10^18 bytes")
-      }
-    }
-  })
-}
-
-fn could_be_bits() -> CommandResult {
-  refusal(
-    2,
-    `--buffer is in bytes, and "b" could mean bits: write "B" for bytes, and divide bits by 8`,
-  )
-}
-
 test "a reader that goes away ends the tool with 141" with scenarios {
   with_tool(() => {
     process = start_command("lesson -b 10K")
     process.close_output()
     expect process.wait_for_exit(1m) == 141
   })
-}
-
-// The numbers in each row of a table. Times have six places, so they come out in microseconds.
-fn numbers_in(rows: Str) -> List<List<Int>> {
-  rows.replace(".", "").lines()[1..].map(row => row.words().filter_map(word => word.to_int()))
 }
 
 test "what it prints is the model's string" (seed: u32, wait: Small, spare: Small, scale: Small)
@@ -562,8 +490,6 @@ fn changed_file() -> CommandResult { refusal(2, "\"frames\": it has changed sinc
 fn padded_frames(count: Size, size: Int) -> Text {
   List.filled_by(count, i => "{i} {size} # {"x".repeat(3400)}\n").join("")
 }
-
-const one_burst = "0 1000\n1 200\n2 200\n3 4000\n4 4000\n5 200\n6 200\n"
 
 test "with --rate, the buffer and the delay are the least that fit" with scenarios {
   stdout = """
@@ -671,10 +597,6 @@ test "the shortest delay may be 0, and a tie goes to the first and shortest run"
   })
 }
 
-fn last_row(outcome: CommandResult) -> Text {
-  (outcome.stdout.lines().last() else "").words().list().join(" ")
-}
-
 test "a recording with no bytes has no hardest part" with scenarios {
   with_tool(() => {
     silent = run_command("-r 1", input: "0 0\n1 0")
@@ -724,55 +646,6 @@ test "a link's extremes are printed in full" with scenarios {
       .ends_with("or a link of 1000000000000000000000000 bytes/s\n")
   })
 }
-
-test "a rate is in bytes, or in bits that are rounded down to bytes" with scenarios {
-  with_tool(() => {
-    for (rate, bytes) in [
-      ("1", 1),
-      ("32000", 32_000),
-      ("32K", 32_000),
-      ("32kB", 32_000),
-      ("2MiB", 2 << 20),
-      ("1000P", 10.pow(18)),
-      ("8bit", 1),
-      ("15bit", 1),
-      ("256kbit", 32_000),
-      ("1.5Mbit", 187_500),
-      ("2mbit", 250_000),
-      ("2 Mibit", 1 << 18),
-      ("8000Pbit", 10.pow(18)),
-      ("8000000000000000007bit", 10.pow(18)),
-    ] {
-      expect last_row(run_command("-r '{rate}'", input: "0 1")).starts_with("{bytes} ")
-    }
-  })
-}
-
-test "any other rate is refused, even beside a good one" with scenarios {
-  forms = "in bytes, such as 32K, or bits, such as 256kbit"
-  bad = refusal(2, "--rate has to be {forms}, and come to between 1 and 10^18 bytes a second")
-  out_of_range = ["0", "-1", "7bit", "1001P", "8000000000000000008bit", "9999Pbit"]
-  misspelled = [
-    "", "bit", "256kb", "8b", "8.5bit", "8Bbit", "8bbit", "8Bit", "8bits", "8kbps", "8K/s",
-  ]
-  with_tool(() => {
-    for rate in out_of_range[..] + misspelled {
-      expect run_command("'--rate={rate}'", input: one_burst) == bad
-      expect run_command("'--rate={rate}' -r 2K", input: one_burst) == bad
-    }
-
-    expect run_command("-r 2K -b 2Mb", input: one_burst) == could_be_bits()
-    expect run_command("-r 2K -b 2Mbit", input: one_burst) == run_command("-b big")
-  })
-}
-
-test "without --rate, --buffer is required" with scenarios {
-  with_tool(() => {
-    expect run_command("lesson -d 2s") == refusal(2, "--buffer is needed (see --help)")
-  })
-}
-
-const steady = "0 1000\n4 4000\n9 5000\n"
 
 test "--longest lists a long stretch as pieces" with scenarios {
   stdout = """
@@ -904,24 +777,6 @@ test "--longest doesn't change a refusal, or a plan with no stretches" with scen
 
     silent = "0 0\n9 0"
     expect run_command("-b 0 -l 1s", input: silent) == run_command("-b 0", input: silent)
-  })
-}
-
-test "--longest has to be a whole number of seconds, from 1 to 10^12" with scenarios {
-  with_tool(() => {
-    for time in ["1.5s", "0s", "999ms", "1000001us", "1000000000001s"] {
-      expect run_command("-b 10K -l {time}", input: steady) == refusal(
-        2,
-        "--longest: has to be a whole number of seconds, from 1 to 10^12 (see --help)",
-      )
-    }
-
-    for time in ["", "''", "10", "-1s", "long", "1.0000001s", "99999999999999999999s"] {
-      outcome = run_command("-b 10K -l {time}", input: steady)
-      expect outcome.exit_code == 2
-        and outcome.stdout == ""
-        and outcome.stderr.contains("--longest")
-    }
   })
 }
 

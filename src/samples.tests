@@ -5,6 +5,9 @@ import ./plain/recording { Recording }
 import ./spec/thinning { Excerpt }
 import ./geometry
 
+pub const one_burst = "0 1000\n1 200\n2 200\n3 4000\n4 4000\n5 200\n6 200\n"
+pub const steady = "0 1000\n4 4000\n9 5000\n"
+
 pub data Frame { due: Int, size: Int }
 
 pub fn frames_of(pairs: [(Int, Int)]) -> List<Frame> {
