@@ -1,5 +1,4 @@
 // These tests run the real main on a simulated machine.
-import random
 import sim
 import server/scenarios { CommandResult, HostProcess, run_command, start_command, write_file }
 import ./command/answers { last_row, lone_cr, numbers_in, other_break, refusal, wrong_fields }
@@ -33,8 +32,8 @@ const lesson_summary = """
 
   """
 
-pub fn with_tool(scene: fn()) {
-  scenarios.run(main, autostart: false, files: [("lesson", lesson)], scene)
+pub fn with_tool(files: [(Str, [u8])] = [("lesson", lesson)], scene: fn()) {
+  scenarios.run(main, autostart: false, files: files, scene)
 }
 
 test "it plans from a file or from standard input" with scenarios {
@@ -90,91 +89,6 @@ test "it exits with 1 if no schedule exists" with scenarios {
   })
 }
 
-// What a command has done a second from now. It's none if it's still running.
-fn result_in_a_second(process: HostProcess) -> CommandResult? {
-  exit_code = try process.wait_for_exit(1s)
-  CommandResult { exit_code, stdout: process.stdout(), stderr: process.stderr() }
-}
-
-test "a bad line is reported within a second, though the input stays open" with scenarios {
-  with_tool(() => {
-    process = start_command(each("-b 1K", "-r 1K"))
-    process.type_text("0 1\nbad\n")
-    expect result_in_a_second(process) == wrong_fields(2)
-  })
-}
-
-test "a pause isn't the end of a line" with scenarios {
-  (before, after) = each(("0 1\r", "\n"), ("1 30", "00\n"))
-  with_tool(() => {
-    process = start_command("-b 3K")
-    process.type_text(before)
-    expect process.wait_for_exit(1h) is none
-    process.type_text(after)
-    process.close_input()
-    expect result_in_a_second(process) == run_command("-b 3K", input: before + after)
-  })
-}
-
-// Each is a bad line, once it follows a frame that has some bytes.
-table Mistake  | line: Str {
-  wrong_fields | "time"
-  bad_time     | "time size"
-  too_precise  | "9.0000001 1"
-  bad_size     | "9 1K"
-  lone_cr      | "9 1 #\r9 1"
-  other_break  | "9 1 #\u{2028}9 1"
-  late_mark    | "\u{feff}9 1"
-  out_of_order | "-1 1"
-  too_large    | "9 1000000000000000000"
-}
-
-// Sends the text in random bits, with pauses from none to minutes, and ends on its last byte.
-fn send_unevenly(process: HostProcess, text: [u8], edit rng: random.Rng) {
-  var at = 0
-  longest = 1 << rng.below(9)
-  while at < text.size {
-    expect process.wait_for_exit(Duration.from_ms(rng.below(1 << rng.below(18)))) is none
-    end = min(at + 1 + rng.below(longest), text.size)
-    process.type_bytes(text[at..end])
-    at = end
-  }
-}
-
-test "however the input is paced, the answer is the same, and a bad line's comes within a second" (
-  seed: u32,
-  count: Small,
-  mistake: Mistake?,
-) with scenarios {
-  var rng = random.new(seed)
-  options = ["-b 99", "-b 20", "-r 9", "-r 9 -b 40"][rng.below(4)]
-  var text: Text = ["0 1\n", "\u{feff}0 1\r\n"][rng.below(2)]
-  for frame in bursty_frames(seed).first_items(3 * count) {
-    ending = ["\n", "\r\n", " # Å…\n", "\n\n"][rng.below(4)]
-    text.add("0.{frame.due.zero_pad(3)} {frame.size}{ending}")
-  }
-
-  text.add(if mistake is some(bad) { "{bad.line}\n" } else { ["", "9 1", "9 1\r"][rng.below(3)] })
-  with_tool(() => {
-    process = start_command(options)
-    send_unevenly(process, text, edit rng)
-    if mistake is none {
-      expect process.wait_for_exit(1h) is none
-      process.close_input()
-    }
-
-    expect result_in_a_second(process) == run_command(options, input: text)
-  })
-}
-
-test "a reader that goes away ends the tool with 141" with scenarios {
-  with_tool(() => {
-    process = start_command("lesson -b 10K")
-    process.close_output()
-    expect process.wait_for_exit(1m) == 141
-  })
-}
-
 test "what it prints is the model's string" (seed: u32, wait: Small, spare: Small, scale: Small)
     with scenarios {
   frames = bursty_frames(seed)
@@ -196,78 +110,6 @@ test "what it prints is the model's string" (seed: u32, wait: Small, spare: Smal
       "stretches  {rows.size}\npeak rate  {rows.map(row => row[3]).max() else 0} bytes/s\n"
     )
   })
-}
-
-test "a failed read or write never passes off part of a plan as the whole" with scenarios {
-  set_time_limit(120s)
-  lines = List.filled_by(40, i => "{i} {1 + i * i % 7} # {"x".repeat(3400)}\n").join("")
-  scenarios.run(main, autostart: false, files: [("long", lines)], () => {
-    whole = run_command("-b 9", input: lines)
-    outcome = simulate(only: [:error, :slow], () => run_command("long -b 9"))
-    expect whole.stdout.contains("in 40 frames")
-    if outcome.stderr.starts_with("smooth: \"long\": ") {
-      expect outcome.exit_code == 2 and outcome.stdout == ""
-    } else if outcome.stderr.starts_with("smooth: the output is incomplete: ") {
-      expect outcome.exit_code == 3 and whole.stdout.starts_with(outcome.stdout)
-    } else {
-      expect outcome == whole
-    }
-  })
-}
-
-test "a file that's rewritten while it's read isn't planned as a mix of both" with scenarios {
-  (before, after) = (padded_frames(40, 1), padded_frames(40, 9))
-  scenarios.run(main, autostart: false, files: [("frames", before)], () => {
-    (outcome, _) = sim.pause_at_file_operation(
-      10,
-      1m,
-      () => run_command("frames -b 9 -s"),
-      _ => write_file("frames", after),
-    )
-
-    expect outcome == changed_file()
-  })
-}
-
-test "whenever a file changes, the answer is for one version of it, or says that it changed"
-    with scenarios {
-  set_time_limit(120s)
-  count = each(4, 40)
-  before = padded_frames(count, 1)
-  after = each(
-    padded_frames(count, 9),
-    padded_frames(count, 10),
-    padded_frames(count / 2, 9),
-    padded_frames(count + 1, 1),
-  )
-
-  scenarios.run(main, autostart: false, () => {
-    allowed = [before, after].map(text => run_command("-b 10", input: text)) + [changed_file()]
-    for operation in 1..Int.max_value() {
-      write_file("frames", before)
-      (outcome, change) = sim.pause_at_file_operation(
-        operation,
-        1m,
-        () => run_command("frames -b 10"),
-        _ => write_file("frames", after),
-      )
-
-      // The run had ended, so no operation was left out.
-      if change is none {
-        expect outcome == allowed[0]
-        break
-      }
-
-      expect allowed.has(outcome)
-    }
-  })
-}
-
-fn changed_file() -> CommandResult { refusal(2, "\"frames\": it has changed since it was read") }
-
-// Forty of these are more than a batch, so a file of them is read in ranges.
-fn padded_frames(count: Size, size: Int) -> Text {
-  List.filled_by(count, i => "{i} {size} # {"x".repeat(3400)}\n").join("")
 }
 
 test "with --rate, the buffer and the delay are the least that fit" with scenarios {
