@@ -1,4 +1,4 @@
-import ./samples { Small }
+import ./samples { Small, points }
 
 fn corners_after_cutting(corners: [Point], longest: Longest) -> List<Point> {
   var all = Stretches(corners[0])
@@ -14,13 +14,11 @@ fn corners_after_cutting(corners: [Point], longest: Longest) -> List<Point> {
   cut
 }
 
-fn points(pairs: [(Int, Int)]) -> List<Point> {
-  pairs.map(((millis, bytes)) => Point { time: millis * 1000, bytes })
-}
-
 test "pieces count from their own stretch's start, and the odd bytes come early" {
-  expect corners_after_cutting(points([(-500, 0), (0, 7), (5000, 9), (9000, 12)]), 2_000_000)
-    == points([(-500, 0), (0, 7), (2000, 8), (4000, 9), (5000, 9), (7000, 11), (9000, 12)])
+  whole = [(-500, 0), (0, 7), (5000, 9), (9000, 12)]
+  cut = [(-500, 0), (0, 7), (2000, 8), (4000, 9), (5000, 9), (7000, 11), (9000, 12)]
+  expect corners_after_cutting(points(whole, time_unit: 1000), 2_000_000)
+    == points(cut, time_unit: 1000)
   expect corners_after_cutting(points([(0, 0)]), 1_000_000) == points([(0, 0)])
 }
 

@@ -1,3 +1,5 @@
+import ./samples
+
 test parse_line {
   "0 0"                    => Frame { due: 0, size: 0 }
   "0.04 1500"              => Frame { due: 40_000, size: 1500 }
@@ -29,9 +31,10 @@ test "a bad line says what's wrong with it" {
 }
 
 test "any frame reads back from its line" (frame: Frame) {
-  sign = if frame.due < 0 { "-" } else { "" }
-  micros = frame.due.abs()
-  due = "{sign}{micros / 1_000_000}.{(micros % 1_000_000).zero_pad(6)}"
-  expect parse_line("{due} {frame.size}") == frame
+  sample = samples.Frame { due: frame.due, size: frame.size }
+  line = samples.line_of(sample, separator: " ", ending: "")
+  expect parse_line(line) == frame
+
+  (due, _) = line.cut(' ')
   expect parse_line("{due.without_trailing_zeros()},{frame.size}") == frame
 }

@@ -94,7 +94,7 @@ test "what it prints is the model's string" (seed: u32, wait: Small, spare: Smal
   frames = bursty_frames(seed)
     .map(frame => Frame { due: frame.due * 1000, size: frame.size * 7.pow(scale) })
   (delay, buffer) = ((1 + wait) * 1000, model.most_due_at_once(frames) + spare * 7.pow(scale))
-  lines = frames.map(frame => "0.{frame.due.zero_pad(6)} {frame.size}\n").join("")
+  lines = frames.map(frame => samples.line_of(frame, separator: " ")).join("")
   corners = model.taut_string(frames, delay, buffer)
   rows: List<List<Int>> = List.filled_by(corners.size - 1, i => {
     (from, to) = (corners[i].time - corners[0].time, corners[i + 1].time - corners[0].time)

@@ -3,8 +3,7 @@ import random
 import ./plain/corridor { Corridor }
 import ./plain/schedule as plain_schedule
 import ./plain/startup
-import ./samples { Frame, line_of, recording_of }
-import ./scanner { Scanner }
+import ./samples { Frame, collect_in_parts, recording_of }
 
 // Slides, motion and key frames, at any scale. Now and then a frame is empty, early or late.
 fn any_lesson(edit rng: random.Rng, count: Size) -> List<Frame> {
@@ -31,18 +30,10 @@ fn largest_burst(frames: [Frame]) -> Int {
   frames.chunks_by(frame => frame.due).map(same => same.sum(frame => frame.size)).max() else 0
 }
 
-fn answer_in_pieces(frames: [Frame], request: Request, edit rng: random.Rng) -> Answer {
-  var so_far = Progress(request), scanning = Scanner(), spare = Outlines {}
-  for piece in frames.chunks(1 + frames.size / (1 + rng.below(5))) {
-    scanning.start(so_far.reaches(), spare)
-    for batch in piece.chunks(1 + rng.below(4000)) {
-      scanning.add_lines(batch.map(line_of).join(""))
-    }
-
-    spare = so_far.add(scanning.finish())
-  }
-
-  so_far.finish() else panic("there are frames")
+fn answer_for(frames: [Frame], request: Request, edit rng: random.Rng) -> Answer {
+  frames_per_part = 1 + frames.size / (1 + rng.below(5))
+  done = collect_in_parts(Progress(request), frames, frames_per_part, edit rng)
+  done.finish() else panic("there are frames")
 }
 
 fn expect_plain_answer(seed: u32, count: Size) {
@@ -51,8 +42,7 @@ fn expect_plain_answer(seed: u32, count: Size) {
   burst = largest_burst(frames)
   (buffer, delay) = (burst + rng.below(1 + (burst << rng.below(8))), 1 << rng.below(24))
 
-  answer =
-    answer_in_pieces(frames, Request { buffer, delay, compared: [delay, 30 * delay] }, edit rng)
+  answer = answer_for(frames, Request { buffer, delay, compared: [delay, 30 * delay] }, edit rng)
   recording = recording_of(frames)
   expected = plain_schedule.plan(Corridor(recording, delay, buffer))
   expect answer.schedule.stretches.unpack() == expected.corners
@@ -80,7 +70,6 @@ test "a refusal names the smallest buffer that would do" (seed: u32, length: u8)
   burst = largest_burst(frames)
   for buffer in [burst - 1, rng.below(burst)] {
     request = Request { buffer, delay: 1, compared: [1] }
-    expect answer_in_pieces(frames, request, edit rng) fails :buffer_too_small(needed)
-      and needed == burst
+    expect answer_for(frames, request, edit rng) fails :buffer_too_small(needed) and needed == burst
   }
 }

@@ -1,9 +1,11 @@
 // Recordings for the tests of several modules.
 import random
+import ./geometry { Point }
+import ./input
 import ./outline { Outline }
 import ./plain/recording { Recording }
+import ./scanner { Outlines, Scanner }
 import ./spec/thinning { Excerpt }
-import ./geometry
 
 pub const one_burst = "0 1000\n1 200\n2 200\n3 4000\n4 4000\n5 200\n6 200\n"
 pub const steady = "0 1000\n4 4000\n9 5000\n"
@@ -23,9 +25,34 @@ pub fn recording_of(frames: [Frame]) -> Recording {
   recording
 }
 
-pub fn line_of(frame: Frame) -> Text {
+pub fn points(pairs: [(Int, Int)], time_unit: Int = 1) -> List<Point> {
+  pairs.map(((time, bytes)) => Point { time: time * time_unit, bytes })
+}
+
+pub fn line_of(frame: Frame, places: Int = 6, separator: Str = ",", ending: Str = "\n") -> Text {
   (sign, micros) = (if frame.due < 0 { "-" } else { "" }, frame.due.abs())
-  "{sign}{micros / 1_000_000}.{(micros % 1_000_000).zero_pad(6)},{frame.size}\n"
+  fraction = (micros % 1_000_000).zero_pad(6)
+  "{sign}{micros / 1_000_000}.{fraction[..places]}{separator}{frame.size}{ending}"
+}
+
+// Scans the frames' lines as the cores would, and hands them on a part at a time.
+pub fn collect_in_parts<T: input.Collector + Owned>(
+  take so_far: T,
+  frames: [Frame],
+  frames_per_part: Size,
+  edit rng: random.Rng,
+) -> T {
+  var scanning = Scanner(), spare = Outlines {}
+  for part in frames.chunks(frames_per_part) {
+    scanning.start(so_far.allowed_reaches(), spare)
+    for lines in part.chunks(1 + rng.below(4000)) {
+      scanning.add_lines(lines.map(frame => line_of(frame)).join(""))
+    }
+
+    spare = so_far.collect(scanning.finish())
+  }
+
+  so_far
 }
 
 // Small numbers make ties, empty frames and points in a line common.

@@ -1,3 +1,5 @@
+import ./samples { points }
+
 // Frames of 2, 2 and 8 bytes are due at 0, 2 and 4, and the buffer holds 9.
 fn checked(corners: [(Int, Int)]) -> Schedule {
   var draft = Draft(Point { time: -2, bytes: 0 })
@@ -5,7 +7,7 @@ fn checked(corners: [(Int, Int)]) -> Schedule {
     draft.add_limits([Point { time, bytes: least }], [Point { time, bytes: most }])
   }
 
-  draft.add_corners(corners.map(((time, bytes)) => Point { time, bytes }))
+  draft.add_corners(points(corners))
   draft.finish()
 }
 

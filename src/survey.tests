@@ -1,17 +1,12 @@
 import random
 import ./model { plenty }
-import ./samples { Frame, Small, Steps, bursty_frames, frames_after, line_of }
-import ./scanner { Scanner }
+import ./samples { Frame, Small, Steps, bursty_frames, collect_in_parts, frames_after }
 
-fn answer_in_pieces(frames: [Frame], request: LinkRequest, cuts: u32) -> LinkAnswer {
-  var so_far = Survey(request), scanning = Scanner(), spare = Outlines {}, rng = random.new(cuts)
-  for piece in frames.chunks(1 + rng.below(frames.size)) {
-    scanning.start(so_far.reaches(), spare)
-    scanning.add_lines(piece.map(line_of).join(""))
-    spare = so_far.add(scanning.finish())
-  }
-
-  so_far.finish() else panic("there are frames")
+fn link_answer(frames: [Frame], request: LinkRequest, cuts: u32) -> LinkAnswer {
+  var rng = random.new(cuts)
+  frames_per_part = 1 + rng.below(frames.size)
+  done = collect_in_parts(Survey(request), frames, frames_per_part, edit rng)
+  done.finish() else panic("there are frames")
 }
 
 fn fits(frames: [Frame], delay: Int, buffer: Int, rate: Int) -> Bool {
@@ -35,12 +30,12 @@ test "it plans or refuses as the slow model does" (
   for frames in [frames_after([samples.Step { gap: 0, size: 0 }] + steps), bursty_frames(seed)] {
     (longest, largest) = (delay else plenty, buffer else plenty)
     if not model.has_schedule(frames, longest, largest) {
-      expect answer_in_pieces(frames, request, cuts) fails Impossible(_)
+      expect link_answer(frames, request, cuts) fails Impossible(_)
     } else if fits(frames, longest, largest, rate) {
-      expect_model_answer(frames, request, answer_in_pieces(frames, request, cuts))
+      expect_model_answer(frames, request, link_answer(frames, request, cuts))
     } else {
       lowest = model.least(1, plenty, faster => fits(frames, longest, largest, faster))
-      expect answer_in_pieces(frames, request, cuts) fails Misfit(:too_slow(slowest, peak))
+      expect link_answer(frames, request, cuts) fails Misfit(:too_slow(slowest, peak))
         and slowest.rate.bytes == rate
         and peak.bytes_per_second() == lowest
     }
@@ -74,13 +69,13 @@ test "the shortest delay and smallest buffer fit, and nothing less does" (
     compared: [],
   }
 
-  Request { buffer, delay, .. } = answer_in_pieces(frames, open, cuts).plan.request
-  _ = answer_in_pieces(frames, LinkRequest { ..open, buffer, delay }, cuts)
+  Request { buffer, delay, .. } = link_answer(frames, open, cuts).plan.request
+  _ = link_answer(frames, LinkRequest { ..open, buffer, delay }, cuts)
   if delay > 0 {
     sooner = LinkRequest { ..open, buffer: geometry.max_bytes, delay: delay - 1 }
-    expect answer_in_pieces(frames, sooner, cuts) fails _
+    expect link_answer(frames, sooner, cuts) fails _
   }
 
   smaller = LinkRequest { ..open, buffer: buffer - 1, delay: geometry.max_micros }
-  expect answer_in_pieces(frames, smaller, cuts) fails _
+  expect link_answer(frames, smaller, cuts) fails _
 }

@@ -4,6 +4,11 @@ import ../geometry
 import ../main { with_tool }
 import ./answers { refusal }
 
+// Each frame takes two lines, and about 85 bytes.
+fn spaced_frames(count: Size) -> Text {
+  List.filled_by(count, i => "{i} 1 # {"padding".repeat(10)}\n\n").join("")
+}
+
 test "it exits with 2 for bad input" with scenarios {
   with_tool(() => {
     expect run_command("x -b 1") == refusal(2, "\"x\": no such file or folder")
@@ -18,7 +23,7 @@ test "it exits with 2 for bad input" with scenarios {
 }
 
 test "in an input of several batches, it names the first bad line" with scenarios {
-  lines = List.filled_by(3000, i => "{i} 1 # {"padding".repeat(10)}\n\n").join("")
+  lines = spaced_frames(3000)
   with_tool(() => {
     expect run_command("-b 1", input: lines).stdout.contains("3000 bytes in 3,000 frames")
     expect run_command("-b 1", input: "{lines}0 1\nbad\n{lines}bad\n")
@@ -29,7 +34,7 @@ test "in an input of several batches, it names the first bad line" with scenario
 }
 
 test "a file that's read in ranges gives the same plan or refusal as a pipe" with scenarios {
-  lines = List.filled_by(1500, i => "{i} 1 # {"padding".repeat(10)}\n\n").join("")
+  lines = spaced_frames(1500)
   nearly_full = "0 {geometry.max_bytes - 1000}\n{lines}bad"
   with_tool(() => {
     for text in ["\u{feff}{lines}", "{lines}{lines}bad", "{lines}bad\n{lines}", nearly_full] {

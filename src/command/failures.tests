@@ -5,8 +5,8 @@ import ../main { with_tool }
 import ./answers { refusal }
 
 // Forty of these are more than a batch, so a file of them is read in ranges.
-fn padded_frames(count: Size, size: Int) -> Text {
-  List.filled_by(count, i => "{i} {size} # {"x".repeat(3400)}\n").join("")
+fn padded_frames(count: Size, size_at: fn(Int) -> Int) -> Text {
+  List.filled_by(count, i => "{i} {size_at(i)} # {"x".repeat(3400)}\n").join("")
 }
 
 fn changed_file() -> CommandResult { refusal(2, "\"frames\": it has changed since it was read") }
@@ -21,7 +21,7 @@ test "a reader that goes away ends the tool with 141" with scenarios {
 
 test "a failed read or write never passes off part of a plan as the whole" with scenarios {
   set_time_limit(120s)
-  lines = List.filled_by(40, i => "{i} {1 + i * i % 7} # {"x".repeat(3400)}\n").join("")
+  lines = padded_frames(40, i => 1 + i * i % 7)
   with_tool(files: [("long", lines)], () => {
     whole = run_command("-b 9", input: lines)
     outcome = simulate(only: [:error, :slow], () => run_command("long -b 9"))
@@ -37,7 +37,7 @@ test "a failed read or write never passes off part of a plan as the whole" with 
 }
 
 test "a file that's rewritten while it's read isn't planned as a mix of both" with scenarios {
-  (before, after) = (padded_frames(40, 1), padded_frames(40, 9))
+  (before, after) = (padded_frames(40, _ => 1), padded_frames(40, _ => 9))
   with_tool(files: [("frames", before)], () => {
     (outcome, _) = sim.pause_at_file_operation(
       10,
@@ -54,12 +54,12 @@ test "whenever a file changes, the answer is for one version of it, or says that
     with scenarios {
   set_time_limit(120s)
   count = each(4, 40)
-  before = padded_frames(count, 1)
+  before = padded_frames(count, _ => 1)
   after = each(
-    padded_frames(count, 9),
-    padded_frames(count, 10),
-    padded_frames(count / 2, 9),
-    padded_frames(count + 1, 1),
+    padded_frames(count, _ => 9),
+    padded_frames(count, _ => 10),
+    padded_frames(count / 2, _ => 9),
+    padded_frames(count + 1, _ => 1),
   )
 
   with_tool(() => {

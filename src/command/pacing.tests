@@ -2,7 +2,7 @@
 import random
 import server/scenarios { CommandResult, HostProcess, run_command, start_command }
 import ../main { with_tool }
-import ../samples { Small, bursty_frames }
+import ../samples { Frame, Small, bursty_frames }
 import ./answers { wrong_fields }
 
 // Each is a bad line, once it follows a frame that has some bytes.
@@ -66,7 +66,8 @@ test "however the input is paced, the answer is the same, and a bad line's comes
   var text: Text = ["0 1\n", "\u{feff}0 1\r\n"][rng.below(2)]
   for frame in bursty_frames(seed).first_items(3 * count) {
     ending = ["\n", "\r\n", " # Å…\n", "\n\n"][rng.below(4)]
-    text.add("0.{frame.due.zero_pad(3)} {frame.size}{ending}")
+    in_millis = Frame { ..frame, due: frame.due * 1000 }
+    text.add(samples.line_of(in_millis, places: 3, separator: " ", ending: ending))
   }
 
   text.add(if mistake is some(bad) { "{bad.line}\n" } else { ["", "9 1", "9 1\r"][rng.below(3)] })

@@ -1,13 +1,11 @@
 import ../model
-import ../samples { Frame, Small, Steps, bursty_frames, frames_after, frames_of, recording_of }
+import ../samples {
+  Frame, Small, Steps, bursty_frames, frames_after, frames_of, points, recording_of,
+}
 
 fn plan_for(frames: [Frame], delay: Int, buffer: Int) -> Schedule {
   recording = recording_of(frames)
   plan(Corridor(recording, delay, buffer))
-}
-
-fn points(pairs: [(Int, Int)]) -> List<Point> {
-  pairs.map(((time, bytes)) => Point { time, bytes })
 }
 
 test "a replay is never late, never overflows and sends every byte" (
