@@ -47,6 +47,33 @@ test "it plans from a file or from standard input" with scenarios {
   })
 }
 
+test "the lines of one input may each be written differently" with scenarios {
+  stdout = """
+    from (s)    to (s)  bytes  bytes/s
+    0.000000  3.000000   4048     1350
+    3.000000  4.000000   1952     1952
+
+    recording  6000 bytes in 5 frames
+    buffer     2048 bytes
+    delay      1 s
+    stretches  2
+    peak rate  1952 bytes/s
+
+    delay (s)  lowest peak (bytes/s)  buffer needed (bytes)
+          0.5                   2000                   2000
+            1                   1500                   2500
+            2                   1200                   2800
+            5                    750                   3750
+           10                    462                   4616
+           30                    182                   5455
+
+    """
+  with_tool(() => {
+    frames = "\u{feff}-0.5,1000\n\t0.5 , 1000\n1.500000000\t2000\n2.5 2000\n4 0\n"
+    expect run_command("- -b 2KiB", input: frames) == CommandResult { stdout }
+  })
+}
+
 test "--compare chooses the delays, which are listed once each and in order" with scenarios {
   with_tool(() => {
     output = run_command("lesson -b 10K -d 2s -c 1m -c 0s -c 60s").stdout
@@ -85,6 +112,10 @@ test "it exits with 1 if no schedule exists" with scenarios {
     expect run_command("lesson -b 9999")
       == refusal(1, "no schedule exists: the buffer has to hold at least 10000 bytes")
     expect run_command("lesson -b 10K -d 0s")
+      == refusal(1, "no schedule exists: bytes are due at the start, so --delay can't be 0")
+    expect run_command("-b 1099", input: "0 100\n1 600\n1 500\n2 1000\n")
+      == refusal(1, "no schedule exists: the buffer has to hold at least 1100 bytes")
+    expect run_command("-b 1M -d 0s", input: "5 100\n6 100\n")
       == refusal(1, "no schedule exists: bytes are due at the start, so --delay can't be 0")
   })
 }

@@ -17,6 +17,8 @@ test "it exits with 2 for bad input" with scenarios {
       == refusal(2, "line 3: this frame is due earlier than the one before it")
     expect run_command("-b 1", input: "0 1\n0.0000001 1\n")
       == refusal(2, "line 2: the due time is finer than a microsecond")
+    expect run_command("-b 1M", input: "# 30 a second\n0 100\n0.0333333 100\n")
+      == refusal(2, "line 3: the due time is finer than a microsecond")
     expect run_command("-b 1", input: "0 1000000000000000000\n1 1\n")
       == refusal(2, "line 2: the recording is larger than 10^18 bytes")
   })

@@ -119,6 +119,30 @@ test "a recording with no bytes has no hardest part" with scenarios {
   })
 }
 
+test "a recording with no bytes needs no delay and no buffer" with scenarios {
+  stdout = """
+    from (s)    to (s)  bytes  bytes/s
+
+    recording  0 bytes in 2 frames
+    buffer     0 bytes
+    delay      0 s
+    stretches  0
+    peak rate  0 bytes/s
+
+    delay (s)  lowest peak (bytes/s)  buffer needed (bytes)
+            0                      0                      0
+            1                      0                      0
+
+    link (bytes/s)  shortest delay (s)  smallest buffer (bytes)  hardest from (s)  hardest to (s)
+              1000            0.000000                        0                 -               -
+
+    """
+  with_tool(() => {
+    frames = "0 0\n1 0\n"
+    expect run_command("-r 1K -c 1s", input: frames) == CommandResult { stdout }
+  })
+}
+
 test "a link's extremes are printed in full" with scenarios {
   with_tool(() => {
     expect last_row(run_command("-r 1", input: "0 1000000000000"))
@@ -150,6 +174,7 @@ test "of the reasons to refuse a link, the first that applies is given" with sce
   too_long = refusal(1, "no schedule fits 1 bytes/s: the delay would be over 10^12 seconds")
   huge = "0 1000000000001"
   with_tool(() => {
+    expect run_command("-r 1", input: "{huge}\n") == too_long
     expect run_command("-r 2K -b 3999", input: one_burst) == too_small
     expect run_command("-r 1 -b 3999 -d 0s", input: one_burst) == run_command("lesson -b 1 -d 0s")
     expect run_command("-r 1 -d 0s", input: huge) == run_command("lesson -b 1 -d 0s")

@@ -1,5 +1,5 @@
 // How the command reads its options, and which it refuses.
-import server/scenarios { run_command }
+import server/scenarios { CommandResult, run_command }
 import ../main { with_tool }
 import ../samples { one_burst, steady }
 import ./answers { could_be_bits, last_row, refusal }
@@ -16,6 +16,27 @@ test "it exits with 2 for a bad option" with scenarios {
 test "without --rate, --buffer is required" with scenarios {
   with_tool(() => {
     expect run_command("lesson -d 2s") == refusal(2, "--buffer is needed (see --help)")
+  })
+}
+
+test "the last --buffer is read, and every --compare" with scenarios {
+  stdout = """
+    recording  9000 bytes in 3 frames
+    buffer     6000 bytes
+    delay      2 s
+    stretches  1
+    peak rate  2250 bytes/s
+
+    delay (s)  lowest peak (bytes/s)  buffer needed (bytes)
+            0                      -                      -
+            2                   2250                   5750
+           60                    146                   8710
+
+    """
+  with_tool(() => {
+    frames = "0 1000\n1 5000\n2 3000\n"
+    expect run_command("-b 1 -b 6K -d 2s -c 1m -c 0s -c 60s -s", input: frames)
+      == CommandResult { stdout }
   })
 }
 

@@ -52,6 +52,33 @@ test "pieces count from their own stretch's start" with scenarios {
   })
 }
 
+test "a piece may have no bytes, and the last --longest is read" with scenarios {
+  stdout = """
+    from (s)    to (s)  bytes  bytes/s
+    0.000000  1.000000      4        4
+    1.000000  2.000000      3        3
+    2.000000  3.000000      3        3
+    3.000000  4.000000      1        1
+    4.000000  5.000000      0        0
+    5.000000  6.000000      1        1
+    6.000000  7.000000      0        0
+
+    recording  12 bytes in 2 frames
+    buffer     10 bytes
+    delay      3 s
+    stretches  7
+    peak rate  4 bytes/s
+
+    delay (s)  lowest peak (bytes/s)  buffer needed (bytes)
+            3                      4                     10
+
+    """
+  with_tool(() => {
+    frames = "0 10\n4 2\n"
+    expect run_command("-b 10 -d 3s -c 3s -l 5s -l 1s", input: frames) == CommandResult { stdout }
+  })
+}
+
 test "a plan for a link is cut too" with scenarios {
   stdout = """
     from (s)    to (s)  bytes  bytes/s
