@@ -1,10 +1,7 @@
 #!/usr/bin/env python3
 """Plans two million frames for links with the built program, and checks the rows and the plan."""
-import os
-import subprocess
-
-from large import FRAME_COUNT, FRAME_MICROS, TIME_LIMIT_SECONDS
-from large import expect_one_answer, lesson, replay, write_frames
+from program import output_of
+from recordings import FRAME_COUNT, FRAME_MICROS, expect_one_answer, lesson, replay, write_frames
 
 
 def link_row(sizes, rate):
@@ -27,24 +24,20 @@ def link_row(sizes, rate):
 def expect_right_links(sizes, rates):
     """Works out each link's row from every frame, and replays the plan for the first."""
     write_frames(sizes)
-
-    def run(*options):
-        command = [os.environ["PROGRAM"], "frames", *options]
-        return subprocess.check_output(command, text=True, timeout=TIME_LIMIT_SECONDS)
-
-    plan, _, table = run(*(f"--rate={rate}" for rate in rates)).rpartition("\n\n")
+    plan, _, table = output_of("frames", *(f"--rate={rate}" for rate in rates)).rpartition("\n\n")
     rows = [list(map(int, row.split())) for row in table.replace(".", "").splitlines()[1:]]
     expected = [link_row(sizes, rate) for rate in rates]
     assert rows == expected, f"{rows} should be {expected}"
 
     rate, delay, buffer, _, _ = rows[0]
-    assert plan + "\n" == run("-b", str(buffer), "-d", f"{delay}us"), "it isn't the usual plan"
+    usual = output_of("frames", "-b", buffer, "-d", f"{delay}us")
+    assert plan + "\n" == usual, "it isn't the usual plan"
     assert replay(sizes, buffer, delay) <= rate, "the plan is faster than the link"
 
 
 def main():
     expect_right_links(list(lesson()), [200_000, 500_000, 10**7])
-    expect_one_answer("-r 200K -r 10M")
+    expect_one_answer("-r", "200K", "-r", "10M")
 
     # Each link keeps exact pace with some of these frames, so many runs are equally hard.
     scene = [400] * 500 + [9000] * 2 + [400] * 448 + [0] * 50

@@ -1,8 +1,7 @@
 #!/usr/bin/env python3
-"""Cuts the plan for two million frames with the built program, and checks and replays the pieces."""
-import subprocess
-
-from large import DELAY_MICROS, TIME_LIMIT_SECONDS, lesson, planned_stretches, replay, write_frames
+"""Cuts the plan for two million frames with the built program, and replays the checked pieces."""
+import program
+from recordings import DELAY_MICROS, lesson, planned_stretches, replay, write_frames
 
 
 def expect_right_pieces(sizes, buffer, seconds):
@@ -28,15 +27,18 @@ def expect_no_wait_for_unprinted_pieces():
     with open("longest", "w") as file:
         file.write(f"{-10**12} 0\n{10**12} {10**18}\n")
 
-    def run(ending):
-        script = f'"$PROGRAM" longest -b 1000P -d {10**12}s -l 1s {ending}'
-        return subprocess.run(
-            script, shell=True, capture_output=True, text=True, timeout=TIME_LIMIT_SECONDS
-        )
+    args = "longest", "-b", "1000P", "-d", f"{10**12}s", "-l", "1s"
+    assert f"stretches  {3 * 10**12}\n" in program.output_of(*args, "-s")
 
-    assert f"stretches  {3 * 10**12}\n" in run("-s").stdout
-    assert run("| head -n 3").stdout.split()[-4:] == ["1.000000", "2.000000", "333333", "333333"]
-    assert run("> /dev/full").returncode == 3
+    # It has to end once its reader has gone, as after `| head -n 3`.
+    with program.started(*args) as process:
+        rows = [process.stdout.readline() for _ in range(3)]
+        process.stdout.close()
+        process.wait(program.TIME_LIMIT_SECONDS)
+
+    assert rows[-1].split() == [b"1.000000", b"2.000000", b"333333", b"333333"]
+    with open("/dev/full", "w") as full:
+        assert program.run(*args, stdout=full).exit_code == 3
 
 
 def main():

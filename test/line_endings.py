@@ -1,7 +1,6 @@
 #!/usr/bin/env python3
 """Gives the built program stray line breaks in long inputs, which it cuts up and parses in runs."""
-import os
-import subprocess
+from program import run
 
 # Where a file's first range ends, the read past it, a pipe's capacity, and a batch.
 CUTS = 1 << 13, (1 << 13) + 128, 1 << 16, 1 << 17
@@ -16,12 +15,8 @@ def answer(text):
     with open("frames", "wb") as file:
         file.write(text)
 
-    def run(name, piped):
-        command = [os.environ["PROGRAM"], name, "-s", "-b", "1G"]
-        done = subprocess.run(command, input=piped, capture_output=True, timeout=30)
-        return done.returncode, done.stdout.decode(), done.stderr.decode()
-
-    from_file, from_pipe = run("frames", b""), run("-", text)
+    options = "-s", "-b", "1G"
+    from_file, from_pipe = run("frames", *options), run("-", *options, piped=text)
     assert from_file == from_pipe, f"a file gave {from_file}, and a pipe {from_pipe}"
     return from_file
 

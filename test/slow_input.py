@@ -4,9 +4,11 @@ import contextlib
 import itertools
 import os
 import pty
-import subprocess
 import time
 from concurrent.futures import ThreadPoolExecutor
+from subprocess import DEVNULL
+
+import program
 
 SOURCES = "pipe", "named pipe", "terminal", "named terminal"
 CORES = 1, 4
@@ -17,29 +19,19 @@ PAUSE_SECONDS = 0.3
 
 
 @contextlib.contextmanager
-def started(source, cores, option):
+def reading_from(source, cores, option):
     """Yields the running program, and the end of its input that's written to."""
     theirs, ours = os.pipe() if "pipe" in source else reversed(pty.openpty())
     name = f"/dev/fd/{theirs}" if "named" in source else "-"
-    process = subprocess.Popen(
-        [os.environ["PROGRAM"], name, option],
-        stdin=theirs if name == "-" else subprocess.DEVNULL,
-        stdout=subprocess.PIPE,
-        stderr=subprocess.PIPE,
-        pass_fds=[theirs],
-        env={**os.environ, "STET_CORES": str(cores)},
-    )
-    with open(ours, "wb", buffering=0) as sending, process:
-        try:
+    stdin = theirs if name == "-" else DEVNULL
+    with open(theirs, "rb"), open(ours, "wb", buffering=0) as sending:
+        with program.started(name, option, cores=cores, stdin=stdin, pass_fds=[theirs]) as process:
             yield process, sending
-        finally:
-            process.kill()
-            os.close(theirs)
 
 
 def expect_prompt_refusal(source, cores, option, good_count, keeps_sending):
     """The line is only bad because of the one before it, which came in an earlier batch."""
-    with started(source, cores, option) as (process, sending):
+    with reading_from(source, cores, option) as (process, sending):
         sending.write(b"1 1\n" * good_count)
         time.sleep(PAUSE_SECONDS)
         sending.write(b"1 1\n" * (good_count - 1) + b"0 1\n1 ")
@@ -51,15 +43,15 @@ def expect_prompt_refusal(source, cores, option, good_count, keeps_sending):
                 sending.write(b"1\n1 ")
 
         message = f"line {2 * good_count}: this frame is due earlier than the one before it"
-        got = process.returncode, *process.communicate()
-        assert got == (2, b"", f"smooth: {message}\n".encode()), got
+        got = program.finish(process)
+        assert got == (2, "", f"smooth: {message}\n"), got
 
 
 def expect_usual_plan(source, cores, option):
     ending = b"\r" if "pipe" in source else b""
     bits = b"\xef", b"\xbb\xbf0 1" + ending, b"\n1 30", b"00\n"
-    usual = subprocess.check_output([os.environ["PROGRAM"], option], input=b"".join(bits))
-    with started(source, cores, option) as (process, sending):
+    usual = program.output_of(option, piped=b"".join(bits))
+    with reading_from(source, cores, option) as (process, sending):
         for bit in bits:
             time.sleep(PAUSE_SECONDS)
             sending.write(bit)
@@ -70,7 +62,7 @@ def expect_usual_plan(source, cores, option):
         else:
             sending.write(b"\x04")
 
-        assert process.communicate(timeout=30) == (usual, b"") and process.returncode == 0
+        assert program.finish(process) == (0, usual, "")
 
 
 def try_setup(source, cores, option):
