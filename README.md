@@ -104,7 +104,7 @@ With `--rate`, the points that could shape the plan are held until the input end
 With `--longest`, one core prints about ten million rows a second. Pieces aren't held in memory, and `--summary` counts them without going through them.
 
 ## How it works
-1. Each core reads its own pieces of the input (src/input.stet), and parses sixteen lines at a time (src/run_parser.stet). A piece of a pipe waits at most a tenth of a second for more lines (src/pieces.stet).
+1. Each core reads its own parts of the input (src/input.stet), and parses sixteen lines at a time (src/run_parser.stet). A part of a pipe waits at most a tenth of a second for more lines (src/splitting.stet).
 2. It drops the points of the limits that can't shape the plan. src/outline.stet has the rule, and src/sieve.stet and src/chain.stet apply it with vector instructions.
 3. The rest go in order to the taut string (src/funnel.stet), its checks (src/schedule.stet) and the table of delays (src/delay_table.stet). With `--rate`, they're first measured against each link (src/link.stet), and held until the delay and the buffer are known (src/survey.stet).
 4. With `--longest`, the stretches are cut as they're printed (src/cutting.stet).
@@ -136,7 +136,7 @@ So are these, with `--longest`. The claims are in src/cutting.stet and src/cutti
 - The count of pieces is right.
 
 So are these, of the steps on the way:
-- When a batch of lines is accepted, its frames are exactly the numbers that are written, and are in order. It has no line break inside a line, so none hides a frame in a comment (9). See `Scanner.add_lines`.
+- When lines are accepted, their frames are exactly the numbers that are written, and are in order. They have no line break inside a line, so none hides a frame in a comment (9). See `Scanner.add_lines`.
 - Frames are added to the totals exactly if they're in order of time and keep the recording within 10^18 bytes (`Tally.add`).
 - The string only bends where a limit holds it (`failed_checks` in src/planner.stet).
 - No input can crash the steps that parse lines, thin them, pull the string taut, and work out the table and the links, given enough memory and fewer than 2^56 lines. That isn't proved of the whole command, as the last list says.
@@ -148,7 +148,7 @@ These are **checked on every run**, and would end it with a panic:
 - Each number fits its column.
 
 The rest is **only tested**:
-- That the input is cut into batches that have each line once, whole and in order, and that a failed read or write, or a file that changes meanwhile, is reported.
+- That the input is split into parts that have each line once, whole and in order, and that a failed read or write, or a file that changes meanwhile, is reported.
 - That no good line is refused, and that a message names the first bad line.
 - That pauses in the input change no answer (14), and that a bad line is reported within a second (15). test/slow_input.py tries real pipes and terminals.
 - That the buffer which "no schedule exists" asks for is enough. With `--rate`, also that this message gives the right reason, and asks for no more than is needed.

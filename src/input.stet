@@ -1,10 +1,10 @@
-// Reads the input. Pieces of it are scanned on all cores, and then planned in order.
+// Reads the input. Parts of it are scanned on all cores, and then planned in order.
 import cores
 import io
 import ./frame_list { BadLine }
-import ./pieces { Range, Stream }
 import ./progress { Progress }
 import ./scanner { Outlines, Part, Reaches, Scanner }
+import ./splitting { FilePart, Stream }
 import ./survey { Survey }
 import ./tally { BadFrame, Tally }
 
@@ -29,20 +29,20 @@ Survey is Collector {
   fn collect(edit self, take part: Part) -> Outlines fails BadFrame { @add(part) }
 }
 
-// The memory that a core needs for one piece.
+// The memory that a core needs for one part.
 type Worker { scanning: Scanner = Scanner(), buffer: List<u8> = [] }
 
-fn Worker.add_range(edit self, file: io.File, range: Range) {
-  range.each_batch(file, edit @buffer, text => @scanning.add_lines(text))
+fn Worker.add_file_part(edit self, file: io.File, file_part: FilePart) {
+  file_part.read_lines(file, edit @buffer, text => @scanning.add_lines(text))
 }
 
 // What the cores share. Planning tells them through `reaches` that they may thin further, and the
 // answer doesn't depend on how soon they see that. Memory is handed back here to be used again,
 // since freeing it on one core and allocating it on another takes megabytes more.
 type Depot { reaches: Reaches, workers: List<Box<Worker>> = [], spares: List<Outlines> = [] }
-locked port Supplies = Depot { start_piece, return_worker, return_spare }
+locked port Supplies = Depot { start_part, return_worker, return_spare }
 
-fn Depot.start_piece(edit self) -> (Box<Worker>?, Outlines?, Reaches) {
+fn Depot.start_part(edit self) -> (Box<Worker>?, Outlines?, Reaches) {
   (@workers.pop(), @spares.pop(), @reaches)
 }
 
@@ -86,18 +86,18 @@ fn open_if_regular(path: Path?) -> io.File? {
 }
 
 fn read_file<T: Collector + Owned>(file: io.File, size: Size, take start: T) -> T {
-  if size <= pieces.batch_bytes { return read_stream(file.reader(), start) }
+  if size <= splitting.read_bytes { return read_stream(file.reader(), start) }
 
   cores.fold(
-    pieces.ranges(size),
+    splitting.file_parts(size),
     :in_order,
     start,
-    range => (scan((edit worker) => worker.add_range(file, range)), range),
+    file_part => (scan((edit worker) => worker.add_file_part(file, file_part)), file_part),
     (edit so_far, take scanned) => {
       var before = so_far.totals()
       if not add(edit so_far, take scanned.0) {
         var buffer = List<u8>()
-        scanned.1.each_batch(file, edit buffer, text => check_lines(text, edit before))
+        scanned.1.read_lines(file, edit buffer, text => check_lines(text, edit before))
         fail file.error(:changed)
       }
     },
@@ -107,7 +107,7 @@ fn read_file<T: Collector + Owned>(file: io.File, size: Size, take start: T) -> 
 fn read_stream<T: Collector + Owned>(take reader: io.Reader, take start: T) -> T {
   (done, _) = cores.fold_stream(
     Stream(reader),
-    Stream.next_batch,
+    Stream.next_part,
     :in_order,
     start,
     (take text) => (scan((edit worker) => worker.scanning.add_lines(text)), text),
@@ -115,7 +115,7 @@ fn read_stream<T: Collector + Owned>(take reader: io.Reader, take start: T) -> T
       var before = so_far.totals()
       if not add(edit so_far, take scanned.0) {
         check_lines(scanned.1, edit before)
-        panic("a piece with no bad line was refused")
+        panic("a part with no bad line was refused")
       }
     },
   )
@@ -123,9 +123,9 @@ fn read_stream<T: Collector + Owned>(take reader: io.Reader, take start: T) -> T
   done
 }
 
-// Returns none if the piece has a bad line.
+// Returns none if the part has a bad line.
 fn scan(feed: fn(edit Worker) fails BadLine | BadFrame | io.Error) -> Part? fails io.Error {
-  (idle, spare, reaches) = Supplies.start_piece()
+  (idle, spare, reaches) = Supplies.start_part()
   var worker = take idle else Box.of(Worker {})
   worker.scanning.start(reaches, take spare else Outlines {})
   feed(edit worker) catch e {
@@ -138,7 +138,7 @@ fn scan(feed: fn(edit Worker) fails BadLine | BadFrame | io.Error) -> Part? fail
   part
 }
 
-// Returns false if the piece has a bad line, or can't follow those before it.
+// Returns false if the part has a bad line, or can't follow those before it.
 fn add(edit so_far: any Collector, take scanned: Part?) -> Bool {
   part = take scanned else return false
   spare = so_far.collect(part) catch _ { return false }
@@ -146,7 +146,7 @@ fn add(edit so_far: any Collector, take scanned: Part?) -> Bool {
   true
 }
 
-// Which line is the first bad one depends on what came before, so a refused piece is read again.
+// Which line is the first bad one depends on what came before, so a refused part is read again.
 fn check_lines(text: [u8], edit before: Tally) fails BadInput {
   before.add_lines(text, (_, _) => {}) catch e {
     message = match e {

@@ -1,4 +1,4 @@
-// Turns a piece of the input into what planning needs from it, without knowing what came before.
+// Turns a part of the input into what planning needs from it, without knowing what came before.
 import ./frame_list { BadLine, Frame }
 import ./geometry { ByteCount, Point }
 import ./layout { Layout }
@@ -18,7 +18,7 @@ pub data Reaches { plan: ByteCount = 0, delays: ByteCount = 0 }
 
 pub data Outlines { for_plan: Outline = Outline {}, for_delays: Outline = Outline {} }
 
-// The outlines count bytes from the start of the piece.
+// The outlines count bytes from the start of the part.
 pub type Part {
   pub readonly tally: Tally,
   pub readonly reaches: Reaches,
@@ -76,7 +76,7 @@ pub type Scanner {
 
 pub inline fn Scanner.new() -> Scanner { Scanner {} }
 
-// Begins a piece, reusing the memory of outlines that are no longer needed.
+// Begins a part, reusing the memory of outlines that are no longer needed.
 pub fn Scanner.start(edit self, reaches: Reaches, take spare: Outlines) {
   claim @frames.is_empty()
 

@@ -1,9 +1,9 @@
 #!/usr/bin/env python3
-"""Gives the built program stray line breaks in long inputs, which it cuts up and parses in runs."""
+"""Gives the built program stray line breaks in long inputs, which it splits into parts."""
 from program import run
 
-# Where a file's first range ends, the read past it, a pipe's capacity, and a batch.
-CUTS = 1 << 13, (1 << 13) + 128, 1 << 16, 1 << 17
+# Where a file's first part ends, the read past it, a pipe's capacity, and a full read.
+SPLITS = 1 << 13, (1 << 13) + 128, 1 << 16, 1 << 17
 
 OTHER_BREAKS = [mark.encode() for mark in "\v\f\x85\u2028\u2029"]
 LONE_CR = "a carriage return alone doesn't end a line"
@@ -36,9 +36,9 @@ def main():
     frame = b"0 1\r\n"
     rest = frame * 30_000
 
-    # A CR that ends a piece isn't the input's last byte.
-    for cut in CUTS:
-        for cr_at in range(cut - 3, cut + 3):
+    # A CR that ends a part isn't the input's last byte.
+    for split in SPLITS:
+        for cr_at in range(split - 3, split + 3):
             before = cr_at // len(frame) - 1
             start = (frame * before).ljust(cr_at, b"#")
             expect_planned(start + b"\r")
@@ -54,9 +54,9 @@ def main():
     expect_refused(b"0 1 # note\r" * 2_000_000, 1)
 
     for mark in OTHER_BREAKS:
-        # A break is found even if a cut falls within its bytes.
-        for cut in CUTS:
-            for mark_at in range(cut - 3, cut + 2):
+        # A break is found even if a split falls within its bytes.
+        for split in SPLITS:
+            for mark_at in range(split - 3, split + 2):
                 before = mark_at // len(frame) - 1
                 start = (frame * before).ljust(mark_at, b"#")
                 expect_refused(start + mark, before + 1, OTHER_BREAK)

@@ -30,7 +30,7 @@ def reading_from(source, cores, option):
 
 
 def expect_prompt_refusal(source, cores, option, good_count, keeps_sending):
-    """The line is only bad because of the one before it, which came in an earlier batch."""
+    """The line is only bad because of the one before it, which came in an earlier part."""
     with reading_from(source, cores, option) as (process, sending):
         sending.write(b"1 1\n" * good_count)
         time.sleep(PAUSE_SECONDS)
@@ -56,7 +56,7 @@ def expect_usual_plan(source, cores, option):
             time.sleep(PAUSE_SECONDS)
             sending.write(bit)
 
-        # One Ctrl-D ends a terminal's input, even while a batch is being gathered.
+        # One Ctrl-D ends a terminal's input, even while a part is being gathered.
         if "pipe" in source:
             sending.close()
         else:

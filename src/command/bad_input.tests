@@ -24,7 +24,7 @@ test "it exits with 2 for bad input" with scenarios {
   })
 }
 
-test "in an input of several batches, it names the first bad line" with scenarios {
+test "in an input of several parts, it names the first bad line" with scenarios {
   lines = spaced_frames(3000)
   with_tool(() => {
     expect run_command("-b 1", input: lines).stdout.contains("3000 bytes in 3,000 frames")
@@ -35,7 +35,7 @@ test "in an input of several batches, it names the first bad line" with scenario
   })
 }
 
-test "a file that's read in ranges gives the same plan or refusal as a pipe" with scenarios {
+test "a file that's read in parts gives the same plan or refusal as a pipe" with scenarios {
   lines = spaced_frames(1500)
   nearly_full = "0 {geometry.max_bytes - 1000}\n{lines}bad"
   with_tool(() => {

@@ -4,7 +4,7 @@ import server/scenarios { CommandResult, run_command, start_command, write_file 
 import ../main { with_tool }
 import ./answers { refusal }
 
-// Forty of these are more than a batch, so a file of them is read in ranges.
+// Forty of these are more than is read at a time, so the cores read a file of them in parts.
 fn padded_frames(count: Size, size_at: fn(Int) -> Int) -> Text {
   List.filled_by(count, i => "{i} {size_at(i)} # {"x".repeat(3400)}\n").join("")
 }

@@ -1,31 +1,31 @@
-// Cuts the input into pieces of whole lines, for the cores to share.
+// Splits the input into parts, for the cores to share. A part is some whole lines.
 import io
 import tasks
 
 const byte_order_mark: [u8; 3] = [0xef, 0xbb, 0xbf]
 
-// A batch of this size stays in a core's cache while it's parsed.
-pub const batch_bytes = 1 << 17
+// About this much is read at a time, since it stays in a core's cache while it's parsed.
+pub const read_bytes = 1 << 17
 
-const shortest_range = 1 << 13
-const longest_range = 1 << 20
+const shortest_part = 1 << 13
+const longest_part = 1 << 20
 
-// Reading this far past a range's end usually finishes its last line.
+// Reading this far past a part's end usually finishes its last line.
 const overshoot = 128
 
-// How long a line waits for others to fill its batch. A bad one has to be reported within a second.
+// How long a line waits for others to fill its part. A bad one has to be reported within a second.
 const longest_wait = 100ms
 
-// Input that has to be read in order, such as a pipe. Each batch of it is a piece.
+// Input that has to be read in order, such as a pipe.
 pub type Stream { reader: io.Reader, unfinished_line: List<u8> = [] }
 
 pub fn Stream.new(take reader: io.Reader) -> Stream { Stream { reader } }
 
 // Waits for one whole line, however long that takes, and then only briefly for more.
-pub fn Stream.next_batch(edit self) -> List<u8>? {
+pub fn Stream.next_part(edit self) -> List<u8>? {
   is_first = @reader.position() == 0
   var text = replace(edit @unfinished_line, [])
-  text.reserve(2 * batch_bytes)  // The last chunk usually goes past a batch's size.
+  text.reserve(2 * read_bytes)  // The last chunk usually goes past `read_bytes`.
   while @reader.next() is some(chunk) {
     text.extend(chunk)
     if chunk.has('\n') { break }
@@ -34,7 +34,7 @@ pub fn Stream.next_batch(edit self) -> List<u8>? {
   // Running out of time loses nothing. Any other failure comes again at the next read, once the
   // lines before it have been handed on.
   tasks.limit_waits(longest_wait, () => {
-    while text.size < batch_bytes and @reader.next() is some(chunk) { text.extend(chunk) }
+    while text.size < read_bytes and @reader.next() is some(chunk) { text.extend(chunk) }
   }) catch _ {}
 
   if text.is_empty() { return none }
@@ -43,28 +43,29 @@ pub fn Stream.next_batch(edit self) -> List<u8>? {
   text
 }
 
-// A piece of a file, which a core reads for itself: the lines that start from `start` up to `end`.
-pub data Range { start: Size, end: Size, file_size: Size }
+// A part of a file, which a core reads for itself: the lines that start from `start` up to `end`.
+pub data FilePart { start: Size, end: Size, file_size: Size }
 
-// The first ranges are short, since they can hardly be thinned until planning has seen some frames.
+// The first parts are short, since they can hardly be thinned until planning has seen some frames.
 // So are the last, for the cores to finish together.
-pub fn ranges(file_size: Size) -> List<Range> {
-  var all = List<Range>(), start: Size = 0
+pub fn file_parts(file_size: Size) -> List<FilePart> {
+  var all = List<FilePart>(), start: Size = 0
   while start < file_size {
-    length = (min(start, file_size - start) / 8).clamp(shortest_range, longest_range)
+    length = (min(start, file_size - start) / 8).clamp(shortest_part, longest_part)
     end = min(start + length, file_size)
-    all.push(Range { start, end, file_size })
+    all.push(FilePart { start, end, file_size })
     start = end
   }
 
   all
 }
 
-pub fn Range.each_batch<E>(self, file: io.File, edit buffer: List<u8>, visit: fn([u8]) fails E)
+// Visits the lines in order, a bufferful at a time.
+pub fn FilePart.read_lines<E>(self, file: io.File, edit buffer: List<u8>, visit: fn([u8]) fails E)
     fails E | io.Error {
-  buffer.grow_to(batch_bytes, 0)
+  buffer.grow_to(read_bytes, 0)
 
-  // The line that has the byte before the range belongs to an earlier one.
+  // The line that has the byte before the part belongs to an earlier one.
   var at = max(@start - 1, 0), is_mid_line = @start > 0, stop = @end + overshoot
   while at < @end {
     size = min(buffer.size, min(stop, @file_size) - at)
