@@ -78,7 +78,7 @@ With `--rate`, the plan has to *fit* the slowest link, which means that its peak
              64000            0.006250                  1362560         40.000000       49.960000
             125000            0.003200                   755000         40.000000       49.960000
 
-The rows don't depend on `--buffer` or `--delay`. The *hardest part* is the run of frames whose bytes most exceed what the link carries between its first and last due times. Of equally hard runs, it's the one that ends first, and then the shortest. Its times count from the first frame's, and not from the start of sending. They're `-` if the recording has no bytes.
+The rows don't depend on `--buffer` or `--delay`. The *hardest run* is the run of frames whose bytes most exceed what the link carries between its first and last due times. Of equally hard runs, it's the one that ends first, and then the shortest. Its times count from the first frame's, and not from the start of sending. They're `-` if the recording has no bytes.
 
 If the buffer or the delay that you gave is too small for the link, it says what the link needs, and the slowest link that would do with what you gave. With `--rate 512kbit --buffer 1M`:
 
@@ -127,7 +127,7 @@ So are these, with `--rate`. The claims are on `LinkAnswer` and `Survey.finish` 
 - A plan fits a link exactly if it has at least the link's shortest delay and smallest buffer, and with those a schedule exists (11).
 - It refuses only if no schedule fits the slowest link with what you gave, whatever is chosen for what you left out (6).
 - A refusal gives the first of these that applies: no schedule exists, the link needs a delay of over 10^12 seconds, or the link is too slow. The faster link that it asks for is the slowest that would do.
-- No run of frames is harder than the hardest part, and one that's as hard ends later or is longer.
+- No run of frames is harder than the hardest run, and one that's as hard ends later or is longer.
 
 So are these, with `--longest`. The claims are in src/cutting.stet and src/cutting_guarantees.stet.
 - Every piece lasts exactly that long, except a stretch's last, which may be shorter but always lasts some time (12).

@@ -45,7 +45,7 @@ pub fn parse_line(line: [u8]) -> Frame? fails BadLine {
   if size_end == size_start or not is_finished(line, rest) { fail :wrong_fields }
 
   due = parse_due(line, due_start, due_end)
-  prove read(line, size_start).part is :gap | :comma and has_due(read(line, size_start), due)
+  prove read(line, size_start).stage is :gap | :comma and has_due(read(line, size_start), due)
   size = parse_number(line, size_start, size_end, geometry.max_bytes) else fail :bad_size
   proof format.reads_digits(line, size_start, size_end)
   proof format.reads_past_filler(line, rest, line.size)
@@ -58,7 +58,7 @@ inline fn skip_blanks(line: [u8], from: Size) -> Size {
   claim from <= result <= line.size
   claim result == line.size or not is_blank(line[result])
   claim if from < result {
-    read(line, result) == format.Reading { ..before, part: format.part_after(before.part, ' ') }
+    read(line, result) == format.Reading { ..before, stage: format.stage_after(before.stage, ' ') }
   }
 
   end = line.skip(from, blanks)
@@ -106,13 +106,13 @@ fn parse_due(line: [u8], start: Size, end: Size) -> DueTime fails BadLine {
   require start <= end <= line.size
   proved require read(line, start) == format.Reading {}
   claim if succeeds {
-    read(line, end).part is :whole | :fraction and has_due(read(line, end), result)
+    read(line, end).stage is :whole | :fraction and has_due(read(line, end), result)
   }
 
   is_negative = start < end and line[start] == '-'
   whole = start + Int(is_negative)
   prove read(line, whole)
-    == format.Reading { part: if is_negative { :sign } else { :indent }, is_negative }
+    == format.Reading { stage: if is_negative { :sign } else { :indent }, is_negative }
   point = whole + line[whole..end].find_or_end('.')
   seconds = parse_number(line, whole, point, geometry.max_micros / geometry.micros_per_second)
     else fail :bad_time
@@ -129,9 +129,9 @@ fn parse_fraction(line: [u8], start: Size, end: Size) -> Size fails BadLine {
   require start <= end <= line.size
   spec before = read(line, start)
   spec after = read(line, end)
-  proved require before.part == :point, before.places == 0
+  proved require before.stage == :point, before.places == 0
   claim if succeeds {
-    after.part == :fraction
+    after.stage == :fraction
       and after.is_negative == before.is_negative
       and after.size == before.size
   }
@@ -147,7 +147,7 @@ fn parse_fraction(line: [u8], start: Size, end: Size) -> Size fails BadLine {
   for at in start + places..end {
     spec so_far = read(line, at)
 
-    invariant so_far.part == :fraction
+    invariant so_far.stage == :fraction
       and so_far.is_negative == before.is_negative
       and so_far.size == before.size
     invariant (before.ticks * 1_000_000 + micros) * 10.power(so_far.places)

@@ -1,5 +1,5 @@
 // What a recording takes of a link: the shortest delay and the smallest buffer with which a plan
-// fits it, and the part that's to blame. They're worked out a part of the recording at a time.
+// fits it, and the run of frames to blame. They're worked out a part of the recording at a time.
 //
 // Neither depends on the other. The delay is set by the deadline that's furthest above a line at
 // the link's rate, and the buffer by the run of frames that rises furthest from such a line.

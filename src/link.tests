@@ -25,7 +25,7 @@ test "it matches the slow model" (steps: Steps, seed: u32, cuts: u32, more: Smal
     link = measured(frames, Rate { bytes, micros }, cuts)
     expect link.shortest_delay() == model.shortest_delay(frames, bytes, micros)
     expect link.smallest_buffer() == model.smallest_buffer(frames, bytes, micros)
-    expect link.hardest_times() == model.hardest_part(frames, bytes, micros)
+    expect link.hardest_times() == model.hardest_run(frames, bytes, micros)
   }
 }
 
@@ -47,7 +47,7 @@ test "it's exact near the numbers' limits" (steps: Steps, cuts: u32) {
   frames = enlarged(frames_after(steps))
   for bytes in [1, 1_000_000, geometry.max_bytes] {
     link = measured(frames, Rate { bytes, micros: 1_000_000 }, cuts)
-    expect link.hardest_times() == model.hardest_part(frames, bytes, 1_000_000)
+    expect link.hardest_times() == model.hardest_run(frames, bytes, 1_000_000)
   }
 
   far = geometry.max_micros

@@ -133,7 +133,7 @@ pub fn smallest_buffer(frames: [Frame], bytes: Int, micros: Int) -> Int {
 
 // The first and last due times of the run that most exceeds what the link carries between them.
 // Runs are tried in order of their ends, shortest first, so the first of a tie stays.
-pub fn hardest_part(frames: [Frame], bytes: Int, micros: Int) -> (Int, Int)? {
+pub fn hardest_run(frames: [Frame], bytes: Int, micros: Int) -> (Int, Int)? {
   var hardest: (Int, Int)? = none, worst = i128(0)
   for last in 0..frames.size {
     var total = 0

@@ -296,7 +296,7 @@ pub fn delays(needs: [Row]) -> Text {
   unicode.format_table(rows, [:right, :right, :right])
 }
 
-// The hardest part's times count from the first frame's.
+// The hardest run's times count from the first frame's.
 pub fn links(measured: [Link], first_due: Int) -> Text {
   var rows: List<List<Text>> = [
     [

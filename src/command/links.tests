@@ -110,7 +110,7 @@ test "the shortest delay may be 0, and a tie goes to the first and shortest run"
   })
 }
 
-test "a recording with no bytes has no hardest part" with scenarios {
+test "a recording with no bytes has no hardest run" with scenarios {
   with_tool(() => {
     silent = run_command("-r 1", input: "0 0\n1 0")
     expect silent.stdout.starts_with(run_command("-b 0 -d 0s", input: "0 0\n1 0").stdout + "\n")

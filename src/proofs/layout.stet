@@ -5,7 +5,7 @@ part of layout
 pub spec fn is_head(sample: [u8], unit: Int) -> Bool {
   opaque
   all = read(sample, sample.size)
-  all.part is :gap | :comma and not all.is_negative and unit * 10.power(all.places) == 1_000_000
+  all.stage is :gap | :comma and not all.is_negative and unit * 10.power(all.places) == 1_000_000
 }
 
 // Ten to the power of the number of digits among these bytes.
@@ -93,13 +93,13 @@ proof fn places_follow_point(line: [u8], point: Int, count: Int) {
   require count <= point or line[point] == '.', every i in 0..min(point, count) { line[i] != '.' }
 
   spec so_far = read(line, count)
-  claim not so_far.is_negative and so_far.part is not :sign | :remark | :comment
-  claim so_far.part is :size | :trailing | :bad
+  claim not so_far.is_negative and so_far.stage is not :sign | :remark | :comment
+  claim so_far.stage is :size | :trailing | :bad
     or if count <= point {
-      so_far.places == 0 and so_far.part is not :point | :fraction
+      so_far.places == 0 and so_far.stage is not :point | :fraction
     } else {
       so_far.places == line[point..count].count(byte => is_digit(byte))
-        and so_far.part is not :indent | :whole
+        and so_far.stage is not :indent | :whole
     }
 
   if count > 0 { places_follow_point(line, point, count - 1) }

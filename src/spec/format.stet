@@ -1,8 +1,8 @@
 // What the input's text means, read a byte at a time. It shares no code with either parser.
 import ../frame_list { Frame }
 
-// The part of a line that the latest byte was in. A comment is a `remark` if it has no frame.
-pub spec type Part =
+// How far the reading of a line has got. A comment is a `remark` if it has no frame.
+pub spec type Stage =
   | indent
   | remark
   | sign
@@ -18,7 +18,7 @@ pub spec type Part =
 
 // `ticks` is the due time without its sign or its point.
 pub spec data Reading {
-  part: Part = :indent,
+  stage: Stage = :indent,
   is_negative: Bool = false,
   ticks: Int = 0,
   places: Int = 0,
@@ -29,10 +29,10 @@ pub spec fn is_digit(byte: u8) -> Bool { '0' <= byte <= '9' }
 
 pub spec fn is_blank(byte: u8) -> Bool { byte == ' ' or byte == '\t' }
 
-pub spec fn part_after(part: Part, byte: u8) -> Part {
-  if part is :remark | :comment { return part }
+pub spec fn stage_after(stage: Stage, byte: u8) -> Stage {
+  if stage is :remark | :comment { return stage }
   if is_digit(byte) {
-    return match part {
+    return match stage {
       :indent | :sign | :whole => :whole
       :point | :fraction => :fraction
       :gap | :comma | :size => :size
@@ -40,8 +40,8 @@ pub spec fn part_after(part: Part, byte: u8) -> Part {
     }
   }
 
-  match (part, byte) {
-    (:indent | :gap | :comma, ' ' | '\t') => part
+  match (stage, byte) {
+    (:indent | :gap | :comma, ' ' | '\t') => stage
     (:whole | :fraction, ' ' | '\t') => :gap
     (:size | :trailing, ' ' | '\t') => :trailing
     (:indent, '-') => :sign
@@ -54,13 +54,13 @@ pub spec fn part_after(part: Part, byte: u8) -> Part {
 }
 
 pub spec fn Reading.after(self, byte: u8) -> Reading {
-  (part, digit) = (part_after(@part, byte), Int(byte) - '0')
+  (stage, digit) = (stage_after(@stage, byte), Int(byte) - '0')
   Reading {
-    part,
-    is_negative: @is_negative or part == :sign,
-    ticks: if part is :whole | :fraction { @ticks * 10 + digit } else { @ticks },
-    places: if part == :fraction { @places + 1 } else { @places },
-    size: if part == :size { @size * 10 + digit } else { @size },
+    stage,
+    is_negative: @is_negative or stage == :sign,
+    ticks: if stage is :whole | :fraction { @ticks * 10 + digit } else { @ticks },
+    places: if stage == :fraction { @places + 1 } else { @places },
+    size: if stage == :size { @size * 10 + digit } else { @size },
   }
 }
 
@@ -75,7 +75,7 @@ pub spec fn read(line: [u8], count: Int) -> Reading {
 pub spec fn spells(line: [u8], frame: Frame) -> Bool {
   opaque
   all = read(line, line.size)
-  all.part is :size | :trailing | :comment
+  all.stage is :size | :trailing | :comment
     and frame.size == all.size
     and frame.due * 10.power(all.places)
       == all.ticks * if all.is_negative { -1_000_000 } else { 1_000_000 }
@@ -83,7 +83,7 @@ pub spec fn spells(line: [u8], frame: Frame) -> Bool {
 
 pub spec fn has_no_frame(line: [u8]) -> Bool {
   opaque
-  read(line, line.size).part is :indent | :remark
+  read(line, line.size).stage is :indent | :remark
 }
 
 pub spec fn without_cr(line: [u8]) -> [u8] {
@@ -156,7 +156,7 @@ pub proof fn reads_past_filler(line: [u8], from: Int, to: Int) {
   require 0 <= from <= to <= line.size
   claim if from < to and (line[from] == '#' or every i in from..to { is_blank(line[i]) }) {
     read(line, to)
-      == Reading { ..read(line, from), part: part_after(read(line, from).part, line[from]) }
+      == Reading { ..read(line, from), stage: stage_after(read(line, from).stage, line[from]) }
   }
 
   decreases to
@@ -178,11 +178,11 @@ pub proof fn reads_digits(line: [u8], from: Int, to: Int) {
 
   spec (before, after) = (read(line, from), read(line, to))
   spec (scale, number) = (10.power(to - from), number_in(line, from, to))
-  claim after.part == part_after(before.part, '0') and after.is_negative == before.is_negative
+  claim after.stage == stage_after(before.stage, '0') and after.is_negative == before.is_negative
   claim after.ticks
-    == if after.part is :whole | :fraction { before.ticks * scale + number } else { before.ticks }
-  claim after.places == before.places + if after.part == :fraction { to - from } else { 0 }
-  claim after.size == if after.part == :size { before.size * scale + number } else { before.size }
+    == if after.stage is :whole | :fraction { before.ticks * scale + number } else { before.ticks }
+  claim after.places == before.places + if after.stage == :fraction { to - from } else { 0 }
+  claim after.size == if after.stage == :size { before.size * scale + number } else { before.size }
 
   decreases to
 
@@ -200,7 +200,7 @@ pub spec fn is_plain(byte: u8) -> Bool { byte == '\t' or ' ' <= byte <= '~' }
 pub proof fn alike_lines_read_alike(sample: [u8], line: [u8], count: Int) {
   require 0 <= count <= min(sample.size, line.size),
     every i in 0..count { are_alike(sample[i], line[i]) }
-  require read(sample, count).part is :indent | :sign | :whole | :point | :fraction | :gap | :comma
+  require read(sample, count).stage is :indent | :sign | :whole | :point | :fraction | :gap | :comma
   claim read(line, count)
     == Reading { ..read(sample, count), ticks: number_in(line, 0, count), size: 0 }
   claim every i in 0..count { is_plain(line[i]) }
