@@ -104,7 +104,7 @@ With `--rate`, the points that could shape the plan are held until the input end
 With `--longest`, one core prints about ten million rows a second. Pieces aren't held in memory, and `--summary` counts them without going through them.
 
 ## How it works
-1. Each core reads its own parts of the input (src/input.stet), and parses sixteen lines at a time (src/run_parser.stet). A part of a pipe waits at most a tenth of a second for more lines (src/splitting.stet).
+1. Each core reads its own parts of the input (src/input.stet), and parses sixteen lines at a time (src/streak_parser.stet). A part of a pipe waits at most a tenth of a second for more lines (src/splitting.stet).
 2. It drops the points of the limits that can't shape the plan. src/outline.stet has the rule, and src/sieve.stet and src/chain.stet apply it with vector instructions.
 3. The rest go in order to the taut string (src/funnel.stet), its checks (src/schedule.stet) and the table of delays (src/delay_table.stet). With `--rate`, they're first measured against each link (src/link.stet), and held until the delay and the buffer are known (src/survey.stet).
 4. With `--longest`, the stretches are cut as they're printed (src/cutting.stet).

@@ -3,7 +3,7 @@ import ./frame_list { BadLine, Frame }
 import ./geometry { ByteCount, Point }
 import ./layout { Layout }
 import ./outline { Outline }
-import ./run_parser { RunParser }
+import ./streak_parser { StreakParser }
 import ./spec/format { lists, starts_line }
 import ./spec/rules { dues_of }
 import ./spec/thinning { Excerpt }
@@ -64,7 +64,7 @@ pub type Scanner {
   reaches: Reaches = Reaches {},
   tally: Tally = Tally {},
   window: Window = Window(),
-  parser: RunParser = RunParser(),
+  parser: StreakParser = StreakParser(),
 
   // What the next lines are expected to look like.
   shape: Layout? = none,
@@ -114,23 +114,23 @@ fn Scanner.add_some_lines(edit self, text: [u8], at: Size) -> Size fails BadLine
   claim if succeeds { at < result <= text.size and starts_line(text, result) }
   claim if succeeds { adds(text[at..result], old @frames, @frames) }
 
-  if at < run_parser.lead_in { return @add_singly(text, at, run_parser.lead_in) }
+  if at < streak_parser.lead_in { return @add_singly(text, at, streak_parser.lead_in) }
   shape = @shape else return @add_singly(text, at, at + bytes_between_tries)
   end = @parser.take_lines(text, at, shape)
   if end == at { return @add_singly(text, at, text.size) }
 
-  @window.make_room(run_parser.slots)
+  @window.make_room(streak_parser.slots)
   before = @tally.total_bytes
-  run = @parser.parse(shape, before, edit @window.deadlines, @window.count) else {
+  streak = @parser.parse(shape, before, edit @window.deadlines, @window.count) else {
     @shape = none
     return @add_singly(text, at, end)
   }
 
-  @tally.add(run.tally)
-  proof tally.tallies_add_up(@tally, old @tally, run.tally, @frames, run.frames)
-  @window.add_run(run, before)
-  @frames = proof_only(@frames + run.frames)
-  prove @frames[old @frames.size..] == run.frames
+  @tally.add(streak.tally)
+  proof tally.tallies_add_up(@tally, old @tally, streak.tally, @frames, streak.frames)
+  @window.add_streak(streak, before)
+  @frames = proof_only(@frames + streak.frames)
+  prove @frames[old @frames.size..] == streak.frames
   end
 }
 

@@ -15,11 +15,11 @@ pub const max_span = (1 << 31) - 1
 
 const no_gaps = Gaps { least: max_span, most: 0 }
 
-// Frames that are added together. A run is strict if each has some bytes, and is due later than the
-// one before.
-pub data Run { tally: Tally, gaps: Gaps, is_strict: Bool, frames: ProofOnly<List<Frame>> }
+// The frames of consecutive lines that share a layout. A streak is strict if each has some bytes,
+// and is due later than the one before.
+pub data Streak { tally: Tally, gaps: Gaps, is_strict: Bool, frames: ProofOnly<List<Frame>> }
 
-pub spec fn Run.is_valid(self) -> Bool {
+pub spec fn Streak.is_valid(self) -> Bool {
   @tally.is_of(@frames)
     and @gaps.least >= 0
     and (every i in 1..@frames.size {
@@ -37,7 +37,7 @@ pub data Deadlines {
 }
 
 // Whether these frames are written from `at` on, with totals that start from `before`.
-pub spec fn Deadlines.has_run(self, at: Int, frames: [Frame], before: Int) -> Bool {
+pub spec fn Deadlines.has_streak(self, at: Int, frames: [Frame], before: Int) -> Bool {
   0 <= at and at + frames.size <= capacity and every i, frame in frames {
     @times[at + i] == u32.wrap(frame.due)
       and @totals[at + i] == (before + size_of(frames[..i + 1])) % (1 << 32)
@@ -54,7 +54,7 @@ pub spec fn Deadlines.agrees_with(self, other: Deadlines, from: Int, to: Int) ->
 pub type Thinned { pub readonly reach: ByteCount = 0, pub readonly points: Outline = Outline {} }
 
 pub type Window {
-  // A run is written here from `count` on, before it's added.
+  // A streak is written here from `count` on, before it's added.
   pub deadlines: Deadlines = Deadlines {},
   pub readonly count: Count = 0,
 
@@ -141,80 +141,87 @@ pub fn Window.add_frame(edit self, start: Point, size: ByteCount) {
   @push(u32.wrap(end.time), u32.wrap(end.bytes), proof_only(end))
 }
 
-// Takes in the run that has been written to `deadlines`.
-pub fn Window.add_run(edit self, run: Run, before: ByteCount) {
-  require max(run.tally.last_due - run.tally.first_due, run.tally.total_bytes) <= max_span
-  require before + run.tally.total_bytes <= geometry.max_bytes
+// Takes in the streak that has been written to `deadlines`.
+pub fn Window.add_streak(edit self, streak: Streak, before: ByteCount) {
+  require max(streak.tally.last_due - streak.tally.first_due, streak.tally.total_bytes) <= max_span
+  require before + streak.tally.total_bytes <= geometry.max_bytes
   proved require @is_valid(),
     before == @dues.size,
-    every due in @dues { due <= run.tally.first_due }
-  proved require run.is_valid(), @deadlines.has_run(@count, run.frames, before)
+    every due in @dues { due <= streak.tally.first_due }
+  proved require streak.is_valid(), @deadlines.has_streak(@count, streak.frames, before)
   claim @is_valid() and @reaches() == (old self).reaches()
-  claim @dues == old @dues + dues_of(run.frames)
+  claim @dues == old @dues + dues_of(streak.frames)
 
-  (from, to) = (@count, @count + run.tally.frame_count)
-  if not @can_reach(Point { time: run.tally.last_due, bytes: before + run.tally.total_bytes }) {
+  (from, to) = (@count, @count + streak.tally.frame_count)
+  if not @can_reach(Point {
+    time: streak.tally.last_due,
+    bytes: before + streak.tally.total_bytes,
+  }) {
     @drain()
   }
 
-  if @count == 0 { @origin = Point { time: run.tally.first_due, bytes: before } }
+  if @count == 0 {
+    @origin = Point { time: streak.tally.first_due, bytes: before }
+  }
 
   spec origin = @origin
   var previous = u32.wrap(before)
   for i in from..to {
     invariant @is_valid() and @reaches() == (old self).reaches() and @origin == origin
-    invariant @dues == old @dues + dues_of(run.frames[..i - from])
+    invariant @dues == old @dues + dues_of(streak.frames[..i - from])
     invariant @drained_bytes() == origin.bytes and previous == @dues.size % (1 << 32)
     invariant @count <= i and @deadlines.agrees_with(old @deadlines, i, to)
 
-    proof rules.one_more_frame(run.frames, i - from)
-    spec end = end_of(run.frames, before, i - from)
+    proof rules.one_more_frame(streak.frames, i - from)
+    spec end = end_of(streak.frames, before, i - from)
     (time, total) = (@deadlines.times[i], @deadlines.totals[i])
     prove are_low_bits(time, total, end) and is_near(origin, end)
-    prove (total != previous) == (run.frames[i - from].size > 0)
+    prove (total != previous) == (streak.frames[i - from].size > 0)
     if total != previous { @push(time, total, proof_only(end)) }
     previous = total
 
     // Usually the rest are then in place already.
-    if run.is_strict and @count == i + 1 {
-      @take_rest(run, proof_only(old @dues), i - from + 1)
+    if streak.is_strict and @count == i + 1 {
+      @take_rest(streak, proof_only(old @dues), i - from + 1)
       return
     }
   }
 }
 
 // Takes in the frames after the first `done`, which are in place.
-inline fn Window.take_rest(edit self, run: Run, earlier: ProofOnly<List<Int>>, done: Size) {
+inline fn Window.take_rest(edit self, streak: Streak, earlier: ProofOnly<List<Int>>, done: Size) {
   proved require @is_valid(),
-    run.is_valid(),
-    run.is_strict,
-    0 < done <= min(run.frames.size, @count)
-  proved require @dues == earlier + dues_of(run.frames[..done])
-  proved require earlier.size + run.tally.total_bytes
+    streak.is_valid(),
+    streak.is_strict,
+    0 < done <= min(streak.frames.size, @count)
+  proved require @dues == earlier + dues_of(streak.frames[..done])
+  proved require earlier.size + streak.tally.total_bytes
     <= min(geometry.max_bytes, @origin.bytes + max_span)
-  proved require run.tally.last_due <= @origin.time + max_span
-  proved require @ends[@count - 1] == end_of(run.frames, earlier.size, done - 1)
-  proved require every i in done..run.frames.size {
+  proved require streak.tally.last_due <= @origin.time + max_span
+  proved require @ends[@count - 1] == end_of(streak.frames, earlier.size, done - 1)
+  proved require every i in done..streak.frames.size {
     at = @count + i - done
     at < capacity
       and are_low_bits(
         @deadlines.times[at],
         @deadlines.totals[at],
-        end_of(run.frames, earlier.size, i),
+        end_of(streak.frames, earlier.size, i),
       )
   }
 
   claim @is_valid() and @reaches() == (old self).reaches()
-  claim @dues == earlier + dues_of(run.frames)
+  claim @dues == earlier + dues_of(streak.frames)
 
-  spec dues = earlier + dues_of(run.frames)
-  proof run_adds_deadlines(@ends, earlier, @origin.bytes, run.frames, done, run.frames.size)
+  spec dues = earlier + dues_of(streak.frames)
+  proof streak_adds_deadlines(
+    @ends, earlier, @origin.bytes, streak.frames, done, streak.frames.size,
+  )
   proof outline_outlasts(@fine.points, @dues, dues, @fine.reach, @origin.bytes)
   proof outline_outlasts(@coarse.points, @dues, dues, @coarse.reach, @origin.bytes)
-  @gaps.include(run.gaps)
-  @count += run.tally.frame_count - done
+  @gaps.include(streak.gaps)
+  @count += streak.tally.frame_count - done
   @dues = proof_only(dues)
-  @ends = proof_only(@ends + ends_of(run.frames, earlier.size, done, run.frames.size))
+  @ends = proof_only(@ends + ends_of(streak.frames, earlier.size, done, streak.frames.size))
 }
 
 // Returns the fine outline and the coarse one.

@@ -1,5 +1,5 @@
 // Why the second pass's vector arithmetic gives the number that each eight digits make.
-part of run_parser
+part of streak_parser
 
 const size_limit = 100_000_000
 

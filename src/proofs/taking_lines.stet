@@ -1,5 +1,5 @@
 // Why the first pass puts each line's head and tail in that line's slot.
-part of run_parser
+part of streak_parser
 
 spec fn Lines.are_whole(self) -> Bool {
   (every start in @starts { lead_in <= start <= @text.size }) and every i in 1..@starts.size {
@@ -19,7 +19,7 @@ spec fn Lines.has_block(self, block: [u8], at: Int) -> Bool {
   lead_in <= at and end <= @text.size and block == @text[at - lead_in..end]
 }
 
-spec fn RunParser.has_copied(self, size_at: Int) -> Bool {
+spec fn StreakParser.has_copied(self, size_at: Int) -> Bool {
   starts = @lines.starts
   0 < starts.size <= slots
     and (every at in 0..head_bytes * starts.size {
@@ -32,7 +32,7 @@ spec fn RunParser.has_copied(self, size_at: Int) -> Bool {
 }
 
 // Once a block's line ends have run out, the slots that are written are spare ones.
-spec fn RunParser.is_ready_for(self, slot: Int, ends: u64, size_at: Int) -> Bool {
+spec fn StreakParser.is_ready_for(self, slot: Int, ends: u64, size_at: Int) -> Bool {
   @has_copied(size_at)
     and if ends == 0 { @lines.starts.size - 1 <= slot } else { @lines.starts.size - 1 == slot }
 }

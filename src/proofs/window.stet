@@ -70,7 +70,7 @@ spec fn Thinned.only_differs_on(self, side: Side, other: Thinned) -> Bool {
     }
 }
 
-// The deadline of a run's frame.
+// The deadline of a streak's frame.
 spec fn end_of(frames: [Frame], before: Int, i: Int) -> Point {
   require 0 <= i < frames.size
 
@@ -104,7 +104,7 @@ proof fn frame_adds_deadline(ends: [Point], dues: [Int], from: Int, end: Point) 
   }
 }
 
-proof fn run_adds_deadlines(
+proof fn streak_adds_deadlines(
   ends: [Point],
   earlier: [Int],
   from: Int,
@@ -131,7 +131,7 @@ proof fn run_adds_deadlines(
     spec fewer = earlier + dues_of(frames[..to - 1])
     spec fewer_ends = ends + ends_of(frames, earlier.size, done, to - 1)
     spec end = end_of(frames, earlier.size, to - 1)
-    run_adds_deadlines(ends, earlier, from, frames, done, to - 1)
+    streak_adds_deadlines(ends, earlier, from, frames, done, to - 1)
     rules.one_more_frame(frames, to - 1)
     prove fewer[fewer.size - 1] == frames[to - 2].due
     frame_adds_deadline(fewer_ends, fewer, from, end)

@@ -1,9 +1,9 @@
-// Parses a run of lines that share a layout, sixteen at a time.
+// Parses a streak of lines that share a layout, sixteen at a time.
 //
 // A first pass copies each line's head and tail to fixed places, and a second turns those into
-// numbers. Neither branches on a line's contents. What's wrong with a run only shows at its end,
+// numbers. Neither branches on a line's contents. What's wrong with a streak only shows at its end,
 // and the caller then parses its lines one by one.
-part proofs/taking_lines, proofs/digits, proofs/runs
+part proofs/taking_lines, proofs/digits, proofs/streaks
 
 import masks
 import ./frame_list { Frame }
@@ -13,18 +13,18 @@ import ./sieve { Gaps, store_lanes }
 import ./spec/format { byte_of }
 import ./spec/rules { size_of }
 import ./tally { Tally }
-import ./window { Deadlines, Run, max_span }
+import ./window { Deadlines, Streak, max_span }
 
-// A run can only start this far into the text, since a head may begin before its line does.
+// A streak can only start this far into the text, since a head may begin before its line does.
 pub const lead_in = head_bytes
 
 const lanes = 16
 const block_bytes = 64
 
-// A run ends with the block that takes it to this many lines.
-const run_lines = 500
+// A streak ends with the block that takes it to this many lines.
+const streak_lines = 500
 
-// The room that a run needs, with the spare slots that are written past its end.
+// The room that a streak needs, with the spare slots that are written past its end.
 pub const slots = 592
 
 type Rows = Int where 0 < it < slots / lanes
@@ -32,10 +32,10 @@ type Rows = Int where 0 < it < slots / lanes
 // Once it's XORed with '0', a blank or a comma has this bit set, and a digit doesn't.
 const separator_bits: u64 = 0x1010_1010_1010_1010
 
-pub type RunParser {
+pub type StreakParser {
   heads: [u8; head_bytes * slots] = [0; head_bytes * slots],
   tails: [u8; tail_bytes * slots] = [0; tail_bytes * slots],
-  line_count: Int where 0 <= it < run_lines + block_bytes = 0,
+  line_count: Int where 0 <= it < streak_lines + block_bytes = 0,
   byte_count: Size = 0,
   pub readonly lines: ProofOnly<Lines> = proof_only(Lines {}),
 }
@@ -53,18 +53,18 @@ pub spec fn Lines.whole(self) -> [u8] {
 }
 
 // Whether the lines' heads and tails are in their places.
-pub spec fn RunParser.has_taken(self, shape: Layout) -> Bool {
+pub spec fn StreakParser.has_taken(self, shape: Layout) -> Bool {
   @lines.starts.size == @line_count + 1
     and @byte_count == @lines.starts[@line_count] - @lines.starts[0]
     and @lines.are_whole()
     and @has_copied(shape.size_at)
 }
 
-pub inline fn RunParser.new() -> RunParser { RunParser {} }
+pub inline fn StreakParser.new() -> StreakParser { StreakParser {} }
 
 // Takes some whole lines from `start` on, and returns where they end. It takes none from the last
 // few dozen bytes of the text.
-pub simd fn RunParser.take_lines(edit self, text: [u8], start: Size, shape: Layout) -> Size {
+pub simd fn StreakParser.take_lines(edit self, text: [u8], start: Size, shape: Layout) -> Size {
   require lead_in <= start <= text.size
   claim never panics
   claim start <= result <= text.size
@@ -81,7 +81,7 @@ pub simd fn RunParser.take_lines(edit self, text: [u8], start: Size, shape: Layo
   @heads[..head_bytes].copy_from(text[start + size_at - head_bytes..start + size_at])
 
   var count: Size = 0, at = start
-  while count < run_lines and at < text.size - block_bytes - head_bytes {
+  while count < streak_lines and at < text.size - block_bytes - head_bytes {
     invariant @lines.text == text and @lines.starts.size == count + 1 and @lines.starts[0] == start
     invariant @lines.are_whole() and @lines.are_all_before(at) and @has_copied(size_at)
 
@@ -114,7 +114,7 @@ pub simd fn RunParser.take_lines(edit self, text: [u8], start: Size, shape: Layo
 }
 
 // For each of the next four line ends, copies that line's tail and the next line's head.
-inline fn RunParser.copy_four(
+inline fn StreakParser.copy_four(
   edit self,
   block: [u8],
   size_at: Size,
@@ -161,24 +161,27 @@ inline fn copy_head(edit heads: [u8], slot: Size, text: [u8], from: Size) {
 
 // Parses the lines that were taken into `out`, from `at` on, with totals that start from `before`.
 // Returns none unless they all fit the layout, are in order, and fit in a window.
-pub simd fn RunParser.parse(
+pub simd fn StreakParser.parse(
   edit self,
   shape: Layout,
   before: ByteCount,
   edit out: Deadlines,
   at: Size,
-) -> Run? {
+) -> Streak? {
   require at + slots <= sieve.capacity
   proved require @has_taken(shape)
 
-  // The run has exactly the frames that the lines spell out, and they're in order.
-  claim if result is some(run) {
-    format.lists((old @lines).whole(), run.frames) and run.is_valid()
+  // The streak has exactly the frames that the lines spell out, and they're in order.
+  claim if result is some(streak) {
+    format.lists((old @lines).whole(), streak.frames) and streak.is_valid()
   }
 
-  claim if result is some(run) { out.has_run(at, run.frames, before) and run.frames.size > 0 }
-  claim if result is some(run) {
-    max(run.tally.last_due - run.tally.first_due, run.tally.total_bytes) <= max_span
+  claim if result is some(streak) {
+    out.has_streak(at, streak.frames, before) and streak.frames.size > 0
+  }
+
+  claim if result is some(streak) {
+    max(streak.tally.last_due - streak.tally.first_due, streak.tally.total_bytes) <= max_span
   }
 
   claim out.agrees_with(old out, 0, at)
@@ -216,7 +219,7 @@ pub simd fn RunParser.parse(
   prove every i in 0..count { totals[i] == (before + size_of(frames[..i + 1])) % (1 << 32) }
   proof low_bits_give_order(frames, times[..count], earliest, gaps)
 
-  Run {
+  Streak {
     tally: Tally {
       line_count: count,
       frame_count: count,
@@ -231,7 +234,7 @@ pub simd fn RunParser.parse(
 }
 
 // Copies of the last line fill the last row.
-inline fn RunParser.pad(edit self, shape: ProofOnly<Layout>) {
+inline fn StreakParser.pad(edit self, shape: ProofOnly<Layout>) {
   require @line_count > 0
   proved require @has_taken(shape)
   claim @has_slots(shape.size_at, @line_count + lanes)
@@ -258,7 +261,12 @@ inline fn repeat_tail(edit tails: [u8], from: Size, to: Size) {
 }
 
 // Returns two times that all the due times are between.
-inline fn RunParser.read_times(self, shape: Layout, rows: Rows, edit times: [u32]) -> (Int, Int)? {
+inline fn StreakParser.read_times(
+  self,
+  shape: Layout,
+  rows: Rows,
+  edit times: [u32],
+) -> (Int, Int)? {
   spec all = head_digits(@heads, shape)
   require times.size == slots
   claim if result is some((earliest, latest)) {
@@ -300,7 +308,7 @@ inline fn RunParser.read_times(self, shape: Layout, rows: Rows, edit times: [u32
 }
 
 // Reads the two halves of each of a row's heads.
-inline fn RunParser.read_heads(
+inline fn StreakParser.read_heads(
   self,
   head: Pattern,
   row: Size,
@@ -345,7 +353,7 @@ inline fn RunParser.read_heads(
   (high, low)
 }
 
-inline fn RunParser.head_block(self, head: Pattern, at: Size) -> [u8; 64] {
+inline fn StreakParser.head_block(self, head: Pattern, at: Size) -> [u8; 64] {
   require at + 64 <= head_bytes * slots
   claim every k in 0..64 { result[k] == @heads[at + k] ^ head.expected[k] }
 
@@ -357,7 +365,7 @@ inline fn RunParser.head_block(self, head: Pattern, at: Size) -> [u8; 64] {
 // `length` is how many bytes of the text the sizes take, with any CRs.
 type Sizes { sum: Int, least: Int, length: Int }
 
-inline fn RunParser.read_sizes(
+inline fn StreakParser.read_sizes(
   self,
   shape: Layout,
   rows: Rows,
@@ -420,7 +428,7 @@ inline fn RunParser.read_sizes(
 
 // The digits of eight sizes, with zeros in front. Adds the bits that each takes to its lane's
 // count.
-inline fn RunParser.tail_block(
+inline fn StreakParser.tail_block(
   self,
   tail: Pattern,
   has_cr: Bool,

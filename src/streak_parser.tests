@@ -1,24 +1,24 @@
 import random
 import ./frame_list { Frame }
 
-// Parses the lines as one run. If that works, it has to agree with parsing them one by one.
+// Parses the lines as one streak. If that works, it has to agree with parsing them one by one.
 fn is_accepted(lines: [u8]) -> Bool {
   shape = Layout.of_line(lines.cut('\n').0) else return false
   text = concat(["9".repeat(lead_in - 1), "\n", lines, "9".repeat(100)])
-  var parser = RunParser(), out = Deadlines {}
+  var parser = StreakParser(), out = Deadlines {}
   end = parser.take_lines(text, lead_in, shape)
-  run = parser.parse(shape, 7, edit out, 3) else return false
+  streak = parser.parse(shape, 7, edit out, 3) else return false
 
   var plain = Tally {}, frames = List<(Frame, Int)>()
   plain.add_lines(text[lead_in..end], (frame, before) => frames.push((frame, before)))
-  expect run.tally == plain
+  expect streak.tally == plain
   for i, (frame, before) in frames {
     expect out.times[3 + i] == u32.wrap(frame.due) and out.totals[3 + i] == 7 + before + frame.size
   }
 
   gaps = List.filled_by(frames.size - 1, i => frames[i + 1].0.due - frames[i].0.due)
-  expect gaps.min() == run.gaps.least and gaps.max() == run.gaps.most
-  expect run.is_strict == (not gaps.has(0) and frames.all(((frame, _)) => frame.size > 0))
+  expect gaps.min() == streak.gaps.least and gaps.max() == streak.gaps.most
+  expect streak.is_strict == (not gaps.has(0) and frames.all(((frame, _)) => frame.size > 0))
   true
 }
 
@@ -78,12 +78,12 @@ test "every byte is tried in every place of a line" {
   }
 }
 
-test "the shortest lines fill a run" {
+test "the shortest lines fill a streak" {
   expect is_accepted("0 1\n".repeat(1000))
   expect not is_accepted("0 1" + "\n".repeat(1000))
 }
 
-test "numbers that are too large for a run are left to the plain parser" {
+test "numbers that are too large for a streak are left to the plain parser" {
   expect is_accepted("0000 1\n2147 9999999\n")
   expect not is_accepted(each("0000 1\n2148 1\n", "0000 1\n4295 1\n", "0 1\n1 10000000\n"))
   expect not is_accepted("0 9999999\n".repeat(each(215, 430)))

@@ -1,8 +1,8 @@
 // Why lines whose heads, tails and lengths all fit spell out the frames that were read from them.
-part of run_parser
+part of streak_parser
 
 // Whether the first `count` slots have their lines' heads and tails, or else the last line's.
-spec fn RunParser.has_slots(self, size_at: Int, count: Int) -> Bool {
+spec fn StreakParser.has_slots(self, size_at: Int, count: Int) -> Bool {
   (starts, last) = (@lines.starts, @lines.starts.size - 2)
   last >= 0
     and count <= slots
@@ -16,7 +16,7 @@ spec fn RunParser.has_slots(self, size_at: Int, count: Int) -> Bool {
     }
 }
 
-spec data Parsed { parser: RunParser, shape: Layout }
+spec data Parsed { parser: StreakParser, shape: Layout }
 
 spec fn Parsed.count(self) -> Int { @parser.line_count }
 
