@@ -3,9 +3,13 @@
 //   # Blank lines and comments are skipped.
 //   0.00 48000
 //   0.04,950
+//
+// A line ends in LF or CR LF, and the input's last line may also end in a CR or in nothing. Any
+// other line break makes its line bad, even in a comment, since it could hide a frame (rule 9).
 
 must not panic
 
+import masks
 import ./geometry { ByteCount, DueTime }
 import ./spec/format { is_blank, is_digit, number_in, read }
 
@@ -15,6 +19,11 @@ const separators = ascii_set(" \t,#")
 // What a fraction of a second counts in, by how many places it has.
 const micros_per_unit = [1_000_000, 100_000, 10_000, 1000, 100, 10, 1]
 pub const max_places = 6
+
+// Line breaks are looked for in this many places at once. The longest has three bytes, so one that
+// starts in the last place needs two more.
+const search_places = 64
+const search_bytes = search_places + 2
 
 pub data Frame { due: DueTime, size: ByteCount }
 
@@ -27,7 +36,62 @@ pub table BadLine | message: Str {
   other_break     | "only LF or CR LF can end a line"
 }
 
-// Returns none for a line that's blank or only a comment.
+// Reads the line that starts at `at`, and moves past its ending. Returns its frame, if it has one.
+pub inline fn read_line(text: [u8], edit at: Size) -> Frame? fails BadLine {
+  require at < text.size
+  claim if succeeds { old at < at <= text.size and format.starts_line(text, at) }
+  claim if succeeds {
+    if result is some(frame) {
+      format.lists(text[old at..at], [frame])
+    } else {
+      format.lists(text[old at..at], [])
+    }
+  }
+
+  body_end = find_break(text, at)
+  end = if text.get(body_end) == '\r' { body_end + 1 } else { body_end }
+  if end < text.size and text[end] != '\n' { fail stray_break(text[at..].cut('\n').0) }
+
+  found = parse_line(text[at..body_end])
+  at = min(end + 1, text.size)
+  found
+}
+
+// Why a line with a break inside it is bad. A carriage return alone comes first, wherever it is.
+fn stray_break(line: [u8]) -> BadLine {
+  if (line.strip_suffix("\r") else line).has('\r') { :lone_cr } else { :other_break }
+}
+
+// Returns where the next line break of any kind starts, or else the text's end.
+simd fn find_break(text: [u8], from: Size) -> Size {
+  require from <= text.size
+  claim from <= result <= text.size
+  claim result == text.size or format.has_break_at(text, result)
+  claim every i in from..result { not format.has_break_at(text, i) }
+
+  var at = from
+  while at + search_bytes <= text.size {
+    block = text[at..at + search_bytes]
+    found = masks.bitmask_x64(k => starts_break(block[k], block[k + 1], block[k + 2]))
+    if found != 0 { return at + masks.first_set_bit(found) }
+    at += search_places
+  }
+
+  for i in at..text.size {
+    if starts_break(text[i], text.get(i + 1) else 0, text.get(i + 2) else 0) { return i }
+  }
+
+  text.size
+}
+
+// LF, VT, FF and CR are one byte each. U+0085 is two in UTF-8, and U+2028 and U+2029 are three.
+inline fn starts_break(first: u8, second: u8, third: u8) -> Bool {
+  first is '\n'..='\r'
+    or (first == 0xc2 and second == 0x85)
+    or (first == 0xe2 and second == 0x80 and third is 0xa8 | 0xa9)
+}
+
+// The line comes without its ending. Returns none if it's blank or only a comment.
 pub fn parse_line(line: [u8]) -> Frame? fails BadLine {
   claim if succeeds {
     if result is some(frame) { format.spells(line, frame) } else { format.has_no_frame(line) }

@@ -1,5 +1,4 @@
-// What a run of input lines adds up to, and the rules on which frame may come next.
-import masks
+// What consecutive lines of the input add up to, and the rules on which frame may come next.
 import ./frame_list { BadLine, Frame }
 import ./geometry { ByteCount, DueTime }
 import ./spec/format
@@ -53,48 +52,9 @@ pub inline fn Tally.add_line(edit self, text: [u8], edit at: Size) -> Frame?
     }
   }
 
-  body_end = find_break(text, at)
-  end = if text.get(body_end) == '\r' { body_end + 1 } else { body_end }
-  if end < text.size and text[end] != '\n' { fail stray_break(text[at..].cut('\n').0) }
-
-  found = frame_list.parse_line(text[at..body_end])
+  found = frame_list.read_line(text, edit at)
   @add(if found is some(frame) { Tally.of_frame(frame) } else { Tally { line_count: 1 } })
-  at = min(end + 1, text.size)
   found
-}
-
-// Why a line with a break inside it is bad. A carriage return alone comes first, wherever it is.
-fn stray_break(line: [u8]) -> BadLine {
-  if (line.strip_suffix("\r") else line).has('\r') { :lone_cr } else { :other_break }
-}
-
-// Returns where the next line break of any kind starts, or else the text's end.
-simd fn find_break(text: [u8], from: Size) -> Size {
-  require from <= text.size
-  claim from <= result <= text.size
-  claim result == text.size or format.has_break_at(text, result)
-  claim every i in from..result { not format.has_break_at(text, i) }
-
-  var at = from
-  while at + 66 <= text.size {
-    block = text[at..at + 66]
-    found = masks.bitmask_x64(k => starts_break(block[k], block[k + 1], block[k + 2]))
-    if found != 0 { return at + masks.first_set_bit(found) }
-    at += 64
-  }
-
-  for i in at..text.size {
-    if starts_break(text[i], text.get(i + 1) else 0, text.get(i + 2) else 0) { return i }
-  }
-
-  text.size
-}
-
-// LF, VT, FF and CR are one byte each. U+0085 is two in UTF-8, and U+2028 and U+2029 are three.
-inline fn starts_break(first: u8, second: u8, third: u8) -> Bool {
-  first is '\n'..='\r'
-    or (first == 0xc2 and second == 0x85)
-    or (first == 0xe2 and second == 0x80 and third is 0xa8 | 0xa9)
 }
 
 pub fn Tally.of_frame(frame: Frame) -> Tally {
