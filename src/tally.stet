@@ -98,12 +98,6 @@ pub fn Tally.add(edit self, later: Tally) fails BadFrame {
   claim fails
     == ((old @frame_count > 0 and later.frame_count > 0 and later.first_due < old @last_due)
       or old @total_bytes + later.total_bytes > geometry.max_bytes)
-  claim if succeeds { @total_bytes == old @total_bytes + later.total_bytes }
-  claim if succeeds { @frame_count == old @frame_count + later.frame_count }
-  claim if succeeds {
-    @last_due == if later.frame_count > 0 { later.last_due } else { old @last_due }
-  }
-
   claim if succeeds { @is_sum_of(old self, later) } else { self == old self }
 
   if @frame_count > 0 and later.frame_count > 0 and later.first_due < @last_due {
