@@ -36,6 +36,9 @@ fn Worker.add_file_part(edit self, file: io.File, file_part: FilePart) {
   file_part.read_lines(file, edit @buffer, text => @scanning.add_lines(text))
 }
 
+// What a core made of a part, which is none if it has a bad line. `source` leads back to its text.
+data Scanned<Source> { part: Part?, source: Source }
+
 // What the cores share. Planning tells them through `reaches` that they may thin further, and the
 // answer doesn't depend on how soon they see that. Memory is handed back here to be used again,
 // since freeing it on one core and allocating it on another takes megabytes more.
@@ -92,15 +95,12 @@ fn read_file<T: Collector + Owned>(file: io.File, size: Size, take start: T) -> 
     splitting.file_parts(size),
     :in_order,
     start,
-    file_part => (scan((edit worker) => worker.add_file_part(file, file_part)), file_part),
-    (edit so_far, take scanned) => {
-      var before = so_far.totals()
-      if not add(edit so_far, take scanned.0) {
-        var buffer = List<u8>()
-        scanned.1.read_lines(file, edit buffer, text => check_lines(text, edit before))
-        fail file.error(:changed)
-      }
-    },
+    source => Scanned { part: scan((edit worker) => worker.add_file_part(file, source)), source },
+    (edit so_far, take scanned) => scanned.add_or_go_back(edit so_far, (source, edit before) => {
+      var buffer = List<u8>()
+      source.read_lines(file, edit buffer, text => check_lines(text, edit before))
+      fail file.error(:changed)
+    }),
   )
 }
 
@@ -110,14 +110,13 @@ fn read_stream<T: Collector + Owned>(take reader: io.Reader, take start: T) -> T
     Stream.next_part,
     :in_order,
     start,
-    (take text) => (scan((edit worker) => worker.scanning.add_lines(text)), text),
-    (edit so_far, take scanned) => {
-      var before = so_far.totals()
-      if not add(edit so_far, take scanned.0) {
-        check_lines(scanned.1, edit before)
-        panic("a part with no bad line was refused")
-      }
+    (take text) => {
+      Scanned { part: scan((edit worker) => worker.scanning.add_lines(text)), source: text }
     },
+    (edit so_far, take scanned) => scanned.add_or_go_back(edit so_far, (text, edit before) => {
+      check_lines(text, edit before)
+      panic("a part with no bad line was refused")
+    }),
   )
 
   done
@@ -138,15 +137,20 @@ fn scan(feed: fn(edit Worker) fails BadLine | BadFrame | io.Error) -> Part? fail
   part
 }
 
-// Returns false if the part has a bad line, or can't follow those before it.
-fn add(edit so_far: any Collector, take scanned: Part?) -> Bool {
-  part = take scanned else return false
-  spare = so_far.collect(part) catch _ { return false }
+// A part is refused if it has a bad line, or can't follow those before it. Which line is the first
+// bad one depends on what came before, so `go_back` then checks its text from the tally so far.
+fn Scanned.add_or_go_back(
+  take self,
+  edit so_far: any Collector,
+  go_back: fn(Source, edit Tally) -> never fails BadInput | io.Error,
+) {
+  var before = so_far.totals()
+  Scanned { part: scanned_part, source } = take self
+  part = take scanned_part else go_back(source, edit before)
+  spare = so_far.collect(part) catch _ { go_back(source, edit before) }
   Supplies.return_spare(spare, so_far.allowed_reaches())
-  true
 }
 
-// Which line is the first bad one depends on what came before, so a refused part is read again.
 fn check_lines(text: [u8], edit before: Tally) fails BadInput {
   before.add_lines(text, (_, _) => {}) catch e {
     message = match e {

@@ -84,6 +84,7 @@ pub fn Progress.reaches(self) -> Reaches {
 }
 
 // Returns the part's memory, to be used again.
+// allow(slow-guard): the guard looks at each row of the table once, and so does adding the part.
 pub fn Progress.add(edit self, take part: Part) -> Outlines fails BadFrame {
   // The reaches come by way of other cores, where a proof can't follow them.
   require part.reaches.plan <= @request.buffer, part.reaches.delays <= @delays.reach()

@@ -23,7 +23,7 @@ pub fn Stream.new(take reader: io.Reader) -> Stream { Stream { reader } }
 
 // Waits for one whole line, however long that takes, and then only briefly for more.
 pub fn Stream.next_part(edit self) -> List<u8>? {
-  is_first = @reader.position() == 0
+  offset = @reader.position() - @unfinished_line.size
   var text = replace(edit @unfinished_line, [])
   text.reserve(2 * read_bytes)  // The last chunk usually goes past `read_bytes`.
   while @reader.next() is some(chunk) {
@@ -39,7 +39,7 @@ pub fn Stream.next_part(edit self) -> List<u8>? {
 
   if text.is_empty() { return none }
   if text.find_last('\n') is some(last) { @unfinished_line = text.split_off(last + 1) }
-  if is_first and text.starts_with(byte_order_mark) { text.remove_range(0, byte_order_mark.size) }
+  text.remove_range(0, mark_size(text, offset))
   text
 }
 
@@ -69,10 +69,13 @@ pub fn FilePart.read_lines<E>(self, file: io.File, edit buffer: List<u8>, visit:
   var at = max(@start - 1, 0), is_mid_line = @start > 0, stop = @end + overshoot
   while at < @end {
     size = min(buffer.size, min(stop, @file_size) - at)
+
+    // The file is shorter than it was, so something else is using it, which is what `:busy` means.
+    // If its size or time still shows the change, input.stet reports that instead.
     if file.read_at(at, edit buffer[..size]) < size { fail file.error(:busy) }
     text = buffer[..size]
 
-    var from = if at == 0 and text.starts_with(byte_order_mark) { byte_order_mark.size } else { 0 }
+    var from = mark_size(text, at)
     if is_mid_line {
       is_mid_line = not text.has('\n')
       from = min(text.find_or_end('\n') + 1, size)
@@ -88,6 +91,11 @@ pub fn FilePart.read_lines<E>(self, file: io.File, edit buffer: List<u8>, visit:
       buffer.grow_to(2 * size, 0)
     }
   }
+}
+
+// How much to skip of text that's this far into the input. Only its start can have the mark.
+fn mark_size(text: [u8], offset: Int) -> Size {
+  if offset == 0 and text.starts_with(byte_order_mark) { byte_order_mark.size } else { 0 }
 }
 
 // Where the whole lines end that start in the first `wanted` bytes. It's none if there are none.

@@ -203,7 +203,6 @@ fn plan_held(take parts: List<HeldPart>, request: Request) -> Answer? fails Impo
   for done, held in take parts {
     invariant so_far.request == request and so_far.frames == frames_in((old parts)[..done])
 
-    // allow(slow-guard): it only loops over the table's rows, once for each part.
     _ = so_far.add(held.into_part()) catch _ { panic("a part that was accepted is now refused") }
   }
 
