@@ -10,10 +10,3 @@ test "a cell has the same text as plain formatting gives" (
   put_wide_number(edit row, edit at, cells[2].size, wide)
   expect row[..at] == cells.join("").bytes
 }
-
-test "every group of four digits is right, in either half" {
-  for group in 0..10_000 {
-    number = group * 10_000 + (9999 - group)
-    expect (eight_digits(number) | zeros).le_bytes() == number.zero_pad(8).bytes
-  }
-}

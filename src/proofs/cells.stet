@@ -1,9 +1,5 @@
 // Why a number that's written eight digits at a time is that number in decimal.
-part of report
-
-spec fn is_put(text: [u8], before: [u8], from: Int, out: [u8], to: Int) -> Bool {
-  0 <= from <= to <= out.size and out.size == before.size and out[..to] == before[..from] + text
-}
+part of cells
 
 spec fn shown_at(number: Int, place: Int) -> u8 {
   if place > 0 and without_digits(number, place) == 0 { ' ' } else { digit_at(number, place) }
