@@ -1,10 +1,11 @@
-// The command's options, and what they ask to be planned.
+// The command's options, and what they ask to be planned and printed.
 import cli
 import settings
 import ./cutting { Longest }
 import ./geometry { ByteCount, Delay }
 import ./link { BytesPerSecond }
 import ./progress { Request }
+import ./report { Style }
 import ./survey { LinkRequest }
 
 const default_delay: StartupDelay = 1s
@@ -60,7 +61,9 @@ pub fn Options.link_request(self) -> LinkRequest fails BadOption {
   LinkRequest { rates, buffer, delay, compared: @compared_delays() }
 }
 
-pub fn Options.longest_row(self) -> Longest? { @longest.map(given => Longest(given.micros())) }
+pub fn Options.style(self) -> Style {
+  Style { has_list: not @summary, longest: @longest.map(given => Longest(given.micros())) }
+}
 
 fn Options.compared_delays(self) -> List<Delay> {
   delays = if @compare.is_empty() { usual_delays } else { @compare }
