@@ -7,12 +7,12 @@
 // parts, only the places where a run might start have to be kept.
 part proofs/delay_table
 
-import ./geometry { ByteCount, Delay, DueTime, Point, Rate, Side }
+import ./geometry { ByteCount, Delay, DueTime, Point, Rate, Side, height, level }
 import ./outline { Outline }
 import ./spec/replay { can_reach, can_send, is_at_most }
 import ./spec/rules { covers_run, covers_runs, keeps_up }
 import ./spec/taut { are_in_time }
-import ./spec/thinning { Excerpt, can_drop, climb_left, is_on, is_sorted, uphill }
+import ./spec/thinning { Excerpt, byte_level, can_drop, climb_left, is_on, is_sorted, uphill }
 
 pub data Need { peak: Rate = geometry.idle, buffer: ByteCount = 0 }
 
@@ -209,11 +209,4 @@ fn worst_run(part: Outline, earlier: Point, rate: Rate) -> ByteCount {
   prove covers_kept(part, earlier, rate, geometry.max_bytes * rate.micros, part.floor.size)
   prove 0 <= buffer <= geometry.max_bytes
   Int(buffer)
-}
-
-// How far the point is above a line at this rate, times `rate.micros` to keep it whole.
-pub fn height(point: Point, rate: Rate) -> i128 {
-  claim result == level(point, rate)
-
-  i128(point.bytes) * rate.micros - i128(rate.bytes) * point.time
 }

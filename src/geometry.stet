@@ -59,3 +59,15 @@ pub fn Rate.bytes_per_second(self) -> i128 {
 
   (i128(@bytes) * micros_per_second + @micros - 1) / @micros
 }
+
+// How far the point is above a line at this rate, times `rate.micros` to keep it whole.
+pub fn height(point: Point, rate: Rate) -> i128 {
+  claim result == level(point, rate)
+
+  i128(point.bytes) * rate.micros - i128(rate.bytes) * point.time
+}
+
+// The same as `height`, for proofs.
+pub spec fn level(point: Point, rate: Rate) -> Int {
+  point.bytes * rate.micros - rate.bytes * point.time
+}

@@ -5,13 +5,14 @@
 // the link's rate, and the buffer by the run of frames that rises furthest from such a line.
 part proofs/link
 
-import ./delay_table { byte_level, height, level }
 import ./frame_list
-import ./geometry { ByteCount, DueTime, Point, Rate }
+import ./geometry { ByteCount, DueTime, Point, Rate, height, level }
 import ./outline { Outline }
 import ./spec/rules { covers_run, covers_runs, keeps_up }
 import ./spec/taut { are_in_time }
-import ./spec/thinning { Excerpt, can_drop, climb_left, is_on, is_rising, is_sorted, uphill }
+import ./spec/thinning {
+  Excerpt, byte_level, can_drop, climb_left, is_on, is_rising, is_sorted, uphill,
+}
 
 pub type BytesPerSecond = Int where 1 <= it <= geometry.max_bytes
 

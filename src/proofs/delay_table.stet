@@ -14,14 +14,6 @@ spec fn Step.is_given_as(self, part: Outline, hull: [Point]) -> Bool {
     and is_under_all(hull, @earlier)
 }
 
-pub spec fn level(point: Point, rate: Rate) -> Int {
-  point.bytes * rate.micros - rate.bytes * point.time
-}
-
-pub spec fn byte_level(dues: [Int], i: Int, rate: Rate) -> Int {
-  thinning.depth(dues, :floor, rate.bytes, rate.micros, i)
-}
-
 // With no points, it's above any level.
 spec fn lowest(points: [Point], rate: Rate) -> Int {
   claim every point in points { result <= level(point, rate) }

@@ -97,6 +97,11 @@ pub spec fn depth(dues: [Int], side: Side, bytes: Int, micros: Int, i: Int) -> I
   if side == :floor { above } else { -above }
 }
 
+// The `level` of the ceiling's point for byte `i`.
+pub spec fn byte_level(dues: [Int], i: Int, rate: Rate) -> Int {
+  depth(dues, :floor, rate.bytes, rate.micros, i)
+}
+
 // A byte that can be dropped is never the last of those that reach furthest past a line. This finds
 // one nearby that beats it. So whatever a dropped byte breaks, a climb from there leads to a kept
 // byte that breaks it too.
