@@ -9,6 +9,7 @@ part proofs/delay_table
 
 import ./geometry { ByteCount, Delay, DueTime, Point, Rate, Side, height, level }
 import ./outline { Outline }
+import ./runs { Run }
 import ./spec/replay { can_reach, can_send, is_at_most }
 import ./spec/rules { covers_run, covers_runs, keeps_up }
 import ./spec/taut { are_in_time }
@@ -86,8 +87,7 @@ fn Row.add(edit self, part: Outline, start: Point, hull: [Point], step: ProofOnl
   peak = raised_peak(before.peak, start, part.floor)
   run_start = lowest_on(hull, peak) else part.ceiling[0]
   proof runs_start_in_order(step, part, hull, run_start)
-  worst = worst_run(part, run_start, peak)
-  after = Need { peak, buffer: max(before.buffer, worst) }
+  after = Need { peak, buffer: max(before.buffer, buffer_for_runs(part, run_start, peak)) }
   proof need_is_enough(step, part, hull, start, before, after, run_start)
   proof need_is_least(step, part, hull, start, before, after, run_start)
   @need = after
@@ -180,30 +180,13 @@ fn lowest_on(hull: [Point], rate: Rate) -> Point? {
 }
 
 // The buffer for the runs that end in this part, and start either in it or at `earlier`.
-fn worst_run(part: Outline, earlier: Point, rate: Rate) -> ByteCount {
-  proved require are_in_time(part.floor), are_in_time(part.ceiling)
-  proved require every point in part.floor { earlier.time <= point.time }
+fn buffer_for_runs(part: Outline, earlier: Point, rate: Rate) -> ByteCount {
+  proved require runs.can_follow(part, earlier, Run { from: earlier, to: earlier })
   claim covers_kept(part, earlier, rate, result * rate.micros, part.floor.size)
   claim result == 0
     or not covers_kept(part, earlier, rate, (result - 1) * rate.micros, part.floor.size)
 
-  var low = height(earlier, rate), worst = i128(0), next: Size = 0
-  for done, point in part.floor {
-    invariant is_lowest(low, earlier, part.ceiling, next, rate)
-    invariant next == 0 or (done > 0 and part.ceiling[next - 1].time <= part.floor[done - 1].time)
-    invariant worst >= 0 and covers_kept(part, earlier, rate, worst, done)
-    invariant worst == 0 or not covers_kept(part, earlier, rate, worst - 1, done)
-
-    while next < part.ceiling.size and part.ceiling[next].time <= point.time {
-      invariant is_lowest(low, earlier, part.ceiling, next, rate)
-
-      low = min(low, height(part.ceiling[next], rate))
-      next += 1
-    }
-
-    worst = max(worst, height(point, rate) - low)
-  }
-
+  worst = runs.search(part, earlier, Run { from: earlier, to: earlier }, rate).excess
   buffer = (worst + rate.micros - 1) / rate.micros
   prove (buffer - 1) * rate.micros < worst <= buffer * rate.micros
   prove covers_kept(part, earlier, rate, geometry.max_bytes * rate.micros, part.floor.size)

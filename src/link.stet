@@ -8,6 +8,7 @@ part proofs/link
 import ./frame_list
 import ./geometry { ByteCount, DueTime, Point, Rate, height, level }
 import ./outline { Outline }
+import ./runs { Run, is_hardest_kept, is_lower, is_lowest_kept }
 import ./spec/rules { covers_run, covers_runs, keeps_up }
 import ./spec/taut { are_in_time }
 import ./spec/thinning {
@@ -17,33 +18,6 @@ import ./spec/thinning {
 pub type BytesPerSecond = Int where 1 <= it <= geometry.max_bytes
 
 pub type LinkRate = Rate where it.bytes > 0
-
-// Consecutive frames, from the ceiling's point before the first to the floor's point after the
-// last.
-pub data Run { from: Point, to: Point }
-
-// By how much it exceeds what's carried at this rate meanwhile, times `rate.micros`.
-fn Run.excess(self, rate: Rate) -> i128 { height(@to, rate) - height(@from, rate) }
-
-// Whether every other run of bytes has less excess, or as much and ends later or is longer.
-pub spec fn Run.is_hardest(self, dues: [Int], rate: Rate) -> Bool {
-  is_on(dues, :ceiling, @from)
-    and is_on(dues, :floor, @to)
-    and @from.bytes < @to.bytes
-    and every last in 0..dues.size {
-      every first in 0..last + 1 { @beats_bytes(dues, rate, first, last) }
-    }
-}
-
-spec fn Run.beats_bytes(self, dues: [Int], rate: Rate, first: Int, last: Int) -> Bool {
-  excess = byte_level(dues, last, rate) + rate.micros - byte_level(dues, first, rate)
-  @beats(rate, excess, first, last + 1)
-}
-
-spec fn Run.beats(self, rate: Rate, excess: Int, from: Int, to: Int) -> Bool {
-  own = level(@to, rate) - level(@from, rate)
-  own > excess or (own == excess and (@to.bytes < to or (@to.bytes == to and @from.bytes >= from)))
-}
 
 pub type Link {
   pub readonly rate: LinkRate,
@@ -110,7 +84,7 @@ pub fn Link.add(edit self, part: Outline, first_due: DueTime, added: ProofOnly<E
   if not part.floor.is_empty() {
     earlier = @lowest else part.ceiling[0]
     so_far = @hardest else Run { from: earlier, to: earlier }
-    (lowest, hardest) = scan_runs(part, earlier, so_far, @rate)
+    runs.Search { lowest, hardest, .. } = runs.search(part, earlier, so_far, @rate)
     backlog = raised_backlog(@backlog, part.floor, first_due, @rate)
     proof {
       prove every i in 0..added.dues.size { is_below(lowest, added.dues, step.rate, i) } by {
@@ -147,35 +121,4 @@ fn raised_backlog(so_far: i128, floor: [Point], first_due: DueTime, rate: Rate) 
   var backlog = so_far
   for point in floor { backlog = max(backlog, height(point, rate) - origin) }
   backlog
-}
-
-// Returns the lowest start and the hardest run, given those from before this part. At a tie, the
-// later start and the earlier end are kept.
-fn scan_runs(part: Outline, earlier: Point, so_far: Run, rate: Rate) -> (Point, Run) {
-  proved require can_follow(part, earlier, so_far)
-  claim is_lowest_kept(result.0, earlier, part.ceiling, part.ceiling.size, rate)
-  claim is_hardest_kept(result.1, so_far, earlier, part, part.floor.size, rate)
-
-  var from = earlier, hardest = so_far, next: Size = 0
-  for done, to in part.floor {
-    // The hardest run to a deadline starts at the lowest point up to it.
-    invariant is_lowest_kept(from, earlier, part.ceiling, next, rate)
-    invariant next == 0 or (done > 0 and part.ceiling[next - 1].time <= part.floor[done - 1].time)
-    invariant done == 0
-      or next == part.ceiling.size
-      or part.ceiling[next].time > part.floor[done - 1].time
-    invariant is_hardest_kept(hardest, so_far, earlier, part, done, rate)
-
-    while next < part.ceiling.size and part.ceiling[next].time <= to.time {
-      invariant is_lowest_kept(from, earlier, part.ceiling, next, rate)
-
-      if height(part.ceiling[next], rate) <= height(from, rate) { from = part.ceiling[next] }
-      next += 1
-    }
-
-    run = Run { from, to }
-    if run.excess(rate) > hardest.excess(rate) { hardest = run }
-  }
-
-  (from, hardest)
 }

@@ -42,13 +42,6 @@ spec fn is_under_all(hull: [Point], dues: [Int]) -> Bool {
   }
 }
 
-spec fn is_lowest(low: Int, earlier: Point, ceiling: [Point], count: Int, rate: Rate) -> Bool {
-  count <= ceiling.size
-    and low <= level(earlier, rate)
-    and (every i in 0..count { low <= level(ceiling[i], rate) })
-    and (low == level(earlier, rate) or any i in 0..count { low == level(ceiling[i], rate) })
-}
-
 // Whether no run to one of the first `count` points of the floor rises by more than `room`.
 spec fn covers_kept(part: Outline, earlier: Point, rate: Rate, room: Int, count: Int) -> Bool {
   every i in 0..min(count, part.floor.size) {
