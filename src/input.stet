@@ -18,13 +18,13 @@ pub trait Collector {
 }
 
 Progress is Collector {
-  fn totals(self) -> Tally { @tally }
+  fn totals(self) -> Tally { @intake.tally }
   fn allowed_reaches(self) -> Reaches { @reaches() }
   fn collect(edit self, take part: Part) -> Outlines fails BadFrame { @add(part) }
 }
 
 Survey is Collector {
-  fn totals(self) -> Tally { @tally }
+  fn totals(self) -> Tally { @intake.tally }
   fn allowed_reaches(self) -> Reaches { @reaches() }
   fn collect(edit self, take part: Part) -> Outlines fails BadFrame { @add(part) }
 }

@@ -1,16 +1,16 @@
-// All that's worked out from the input, as its parts arrive in order.
+// Plans for a given buffer and delay, as the input's parts arrive in order.
 part guarantees
 
 import ./delay_table { DelayTable }
 import ./frame_list
 import ./geometry { ByteCount, Delay, Point, Rate }
-import ./outline { Outline }
+import ./intake { Intake }
 import ./planner { Impossible, Planner }
 import ./scanner { Outlines, Part, Reaches }
 import ./schedule { Schedule }
 import ./spec/replay { is_at_most, stays_under }
 import ./spec/rules { due_at, due_by, dues_of, fits, is_impossible, replays_cleanly, start_of }
-import ./spec/thinning { Excerpt }
+import ./spec/thinning
 import ./stretches
 import ./tally { BadFrame, Tally }
 
@@ -60,20 +60,20 @@ pub type Progress {
   pub readonly request: Request,
   delays: DelayTable,
   planner: Planner? = none,
-  pub readonly tally: Tally = Tally {},
-  pub readonly frames: ProofOnly<List<frame_list.Frame>> = proof_only([]),
+  pub readonly intake: Intake = Intake(),
 }
-  claim @tally.is_of(@frames) and (@planner is none) == @frames.is_empty()
-  claim @delays.dues == dues_of(@frames) and @delays.rows.map(row => row.delay) == @request.compared
-  claim @frames.is_empty() or @delays.first_due == @tally.first_due
+  claim (@planner is none) == @intake.frames.is_empty()
+  claim @delays.dues == dues_of(@intake.frames)
+    and @delays.rows.map(row => row.delay) == @request.compared
+  claim @intake.frames.is_empty() or @delays.first_due == @intake.tally.first_due
   claim if @planner is some(started) {
-    started.dues == dues_of(@frames)
-      and started.start == start_of(@frames, @request.delay)
+    started.dues == dues_of(@intake.frames)
+      and started.start == start_of(@intake.frames, @request.delay)
       and started.buffer == @request.buffer
   }
 
 pub fn Progress.new(request: Request) -> Progress {
-  claim result.request == request and result.frames.is_empty()
+  claim result.request == request and result.intake.frames.is_empty()
 
   Progress { request, delays: DelayTable(request.compared) }
 }
@@ -92,61 +92,48 @@ pub fn Progress.add(edit self, take part: Part) -> Outlines fails BadFrame {
   // Nothing can crash it, short of 2^56 lines.
   claim never panics except [Tally.add, stretches.Stretches.push, stretches.Page.push]
   claim @request == old @request
-  claim @frames == if succeeds { old @frames + part.frames } else { old @frames }
+  claim @intake.frames
+    == if succeeds { old @intake.frames + part.frames } else { old @intake.frames }
 
-  (before, reaches) = (@tally.total_bytes, part.reaches)
-  @tally.add(part.tally)
-  proof tally.tallies_add_up(@tally, old @tally, part.tally, @frames, part.frames)
-  @frames = proof_only(@frames + part.frames)
-  if @planner is none and @tally.frame_count > 0 {
-    @planner = Planner(@tally.first_due - @request.delay, @request.buffer)
+  placed = @intake.add(part)
+  totals = @intake.tally
+  if @planner is none and totals.frame_count > 0 {
+    @planner = Planner(totals.first_due - @request.delay, @request.buffer)
   }
 
-  spec later = dues_of(part.frames)
-  spec scanned = part.outlines
-  spec added = Excerpt { dues: dues_of(@frames), from: before, to: @tally.total_bytes }
-  proof rules.dues_are_sorted(@frames)
+  if edit @planner is some(started) {
+    proof rules.dues_are_sorted(@intake.frames)
+    started.add(placed.outlines.for_plan, placed.excerpt)
+    @delays.add(placed.outlines.for_delays, totals.first_due, placed.excerpt)
+  }
 
-  var outlines = part.into_outlines()
-  edit started = @planner else return outlines
-  outlines.for_plan.raise(before)
-  proof raised_is_of(
-    outlines.for_plan, scanned.for_plan, later, added, reaches.plan, started.buffer,
-  )
-  started.add(outlines.for_plan, proof_only(added))
-  outlines.for_delays.raise(before)
-  proof raised_is_of(
-    outlines.for_delays,
-    scanned.for_delays,
-    later,
-    added,
-    reaches.delays,
-    @delays.reach(),
-  )
-  @delays.add(outlines.for_delays, @tally.first_due, proof_only(added))
-  outlines
+  take placed.outlines
 }
 
 // Returns none if there were no frames.
 pub fn Progress.finish(take self) -> Answer? fails Impossible {
   claim if succeeds {
     if result is some(answer) {
-      answer.frames == @frames and answer.request == @request
+      answer.frames == @intake.frames and answer.request == @request
     } else {
-      @frames.is_empty()
+      @intake.frames.is_empty()
     }
   }
 
   claim never panics except [stretches.Stretches.push, stretches.Page.push]
 
   // Rule 6: it's refused exactly when no schedule exists, and for a true reason.
-  claim fails == is_impossible(@frames, @request.delay, @request.buffer)
-  claim if fails :no_time_to_start { due_by(@frames, start_of(@frames, @request.delay)) > 0 }
-  claim if fails :buffer_too_small(needed) {
-    needed > @request.buffer and any time: Int { due_at(@frames, time) >= needed }
+  claim fails == is_impossible(@intake.frames, @request.delay, @request.buffer)
+  claim if fails :no_time_to_start {
+    due_by(@intake.frames, start_of(@intake.frames, @request.delay)) > 0
   }
 
-  Progress { request, delays, planner: maybe_started, tally: totals, frames } = take self
+  claim if fails :buffer_too_small(needed) {
+    needed > @request.buffer and any time: Int { due_at(@intake.frames, time) >= needed }
+  }
+
+  Progress { request, delays, planner: maybe_started, intake: whole } = take self
+  frames = whole.frames
   started = try take maybe_started
   done = started.finish() catch reason {
     proof refusal_is_true(frames, request, reason)
@@ -155,23 +142,5 @@ pub fn Progress.finish(take self) -> Answer? fails Impossible {
 
   proof rules.fitting_replays_cleanly(done.stretches.corners, frames, request.buffer)
   proof impossible_has_no_schedule(frames, request.delay, request.buffer, done.stretches.corners)
-  Answer { request, tally: totals, schedule: done, delays: delays.rows, frames }
-}
-
-pub proof fn raised_is_of(
-  raised: Outline,
-  part: Outline,
-  dues: [Int],
-  added: Excerpt,
-  reach: Int,
-  further: Int,
-) {
-  require part.is_of(Excerpt { dues, to: dues.size }, reach), reach <= further
-  require thinning.are_raised(raised.floor, part.floor, added.from),
-    thinning.are_raised(raised.ceiling, part.ceiling, added.from)
-  require thinning.has_part(added.dues, dues, added.from), added.to == added.from + dues.size
-  claim raised.is_of(added, further)
-
-  thinning.raised_part_outlines(raised.floor, part.floor, dues, added, :floor, reach, further)
-  thinning.raised_part_outlines(raised.ceiling, part.ceiling, dues, added, :ceiling, reach, further)
+  Answer { request, tally: whole.tally, schedule: done, delays: delays.rows, frames }
 }

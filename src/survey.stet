@@ -1,9 +1,10 @@
 // Plans for a link. The delay and the buffer then depend on the whole recording, so its parts are
-// measured as they arrive, and held to be planned at the end.
+// measured as they arrive, and held to be planned at the end by a `Progress`.
 part link_guarantees
 
 import ./frame_list
 import ./geometry { ByteCount, Delay, Point, Rate }
+import ./intake { Intake }
 import ./link { BytesPerSecond, Link }
 import ./planner { Impossible }
 import ./progress { Answer, Progress, Request }
@@ -12,7 +13,6 @@ import ./spec/replay { is_at_most, stays_under }
 import ./spec/rules {
   covers_runs, due_at, due_by, dues_of, is_enough, is_impossible, keeps_up, start_of,
 }
-import ./spec/thinning { Excerpt }
 import ./tally { BadFrame, Tally }
 
 // The plan is for the slowest rate. A buffer or a delay that's left out is the least that fits it.
@@ -69,11 +69,10 @@ pub type Survey {
   links: List<Link>,
   fastest: Link = Link(instant),
   parts: List<HeldPart> = [],
-  pub readonly tally: Tally = Tally {},
-  pub readonly frames: ProofOnly<List<frame_list.Frame>> = proof_only([]),
+  pub readonly intake: Intake = Intake(),
 }
-  claim @tally.is_of(@frames) and frames_in(@parts) == @frames
-  claim @request.is_measured_by(@links, @frames) and @fastest.is_of(@frames)
+  claim frames_in(@parts) == @intake.frames
+  claim @request.is_measured_by(@links, @intake.frames) and @fastest.is_of(@intake.frames)
 
 spec fn frames_in(parts: [HeldPart]) -> [frame_list.Frame] {
   last = parts.last() else return []
@@ -81,7 +80,7 @@ spec fn frames_in(parts: [HeldPart]) -> [frame_list.Frame] {
 }
 
 pub fn Survey.new(request: LinkRequest) -> Survey {
-  claim result.request == request and result.frames.is_empty()
+  claim result.request == request and result.intake.frames.is_empty()
 
   links = request.rates.map(bytes => Link(Rate { bytes, micros: geometry.micros_per_second }))
   Survey { request, links }
@@ -105,75 +104,59 @@ pub fn Survey.add(edit self, take part: Part) -> Outlines fails BadFrame {
   // Nothing can crash it, short of 2^56 lines.
   claim never panics except [Tally.add]
   claim @request == old @request
-  claim @frames == if succeeds { old @frames + part.frames } else { old @frames }
+  claim @intake.frames
+    == if succeeds { old @intake.frames + part.frames } else { old @intake.frames }
 
-  before = @tally.total_bytes
-  @tally.add(part.tally)
-  proof tally.tallies_add_up(@tally, old @tally, part.tally, @frames, part.frames)
-  @frames = proof_only(@frames + part.frames)
-  @parts.push(part.held())
+  held = part.held()
+  placed = @intake.add(part)
+  @parts.push(held)
 
-  spec (later, scanned, reach) =
-    (dues_of(part.frames), part.outlines.for_delays, part.reaches.delays)
-  spec added = Excerpt { dues: dues_of(@frames), from: before, to: @tally.total_bytes }
-  proof rules.dues_are_sorted(@frames)
-
-  var outlines = part.into_outlines()
-  outlines.for_delays.raise(before)
-  proof progress.raised_is_of(outlines.for_delays, scanned, later, added, reach, @fastest.reach())
-  @fastest.add(outlines.for_delays, @tally.first_due, proof_only(added))
+  first_due = @intake.tally.first_due
+  @fastest.add(placed.outlines.for_delays, first_due, placed.excerpt)
   for i in 0..@links.size {
     invariant every k in i..@links.size { @links[k] == (old @links)[k] }
     invariant every k in 0..i {
-      @links[k].rate == (old @links)[k].rate and @links[k].is_of(@frames)
+      @links[k].rate == (old @links)[k].rate and @links[k].is_of(@intake.frames)
     }
 
-    proof progress.raised_is_of(
-      outlines.for_delays,
-      scanned,
-      later,
-      added,
-      reach,
-      @links[i].reach(),
-    )
-    @links[i].add(outlines.for_delays, @tally.first_due, proof_only(added))
+    @links[i].add(placed.outlines.for_delays, first_due, placed.excerpt)
   }
 
-  outlines
+  take placed.outlines
 }
 
 // Returns none if there were no frames.
 pub fn Survey.finish(take self) -> LinkAnswer? fails Impossible | Misfit {
   claim if succeeds {
     if result is some(answer) {
-      answer.plan.frames == @frames and answer.request == @request
+      answer.plan.frames == @intake.frames and answer.request == @request
     } else {
-      @frames.is_empty()
+      @intake.frames.is_empty()
     }
   }
 
   // Rule 6: it's refused exactly when no schedule fits, and for the first reason that applies.
-  claim fails == not @request.allows(@frames, @links[0].rate)
+  claim fails == not @request.allows(@intake.frames, @links[0].rate)
   claim (fails Impossible(_))
-    == is_impossible(@frames, @request.longest_delay(), @request.largest_buffer())
+    == is_impossible(@intake.frames, @request.longest_delay(), @request.largest_buffer())
   claim if fails Misfit(:delay_over_limit(slowest)) {
     slowest == @links[0] and slowest.shortest_delay() > geometry.max_micros
   }
 
   claim if fails Misfit(:too_slow(slowest, peak)) {
-    slowest == @links[0]
-      and slowest.shortest_delay() <= geometry.max_micros
-      and every rate: Rate { @request.allows(@frames, rate) == is_at_most(peak, rate) }
+    slowest == @links[0] and slowest.shortest_delay() <= geometry.max_micros and every rate: Rate {
+      @request.allows(@intake.frames, rate) == is_at_most(peak, rate)
+    }
   }
 
-  Survey { request, links, parts, frames, .. } = take self
+  Survey { request, links, parts, intake: whole, .. } = take self
   slowest = links[0]
 
   // If the shortest delay is too long, planning still finds out whether any schedule exists.
   shortest = Delay.of(slowest.shortest_delay())
   delay = request.delay else shortest else geometry.max_micros
   buffer = request.buffer else slowest.smallest_buffer()
-  proof choice_loses_nothing(request, frames, slowest, delay, buffer)
+  proof choice_loses_nothing(request, whole.frames, slowest, delay, buffer)
   plan = try plan_held(parts, Request(buffer, delay, request.compared))
 
   // What was left out is enough for the link, so it doesn't hold up any higher peak.
@@ -201,7 +184,7 @@ fn plan_held(take parts: List<HeldPart>, request: Request) -> Answer? fails Impo
 
   var so_far = Progress(request)
   for done, held in take parts {
-    invariant so_far.request == request and so_far.frames == frames_in((old parts)[..done])
+    invariant so_far.request == request and so_far.intake.frames == frames_in((old parts)[..done])
 
     _ = so_far.add(held.into_part()) catch _ { panic("a part that was accepted is now refused") }
   }
