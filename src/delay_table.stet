@@ -10,6 +10,7 @@ part proofs/delay_table
 import ./geometry { ByteCount, Delay, DueTime, Point, Rate, Side, height, level }
 import ./outline { Outline }
 import ./runs { Run }
+import ./spec/enough
 import ./spec/replay { can_reach, can_send, is_at_most }
 import ./spec/rules { covers_run, covers_runs, keeps_up }
 import ./spec/taut { are_in_time }

@@ -18,7 +18,7 @@ pub proof fn larger_buffer_never_raises_peak(small: Answer, large: Answer) {
   claim is_at_most(large.schedule.peak, small.schedule.peak)
 
   peak_is_enough(small)
-  larger_buffer_covers_runs(
+  enough.larger_buffer_covers_runs(
     dues_of(small.frames),
     small.schedule.peak,
     small.request.buffer,
@@ -40,10 +40,10 @@ pub proof fn listed_buffer_is_just_enough(answer: Answer, row: delay_table.Row, 
   rules.dues_are_sorted(answer.frames)
   if row.need is some(need) {
     if buffer >= need.buffer {
-      larger_buffer_covers_runs(dues, need.peak, need.buffer, buffer)
+      enough.larger_buffer_covers_runs(dues, need.peak, need.buffer, buffer)
     } else if is_at_most(peak, need.peak) {
-      faster_rate_covers_runs(dues, buffer, peak, need.peak)
-      larger_buffer_covers_runs(dues, need.peak, buffer, need.buffer - 1)
+      enough.faster_rate_covers_runs(dues, buffer, peak, need.peak)
+      enough.larger_buffer_covers_runs(dues, need.peak, buffer, need.buffer - 1)
     }
   }
 }
@@ -61,15 +61,7 @@ pub proof fn listed_buffer_has_a_schedule(answer: Answer, row: delay_table.Row, 
   prove row.is_right(dues_of(frames), start)
   rules.due_by_counts_bytes(frames, start)
   if row.need is some(need) {
-    prove dues_of(frames).is_empty() or dues_of(frames)[0] > start
-    prove every time: Int { due_at(frames, time) <= need.buffer } by {
-      spec (first, last) = (due_by(frames, time - 1), due_by(frames, time) - 1)
-      rules.due_by_counts_bytes(frames, time - 1)
-      rules.due_by_counts_bytes(frames, time)
-      if first <= last {
-        prove rules.covers_run(dues_of(frames), need.buffer, need.peak, first, last)
-      }
-    }
+    enough.enough_has_a_schedule(frames, need.peak, start, need.buffer)
   }
 }
 
@@ -128,14 +120,4 @@ pub proof fn peak_is_enough(answer: Answer) {
   rules.fitting_rate_is_enough(
     answer.schedule.stretches.corners, dues, buffer, answer.schedule.peak,
   )
-}
-
-pub proof fn larger_buffer_covers_runs(dues: [Int], rate: Rate, small: Int, large: Int) {
-  require small <= large, rules.covers_runs(dues, small, rate)
-  claim rules.covers_runs(dues, large, rate)
-}
-
-pub proof fn faster_rate_covers_runs(dues: [Int], buffer: Int, slow: Rate, fast: Rate) {
-  require thinning.is_sorted(dues), is_at_most(slow, fast), rules.covers_runs(dues, buffer, slow)
-  claim rules.covers_runs(dues, buffer, fast)
 }

@@ -24,17 +24,7 @@ pub proof fn link_needs_have_a_schedule(
     every time: Int { due_at(frames, time) <= buffer }
   }
 
-  rules.due_by_counts_bytes(frames, start_of(frames, delay))
-  if buffer >= measured.smallest_buffer() {
-    prove every time: Int { due_at(frames, time) <= buffer } by {
-      spec (first, last) = (due_by(frames, time - 1), due_by(frames, time) - 1)
-      rules.due_by_counts_bytes(frames, time - 1)
-      rules.due_by_counts_bytes(frames, time)
-      if first <= last {
-        prove rules.covers_run(dues_of(frames), buffer, measured.rate, first, last)
-      }
-    }
-  }
+  enough.enough_has_a_schedule(frames, measured.rate, start_of(frames, delay), buffer)
 }
 
 // Rule 6: if any series of stretches fits the link and keeps what was given, the request allows it,
@@ -54,7 +44,7 @@ pub proof fn fitting_schedule_is_allowed(
 
   rules.dues_are_sorted(frames)
   rules.fitting_rate_is_enough(corners, dues_of(frames), buffer, rate)
-  earlier_start_keeps_up(
+  enough.earlier_start_keeps_up(
     dues_of(frames),
     rate,
     start_of(frames, delay),
@@ -112,19 +102,19 @@ proof fn peak_is_lowest_allowed(request: LinkRequest, slowest: Link, plan: Answe
     spec earliest = start_of(frames, request.longest_delay())
     enough_exactly_from_peak(plan, rate)
     if is_enough(rate, dues, start, buffer) {
-      earlier_start_keeps_up(dues, rate, start, earliest)
-      progress.larger_buffer_covers_runs(dues, rate, buffer, request.largest_buffer())
+      enough.earlier_start_keeps_up(dues, rate, start, earliest)
+      enough.larger_buffer_covers_runs(dues, rate, buffer, request.largest_buffer())
     } else if request.allows(frames, rate) {
       // A faster rate is enough for what was left out, and a slower one would have let the link
       // fit.
       if is_at_most(slowest.rate, rate) {
-        if request.delay is none { faster_rate_keeps_up(dues, start, slowest.rate, rate) }
+        if request.delay is none { enough.faster_rate_keeps_up(dues, start, slowest.rate, rate) }
         if request.buffer is none {
-          progress.faster_rate_covers_runs(dues, buffer, slowest.rate, rate)
+          enough.faster_rate_covers_runs(dues, buffer, slowest.rate, rate)
         }
       } else {
-        faster_rate_keeps_up(dues, earliest, rate, slowest.rate)
-        progress.faster_rate_covers_runs(dues, request.largest_buffer(), rate, slowest.rate)
+        enough.faster_rate_keeps_up(dues, earliest, rate, slowest.rate)
+        enough.faster_rate_covers_runs(dues, request.largest_buffer(), rate, slowest.rate)
       }
     }
   }
@@ -136,21 +126,6 @@ proof fn plan_stays_under_all(request: LinkRequest, links: [Link], plan: Answer)
     stays_under(plan.schedule.stretches.corners, each_link.rate)
   } by {
     prove request.rates[0] <= request.rates[i]
-    stays_under_faster(plan.schedule.stretches.corners, plan.schedule.peak, each_link.rate)
+    enough.stays_under_faster(plan.schedule.stretches.corners, plan.schedule.peak, each_link.rate)
   }
-}
-
-proof fn stays_under_faster(corners: [Point], slow: Rate, fast: Rate) {
-  require replay.moves_forward(corners), stays_under(corners, slow), is_at_most(slow, fast)
-  claim stays_under(corners, fast)
-}
-
-proof fn earlier_start_keeps_up(dues: [Int], rate: Rate, start: Int, earlier: Int) {
-  require earlier <= start, keeps_up(dues, start, rate)
-  claim keeps_up(dues, earlier, rate)
-}
-
-proof fn faster_rate_keeps_up(dues: [Int], start: Int, slow: Rate, fast: Rate) {
-  require is_at_most(slow, fast), keeps_up(dues, start, slow)
-  claim keeps_up(dues, start, fast)
 }

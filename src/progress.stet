@@ -8,9 +8,9 @@ import ./intake { Intake }
 import ./planner { Impossible, Planner }
 import ./scanner { Outlines, Part, Reaches }
 import ./schedule { Schedule }
+import ./spec/enough
 import ./spec/replay { is_at_most, stays_under }
 import ./spec/rules { due_at, due_by, dues_of, fits, is_impossible, replays_cleanly, start_of }
-import ./spec/thinning
 import ./stretches
 import ./tally { BadFrame, Tally }
 

@@ -9,10 +9,9 @@ import ./link { BytesPerSecond, Link }
 import ./planner { Impossible }
 import ./progress { Answer, Progress, Request }
 import ./scanner { HeldPart, Outlines, Part, Reaches }
+import ./spec/enough
 import ./spec/replay { is_at_most, stays_under }
-import ./spec/rules {
-  covers_runs, due_at, due_by, dues_of, is_enough, is_impossible, keeps_up, start_of,
-}
+import ./spec/rules { due_at, due_by, dues_of, is_enough, is_impossible, start_of }
 import ./tally { BadFrame, Tally }
 
 // The plan is for the slowest rate. A buffer or a delay that's left out is the least that fits it.

@@ -291,7 +291,7 @@ proof fn need_is_least(
         // The same run, carried on to the new steepest deadline, needs at least as much.
         prove covers_run(dues, less, after.peak, first, after.peak.bytes - 1)
         prove can_send(before.peak, last + 1, step.earlier[last] - start.time)
-        slower_sends_less(before.peak, after.peak, first + less, dues[first] - start.time)
+        enough.slower_sends_less(before.peak, after.peak, first + less, dues[first] - start.time)
       }
     }
   } else {
@@ -305,11 +305,6 @@ proof fn need_is_least(
       points_are_covered(dues, less, after.peak, from, end)
     }
   }
-}
-
-proof fn slower_sends_less(slow: Rate, fast: Rate, bytes: Int, micros: Int) {
-  require is_at_most(slow, fast), micros >= 0, fast.bytes * micros <= bytes * fast.micros
-  claim slow.bytes * micros <= bytes * slow.micros
 }
 
 proof fn points_are_covered(dues: [Int], buffer: Int, rate: Rate, from: Point, end: Point) {
