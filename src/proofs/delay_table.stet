@@ -131,7 +131,12 @@ spec fn Step.can_start_at(self, run_start: Point) -> Bool {
 proof fn runs_start_in_order(step: Step, part: Outline, hull: [Point], run_start: Point) {
   require step.is_given_as(part, hull),
     if hull.is_empty() { part.ceiling.first() == run_start } else { hull.has(run_start) }
-  claim are_in_time(part.floor) and are_in_time(part.ceiling) and step.can_start_at(run_start)
+  require not part.floor.is_empty()
+
+  claim runs.can_follow(part, run_start, Run { from: run_start, to: run_start })
+  claim step.can_start_at(run_start)
+
+  thinning.last_byte_is_kept(part.floor, step.added, step.reach)
 }
 
 proof fn peak_reaches_byte(
