@@ -7,14 +7,16 @@
 // parts, only the places where a run might start have to be kept.
 part proofs/delay_table
 
-import ./geometry { ByteCount, Delay, DueTime, Point, Rate, Side, height, level }
+import ./geometry { ByteCount, Delay, DueTime, Point, Rate, Side, height }
 import ./outline { Outline }
 import ./runs { Run }
 import ./spec/enough
 import ./spec/replay { can_reach, can_send, is_at_most }
 import ./spec/rules { covers_run, covers_runs, keeps_up }
 import ./spec/taut { are_in_time }
-import ./spec/thinning { Excerpt, byte_level, can_drop, climb_left, is_on, is_sorted, uphill }
+import ./spec/thinning {
+  Excerpt, byte_level, can_drop, climb_left, is_on, is_sorted, level, uphill,
+}
 
 pub data Need { peak: Rate = geometry.idle, buffer: ByteCount = 0 }
 

@@ -1,5 +1,6 @@
 // The plane that a schedule is drawn in: time across, and total bytes up. Everything is a whole
 // number, and rates are fractions that are compared exactly, so planning never rounds.
+import ./spec/thinning { level }
 
 pub const micros_per_second = 1_000_000
 
@@ -65,9 +66,4 @@ pub fn height(point: Point, rate: Rate) -> i128 {
   claim result == level(point, rate)
 
   i128(point.bytes) * rate.micros - i128(rate.bytes) * point.time
-}
-
-// The same as `height`, for proofs.
-pub spec fn level(point: Point, rate: Rate) -> Int {
-  point.bytes * rate.micros - rate.bytes * point.time
 }

@@ -6,13 +6,13 @@
 part proofs/link
 
 import ./frame_list
-import ./geometry { ByteCount, DueTime, Point, Rate, height, level }
+import ./geometry { ByteCount, DueTime, Point, Rate, height }
 import ./outline { Outline }
 import ./runs { Run, is_hardest_kept, is_lower, is_lowest_kept }
 import ./spec/rules { covers_run, covers_runs, keeps_up }
 import ./spec/taut { are_in_time }
 import ./spec/thinning {
-  Excerpt, byte_level, can_drop, climb_left, is_on, is_rising, is_sorted, uphill,
+  Excerpt, byte_level, can_drop, climb_left, is_on, is_rising, is_sorted, level, uphill,
 }
 
 pub type BytesPerSecond = Int where 1 <= it <= geometry.max_bytes

@@ -97,6 +97,11 @@ pub spec fn depth(dues: [Int], side: Side, bytes: Int, micros: Int, i: Int) -> I
   if side == :floor { above } else { -above }
 }
 
+// How far the point is above a line at this rate through the origin, times `rate.micros`.
+pub spec fn level(point: Point, rate: Rate) -> Int {
+  point.bytes * rate.micros - rate.bytes * point.time
+}
+
 // The `level` of the ceiling's point for byte `i`.
 pub spec fn byte_level(dues: [Int], i: Int, rate: Rate) -> Int {
   depth(dues, :floor, rate.bytes, rate.micros, i)
