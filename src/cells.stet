@@ -54,7 +54,6 @@ pub inline fn put_number(edit out: [u8], edit at: Size, width: Size, number: Int
     invariant first == without_digits(number, 8 * later_groups) and first <= number
     invariant later_groups == 0 or (later_groups > 0 and first > 0)
 
-    proof group_drops_eight(number, 8 * later_groups)
     first /= 100_000_000
     later_groups += 1
   }

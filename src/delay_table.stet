@@ -112,7 +112,6 @@ fn extend_hull(edit hull: List<Point>, ceiling: [Point], step: ProofOnly<Step>) 
     add_to_hull(edit hull, point, step)
   }
 
-  proof unfold can_drop(dues, :ceiling, step.reach, 0)
   prove every rate: Rate {
     every i in 0..dues.size { lowest(hull, rate) <= byte_level(dues, i, rate) }
   } by {
@@ -191,8 +190,6 @@ fn buffer_for_runs(part: Outline, earlier: Point, rate: Rate) -> ByteCount {
 
   worst = runs.search(part, earlier, Run { from: earlier, to: earlier }, rate).excess
   buffer = (worst + rate.micros - 1) / rate.micros
-  prove (buffer - 1) * rate.micros < worst <= buffer * rate.micros
   prove covers_kept(part, earlier, rate, geometry.max_bytes * rate.micros, part.floor.size)
-  prove 0 <= buffer <= geometry.max_bytes
   Int(buffer)
 }

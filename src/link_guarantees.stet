@@ -102,7 +102,10 @@ proof fn peak_is_lowest_allowed(request: LinkRequest, slowest: Link, plan: Answe
     spec earliest = start_of(frames, request.longest_delay())
     enough_exactly_from_peak(plan, rate)
     if is_enough(rate, dues, start, buffer) {
+      // The request allows at least the delay that was chosen.
       enough.earlier_start_keeps_up(dues, rate, start, earliest)
+
+      // It allows at least that buffer too.
       enough.larger_buffer_covers_runs(dues, rate, buffer, request.largest_buffer())
     } else if request.allows(frames, rate) {
       // A faster rate is enough for what was left out, and a slower one would have let the link

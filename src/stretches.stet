@@ -96,7 +96,6 @@ inline fn Page.read_end(self, i: ProofOnly<Int>, from: Point, edit at: Int) -> P
   claim result == @ends[i] and at == packed(@start, @ends[..i + 1]).size
 
   proof packing_only_appends(@start, @ends, i + 1)
-  proof leb128.reads_back(@steps[at..], u64(@ends[i].time - from.time))
   micros = leb128.read(@steps, edit at) else panic("each stretch has a length")
   bytes = leb128.read(@steps, edit at) else panic("each stretch has a size")
   Point { time: from.time + Int(micros), bytes: from.bytes + Int(bytes) }

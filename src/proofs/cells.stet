@@ -87,11 +87,7 @@ proof fn blanks_are_leading_zeros(number: Int, digits: u64, blanks: Int, room: I
   prove every place in 1..room + 1 {
     (without_digits(number, place) == 0) == (place >= 8 - blanks)
   } by {
-    if place >= 8 - blanks {
-      nothing_is_left(number, 8 - blanks, place)
-    } else {
-      nothing_is_left(number, place, 7 - blanks)
-    }
+    if place >= 8 - blanks { nothing_is_left(number, 8 - blanks, place) }
   }
 }
 

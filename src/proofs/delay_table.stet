@@ -223,8 +223,6 @@ proof fn run_is_covered(
       uphill(dues, :ceiling, step.reach, bytes, micros, first),
       last,
     )
-  } else {
-    prove thinning.has_byte(part.floor, :floor, last)
   }
 }
 
@@ -295,7 +293,6 @@ proof fn need_is_least(
       if after.peak == before.peak {} else {
         // The same run, carried on to the new steepest deadline, needs at least as much.
         prove covers_run(dues, less, after.peak, first, after.peak.bytes - 1)
-        prove can_send(before.peak, last + 1, step.earlier[last] - start.time)
         enough.slower_sends_less(before.peak, after.peak, first + less, dues[first] - start.time)
       }
     }

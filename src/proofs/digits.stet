@@ -104,7 +104,6 @@ proof fn pairs_join(
 
   digits_pair(pattern, all, at, digits, 2 * k)
   digits_pair(pattern, all, at, digits, 2 * k + 1)
-  weighed_is_below_scale(pattern, all, at + 4 * k, 4)
 }
 
 proof fn quads_join(pattern: Pattern, all: [u8], at: Int, parts: [i16; 32], n: masks.Lane16) {

@@ -320,12 +320,8 @@ proof fn point_meets_edge(edge: Edge, apex: Point, side: Side, limit: [Point], p
     is_clear(apex, point, side, limit) and next.is_tip(apex, side, limit + [point])
   }
 
-  unfold edge.is_tip(apex, side, limit)
   if limit.first_where(tip => edge.leads_to(apex, tip)) is some(tip) {
-    if edge.is_further_in(side, next) {
-      prove (limit + [point]).has(tip) and is_clear(apex, tip, side, limit + [point])
-      return
-    }
+    if edge.is_further_in(side, next) { return }
 
     further_in_is_clear(apex, tip, point, side, limit)
   }

@@ -108,8 +108,6 @@ proof fn hardest_beats(
   } else if first >= step.earlier.size and can_drop(dues, :ceiling, step.reach, first) {
     spec next = uphill(dues, :ceiling, step.reach, rate.bytes, rate.micros, first)
     hardest_beats(step, part, earlier, so_far, run, next, last)
-  } else {
-    prove thinning.has_byte(part.floor, :floor, last)
   }
 }
 

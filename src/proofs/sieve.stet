@@ -186,12 +186,6 @@ proof fn rows_in_reach(batch: Batch, row_totals: [u32], earlier: Int, later: Int
   }
 }
 
-proof fn shift_divides(rise: u32, level: Int) {
-  require 1 <= level <= row_levels
-  claim 2 <= 1 << level <= margin
-  claim (rise >> level) * (1 << level) <= rise < ((rise >> level) + 1) * (1 << level)
-}
-
 proof fn slopes_to_rows_behind(batch: Batch, row_totals: [u32], row: Int, level: Int) {
   require are_rising(batch.totals), are_row_totals(row_totals, batch.totals, batch.end_row())
   require 1 <= level <= row_levels, 0 <= row < row_totals.size - 2 * margin - 1
@@ -208,7 +202,6 @@ proof fn slopes_to_rows_behind(batch: Batch, row_totals: [u32], row: Int, level:
   }
 
   if row >= batch.end_row() { return }
-  rows_in_reach(batch, row_totals, row + 1 - rows, row + 1)
   rows_in_reach(batch, row_totals, row + 1 - rows, row)
   rows_in_reach(batch, row_totals, row - rows, row + 1)
 }
@@ -226,8 +219,6 @@ proof fn slopes_to_rows_ahead(batch: Batch, row_totals: [u32], row: Int, level: 
   }
 
   if row >= batch.end_row() { return }
-  shift_divides(near -% end, level)
-  shift_divides(far -% start, level)
   rows_in_reach(batch, row_totals, row + 1, row + rows)
   rows_in_reach(batch, row_totals, row, row + rows + 1)
 }
@@ -237,9 +228,7 @@ proof fn discount_covers_jitter(jitter: Jitter, gaps: Gaps, slope: u32) {
   claim jitter.discount(slope) <= slope and jitter.discount(slope) * gaps.most <= slope * gaps.least
 
   spec cut = (slope +% jitter.rounding) >> jitter.shift
-  prove cut <= slope and jitter.discount(slope) == slope - cut
   if gaps.least < gaps.most {
-    prove slope <= cut * (1 << jitter.shift)
     cut_covers_spread(slope, cut, 1 << jitter.shift, gaps.most - gaps.least, gaps.most)
   }
 }
@@ -392,7 +381,6 @@ proof fn small_frames_are_dull(batch: Batch, jitter: Jitter, row: Int, behind: u
     spec (rise, next_rise) =
       (batch.totals[i] -% batch.totals[i - 1], batch.totals[i + 1] -% batch.totals[i])
     low_bits_give_rise(batch.totals, i - 1, i)
-    prove 0 < rise and max(rise, next_rise) < batch.near()
     slope_to_neighbor(batch, i, 1)
     discounted_slopes_hide_point(batch, jitter, :floor, i, rise *% 16, min(behind, ahead), ahead)
     discounted_slopes_hide_point(

@@ -306,9 +306,7 @@ proof fn line_is_listed(parsed: Parsed, i: Int) {
 
   spec body_end = end - Int(parsed.shape.has_cr)
   no_line_is_short(parsed, 0, i)
-  no_line_is_short(parsed, i, i + 1)
   no_line_is_short(parsed, i + 1, parsed.count())
-  prove start + parsed.shape.size_at + parsed.size_length(i) == end
   head_is_read(parsed, i)
   tail_is_read(parsed, i)
   head_ends_in_separator(text, start, parsed.shape)

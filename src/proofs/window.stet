@@ -347,6 +347,8 @@ proof fn dull_can_drop(
       point.time - left.time,
       right.time - point.time,
     )
+
+    // So these two hide the point, which is what the rule on thinning asks.
     thinning.hidden_point_can_drop(dues, side, reach, left, point, right)
   }
 }
