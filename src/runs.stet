@@ -58,6 +58,8 @@ pub inline fn search(part: Outline, earlier: Point, so_far: Run, rate: Rate) -> 
     invariant is_hardest_kept(hardest, so_far, earlier, part, done, rate)
     invariant worst == hardest.excess(rate)
 
+    // Working this out after the inner loop is measurably slower.
+    end = height(to, rate)
     while next < part.ceiling.size and part.ceiling[next].time <= to.time {
       invariant is_lowest_kept(from, earlier, part.ceiling, next, rate) and low == level(from, rate)
 
@@ -66,7 +68,7 @@ pub inline fn search(part: Outline, earlier: Point, so_far: Run, rate: Rate) -> 
       next += 1
     }
 
-    excess = height(to, rate) - low
+    excess = end - low
     if excess > worst { (hardest, worst) = (Run { from, to }, excess) }
   }
 
